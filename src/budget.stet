@@ -1,0 +1,70 @@
+// Spends an agent's force down its ranking.
+
+import ./geometry { Vector, max_magnitude, zero }
+
+// How much force a behavior wanted, and how much of that it got.
+pub data Share { asked: F64, granted: F64 }
+
+pub data Spending {
+  force: Vector,
+  // There's one for each request, in the same order.
+  shares: List<Share>,
+}
+
+// Grants each request in turn until the force runs out. A request is charged its full length even
+// if it opposes an earlier one, so opposing requests never free up force for a later one.
+pub fn spend(requests: [Vector], max_force: F64) -> Spending {
+  require 0.0 <= max_force <= max_magnitude, requests.all(request => request.length() >= 0.0)
+
+  claim result.shares.size == requests.size
+  claim every rank, share in result.shares { share.asked == requests[rank].length() }
+  claim follows_ranking(result.shares, max_force)
+  claim starves_no_higher_rank(result.shares)
+
+  var force = zero, shares = List<Share>(), left = max_force
+  for rank, request in requests {
+    invariant shares.size == rank and 0.0 <= left <= max_force
+    invariant identical(left, left_over(shares, max_force))
+    invariant follows_ranking(shares, max_force)
+    invariant left == 0.0 or every share in shares { share.granted == share.asked }
+    invariant starves_no_higher_rank(shares)
+
+    asked = request.length()
+    granted = min(asked, left)
+    if granted > 0.0 { force += request * (granted / asked) }
+    shares.push(Share { asked, granted })
+    left -= granted
+  }
+
+  Spending { force, shares }
+}
+
+// Returns the rank that got the most force, and the higher rank of two that tie. Returns none if no
+// force was spent.
+pub fn dominant_rank(shares: [Share]) -> Size? {
+  var dominant: Size? = none, most = 0.0
+  for rank, share in shares {
+    if share.granted > most { (dominant, most) = (rank, share.granted) }
+  }
+
+  dominant
+}
+
+// Each behavior got what it asked for, or else all that the higher ones left over.
+pub spec fn follows_ranking(shares: [Share], max_force: F64) -> Bool {
+  every rank, share in shares {
+    share.granted == min(share.asked, left_over(shares[..rank], max_force))
+  }
+}
+
+// A behavior got nothing unless every higher one got all that it asked for.
+pub spec fn starves_no_higher_rank(shares: [Share]) -> Bool {
+  every rank, share in shares {
+    share.granted == 0.0 or every higher in shares[..rank] { higher.granted == higher.asked }
+  }
+}
+
+spec fn left_over(shares: [Share], max_force: F64) -> F64 {
+  last = shares.last() else return max_force
+  left_over(shares[..shares.size - 1], max_force) - last.granted
+}

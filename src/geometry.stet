@@ -1,0 +1,35 @@
+// Vectors in the plane, and the range of numbers that the package works with.
+
+import vectors
+
+pub type Vector = vectors.Vec2<F64>
+
+pub const zero = Vector { x: 0.0, y: 0.0 }
+
+// A step multiplies several of the caller's numbers together and squares the product. Below this
+// limit none of that can overflow.
+pub const max_magnitude = 1e15
+
+pub fn vector(x: F64, y: F64) -> Vector { Vector { x, y } }
+
+// Scales a vector down to the given length, unless it's already shorter.
+pub fn shorten(v: Vector, limit: F64) -> Vector {
+  require v.x.abs() <= 1e25, v.y.abs() <= 1e25, 0.0 <= limit <= 1e25
+
+  claim is_within(result, limit)
+
+  length = v.length()
+  if length < limit { return v }
+
+  // This is far below any real speed, and keeps the divisor away from where squares underflow.
+  if length < 1e-25 { return zero }
+  unit = v / length
+  prove unit.x.abs() <= 2.0 and unit.y.abs() <= 2.0
+  prove unit.x * unit.x + unit.y * unit.y <= 1.0 + 1e-14
+  unit * limit
+}
+
+// Whether a vector is no longer than the limit, beyond rounding.
+pub spec fn is_within(v: Vector, limit: F64) -> Bool {
+  (v.x * v.x + v.y * v.y).sqrt() <= limit * (1.0 + 1e-12) + 1e-20
+}
