@@ -1,0 +1,55 @@
+// The things that move, and how a force moves them.
+
+import ./geometry { Vector, is_within, shorten, zero }
+import ./problems { Problem, is_amount, is_in_range }
+
+pub data Agent<Kind> {
+  // Identifies the agent from one step to the next, wherever it is in the list.
+  id: Int,
+  kind: Kind,
+  position: Vector,
+  // Speeds are in your own unit of distance per second.
+  velocity: Vector = zero,
+  max_speed: F64,
+  // The most that steering can change the velocity in a second. Agents have no mass.
+  max_force: F64,
+  view: View,
+  // Where `Behavior.reach_goal` takes this agent.
+  goal: Vector? = none,
+}
+
+// What an agent can see of the others.
+pub data View {
+  range: F64,
+  // The whole width of the field of view, from 0 to 360, centered on the way that the agent is
+  // moving. An agent at rest sees all around.
+  degrees: F64 = 360.0,
+  // A behavior watches at most this many agents, nearest first. Starlings watch about seven.
+  companions: Size = 7,
+}
+
+pub fn check_agent<Kind>(agent: Agent<Kind>) fails Problem {
+  if not is_in_range(agent.position) { fail :bad_agent(agent.id, "position") }
+  if not is_in_range(agent.velocity) { fail :bad_agent(agent.id, "velocity") }
+  if not is_amount(agent.max_speed) { fail :bad_agent(agent.id, "max_speed") }
+  if not is_amount(agent.max_force) { fail :bad_agent(agent.id, "max_force") }
+  if not is_amount(agent.view.range) { fail :bad_agent(agent.id, "view.range") }
+  if not (0.0 <= agent.view.degrees <= 360.0) { fail :bad_agent(agent.id, "view.degrees") }
+  if agent.goal is some(goal) and not is_in_range(goal) { fail :bad_agent(agent.id, "goal") }
+}
+
+// Anything that depends on more than one agent works from this order, so that the order of the
+// caller's list can't affect it.
+pub fn in_id_order<Kind: Copy>(agents: [Agent<Kind>]) -> List<Agent<Kind>> {
+  var sorted = copy agents
+  sorted.sort_by_int(agent => agent.id)
+  sorted
+}
+
+// Returns the agent after a force has acted on it for some time.
+pub fn pushed<Kind: Copy>(agent: Agent<Kind>, force: Vector, seconds: F64) -> Agent<Kind> {
+  claim is_within(result.velocity, agent.max_speed)
+
+  velocity = shorten(agent.velocity + force * seconds, agent.max_speed)
+  Agent { ..agent, velocity, position: agent.position + velocity * seconds }
+}

@@ -1,0 +1,45 @@
+// What an agent can want. A behavior's numbers are checked once, when it's made.
+//
+// Every behavior has a weight, which says how hard it asks. At a weight of 1 it asks for all of an
+// agent's force when it wants to change the velocity by the agent's whole speed limit. So weights
+// have no unit, and the defaults suit any scale.
+
+import ./geometry { Vector }
+import ./problems { Problem, check_amount, check_point }
+
+// Names each sort of behavior, for reports.
+pub type Need = seek | reach_goal | cruise
+
+pub type Behavior<Kind> { internal readonly aim: Aim<Kind>, internal readonly weight: F64 }
+
+internal type Aim<Kind> = seek(Vector) | reach_goal | cruise(F64)
+
+// Heads for a point that all agents of the kind share, and slows to a stop there.
+pub fn Behavior.seek(point: Vector, weight: F64 = 2.0) -> Behavior<Kind> fails Problem {
+  check_point("point", point)
+  weighted(:seek(point), weight)
+}
+
+// Heads for the agent's own `goal`, if it has one, and slows to a stop there.
+pub fn Behavior.reach_goal(weight: F64 = 2.0) -> Behavior<Kind> fails Problem {
+  weighted(:reach_goal, weight)
+}
+
+// Holds a pace, from 0 to 1 of the agent's speed limit, whichever way it's going. At 0 it brakes.
+pub fn Behavior.cruise(pace: F64, weight: F64 = 1.0) -> Behavior<Kind> fails Problem {
+  if not (0.0 <= pace <= 1.0) { fail :bad_argument("pace") }
+  weighted(:cruise(pace), weight)
+}
+
+pub fn Behavior.need(self) -> Need {
+  match @aim {
+    :seek(_) => :seek
+    :reach_goal => :reach_goal
+    :cruise(_) => :cruise
+  }
+}
+
+fn weighted<Kind>(take aim: Aim<Kind>, weight: F64) -> Behavior<Kind> fails Problem {
+  check_amount("weight", weight)
+  Behavior { aim, weight }
+}

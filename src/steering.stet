@@ -1,0 +1,56 @@
+// Works out the force on one agent, from its ranked behaviors.
+
+import ./agents { Agent }
+import ./behaviors { Behavior, Need }
+import ./budget { Share, dominant_rank, spend }
+import ./geometry { Vector, shorten, zero }
+import ./urges { Body }
+
+// How one agent's force was spent in a step.
+pub data Steering {
+  force: Vector,
+  // There's one for each behavior in the agent's ranking, in the same order.
+  shares: List<Share>,
+  // The behavior that got the most force, or none if no force was spent.
+  dominant: Dominant?,
+}
+
+// The rank is a position in the agent's ranking, where 0 is the most urgent.
+pub data Dominant { rank: Size, need: Need }
+
+pub fn steer<Kind: Key + Copy>(
+  agent: Agent<Kind>,
+  ranking: [Behavior<Kind>],
+  seconds: F64,
+) -> Steering {
+  requests = ranking.map(behavior => request(agent, behavior, seconds))
+  spending = spend(requests, agent.max_force)
+  dominant =
+    dominant_rank(spending.shares).map(rank => Dominant { rank, need: ranking[rank].need() })
+  Steering { force: spending.force, shares: take spending.shares, dominant }
+}
+
+// Returns the force that a behavior would use if there were no limit.
+fn request<Kind: Key + Copy>(agent: Agent<Kind>, behavior: Behavior<Kind>, seconds: F64) -> Vector {
+  strength = behavior.weight * agent.max_force
+  if strength == 0.0 or agent.max_speed == 0.0 { return zero }
+
+  body = Body {
+    id: agent.id,
+    position: agent.position,
+    velocity: shorten(agent.velocity, agent.max_speed),
+    max_speed: agent.max_speed,
+    max_force: agent.max_force,
+    // A higher gain would overshoot the wanted velocity within the step. A step of no time counts
+    // as a microsecond here, to keep the gain finite.
+    gain: min(strength / agent.max_speed, 1.0 / max(seconds, 1e-6)),
+  }
+
+  urge = match behavior.aim {
+    :seek(point) => urges.arrive(body, point)
+    :reach_goal => if agent.goal is some(goal) { urges.arrive(body, goal) } else { zero }
+    :cruise(pace) => urges.cruise(body, pace)
+  }
+
+  urge * body.gain
+}

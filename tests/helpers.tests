@@ -1,0 +1,46 @@
+import flock { Agent, Behavior, Scene, Steering, Vector, View, vector }
+
+pub type Kind = fish | shark | crab
+
+// An agent whose force can bring it from rest to full speed in half a second.
+pub fn fish(id: Int, x: F64, y: F64, velocity: Vector = vector(0.0, 0.0)) -> Agent<Kind> {
+  position = vector(x, y)
+  Agent {
+    id,
+    kind: :fish,
+    position,
+    velocity,
+    max_speed: 10.0,
+    max_force: 20.0,
+    view: View { range: 30.0 },
+  }
+}
+
+// A scene in which the fish have the given ranking, and the other kinds coast.
+pub fn scene_of(ranking: [Behavior<Kind>]) -> Scene<Kind> {
+  Scene { rankings: Map.of_pairs([(Kind.fish, copy ranking), (:shark, []), (:crab, [])]) }
+}
+
+// How the first of the agents is steered in one short step.
+pub fn first_steering(agents: [Agent<Kind>], scene: Scene<Kind>) -> Steering {
+  flock.step(agents, scene, 20ms).steering[0]
+}
+
+// Runs for some seconds, at 20 steps in each, and returns the agents as they were after every step.
+pub fn film(agents: [Agent<Kind>], scene: Scene<Kind>, seconds: Int) -> List<List<Agent<Kind>>> {
+  var frames = List<List<Agent<Kind>>>(), now = copy agents
+  for _ in 0..seconds * 20 {
+    now = flock.step(now, scene, 50ms).agents
+    frames.push(now)
+  }
+
+  frames
+}
+
+pub fn after(agents: [Agent<Kind>], scene: Scene<Kind>, seconds: Int) -> List<Agent<Kind>> {
+  film(agents, scene, seconds).last() else panic("no time passed")
+}
+
+pub fn is_near(a: Vector, b: Vector, tolerance: F64 = 1e-9) -> Bool {
+  (a - b).length() <= tolerance
+}

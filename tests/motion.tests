@@ -1,0 +1,71 @@
+import flock { Agent, Behavior, Dominant, Problem, View, vector }
+import ./helpers { Kind, after, film, first_steering, fish, is_near, scene_of }
+
+test "an agent with no behaviors coasts, and nothing dominates it" {
+  step = flock.step([fish(1, 1.0, 2.0, vector(4.0, -2.0))], scene_of([]), 500ms)
+  expect step.agents == [fish(1, 3.0, 1.0, vector(4.0, -2.0))]
+  expect step.steering[0].dominant is none
+}
+
+test "an agent that comes in too fast is slowed to its limit at once" {
+  step = flock.step([fish(1, 0.0, 0.0, vector(0.0, 500.0))], scene_of([]), 1s)
+  expect step.agents == [fish(1, 0.0, 10.0, vector(0.0, 10.0))]
+}
+
+test "the ranking decides which of two needs gets the force" {
+  east = Behavior<Kind>.seek(vector(900.0, 0.0), weight: 0.75)
+  north = Behavior<Kind>.seek(vector(0.0, 900.0), weight: 0.75)
+  steering = first_steering([fish(1, 0.0, 0.0)], scene_of([Behavior.reach_goal(), east, north]))
+  expect steering.force == vector(15.0, 5.0)
+  expect steering.dominant == Dominant { rank: 1, need: :seek }
+  expect first_steering([fish(1, 0.0, 0.0)], scene_of([north, east])).force == vector(5.0, 15.0)
+}
+
+test "an agent stops at its goal without overshooting" {
+  start = Agent { ..fish(1, 0.0, 0.0), goal: vector(40.0, 0.0) }
+  frames = film([start], scene_of([Behavior.reach_goal(each(2.0, 10.0, 1e6))]), 12)
+  expect frames.all(agents => agents[0].position.x <= 40.0 + 1e-9)
+  expect is_near(frames[frames.size - 1][0].position, vector(40.0, 0.0), 0.01)
+}
+
+test "cruising agents reach their pace, and those at rest set off in different directions" {
+  agents = after([fish(1, 0.0, 0.0), fish(2, 0.0, 0.0)], scene_of([Behavior.cruise(0.5)]), 5)
+  expect agents.all(agent => agent.velocity.length().is_near(5.0, 0.01))
+  expect agents[0].velocity.dot(agents[1].velocity) < 0.0
+}
+
+test "a step of no time moves nothing" {
+  agents = [fish(1, 1.0, 2.0, vector(3.0, 4.0))]
+  expect flock.step(agents, scene_of([Behavior.cruise(1.0)]), 0s).agents == agents
+}
+
+test "a bad number in an agent is refused by name" {
+  bad = each(F64.nan(), F64.infinity(), -2e15, 2e15)
+  good = fish(7, 0.0, 0.0)
+  (agent, field) = each(
+    (Agent { ..good, position: vector(bad, 0.0) }, "position"),
+    (Agent { ..good, velocity: vector(0.0, bad) }, "velocity"),
+    (Agent { ..good, max_speed: bad }, "max_speed"),
+    (Agent { ..good, max_force: bad }, "max_force"),
+    (Agent { ..good, view: View { range: bad } }, "view.range"),
+    (Agent { ..good, view: View { range: 1.0, degrees: bad } }, "view.degrees"),
+    (Agent { ..good, goal: vector(bad, 0.0) }, "goal"),
+  )
+
+  expect flock.step([agent], scene_of([]), 1s) fails Problem.bad_agent(7, field)
+}
+
+test "a repeated id, a kind with no ranking and negative time are refused" {
+  var scene = scene_of([])
+  twins = [fish(4, 0.0, 0.0), fish(5, 0.0, 0.0), fish(4, 1.0, 0.0)]
+  expect flock.step(twins, scene, 1s) fails :duplicate_id(4)
+  expect flock.step(twins[..1], scene, -1ms) fails :bad_argument("elapsed")
+  _ = scene.rankings.swap_remove(:fish)
+  expect flock.step(twins[..1], scene, 1s) fails :no_ranking(4)
+}
+
+test "a behavior's bad argument is refused as it's made" {
+  expect Behavior<Kind>.cruise(1.5) fails :bad_argument("pace")
+  expect Behavior<Kind>.reach_goal(-1.0) fails :bad_argument("weight")
+  expect Behavior<Kind>.seek(vector(F64.nan(), 0.0)) fails :bad_argument("point")
+}
