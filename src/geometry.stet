@@ -1,4 +1,4 @@
-// Vectors in the plane, and the range of numbers that the package works with.
+// Vectors and rectangles in the plane, and the range of numbers that the package works with.
 
 import vectors
 
@@ -27,6 +27,20 @@ pub fn shorten(v: Vector, limit: F64) -> Vector {
   prove unit.x.abs() <= 2.0 and unit.y.abs() <= 2.0
   prove unit.x * unit.x + unit.y * unit.y <= 1.0 + 1e-14
   unit * limit
+}
+
+pub data Rectangle { low: Vector, high: Vector }
+
+pub fn Rectangle.at(point: Vector) -> Rectangle { Rectangle { low: point, high: point } }
+
+pub fn Rectangle.including(self, point: Vector) -> Rectangle {
+  Rectangle { low: @low.min(point), high: @high.max(point) }
+}
+
+// The square of the shortest distance between two rectangles. Rounding never makes it more than the
+// `length_squared` between a point of each, so a search can rule a rectangle out by it.
+pub fn Rectangle.gap_squared(self, other: Rectangle) -> F64 {
+  zero.max(@low - other.high).max(other.low - @high).length_squared()
 }
 
 // Whether a vector is no longer than the limit, beyond rounding.

@@ -1,0 +1,57 @@
+// A k-d tree of agents' positions. Unlike a grid it needs no cell size, so it stays quick when some
+// agents see much further than others, or when they all bunch up.
+
+import sorted
+import ./geometry { Rectangle, Vector }
+
+const leaf_size = 12
+
+// The slot is the agent's position in id order.
+pub data Entry { position: Vector, id: Int, slot: Size }
+
+pub data Node {
+  bounds: Rectangle,
+  // The node covers the tree's `entries[start..end]`.
+  start: Size,
+  end: Size,
+  least_id: Int,
+  // The positions of its two halves in the tree's nodes, unless it's a leaf.
+  halves: (Size, Size)?,
+}
+
+// Each node comes after its halves, so the root is last. A tree of no entries has no nodes.
+pub type Tree { pub readonly entries: List<Entry>, pub readonly nodes: List<Node> }
+
+pub fn Tree.new(take entries: List<Entry>) -> Tree {
+  var tree = Tree { entries, nodes: [] }
+  if not tree.entries.is_empty() { _ = tree.add_node(0, tree.entries.size) }
+  tree
+}
+
+// Adds the node for a run of entries, and those under it, and returns its position.
+fn Tree.add_node(edit self, start: Size, end: Size) -> Size {
+  require start < end <= @entries.size
+  decreases end - start
+
+  var bounds = Rectangle.at(@entries[start].position), least_id = @entries[start].id
+  for entry in @entries[start..end] {
+    bounds = bounds.including(entry.position)
+    least_id = min(least_id, entry.id)
+  }
+
+  var halves: (Size, Size)? = none
+  if end - start > leaf_size {
+    half = (end - start) / 2
+    extent = bounds.high - bounds.low
+    if extent.x >= extent.y {
+      sorted.select_nth(edit @entries[start..end], half, (a, b) => a.position.x < b.position.x)
+    } else {
+      sorted.select_nth(edit @entries[start..end], half, (a, b) => a.position.y < b.position.y)
+    }
+
+    halves = (@add_node(start, start + half), @add_node(start + half, end))
+  }
+
+  @nodes.push(Node { bounds, start, end, least_id, halves })
+  @nodes.size - 1
+}
