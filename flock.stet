@@ -6,6 +6,7 @@ pub module
 import ./src/agents as agent_rules { check_agent, in_id_order, pushed }
 import ./src/behaviors
 import ./src/budget
+import ./src/crowd { Crowd }
 import ./src/geometry
 import ./src/problems
 import ./src/steering { steer }
@@ -49,7 +50,8 @@ pub fn step<Kind: Key + Copy>(
   check_agents(by_id, scene)
 
   seconds = elapsed.float_seconds()
-  steered = agents.map(agent => steer(agent, ranking_of(agent, scene), seconds))
+  crowd = Crowd.new(by_id)
+  steered = agents.map(agent => steer(agent, ranking_of(agent, scene), crowd, seconds))
   moved = List.filled_by(agents.size, i => pushed(agents[i], steered[i].force, seconds))
   Step { agents: moved, steering: steered }
 }

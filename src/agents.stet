@@ -2,6 +2,7 @@
 
 import ./geometry { Vector, is_within, shorten, zero }
 import ./problems { Problem, is_amount, is_in_range }
+import ./tree { Entry }
 
 pub data Agent<Kind> {
   // Identifies the agent from one step to the next, wherever it is in the list.
@@ -44,6 +45,16 @@ pub fn in_id_order<Kind: Copy>(agents: [Agent<Kind>]) -> List<Agent<Kind>> {
   var sorted = copy agents
   sorted.sort_by_int(agent => agent.id)
   sorted
+}
+
+pub fn entries_by_kind<Kind: Key + Copy>(by_id: [Agent<Kind>]) -> Map<Kind, List<Entry>> {
+  var entries = Map<Kind, List<Entry>>()
+  for slot, agent in by_id {
+    entries.get_or_insert(agent.kind, [])
+      .push(Entry { position: agent.position, id: agent.id, slot })
+  }
+
+  entries
 }
 
 // Returns the agent after a force has acted on it for some time.

@@ -8,11 +8,38 @@ import ./geometry { Vector }
 import ./problems { Problem, check_amount, check_point }
 
 // Names each sort of behavior, for reports.
-pub type Need = seek | reach_goal | cruise
+pub type Need = separate | align | cohere | seek | reach_goal | cruise
 
 pub type Behavior<Kind> { internal readonly aim: Aim<Kind>, internal readonly weight: F64 }
 
-internal type Aim<Kind> = seek(Vector) | reach_goal | cruise(F64)
+internal type Aim<Kind> =
+  | separate(F64, List<Kind>?)
+  | align
+  | cohere
+  | seek(Vector)
+  | reach_goal
+  | cruise(F64)
+
+// Moves away from agents that are closer than the distance. They may be of any kind, unless `from`
+// lists some.
+pub fn Behavior.separate<Kind: Key + Copy>(
+  distance: F64,
+  weight: F64 = 2.0,
+  from: [Kind]? = none,
+) -> Behavior<Kind> fails Problem {
+  check_amount("distance", distance)
+  weighted(:separate(distance, from.map(kinds => distinct(kinds))), weight)
+}
+
+// Matches the mean velocity of the nearest agents of its own kind.
+pub fn Behavior.align(weight: F64 = 1.5) -> Behavior<Kind> fails Problem {
+  weighted(:align, weight)
+}
+
+// Moves toward the middle of the nearest agents of its own kind.
+pub fn Behavior.cohere(weight: F64 = 0.3) -> Behavior<Kind> fails Problem {
+  weighted(:cohere, weight)
+}
 
 // Heads for a point that all agents of the kind share, and slows to a stop there.
 pub fn Behavior.seek(point: Vector, weight: F64 = 2.0) -> Behavior<Kind> fails Problem {
@@ -33,11 +60,17 @@ pub fn Behavior.cruise(pace: F64, weight: F64 = 1.0) -> Behavior<Kind> fails Pro
 
 pub fn Behavior.need(self) -> Need {
   match @aim {
+    :separate(_, _) => :separate
+    :align => :align
+    :cohere => :cohere
     :seek(_) => :seek
     :reach_goal => :reach_goal
     :cruise(_) => :cruise
   }
 }
+
+// A kind that was listed twice would have its agents counted twice.
+fn distinct<Kind: Key + Copy>(kinds: [Kind]) -> List<Kind> { Set.of(kinds).keys() }
 
 fn weighted<Kind>(take aim: Aim<Kind>, weight: F64) -> Behavior<Kind> fails Problem {
   check_amount("weight", weight)

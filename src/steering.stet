@@ -3,7 +3,9 @@
 import ./agents { Agent }
 import ./behaviors { Behavior, Need }
 import ./budget { Share, dominant_rank, spend }
+import ./crowd { Crowd }
 import ./geometry { Vector, shorten, zero }
+import ./sight { Neighbor }
 import ./urges { Body }
 
 // How one agent's force was spent in a step.
@@ -21,9 +23,13 @@ pub data Dominant { rank: Size, need: Need }
 pub fn steer<Kind: Key + Copy>(
   agent: Agent<Kind>,
   ranking: [Behavior<Kind>],
+  crowd: Crowd<Kind>,
   seconds: F64,
 ) -> Steering {
-  requests = ranking.map(behavior => request(agent, behavior, seconds))
+  // Aligning and cohering watch the same agents, so they share one search.
+  is_flocking = ranking.any(behavior => behavior.aim is :align | :cohere)
+  flockmates = if is_flocking { crowd.seen_by(agent, [agent.kind], agent.view.range) } else { [] }
+  requests = ranking.map(behavior => request(agent, behavior, crowd, flockmates, seconds))
   spending = spend(requests, agent.max_force)
   dominant =
     dominant_rank(spending.shares).map(rank => Dominant { rank, need: ranking[rank].need() })
@@ -31,7 +37,13 @@ pub fn steer<Kind: Key + Copy>(
 }
 
 // Returns the force that a behavior would use if there were no limit.
-fn request<Kind: Key + Copy>(agent: Agent<Kind>, behavior: Behavior<Kind>, seconds: F64) -> Vector {
+fn request<Kind: Key + Copy>(
+  agent: Agent<Kind>,
+  behavior: Behavior<Kind>,
+  crowd: Crowd<Kind>,
+  flockmates: [Neighbor],
+  seconds: F64,
+) -> Vector {
   strength = behavior.weight * agent.max_force
   if strength == 0.0 or agent.max_speed == 0.0 { return zero }
 
@@ -47,6 +59,10 @@ fn request<Kind: Key + Copy>(agent: Agent<Kind>, behavior: Behavior<Kind>, secon
   }
 
   urge = match behavior.aim {
+    :separate(distance, kinds) =>
+      urges.separate(body, crowd.seen_by(agent, kinds, distance), distance)
+    :align => urges.align(body, flockmates, neighbor => crowd.velocity_of(neighbor))
+    :cohere => urges.cohere(body, flockmates)
     :seek(point) => urges.arrive(body, point)
     :reach_goal => if agent.goal is some(goal) { urges.arrive(body, goal) } else { zero }
     :cruise(pace) => urges.cruise(body, pace)

@@ -1,7 +1,8 @@
 // The change of velocity that each behavior wants. None is more than a few times the speed limit.
 
 import math { tau }
-import ./geometry { Vector, vector, zero }
+import ./geometry { Vector, shorten, vector, zero }
+import ./sight { Neighbor }
 
 // An agent, as one of its behaviors sees it.
 pub data Body {
@@ -13,6 +14,48 @@ pub data Body {
   max_force: F64,
   // The behavior's force for each unit of velocity that it wants to change.
   gain: F64,
+}
+
+// Each neighbor pushes harder the further it is inside the distance.
+pub fn separate(body: Body, neighbors: [Neighbor], distance: F64) -> Vector {
+  var push = zero
+  for neighbor in neighbors {
+    push += away_from(body, neighbor) * closeness(neighbor.offset, distance)
+  }
+
+  shorten(push, 1.0) * body.max_speed
+}
+
+// Falls from 1 for no offset to 0 at the distance.
+fn closeness(offset: Vector, distance: F64) -> F64 {
+  length = offset.length()
+  if length < distance { 1.0 - length / distance } else { 0.0 }
+}
+
+// Two agents on the same spot get opposite directions, or they'd never part.
+fn away_from(body: Body, neighbor: Neighbor) -> Vector {
+  (-neighbor.offset).normalize()
+    else (own_direction(body.id) - own_direction(neighbor.id)).normalize_or_zero()
+}
+
+pub fn align(body: Body, neighbors: [Neighbor], velocity_of: fn(Neighbor) -> Vector) -> Vector {
+  if neighbors.is_empty() { return zero }
+
+  var total = zero
+  for neighbor in neighbors { total += velocity_of(neighbor) }
+  shorten(total / F64(neighbors.size), body.max_speed) - body.velocity
+}
+
+// The pull is full when the neighbors are all on one side, and fades as they surround the agent. So
+// it gathers stragglers without crushing the middle of a flock.
+pub fn cohere(body: Body, neighbors: [Neighbor]) -> Vector {
+  var offsets = zero, distances = 0.0
+  for neighbor in neighbors {
+    offsets += neighbor.offset
+    distances += neighbor.distance_squared.sqrt()
+  }
+
+  if distances > 0.0 { offsets / distances * body.max_speed } else { zero }
 }
 
 pub fn arrive(body: Body, point: Vector) -> Vector {
