@@ -8,7 +8,7 @@ import ./geometry { Vector }
 import ./problems { Problem, check_amount, check_point }
 
 // Names each sort of behavior, for reports.
-pub type Need = separate | align | cohere | seek | reach_goal | cruise
+pub type Need = separate | align | cohere | flee | flee_point | chase | seek | reach_goal | cruise
 
 pub type Behavior<Kind> { internal readonly aim: Aim<Kind>, internal readonly weight: F64 }
 
@@ -16,6 +16,9 @@ internal type Aim<Kind> =
   | separate(F64, List<Kind>?)
   | align
   | cohere
+  | flee(List<Kind>, F64)
+  | flee_point(Vector, F64)
+  | chase(List<Kind>)
   | seek(Vector)
   | reach_goal
   | cruise(F64)
@@ -41,6 +44,30 @@ pub fn Behavior.cohere(weight: F64 = 0.3) -> Behavior<Kind> fails Problem {
   weighted(:cohere, weight)
 }
 
+// Runs from agents of these kinds that are closer than the distance, and harder as they close in.
+pub fn Behavior.flee<Kind: Key + Copy>(
+  kinds: [Kind],
+  distance: F64,
+  weight: F64 = 4.0,
+) -> Behavior<Kind> fails Problem {
+  check_amount("distance", distance)
+  weighted(:flee(distinct(kinds), distance), weight)
+}
+
+// Runs from a point, such as the mouse pointer, whether or not it's in view.
+pub fn Behavior.flee_point(point: Vector, distance: F64, weight: F64 = 4.0) -> Behavior<Kind>
+    fails Problem {
+  check_point("point", point)
+  check_amount("distance", distance)
+  weighted(:flee_point(point, distance), weight)
+}
+
+// Heads off the nearest agent of these kinds.
+pub fn Behavior.chase<Kind: Key + Copy>(kinds: [Kind], weight: F64 = 2.0) -> Behavior<Kind>
+    fails Problem {
+  weighted(:chase(distinct(kinds)), weight)
+}
+
 // Heads for a point that all agents of the kind share, and slows to a stop there.
 pub fn Behavior.seek(point: Vector, weight: F64 = 2.0) -> Behavior<Kind> fails Problem {
   check_point("point", point)
@@ -63,6 +90,9 @@ pub fn Behavior.need(self) -> Need {
     :separate(_, _) => :separate
     :align => :align
     :cohere => :cohere
+    :flee(_, _) => :flee
+    :flee_point(_, _) => :flee_point
+    :chase(_) => :chase
     :seek(_) => :seek
     :reach_goal => :reach_goal
     :cruise(_) => :cruise

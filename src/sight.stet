@@ -131,7 +131,7 @@ fn Search.add(edit self, neighbor: Neighbor) {
   }
 }
 
-pub fn is_farther(a: Neighbor, b: Neighbor) -> Bool {
+fn is_farther(a: Neighbor, b: Neighbor) -> Bool {
   is_nearer(b.distance_squared, b.id, a.distance_squared, a.id)
 }
 

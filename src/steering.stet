@@ -63,6 +63,12 @@ fn request<Kind: Key + Copy>(
       urges.separate(body, crowd.seen_by(agent, kinds, distance), distance)
     :align => urges.align(body, flockmates, neighbor => crowd.velocity_of(neighbor))
     :cohere => urges.cohere(body, flockmates)
+    :flee(kinds, distance) => urges.flee(body, crowd.seen_by(agent, kinds, distance), distance)
+    :flee_point(point, distance) => urges.flee_point(body, point, distance)
+    :chase(kinds) => {
+      prey = crowd.seen_by(agent, kinds, agent.view.range)
+      urges.chase(body, prey, neighbor => crowd.velocity_of(neighbor))
+    }
     :seek(point) => urges.arrive(body, point)
     :reach_goal => if agent.goal is some(goal) { urges.arrive(body, goal) } else { zero }
     :cruise(pace) => urges.cruise(body, pace)

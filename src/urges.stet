@@ -58,6 +58,38 @@ pub fn cohere(body: Body, neighbors: [Neighbor]) -> Vector {
   if distances > 0.0 { offsets / distances * body.max_speed } else { zero }
 }
 
+pub fn flee(body: Body, threats: [Neighbor], distance: F64) -> Vector {
+  nearest = nearest_of(threats) else return zero
+  var away = zero
+  for threat in threats {
+    away += away_from(body, threat) * closeness(threat.offset, distance)
+  }
+
+  // Between threats that balance, the way out is sideways.
+  direction = away.normalize() else away_from(body, nearest).perpendicular()
+  run(body, direction) * closeness(nearest.offset, distance)
+}
+
+pub fn flee_point(body: Body, point: Vector, distance: F64) -> Vector {
+  away = body.position - point
+  run(body, away.normalize() else own_direction(body.id)) * closeness(away, distance)
+}
+
+// Matching the prey's sideways speed keeps it on a constant bearing, which is a collision course.
+// Some speed is always kept for closing in.
+pub fn chase(body: Body, prey: [Neighbor], velocity_of: fn(Neighbor) -> Vector) -> Vector {
+  nearest = nearest_of(prey) else return zero
+  toward = nearest.offset.normalize() else return zero
+  sideways = (toward.cross(velocity_of(nearest)) / body.max_speed).clamp(-0.8, 0.8)
+  run(body, toward.rotate(vector((1.0 - sideways * sideways).sqrt(), sideways)))
+}
+
+fn nearest_of(neighbors: [Neighbor]) -> Neighbor? {
+  neighbors.min_by(neighbor => (neighbor.distance_squared, neighbor.id))
+}
+
+fn run(body: Body, direction: Vector) -> Vector { direction * body.max_speed - body.velocity }
+
 pub fn arrive(body: Body, point: Vector) -> Vector {
   offset = point - body.position
   offset.normalize_or_zero() * approach_speed(body, offset.length()) - body.velocity

@@ -1,0 +1,49 @@
+import flock { Agent, Behavior, Dominant, Vector, View, vector }
+import ./helpers { Kind, film, first_steering, fish, is_near, scene_of }
+
+fn shark(id: Int, x: F64, y: F64, velocity: Vector = vector(0.0, 0.0)) -> Agent<Kind> {
+  Agent { ..fish(id, x, y, velocity), kind: :shark }
+}
+
+test "fear takes over from a goal as a shark closes in" {
+  scene = scene_of([Behavior.flee([Kind.shark], 16.0), Behavior.seek(vector(0.0, 900.0))])
+  (x, force, dominant) = each(
+    (17.0, vector(0.0, 20.0), Dominant { rank: 1, need: :seek }),
+    (15.0, vector(-5.0, 15.0), Dominant { rank: 1, need: :seek }),
+    (4.0, vector(-20.0, 0.0), Dominant { rank: 0, need: :flee }),
+  )
+
+  steering = first_steering([fish(1, 0.0, 0.0), shark(2, x, 0.0)], scene)
+  expect is_near(steering.force, force) and steering.dominant == dominant
+}
+
+test "a shark isn't hidden by nearer fish, but is in a blind spot" {
+  watcher = Agent {
+    ..fish(1, 0.0, 0.0, vector(1.0, 0.0)),
+    view: View { range: 30.0, degrees: 270.0, companions: 1 },
+  }
+
+  scene = scene_of([Behavior.flee([Kind.shark], 16.0)])
+  expect first_steering([watcher, fish(2, 1.0, 0.0), shark(3, 8.0, 0.0)], scene).force.x < 0.0
+  expect first_steering([watcher, shark(3, -8.0, 0.0)], scene).dominant is none
+}
+
+test "a fish midway between two sharks escapes sideways" {
+  agents = [fish(1, 0.0, 0.0), shark(2, 4.0, 0.0), shark(3, -4.0, 0.0)]
+  force = first_steering(agents, scene_of([Behavior.flee([Kind.shark], 16.0)])).force
+  expect is_near(force.abs(), vector(0.0, 20.0))
+}
+
+test "a point scares agents within the distance, even one that's right on it" {
+  scene = scene_of([Behavior.flee_point(vector(0.0, 0.0), 8.0, weight: 1.0)])
+  expect first_steering([fish(1, 0.0, 4.0)], scene).force == vector(0.0, 10.0)
+  expect first_steering([fish(1, 0.0, 8.0)], scene).dominant is none
+  expect first_steering([fish(1, 0.0, 0.0)], scene).force.length().is_near(20.0, 1e-9)
+}
+
+test "a chaser aims ahead of the nearest prey, and catches it" {
+  agents = [fish(1, 0.0, 0.0), shark(2, -25.0, 0.0), shark(3, 20.0, 0.0, vector(0.0, 6.0))]
+  scene = scene_of([Behavior.chase([Kind.shark], weight: 1.0)])
+  expect is_near(first_steering(agents, scene).force, vector(16.0, 12.0))
+  expect film(agents, scene, 4).any(now => is_near(now[0].position, now[2].position, 0.5))
+}
