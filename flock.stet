@@ -8,6 +8,7 @@ import ./src/behaviors
 import ./src/budget
 import ./src/crowd { Crowd }
 import ./src/geometry
+import ./src/obstacles
 import ./src/problems
 import ./src/steering { steer }
 
@@ -15,6 +16,7 @@ pub type Agent<Kind> = agent_rules.Agent<Kind>
 pub type View = agent_rules.View
 pub type Behavior<Kind> = behaviors.Behavior<Kind>
 pub type Need = behaviors.Need
+pub type Obstacle = obstacles.Obstacle
 pub type Steering = steering.Steering
 pub type Dominant = steering.Dominant
 pub type Share = budget.Share
@@ -29,6 +31,7 @@ pub fn vector(x: F64, y: F64) -> Vector { geometry.vector(x, y) }
 pub data Scene<Kind: Key> {
   // Each kind's behaviors, most urgent first. A kind with an empty list just coasts.
   rankings: Map<Kind, List<Behavior<Kind>>>,
+  obstacles: List<Obstacle> = [],
 }
 
 pub data Step<Kind> {
@@ -51,7 +54,8 @@ pub fn step<Kind: Key + Copy>(
 
   seconds = elapsed.float_seconds()
   crowd = Crowd.new(by_id)
-  steered = agents.map(agent => steer(agent, ranking_of(agent, scene), crowd, seconds))
+  steered =
+    agents.map(agent => steer(agent, ranking_of(agent, scene), crowd, scene.obstacles, seconds))
   moved = List.filled_by(agents.size, i => pushed(agents[i], steered[i].force, seconds))
   Step { agents: moved, steering: steered }
 }

@@ -4,15 +4,28 @@
 // agent's force when it wants to change the velocity by the agent's whole speed limit. So weights
 // have no unit, and the defaults suit any scale.
 
-import ./geometry { Vector }
+import ./geometry { Rectangle, Vector }
 import ./problems { Problem, check_amount, check_point }
 
 // Names each sort of behavior, for reports.
-pub type Need = separate | align | cohere | flee | flee_point | chase | seek | reach_goal | cruise
+pub type Need =
+  | avoid_obstacles
+  | stay_within
+  | separate
+  | align
+  | cohere
+  | flee
+  | flee_point
+  | chase
+  | seek
+  | reach_goal
+  | cruise
 
 pub type Behavior<Kind> { internal readonly aim: Aim<Kind>, internal readonly weight: F64 }
 
 internal type Aim<Kind> =
+  | avoid_obstacles(F64)
+  | stay_within(Rectangle)
   | separate(F64, List<Kind>?)
   | align
   | cohere
@@ -22,6 +35,21 @@ internal type Aim<Kind> =
   | seek(Vector)
   | reach_goal
   | cruise(F64)
+
+// Brakes and turns to keep a clearance from the scene's obstacles, whether or not they're in view.
+pub fn Behavior.avoid_obstacles(clearance: F64, weight: F64 = 16.0) -> Behavior<Kind>
+    fails Problem {
+  check_amount("clearance", clearance)
+  weighted(:avoid_obstacles(clearance), weight)
+}
+
+// Turns aside at the edges of the rectangle with these opposite corners, or comes back into it.
+pub fn Behavior.stay_within(corner: Vector, opposite: Vector, weight: F64 = 16.0) -> Behavior<Kind>
+    fails Problem {
+  check_point("corner", corner)
+  check_point("opposite", opposite)
+  weighted(:stay_within(Rectangle.at(corner).including(opposite)), weight)
+}
 
 // Moves away from agents that are closer than the distance. They may be of any kind, unless `from`
 // lists some.
@@ -87,6 +115,8 @@ pub fn Behavior.cruise(pace: F64, weight: F64 = 1.0) -> Behavior<Kind> fails Pro
 
 pub fn Behavior.need(self) -> Need {
   match @aim {
+    :avoid_obstacles(_) => :avoid_obstacles
+    :stay_within(_) => :stay_within
     :separate(_, _) => :separate
     :align => :align
     :cohere => :cohere

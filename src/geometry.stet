@@ -1,4 +1,5 @@
-// Vectors and rectangles in the plane, and the range of numbers that the package works with.
+// Vectors, segments and rectangles in the plane, and the range of numbers that the package works
+// with.
 
 import vectors
 
@@ -27,6 +28,17 @@ pub fn shorten(v: Vector, limit: F64) -> Vector {
   prove unit.x.abs() <= 2.0 and unit.y.abs() <= 2.0
   prove unit.x * unit.x + unit.y * unit.y <= 1.0 + 1e-14
   unit * limit
+}
+
+pub data Segment { start: Vector, end: Vector }
+
+pub fn Segment.at(self, fraction: F64) -> Vector { @start.mix(@end, fraction) }
+
+// How far along the segment, from 0 to 1, it comes nearest to a point.
+pub fn Segment.nearest_fraction(self, point: Vector) -> F64 {
+  along = @end - @start
+  squared = along.length_squared()
+  if squared > 0.0 { ((point - @start).dot(along) / squared).clamp(0.0, 1.0) } else { 0.0 }
 }
 
 pub data Rectangle { low: Vector, high: Vector }

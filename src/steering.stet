@@ -1,10 +1,12 @@
 // Works out the force on one agent, from its ranked behaviors.
 
 import ./agents { Agent }
+import ./avoidance
 import ./behaviors { Behavior, Need }
 import ./budget { Share, dominant_rank, spend }
 import ./crowd { Crowd }
 import ./geometry { Vector, shorten, zero }
+import ./obstacles { Obstacle }
 import ./sight { Neighbor }
 import ./urges { Body }
 
@@ -24,12 +26,14 @@ pub fn steer<Kind: Key + Copy>(
   agent: Agent<Kind>,
   ranking: [Behavior<Kind>],
   crowd: Crowd<Kind>,
+  obstacles: [Obstacle],
   seconds: F64,
 ) -> Steering {
   // Aligning and cohering watch the same agents, so they share one search.
   is_flocking = ranking.any(behavior => behavior.aim is :align | :cohere)
   flockmates = if is_flocking { crowd.seen_by(agent, [agent.kind], agent.view.range) } else { [] }
-  requests = ranking.map(behavior => request(agent, behavior, crowd, flockmates, seconds))
+  requests =
+    ranking.map(behavior => request(agent, behavior, crowd, flockmates, obstacles, seconds))
   spending = spend(requests, agent.max_force)
   dominant =
     dominant_rank(spending.shares).map(rank => Dominant { rank, need: ranking[rank].need() })
@@ -42,10 +46,10 @@ fn request<Kind: Key + Copy>(
   behavior: Behavior<Kind>,
   crowd: Crowd<Kind>,
   flockmates: [Neighbor],
+  obstacles: [Obstacle],
   seconds: F64,
 ) -> Vector {
-  strength = behavior.weight * agent.max_force
-  if strength == 0.0 or agent.max_speed == 0.0 { return zero }
+  if agent.max_speed == 0.0 { return zero }
 
   body = Body {
     id: agent.id,
@@ -53,12 +57,16 @@ fn request<Kind: Key + Copy>(
     velocity: shorten(agent.velocity, agent.max_speed),
     max_speed: agent.max_speed,
     max_force: agent.max_force,
-    // A higher gain would overshoot the wanted velocity within the step. A step of no time counts
-    // as a microsecond here, to keep the gain finite.
-    gain: min(strength / agent.max_speed, 1.0 / max(seconds, 1e-6)),
+    // Force that a behavior gains is also lost to any lower one that opposes it, so it counts
+    // twice, and a higher gain would make the agent shiver from step to step. A step of no time
+    // counts as a microsecond here, to keep the gain finite.
+    gain: min(behavior.weight * agent.max_force / agent.max_speed, 0.5 / max(seconds, 1e-6)),
   }
 
+  if body.gain == 0.0 { return zero }
   urge = match behavior.aim {
+    :avoid_obstacles(clearance) => avoidance.avoid_obstacles(body, obstacles, clearance)
+    :stay_within(area) => avoidance.stay_within(body, area)
     :separate(distance, kinds) =>
       urges.separate(body, crowd.seen_by(agent, kinds, distance), distance)
     :align => urges.align(body, flockmates, neighbor => crowd.velocity_of(neighbor))

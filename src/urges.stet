@@ -97,8 +97,14 @@ pub fn arrive(body: Body, point: Vector) -> Vector {
 
 // The fastest that a body should go if it's to stop at the given distance. The first limit lets it
 // brake on half of its force. The second damps the last stretch just enough not to overshoot.
-fn approach_speed(body: Body, distance: F64) -> F64 {
+pub fn approach_speed(body: Body, distance: F64) -> F64 {
   min(body.max_speed, min((body.max_force * distance).sqrt(), body.gain * distance / 4.0))
+}
+
+// The distance at which `approach_speed` falls to the body's present speed.
+pub fn braking_distance(body: Body) -> F64 {
+  speed = body.velocity.length()
+  max(speed * speed / body.max_force, 4.0 * speed / body.gain)
 }
 
 pub fn cruise(body: Body, pace: F64) -> Vector {
@@ -108,7 +114,7 @@ pub fn cruise(body: Body, pace: F64) -> Vector {
 
 // A direction for when nothing else picks one. Multiplying by the golden ratio spreads consecutive
 // ids evenly around the circle.
-fn own_direction(id: Int) -> Vector {
+pub fn own_direction(id: Int) -> Vector {
   turn = F64((u64.wrap(id) *% 0x9e37_79b9_7f4a_7c15) >> 11) / F64(1 << 53)
   vector((turn * tau).cos(), (turn * tau).sin())
 }

@@ -1,4 +1,4 @@
-import flock { Agent, Behavior, Scene, Steering, Vector, View, vector }
+import flock { Agent, Behavior, Obstacle, Scene, Steering, Vector, View, vector }
 
 pub type Kind = fish | shark | crab
 
@@ -17,8 +17,11 @@ pub fn fish(id: Int, x: F64, y: F64, velocity: Vector = vector(0.0, 0.0)) -> Age
 }
 
 // A scene in which the fish have the given ranking, and the other kinds coast.
-pub fn scene_of(ranking: [Behavior<Kind>]) -> Scene<Kind> {
-  Scene { rankings: Map.of_pairs([(Kind.fish, copy ranking), (:shark, []), (:crab, [])]) }
+pub fn scene_of(ranking: [Behavior<Kind>], obstacles: [Obstacle] = []) -> Scene<Kind> {
+  Scene {
+    rankings: Map.of_pairs([(Kind.fish, copy ranking), (:shark, []), (:crab, [])]),
+    obstacles,
+  }
 }
 
 // How the first of the agents is steered in one short step.

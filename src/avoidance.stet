@@ -1,0 +1,63 @@
+// The urges that keep an agent off obstacles and inside an area. Each surface sets a limit on how
+// fast the agent may approach it, and the agent wants to shed any speed above that.
+
+import ./geometry { Rectangle, Vector, shorten, vector, zero }
+import ./obstacles { Obstacle }
+import ./urges { Body, approach_speed, braking_distance, own_direction }
+
+pub fn avoid_obstacles(body: Body, obstacles: [Obstacle], clearance: F64) -> Vector {
+  heading = body.velocity.normalize_or_zero()
+  reach = clearance + braking_distance(body)
+  var push = zero, free_run = F64.infinity()
+  for obstacle in obstacles {
+    limit = reach + obstacle.radius
+    if obstacle.spine_bounds.gap_squared(Rectangle.at(body.position)) > limit * limit { continue }
+
+    offset = body.position - obstacle.spine.at(obstacle.spine.nearest_fraction(body.position))
+    outward = offset.normalize() else own_direction(body.id)
+    gap = offset.length() - obstacle.radius
+    push += push_from_surface(body, outward, gap - clearance)
+    closing = -heading.dot(outward)
+    if closing > 0.0 {
+      free_run = min(free_run, max(gap - clearance / 2.0, 0.0) / closing)
+    }
+  }
+
+  // In a narrow corner the walls' pushes nearly cancel, so the body also has to be able to stop
+  // before whatever is straight ahead.
+  excess = max(body.velocity.length() - approach_speed(body, free_run), 0.0)
+  with_swerve(body, push) - heading * excess
+}
+
+pub fn stay_within(body: Body, area: Rectangle) -> Vector {
+  (above_low, below_high) = (body.position - area.low, area.high - body.position)
+  push = push_from_surface(body, vector(1.0, 0.0), above_low.x)
+    + push_from_surface(body, vector(0.0, 1.0), above_low.y)
+    + push_from_surface(body, vector(-1.0, 0.0), below_high.x)
+    + push_from_surface(body, vector(0.0, -1.0), below_high.y)
+
+  with_swerve(body, push)
+}
+
+// A negative gap means that the body is past the surface, and then it has to be moving back out.
+// That's stiffer than the approach, so that lower ranks can't press it far in.
+fn push_from_surface(body: Body, outward: Vector, gap: F64) -> Vector {
+  allowed = if gap >= 0.0 {
+    approach_speed(body, gap)
+  } else {
+    max(body.gain * gap, -body.max_speed)
+  }
+
+  outward * max(-body.velocity.dot(outward) - allowed, 0.0)
+}
+
+// Adds a turn to the braking, so that a body goes around what's dead ahead instead of stopping. The
+// turn is square to the total push, since turns from each wall of a corner could cancel the
+// braking. It fades with the speed, so a body that's held against a surface comes to rest.
+fn with_swerve(body: Body, push: Vector) -> Vector {
+  outward = push.normalize() else return zero
+  braking = shorten(push, 2.0 * body.max_speed)
+  turn = min(braking.length(), max(-body.velocity.dot(outward), 0.0)) / 2.0
+  side = outward.perpendicular()
+  if body.velocity.dot(side) >= 0.0 { braking + side * turn } else { braking - side * turn }
+}

@@ -1,0 +1,62 @@
+import flock { Agent, Behavior, Obstacle, Vector, vector }
+import random
+import ./helpers { Kind, after, film, first_steering, fish, is_near, scene_of }
+
+test "an agent goes around a rock that's dead ahead, and reaches its goal" {
+  goal = vector(60.0, 0.0)
+  rock = Obstacle.circle(vector(30.0, 0.0), 8.0)
+  scene = scene_of([Behavior.avoid_obstacles(1.0), Behavior.seek(goal)], [rock])
+  frames = film([fish(1, 0.0, each(0.0, 0.1, -3.0))], scene, 25)
+  expect frames.all(now => not is_near(now[0].position, vector(30.0, 0.0), 8.5))
+  expect is_near(frames[frames.size - 1][0].position, goal, 0.1)
+}
+
+test "moving along a wall or away from it costs no force" {
+  wall = Obstacle.wall(vector(-50.0, 0.0), vector(50.0, 0.0), thickness: 2.0)
+  scene = scene_of([Behavior.avoid_obstacles(1.0)], [wall])
+  agent = fish(1, 0.0, 2.5, each(vector(10.0, 0.0), vector(0.0, 10.0)))
+  expect first_steering([agent], scene).dominant is none
+}
+
+test "an agent whose goal is behind a wall comes to rest at the clearance" {
+  wall = Obstacle.wall(vector(-90.0, 0.0), vector(90.0, 0.0), thickness: 2.0)
+  scene = scene_of([Behavior.avoid_obstacles(1.0), Behavior.seek(vector(0.0, -9.0))], [wall])
+  agent = after([fish(1, 0.0, 20.0)], scene, 30)[0]
+  expect is_near(agent.position, vector(0.0, 2.0), 0.2) and agent.velocity.length() < 0.01
+}
+
+test "an agent that starts in the very middle of a rock gets out" {
+  scene = scene_of([Behavior.avoid_obstacles(1.0)], [Obstacle.circle(vector(0.0, 0.0), 8.0)])
+  expect after([fish(1, 0.0, 0.0)], scene, 4)[0].position.length() > 8.0
+}
+
+test "a lower-ranked goal can't drag an agent out of a pen, even at a sharp corner" (seed: u32) {
+  var rng = random.new(seed)
+  corners = [vector(-20.0, -12.0), vector(40.0, 0.0), vector(-20.0, 12.0)]
+  walls = List.filled_by(3, i => Obstacle.wall(corners[i], corners[(i + 1) % 3]))
+  lure = vector(rng.normal(), rng.normal()) * 200.0
+  scene = scene_of([Behavior.avoid_obstacles(1.0), Behavior.seek(lure, weight: 50.0)], walls)
+  for now in film([fish(1, 0.0, 0.0, vector(rng.normal(), rng.normal()) * 9.0)], scene, 8) {
+    for i, corner in corners {
+      expect (corners[(i + 1) % 3] - corner).cross(now[0].position - corner) > 0.0
+    }
+  }
+}
+
+test "cruising agents stay in their area, and don't stall at its edges or corners" {
+  area = Behavior<Kind>.stay_within(vector(20.0, -20.0), vector(-20.0, 20.0))
+  velocity = each(vector(10.0, 0.0), vector(7.0, 7.0), vector(-3.0, 9.0), vector(1.0, -9.0))
+  frames = film([fish(1, 0.0, 0.0, velocity)], scene_of([area, Behavior.cruise(1.0)]), 30)
+  expect frames.all(now => now[0].position.max_abs_component() < 20.5)
+  expect frames.count(now => now[0].velocity.length() < 3.0) < frames.size / 5
+}
+
+test "an agent outside its area comes back" {
+  area = Behavior<Kind>.stay_within(vector(-20.0, -20.0), vector(20.0, 20.0))
+  expect after([fish(1, 70.0, -50.0)], scene_of([area]), 10)[0].position.max_abs_component() < 20.5
+}
+
+test "an obstacle's bad argument is refused" {
+  expect Obstacle.circle(vector(0.0, 0.0), -1.0) fails :bad_argument("radius")
+  expect Obstacle.wall(vector(0.0, 0.0), vector(F64.infinity(), 0.0)) fails :bad_argument("end")
+}
