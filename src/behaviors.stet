@@ -5,6 +5,7 @@
 // have no unit, and the defaults suit any scale.
 
 import ./geometry { Rectangle, Vector }
+import ./paths { Route }
 import ./problems { Problem, check_amount, check_point }
 
 // Names each sort of behavior, for reports.
@@ -17,6 +18,7 @@ pub type Need =
   | flee
   | flee_point
   | chase
+  | follow_path
   | seek
   | reach_goal
   | cruise
@@ -32,6 +34,7 @@ internal type Aim<Kind> =
   | flee(List<Kind>, F64)
   | flee_point(Vector, F64)
   | chase(List<Kind>)
+  | follow_path(Route)
   | seek(Vector)
   | reach_goal
   | cruise(F64)
@@ -96,6 +99,17 @@ pub fn Behavior.chase<Kind: Key + Copy>(kinds: [Kind], weight: F64 = 2.0) -> Beh
   weighted(:chase(distinct(kinds)), weight)
 }
 
+// Joins the path through these points at its nearest place, and follows it anywhere within its
+// width. It stops at the end, unless the path is a loop, which leads back to its first point.
+pub fn Behavior.follow_path(
+  points: [Vector],
+  width: F64,
+  is_loop: Bool = false,
+  weight: F64 = 2.0,
+) -> Behavior<Kind> fails Problem {
+  weighted(:follow_path(Route.new(points, width, is_loop)), weight)
+}
+
 // Heads for a point that all agents of the kind share, and slows to a stop there.
 pub fn Behavior.seek(point: Vector, weight: F64 = 2.0) -> Behavior<Kind> fails Problem {
   check_point("point", point)
@@ -123,6 +137,7 @@ pub fn Behavior.need(self) -> Need {
     :flee(_, _) => :flee
     :flee_point(_, _) => :flee_point
     :chase(_) => :chase
+    :follow_path(_) => :follow_path
     :seek(_) => :seek
     :reach_goal => :reach_goal
     :cruise(_) => :cruise

@@ -5,6 +5,8 @@ import ./geometry { Vector, max_magnitude }
 pub type Problem =
   // Holds the name of an argument that's outside its range.
   | bad_argument(Text)
+  // A path has fewer than two different points.
+  | path_too_short
   // Holds an agent's id, and the name of its field that's outside its range.
   | bad_agent(Int, Text)
   // Two agents have this id.
@@ -16,6 +18,7 @@ pub Problem is Shown {
   fn text(self) -> Text {
     match self {
       :bad_argument(name) => "{name} is out of range"
+      :path_too_short => "a path needs two different points"
       :bad_agent(id, field) => "agent {id}'s {field} is out of range"
       :duplicate_id(id) => "two agents have the id {id}"
       :no_ranking(id) => "the scene has no ranking for agent {id}'s kind"

@@ -77,6 +77,7 @@ fn request<Kind: Key + Copy>(
       prey = crowd.seen_by(agent, kinds, agent.view.range)
       urges.chase(body, prey, neighbor => crowd.velocity_of(neighbor))
     }
+    :follow_path(route) => route.follow(body)
     :seek(point) => urges.arrive(body, point)
     :reach_goal => if agent.goal is some(goal) { urges.arrive(body, goal) } else { zero }
     :cruise(pace) => urges.cruise(body, pace)

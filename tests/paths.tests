@@ -1,0 +1,73 @@
+import flock { Agent, Behavior, Vector, vector }
+import random
+import ./helpers { Kind, after, film, fish, is_near, scene_of }
+
+fn points(pairs: [(Int, Int)]) -> List<Vector> { pairs.map(((x, y)) => vector(F64(x), F64(y))) }
+
+// Whether the first agent comes near each of the points, in their order.
+fn visits(frames: [List<Agent<Kind>>], stops: [Vector], tolerance: F64) -> Bool {
+  var reached = 0
+  for now in frames {
+    if reached < stops.size and is_near(now[0].position, stops[reached], tolerance) { reached += 1 }
+  }
+
+  reached == stops.size
+}
+
+test "an agent joins a path, takes its corners in order and stops at its end" {
+  route = points([(0, 0), (40, 0), (40, 0), (40, 40), (0, 30)])
+  scene = scene_of([Behavior.follow_path(route, width: each(0.0, 2.0))])
+  frames = film([fish(1, -10.0, -10.0)], scene, 30)
+  last = frames[frames.size - 1][0]
+  expect visits(frames, route[1..], 5.0)
+  expect is_near(last.position, vector(0.0, 30.0), 1.1) and last.velocity.length() < 0.01
+}
+
+test "agents keep their lanes within the path's width" {
+  scene = scene_of([Behavior.follow_path(points([(0, 0), (500, 0)]), width: 8.0)])
+  agents = after([fish(1, 1.0, 3.0), fish(2, 1.0, -2.0), fish(3, 1.0, 15.0)], scene, 10)
+  expect agents.all(agent => agent.position.x > 80.0)
+  expect agents[0].position.y.is_near(3.0, 1e-9) and agents[1].position.y.is_near(-2.0, 1e-9)
+  expect agents[2].position.y.is_near(4.0, 0.5)
+}
+
+test "an agent goes straight on where a loop crosses itself, lap after lap" {
+  eight = points([(-30, -30), (30, 30), (30, -30), (-30, 30)])
+  scene = scene_of([Behavior.follow_path(eight, width: 4.0, is_loop: true)])
+  expect visits(film([fish(1, -30.0, -28.0)], scene, 65), eight + eight + eight[..1], 7.0)
+}
+
+test "a loop of two points is a patrol, there and back" {
+  ends = points([(0, 0), (50, 0)])
+  scene = scene_of([Behavior.follow_path(ends, width: each(0.0, 4.0), is_loop: true)])
+  expect visits(film([fish(1, 0.0, 0.0)], scene, 30), ends + ends + ends[..1], 5.0)
+}
+
+test "a path needs two different points" {
+  route = points([(1, 1), (1, 1)])
+  count = each(0, 1, 2)
+  expect Behavior<Kind>.follow_path(route[..count], 1.0, each(true, false)) fails :path_too_short
+}
+
+test "an agent reaches the end of any path that keeps heading east" (seed: u32) {
+  var rng = random.new(seed), route = points([(0, 0)])
+  for _ in 0..1 + rng.below(6) {
+    route.push(route[route.size - 1] + vector(rng.float() * 20.0, rng.float() * 60.0 - 30.0))
+  }
+
+  width = each(0.0, 3.0, 20.0)
+  start = fish(1, rng.normal() * 20.0, rng.normal() * 20.0)
+  last = after([start], scene_of([Behavior.follow_path(route, width)]), 60)[0]
+  expect is_near(last.position, route[route.size - 1], width / 2.0 + 0.1)
+  expect last.velocity.length() < 0.01
+}
+
+test "an agent keeps going around any loop" (seed: u32) {
+  var rng = random.new(seed)
+  route = List.filled_by(2 + rng.below(5), _ => vector(rng.normal(), rng.normal()) * 40.0)
+  scene = scene_of([Behavior.follow_path(route, each(0.0, 3.0, 20.0), is_loop: true)])
+  frames = film([fish(1, 0.0, 0.0)], scene, 40)
+  span = (route[0] - route[1]).length()
+  last = frames[frames.size - 1][0].position
+  expect frames.last_items(200).any(now => not is_near(now[0].position, last, min(span / 8.0, 5.0)))
+}
