@@ -8,8 +8,9 @@ import ./src/behaviors
 import ./src/budget
 import ./src/crowd { Crowd }
 import ./src/geometry
+import ./src/groups { find_groups }
 import ./src/obstacles
-import ./src/problems
+import ./src/problems { check_amount }
 import ./src/steering { steer }
 
 pub type Agent<Kind> = agent_rules.Agent<Kind>
@@ -20,6 +21,7 @@ pub type Obstacle = obstacles.Obstacle
 pub type Steering = steering.Steering
 pub type Dominant = steering.Dominant
 pub type Share = budget.Share
+pub type Group = groups.Group
 pub type Problem = problems.Problem
 
 // This is std's `vectors.Vec2<F64>`, so it has `+`, `-`, `*`, `length` and the rest.
@@ -32,6 +34,8 @@ pub data Scene<Kind: Key> {
   // Each kind's behaviors, most urgent first. A kind with an empty list just coasts.
   rankings: Map<Kind, List<Behavior<Kind>>>,
   obstacles: List<Obstacle> = [],
+  // Two agents of one kind are in the same group if they're this close.
+  join_distance: F64,
 }
 
 pub data Step<Kind> {
@@ -39,6 +43,8 @@ pub data Step<Kind> {
   agents: List<Agent<Kind>>,
   // How each of those agents was steered.
   steering: List<Steering>,
+  // The groups at the new positions, in the order of their lowest members' ids.
+  groups: List<Group>,
 }
 
 // Moves every agent on by the elapsed time. They all react to where the others were before the
@@ -49,6 +55,7 @@ pub fn step<Kind: Key + Copy>(
   elapsed: Duration,
 ) -> Step<Kind> fails Problem {
   if elapsed < 0s { fail :bad_argument("elapsed") }
+  check_amount("join_distance", scene.join_distance)
   by_id = in_id_order(agents)
   check_agents(by_id, scene)
 
@@ -57,7 +64,11 @@ pub fn step<Kind: Key + Copy>(
   steered =
     agents.map(agent => steer(agent, ranking_of(agent, scene), crowd, scene.obstacles, seconds))
   moved = List.filled_by(agents.size, i => pushed(agents[i], steered[i].force, seconds))
-  Step { agents: moved, steering: steered }
+  Step {
+    agents: moved,
+    steering: steered,
+    groups: find_groups(in_id_order(moved), scene.join_distance),
+  }
 }
 
 fn check_agents<Kind: Key>(by_id: [Agent<Kind>], scene: Scene<Kind>) fails Problem {

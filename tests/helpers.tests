@@ -21,6 +21,7 @@ pub fn scene_of(ranking: [Behavior<Kind>], obstacles: [Obstacle] = []) -> Scene<
   Scene {
     rankings: Map.of_pairs([(Kind.fish, copy ranking), (:shark, []), (:crab, [])]),
     obstacles,
+    join_distance: 5.0,
   }
 }
 
