@@ -8,7 +8,8 @@ import ./src/behaviors
 import ./src/budget
 import ./src/crowd { Crowd }
 import ./src/geometry
-import ./src/groups { find_groups }
+import ./src/groups { enrolled, find_groups }
+import ./src/lineage
 import ./src/obstacles
 import ./src/problems { check_amount }
 import ./src/steering { steer }
@@ -22,6 +23,8 @@ pub type Steering = steering.Steering
 pub type Dominant = steering.Dominant
 pub type Share = budget.Share
 pub type Group = groups.Group
+pub type Formed = lineage.Formed
+pub type Split = lineage.Split
 pub type Problem = problems.Problem
 
 // This is std's `vectors.Vec2<F64>`, so it has `+`, `-`, `*`, `length` and the rest.
@@ -39,12 +42,15 @@ pub data Scene<Kind: Key> {
 }
 
 pub data Step<Kind> {
-  // The agents with their new positions and velocities, in the order that they were given.
+  // The agents with their new positions, velocities and groups, in the order that they were given.
   agents: List<Agent<Kind>>,
   // How each of those agents was steered.
   steering: List<Steering>,
   // The groups at the new positions, in the order of their lowest members' ids.
   groups: List<Group>,
+  // How those differ from the groups that the agents came in with.
+  formed: List<Formed>,
+  splits: List<Split>,
 }
 
 // Moves every agent on by the elapsed time. They all react to where the others were before the
@@ -64,10 +70,13 @@ pub fn step<Kind: Key + Copy>(
   steered =
     agents.map(agent => steer(agent, ranking_of(agent, scene), crowd, scene.obstacles, seconds))
   moved = List.filled_by(agents.size, i => pushed(agents[i], steered[i].force, seconds))
+  grouping = find_groups(in_id_order(moved), scene.join_distance)
   Step {
-    agents: moved,
+    agents: enrolled(moved, grouping.groups),
     steering: steered,
-    groups: find_groups(in_id_order(moved), scene.join_distance),
+    groups: take grouping.groups,
+    formed: take grouping.formed,
+    splits: take grouping.splits,
   }
 }
 

@@ -17,6 +17,9 @@ pub data Agent<Kind> {
   view: View,
   // Where `Behavior.reach_goal` takes this agent.
   goal: Vector? = none,
+  // The id of its group, which each step fills in. Pass it back, so that the next step can tell
+  // what changed.
+  group: Int? = none,
 }
 
 // What an agent can see of the others.

@@ -2,30 +2,48 @@
 
 import graph { UnionFind }
 import ./agents { Agent, entries_by_kind }
+import ./lineage { Formed, Lineage, Split, trace_lineage }
 import ./links { link_within }
 
 // Agents of one kind that are linked by a chain of short gaps.
 pub data Group {
+  // This stays with the bulk of the group from step to step.
+  id: Int,
   // The agents' ids, in ascending order.
   members: List<Int>,
 }
 
-// Returns the groups in the order of their lowest ids.
-pub fn find_groups<Kind: Key + Copy>(by_id: [Agent<Kind>], join_distance: F64) -> List<Group> {
+pub data Grouping {
+  // These are in the order of their lowest members' ids.
+  groups: List<Group>,
+  formed: List<Formed>,
+  splits: List<Split>,
+}
+
+pub fn find_groups<Kind: Key + Copy>(by_id: [Agent<Kind>], join_distance: F64) -> Grouping {
   var sets = UnionFind.new()
   for _, entries in entries_by_kind(by_id) { link_within(entries, join_distance, edit sets) }
 
-  var groups = List<Group>()
-  for slot, place in places_of(sets, by_id.size) {
-    if place == groups.size { groups.push(Group { members: [] }) }
-    groups[place].members.push(by_id[slot].id)
-  }
-
-  groups
+  (places, count) = places_of(sets, by_id.size)
+  Lineage { ids, formed, splits } = trace_lineage(places, by_id.map(agent => agent.group), count)
+  var groups = ids.map(id => Group { id, members: [] })
+  for slot, agent in by_id { groups[places[slot]].members.push(agent.id) }
+  Grouping { groups, formed, splits }
 }
 
-// Numbers the sets in the order that they first appear, and returns each slot's number.
-fn places_of(sets: UnionFind, count: Size) -> List<Size> {
+// Returns the agents with each one's `group` set to the group that lists it.
+pub fn enrolled<Kind: Copy>(agents: [Agent<Kind>], groups: [Group]) -> List<Agent<Kind>> {
+  var group_of = Map<Int, Int>()
+  for group in groups {
+    for member in group.members { group_of[member] = group.id }
+  }
+
+  agents.map(agent => Agent { ..agent, group: group_of.get(agent.id) })
+}
+
+// Numbers the sets in the order that they first appear, and returns each slot's number and the
+// count.
+fn places_of(sets: UnionFind, count: Size) -> (List<Size>, Size) {
   var places = List<Size>(), next = 0
   for slot, root in sets.labels(count) {
     // A set's root is its lowest slot.
@@ -33,5 +51,5 @@ fn places_of(sets: UnionFind, count: Size) -> List<Size> {
     if root == slot { next += 1 }
   }
 
-  places
+  (places, next)
 }

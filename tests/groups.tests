@@ -1,4 +1,4 @@
-import flock { Agent, Scene, vector }
+import flock { Agent, Formed, Scene, Split, Step, vector }
 import random
 import ./helpers { Kind, fish, scene_of }
 
@@ -45,7 +45,11 @@ fn scattered(edit rng: random.Rng) -> List<Agent<Kind>> {
   (side, kinds) = (1 + rng.below(60), 1 + rng.below(3))
   var agents = List.filled_by(rng.below(150), i => {
     agent = fish(i * 3 - 40, F64(rng.below(side)), F64(rng.below(side)))
-    Agent { ..agent, kind: Kind.all[rng.below(kinds)] }
+    Agent {
+      ..agent,
+      kind: Kind.all[rng.below(kinds)],
+      group: rng.choice([none, some(0), 1, 3, -7]) else none,
+    }
   })
 
   rng.shuffle(edit agents)
@@ -57,4 +61,61 @@ test "the groups are those that comparing every two agents gives" (seed: u32) {
   agents = scattered(edit rng)
   scene = Scene { ..scene_of([]), join_distance: F64(rng.below(8)) }
   expect members(agents, scene) == plain_members(agents, scene)
+}
+
+// Takes a step with fish at rest on a line, each given as its position and its old group.
+fn regroup(fishes: [(F64, Int?)], scene: Scene<Kind> = scene_of([])) -> Step<Kind> {
+  agents =
+    List.filled_by(fishes.size, id => Agent { ..fish(id, fishes[id].0, 0.0), group: fishes[id].1 })
+  flock.step(agents, scene, 1s)
+}
+
+fn group_ids(step: Step<Kind>) -> List<Int?> { step.agents.map(agent => agent.group) }
+
+test "new agents form groups, and then nothing changes while they stay put" {
+  first = regroup([(0.0, none), (50.0, none), (1.0, none)])
+  expect first.formed == [Formed { group: 0, from: [] }, Formed { group: 1, from: [] }]
+  second = flock.step(first.agents, scene_of([]), 1s)
+  expect second.groups == first.groups and second.formed.is_empty() and second.splits.is_empty()
+}
+
+test "when groups merge, the largest one's id survives" {
+  step = regroup([(0.0, 4), (1.0, 8), (2.0, 8), (3.0, none)])
+  expect group_ids(step) == [8, 8, 8, 8]
+  expect step.formed == [Formed { group: 8, from: [4, 8] }] and step.splits.is_empty()
+}
+
+test "when a group splits, its largest part keeps the id, or else the one with the lowest member" {
+  step = regroup([(0.0, 0), (50.0, 0), (51.0, 0), (90.0, 0), (91.0, 0)])
+  expect group_ids(step) == [1, 0, 0, 2, 2]
+  expect step.splits == [Split { group: 0, into: [0, 1, 2] }] and step.formed.is_empty()
+}
+
+test "an agent that changes groups splits one and forms another" {
+  step = regroup([(0.0, 1), (1.0, 1), (50.0, 1), (51.0, 2), (52.0, 2)])
+  expect step.splits == [Split { group: 1, into: [1, 2] }]
+  expect step.formed == [Formed { group: 2, from: [1, 2] }]
+}
+
+test "every change of company is reported, and nothing else is" (seed: u32) {
+  var rng = random.new(seed)
+  before = scattered(edit rng)
+  step = flock.step(before, scene_of([]), 1s)
+  pairs = List.filled_by(before.size, i => (before[i].group, step.agents[i].group))
+  var formed = List<Formed>(), splits = List<Split>()
+  for group in step.groups {
+    expect group.members
+      == step.agents.filter(agent => agent.group == group.id).map(agent => agent.id).sorted()
+    sources = Set.of(pairs.filter(pair => pair.1 == group.id).map(pair => pair.0)).keys()
+    from = sources.filter_map(source => source).sorted()
+    if not (sources.size == 1 and from.size == 1) { formed.push(Formed { group: group.id, from }) }
+    expect from.has(group.id) or before.all(agent => agent.group != group.id)
+  }
+
+  for group in Set.of(before.filter_map(agent => agent.group)).keys().sorted() {
+    into = Set.of(pairs.filter(pair => pair.0 == group).filter_map(pair => pair.1)).keys().sorted()
+    if into.size > 1 { splits.push(Split { group, into }) }
+  }
+
+  expect step.formed == formed and step.splits == splits
 }

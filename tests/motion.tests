@@ -3,13 +3,13 @@ import ./helpers { Kind, after, film, first_steering, fish, is_near, scene_of }
 
 test "an agent with no behaviors coasts, and nothing dominates it" {
   step = flock.step([fish(1, 1.0, 2.0, vector(4.0, -2.0))], scene_of([]), 500ms)
-  expect step.agents == [fish(1, 3.0, 1.0, vector(4.0, -2.0))]
+  expect step.agents == [Agent { ..fish(1, 3.0, 1.0, vector(4.0, -2.0)), group: 0 }]
   expect step.steering[0].dominant is none
 }
 
 test "an agent that comes in too fast is slowed to its limit at once" {
   step = flock.step([fish(1, 0.0, 0.0, vector(0.0, 500.0))], scene_of([]), 1s)
-  expect step.agents == [fish(1, 0.0, 10.0, vector(0.0, 10.0))]
+  expect step.agents == [Agent { ..fish(1, 0.0, 10.0, vector(0.0, 10.0)), group: 0 }]
 }
 
 test "the ranking decides which of two needs gets the force" {
@@ -35,7 +35,7 @@ test "cruising agents reach their pace, and those at rest set off in different d
 }
 
 test "a step of no time moves nothing" {
-  agents = [fish(1, 1.0, 2.0, vector(3.0, 4.0))]
+  agents = [Agent { ..fish(1, 1.0, 2.0, vector(3.0, 4.0)), group: 0 }]
   expect flock.step(agents, scene_of([Behavior.cruise(1.0)]), 0s).agents == agents
 }
 
