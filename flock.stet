@@ -39,6 +39,10 @@ pub data Scene<Kind: Key> {
   obstacles: List<Obstacle> = [],
   // Two agents of one kind are in the same group if they're this close.
   join_distance: F64,
+  // Two that were in one group stay so until they're further apart than this. It's the join
+  // distance by default. A longer one keeps an agent on the fringe from leaving and rejoining at
+  // every step.
+  split_distance: F64? = none,
 }
 
 pub data Step<Kind> {
@@ -62,6 +66,9 @@ pub fn step<Kind: Key + Copy>(
 ) -> Step<Kind> fails Problem {
   if elapsed < 0s { fail :bad_argument("elapsed") }
   check_amount("join_distance", scene.join_distance)
+  split_distance = scene.split_distance else scene.join_distance
+  check_amount("split_distance", split_distance)
+  if split_distance < scene.join_distance { fail :bad_argument("split_distance") }
   by_id = in_id_order(agents)
   check_agents(by_id, scene)
 
@@ -70,7 +77,7 @@ pub fn step<Kind: Key + Copy>(
   steered =
     agents.map(agent => steer(agent, ranking_of(agent, scene), crowd, scene.obstacles, seconds))
   moved = List.filled_by(agents.size, i => pushed(agents[i], steered[i].force, seconds))
-  grouping = find_groups(in_id_order(moved), scene.join_distance)
+  grouping = find_groups(in_id_order(moved), scene.join_distance, split_distance)
   Step {
     agents: enrolled(moved, grouping.groups),
     steering: steered,

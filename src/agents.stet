@@ -50,11 +50,12 @@ pub fn in_id_order<Kind: Copy>(agents: [Agent<Kind>]) -> List<Agent<Kind>> {
   sorted
 }
 
+internal fn Agent.entry(self, slot: Size) -> Entry { Entry { position: @position, id: @id, slot } }
+
 pub fn entries_by_kind<Kind: Key + Copy>(by_id: [Agent<Kind>]) -> Map<Kind, List<Entry>> {
   var entries = Map<Kind, List<Entry>>()
   for slot, agent in by_id {
-    entries.get_or_insert(agent.kind, [])
-      .push(Entry { position: agent.position, id: agent.id, slot })
+    entries.get_or_insert(agent.kind, []).push(agent.entry(slot))
   }
 
   entries

@@ -4,6 +4,7 @@ import graph { UnionFind }
 import ./agents { Agent, entries_by_kind }
 import ./lineage { Formed, Lineage, Split, trace_lineage }
 import ./links { link_within }
+import ./tree { Entry }
 
 // Agents of one kind that are linked by a chain of short gaps.
 pub data Group {
@@ -20,15 +21,40 @@ pub data Grouping {
   splits: List<Split>,
 }
 
-pub fn find_groups<Kind: Key + Copy>(by_id: [Agent<Kind>], join_distance: F64) -> Grouping {
+pub fn find_groups<Kind: Key + Copy>(
+  by_id: [Agent<Kind>],
+  join_distance: F64,
+  split_distance: F64,
+) -> Grouping {
   var sets = UnionFind.new()
   for _, entries in entries_by_kind(by_id) { link_within(entries, join_distance, edit sets) }
+  if split_distance > join_distance { hold_together(by_id, split_distance, edit sets) }
 
   (places, count) = places_of(sets, by_id.size)
   Lineage { ids, formed, splits } = trace_lineage(places, by_id.map(agent => agent.group), count)
   var groups = ids.map(id => Group { id, members: [] })
   for slot, agent in by_id { groups[places[slot]].members.push(agent.id) }
   Grouping { groups, formed, splits }
+}
+
+// Links the members of each old group at the longer distance, unless they're linked already.
+fn hold_together<Kind: Key + Copy>(
+  by_id: [Agent<Kind>],
+  split_distance: F64,
+  edit sets: UnionFind,
+) {
+  var old_groups = Map<(Kind, Int), List<Entry>>()
+  for slot, agent in by_id {
+    group = agent.group else continue
+    old_groups.get_or_insert((agent.kind, group), []).push(agent.entry(slot))
+  }
+
+  for _, entries in old_groups {
+    root = sets.find(entries[0].slot)
+    if entries.any(entry => sets.find(entry.slot) != root) {
+      link_within(entries, split_distance, edit sets)
+    }
+  }
 }
 
 // Returns the agents with each one's `group` set to the group that lists it.

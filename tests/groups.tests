@@ -37,7 +37,10 @@ fn plain_members(agents: [Agent<Kind>], scene: Scene<Kind>) -> List<List<Int>> {
 }
 
 fn are_linked(a: Agent<Kind>, b: Agent<Kind>, scene: Scene<Kind>) -> Bool {
-  a.kind == b.kind and (a.position - b.position).length() <= scene.join_distance
+  gap = (a.position - b.position).length()
+  were_together = a.group is not none and a.group == b.group
+  is_held = were_together and scene.split_distance is some(distance) and gap <= distance
+  a.kind == b.kind and (gap <= scene.join_distance or is_held)
 }
 
 // Whole coordinates make for piles, and for gaps of exactly the distance.
@@ -59,7 +62,9 @@ fn scattered(edit rng: random.Rng) -> List<Agent<Kind>> {
 test "the groups are those that comparing every two agents gives" (seed: u32) {
   var rng = random.new(seed)
   agents = scattered(edit rng)
-  scene = Scene { ..scene_of([]), join_distance: F64(rng.below(8)) }
+  join_distance = F64(rng.below(8))
+  split_distance: F64? = if rng.chance(0.3) { none } else { join_distance + F64(rng.below(6)) }
+  scene = Scene { ..scene_of([]), join_distance, split_distance }
   expect members(agents, scene) == plain_members(agents, scene)
 }
 
@@ -95,6 +100,18 @@ test "an agent that changes groups splits one and forms another" {
   step = regroup([(0.0, 1), (1.0, 1), (50.0, 1), (51.0, 2), (52.0, 2)])
   expect step.splits == [Split { group: 1, into: [1, 2] }]
   expect step.formed == [Formed { group: 2, from: [1, 2] }]
+}
+
+test "a gap between the two distances holds a group together, but doesn't make one" {
+  scene = Scene { ..scene_of([]), split_distance: 8.0 }
+  expect group_ids(regroup([(0.0, 1), (8.0, 1), (16.0, 2), (25.0, 2)], scene)) == [1, 1, 2, 0]
+}
+
+test "a bad group distance is refused" {
+  scene = scene_of([])
+  expect regroup([], Scene { ..scene, join_distance: -1.0 }) fails :bad_argument("join_distance")
+  bad = each(4.0, F64.nan())
+  expect regroup([], Scene { ..scene, split_distance: bad }) fails :bad_argument("split_distance")
 }
 
 test "every change of company is reported, and nothing else is" (seed: u32) {
