@@ -1,0 +1,148 @@
+// Tries the rules in NOTES.md on whole steps, with every behavior and with extreme numbers.
+
+import flock { Agent, Behavior, Obstacle, Scene, Vector, View, vector }
+import random { Rng }
+import ./helpers { Kind, fish, scene_of }
+
+type World { agents: List<Agent<Kind>>, scene: Scene<Kind>, elapsed: Duration }
+
+const extremes = [0.0, 5e-324, 1e-300, 1e-160, 1e-20, 1.0, 1e15]
+
+// Draws a world's numbers. In half of all worlds, some of them are extreme.
+type Dice { rng: Rng, wildness: F64 }
+
+fn Dice.amount(edit self) -> F64 {
+  if @rng.chance(@wildness) {
+    extremes[@rng.below(extremes.size)]
+  } else {
+    F64(@rng.below(60)) / 3.0
+  }
+}
+
+fn Dice.point(edit self) -> Vector {
+  vector(@amount().copysign(@rng.normal()), @amount().copysign(@rng.normal()))
+}
+
+fn Dice.kinds(edit self) -> List<Kind> { @rng.sample(Kind.all, @rng.below(4)) }
+
+fn Dice.behavior(edit self) -> Behavior<Kind> {
+  weight = @amount()
+  match @rng.below(12) {
+    0 => Behavior.avoid_obstacles(@amount(), weight)
+    1 => Behavior.stay_within(@point(), @point(), weight)
+    2 => Behavior.separate(@amount(), weight)
+    3 => Behavior.align(weight)
+    4 => Behavior.cohere(weight)
+    5 => Behavior.flee(@kinds(), @amount(), weight)
+    6 => Behavior.flee_point(@point(), @amount(), weight)
+    7 => Behavior.chase(@kinds(), weight)
+    8 => Behavior.follow_path(
+      [vector(0.5, 0.5), @point(), @point()],
+      @amount(),
+      @rng.chance(0.5),
+      weight,
+    )
+    9 => Behavior.seek(@point(), weight)
+    10 => Behavior.reach_goal(weight)
+    else => Behavior.cruise(@rng.float(), weight)
+  }
+}
+
+fn Dice.agent(edit self, id: Int) -> Agent<Kind> {
+  Agent {
+    id,
+    kind: Kind.all[@rng.below(3)],
+    position: @point(),
+    velocity: @point(),
+    max_speed: @amount(),
+    max_force: @amount(),
+    view: View { range: @amount(), degrees: F64(@rng.below(9) * 45), companions: @rng.below(9) },
+    goal: @point(),
+    group: @rng.below(5),
+  }
+}
+
+fn any_world(seed: u32) -> World {
+  var dice = Dice { rng: random.new(seed), wildness: if seed % 2 == 0 { 0.0 } else { 0.5 } }
+  var scene = Scene { ..scene_of([]), join_distance: dice.amount() / 4.0 }
+  scene.split_distance = scene.join_distance * 1.5
+  for kind in Kind.all {
+    scene.rankings[kind] = List.filled_by(dice.rng.below(7), _ => dice.behavior())
+  }
+
+  scene.obstacles.push(Obstacle.circle(dice.point(), dice.amount()))
+  scene.obstacles.push(Obstacle.wall(dice.point(), dice.point(), dice.amount()))
+  agents = List.filled_by(dice.rng.below(50), i => dice.agent((i - 25) * (1 << 58)))
+  World {
+    agents,
+    scene,
+    elapsed: [0s, 1us, 16ms, 1s, Duration.from_ms(Int.max_value())][dice.rng.below(5)],
+  }
+}
+
+fn at_most(x: F64, limit: F64) -> Bool { x <= limit * (1.0 + 1e-12) + 1e-20 }
+
+test "force goes down the ranking, and no limit is broken" (seed: u32) {
+  World { agents, scene, elapsed } = any_world(seed)
+  step = flock.step(agents, scene, elapsed)
+  for i, before in agents {
+    (agent, steering) = (step.agents[i], step.steering[i])
+    expect agent
+      == Agent { ..before, position: agent.position, velocity: agent.velocity, group: agent.group }
+    expect agent.position.is_finite()
+    expect at_most(agent.velocity.length(), before.max_speed)
+    expect at_most(steering.force.length(), before.max_force)
+
+    var left = before.max_force
+    for share in steering.shares {
+      expect share.asked.is_finite() and share.granted == min(share.asked, left)
+      left -= share.granted
+    }
+
+    if steering.dominant is some(dominant) {
+      most = steering.shares[dominant.rank].granted
+      expect most > 0.0 and steering.shares.all(share => share.granted <= most)
+      expect scene.rankings.get(agent.kind) is some(ranking)
+        and ranking[dominant.rank].need() == dominant.need
+    } else {
+      expect steering.force == vector(0.0, 0.0)
+    }
+  }
+}
+
+test "dropping the lowest behavior leaves the others' shares as they were" (seed: u32) {
+  World { agents, scene, elapsed } = any_world(seed)
+  var shorter = copy scene
+  for kind, ranking in scene.rankings {
+    shorter.rankings[kind] = ranking[..max(ranking.size - 1, 0)]
+  }
+
+  (full, cut) = (flock.step(agents, scene, elapsed), flock.step(agents, shorter, elapsed))
+  for i, steering in cut.steering {
+    expect steering.shares == full.steering[i].shares[..steering.shares.size]
+  }
+}
+
+test "every agent is in exactly one group" (seed: u32) {
+  World { agents, scene, elapsed } = any_world(seed)
+  groups = flock.step(agents, scene, elapsed).groups
+  expect groups.flat_map(group => group.members).sorted() == agents.map(agent => agent.id).sorted()
+  expect Set.of(groups.map(group => group.id)).size == groups.size
+  expect groups.all(group => not group.members.is_empty())
+}
+
+test "reordering the agents changes no motion and no group, to the last bit" (seed: u32) {
+  World { agents, scene, elapsed } = any_world(seed)
+  var shuffled = copy agents, rng = random.new(seed)
+  rng.shuffle(edit shuffled)
+  (a, b) = (flock.step(agents, scene, elapsed), flock.step(shuffled, scene, elapsed))
+  expect a.agents == b.agents.sorted_by(agent => agent.id)
+  expect a.groups == b.groups and a.formed == b.formed and a.splits == b.splits
+}
+
+test "thousands of agents on one spot are one group" {
+  pile = List.filled_by(3000, id => fish(id, 1.0, 1.0))
+  step = flock.step(pile, scene_of([Behavior.separate(2.0), Behavior.cohere()]), 16ms)
+  expect step.groups.size == 1
+    and step.steering.all(steering => steering.dominant?.need == :separate)
+}
