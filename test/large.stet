@@ -1,0 +1,70 @@
+// Steps large crowds, in the layouts that would make a naive search quadratic, and prints how long
+// each step took. An argument sets the number of agents.
+
+import flock { Agent, Behavior, Scene, View, vector }
+import random
+
+type Layout = spread | pile | dense | line | facing_away | many_kinds
+
+fn agents_in(layout: Layout, count: Size) -> List<Agent<Int>> {
+  var rng = random.new(1)
+  side = F64(count).sqrt() * 4.0
+  List.filled_by(count, id => {
+    (x, y) = (rng.float(), rng.float())
+    position = match layout {
+      :spread | :many_kinds => vector(x, y) * side
+      :pile => vector(0.0, 0.0)
+      :dense => vector(x, y)
+      :line | :facing_away => vector(F64(id) * 3.0, 0.0)
+    }
+
+    Agent {
+      id,
+      kind: if layout == :many_kinds { id % 1000 } else { 0 },
+      position,
+      velocity: if layout == :facing_away {
+        vector(0.0, 5.0)
+      } else {
+        vector(rng.normal(), rng.normal())
+      },
+      max_speed: 10.0,
+      max_force: 20.0,
+      view: if layout == :facing_away {
+        View { range: 1e9, degrees: 90.0 }
+      } else {
+        View { range: 30.0, degrees: 270.0 }
+      },
+    }
+  })
+}
+
+fn main() {
+  count = if Env.args() is [argument] {
+    argument.to_int() else panic("not a count")
+  } else {
+    50_000
+  }
+
+  ranking: List<Behavior<Int>> = [
+    Behavior.separate(4.0),
+    Behavior.align(),
+    Behavior.cohere(),
+    Behavior.cruise(0.7),
+  ]
+  rankings = Map.of(List.filled_by(1000, kind => kind), kind => (kind, ranking))
+  scene = Scene { rankings, join_distance: 5.0, split_distance: 8.0 }
+  for layout in Layout.all {
+    agents = flock.step(agents_in(layout, count), scene, 0s).agents
+    start = Clock.monotonic()
+    step = flock.step(agents, scene, 16ms)
+    Console.print("{layout.name}: {step.groups.size} groups in {Clock.monotonic() - start}")
+
+    if step.groups.flat_map(group => group.members).sorted() != agents.map(agent => agent.id) {
+      panic("the groups don't have every agent once")
+    }
+
+    if step.agents.any(agent => not (agent.velocity.length() <= 10.000001)) {
+      panic("an agent is too fast")
+    }
+  }
+}
