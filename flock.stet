@@ -3,6 +3,7 @@
 
 pub module
 
+import parallel
 import ./src/agents as agent_rules { check_agent, in_id_order, pushed }
 import ./src/behaviors
 import ./src/budget
@@ -74,8 +75,10 @@ pub fn step<Kind: Key + Copy>(
 
   seconds = elapsed.float_seconds()
   crowd = Crowd.new(by_id)
-  steered =
-    agents.map(agent => steer(agent, ranking_of(agent, scene), crowd, scene.obstacles, seconds))
+  steered = parallel.map(
+    agents,
+    agent => steer(agent, ranking_of(agent, scene), crowd, scene.obstacles, seconds),
+  )
   moved = List.filled_by(agents.size, i => pushed(agents[i], steered[i].force, seconds))
   grouping = find_groups(in_id_order(moved), scene.join_distance, split_distance)
   Step {
