@@ -4,12 +4,12 @@
 pub module
 
 import parallel
-import ./src/agents as agent_rules { check_agent, in_id_order, pushed }
+import ./src/agents as agent_rules { check_agent, in_id_order, pushed, slot_of }
 import ./src/behaviors
-import ./src/budget
+import ./src/budget { follows_ranking, starves_no_higher_rank }
 import ./src/crowd { Crowd }
-import ./src/geometry
-import ./src/groups { enrolled, find_groups }
+import ./src/geometry { is_within }
+import ./src/groups { find_groups, listings }
 import ./src/lineage
 import ./src/obstacles
 import ./src/problems { check_amount }
@@ -65,24 +65,74 @@ pub fn step<Kind: Key + Copy>(
   scene: Scene<Kind>,
   elapsed: Duration,
 ) -> Step<Kind> fails Problem {
+  claim if succeeds {
+    result.agents.size == agents.size and result.steering.size == agents.size
+  }
+
+  // Each agent keeps its place in the list, and its limits.
+  claim if succeeds {
+    every i, agent in agents { keeps_limits(agent, result.agents[i], result.steering[i]) }
+  }
+
+  // Every agent belongs to exactly one group, and the groups list nobody else.
+  claim if succeeds {
+    every id: Int {
+      listings(result.groups, id) == if agents.any(agent => agent.id == id) { 1 } else { 0 }
+    }
+  }
+
+  // The groups depend only on the agents in id order. proved.stet goes on from there.
+  claim if succeeds {
+    result.groups == advance(in_id_order(agents), scene, elapsed).groups
+  }
+
+  claim if succeeds { agents.all_distinct(agent => agent.id) }
+
   if elapsed < 0s { fail :bad_argument("elapsed") }
-  check_amount("join_distance", scene.join_distance)
-  split_distance = scene.split_distance else scene.join_distance
-  check_amount("split_distance", split_distance)
-  if split_distance < scene.join_distance { fail :bad_argument("split_distance") }
+  check_scene(scene)
   by_id = in_id_order(agents)
   check_agents(by_id, scene)
+
+  next = advance(by_id, scene, elapsed)
+  slots = agents.map(agent => slot_of(by_id, agent))
+  Step {
+    agents: slots.map(slot => next.agents[slot]),
+    steering: slots.map(slot => next.steering[slot]),
+    groups: take next.groups,
+    formed: take next.formed,
+    splits: take next.splits,
+  }
+}
+
+// Takes a step with checked agents that are in id order. All of the work is done here, where the
+// order of the caller's list can't affect it.
+internal fn advance<Kind: Key + Copy>(
+  by_id: [Agent<Kind>],
+  scene: Scene<Kind>,
+  elapsed: Duration,
+) -> Step<Kind> {
+  claim result.agents.size == by_id.size and result.steering.size == by_id.size
+  claim every slot, agent in by_id {
+    keeps_limits(agent, result.agents[slot], result.steering[slot])
+  }
+
+  claim every id: Int {
+    listings(result.groups, id) == by_id.count(agent => agent.id == id)
+  }
 
   seconds = elapsed.float_seconds()
   crowd = Crowd.new(by_id)
   steered = parallel.map(
-    agents,
+    by_id,
     agent => steer(agent, ranking_of(agent, scene), crowd, scene.obstacles, seconds),
   )
-  moved = List.filled_by(agents.size, i => pushed(agents[i], steered[i].force, seconds))
-  grouping = find_groups(in_id_order(moved), scene.join_distance, split_distance)
+  moved = List.filled_by(by_id.size, slot => pushed(by_id[slot], steered[slot].force, seconds))
+  grouping = find_groups(moved, scene.join_distance, scene.split_distance else scene.join_distance)
   Step {
-    agents: enrolled(moved, grouping.groups),
+    agents: List.filled_by(moved.size, slot => Agent {
+      ..moved[slot],
+      group: grouping.group_ids[slot],
+    }),
     steering: steered,
     groups: take grouping.groups,
     formed: take grouping.formed,
@@ -90,7 +140,27 @@ pub fn step<Kind: Key + Copy>(
   }
 }
 
+// The agent kept to its speed limit, and each behavior got only what the higher ones left over.
+spec fn keeps_limits<Kind>(before: Agent<Kind>, after: Agent<Kind>, spent: Steering) -> Bool {
+  after.id == before.id
+    and is_within(after.velocity, before.max_speed)
+    and follows_ranking(spent.shares, before.max_force)
+    and starves_no_higher_rank(spent.shares)
+}
+
+fn check_scene<Kind: Key>(scene: Scene<Kind>) fails Problem {
+  check_amount("join_distance", scene.join_distance)
+  if scene.split_distance is some(distance) {
+    check_amount("split_distance", distance)
+    if distance < scene.join_distance { fail :bad_argument("split_distance") }
+  }
+}
+
 fn check_agents<Kind: Key>(by_id: [Agent<Kind>], scene: Scene<Kind>) fails Problem {
+  claim if succeeds {
+    every i in 1..by_id.size { by_id[i - 1].id != by_id[i].id }
+  }
+
   for i, agent in by_id {
     check_agent(agent)
     if i > 0 and by_id[i - 1].id == agent.id { fail :duplicate_id(agent.id) }

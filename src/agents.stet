@@ -45,9 +45,27 @@ pub fn check_agent<Kind>(agent: Agent<Kind>) fails Problem {
 // Anything that depends on more than one agent works from this order, so that the order of the
 // caller's list can't affect it.
 pub fn in_id_order<Kind: Copy>(agents: [Agent<Kind>]) -> List<Agent<Kind>> {
+  claim is_permutation(result, agents)
+  claim every j in 0..result.size {
+    every i in 0..j { result[i].id <= result[j].id }
+  }
+
   var sorted = copy agents
   sorted.sort_by_int(agent => agent.id)
   sorted
+}
+
+// Returns an agent's position in id order.
+pub fn slot_of<Kind>(by_id: [Agent<Kind>], agent: Agent<Kind>) -> Size {
+  proved require every j in 0..by_id.size {
+    every i in 0..j { by_id[i].id < by_id[j].id }
+  }
+
+  proved require any other in by_id { identical(other, agent) }
+
+  claim result < by_id.size and identical(by_id[result], agent)
+
+  by_id.partition_point(other => other.id < agent.id)
 }
 
 internal fn Agent.entry(self, slot: Size) -> Entry { Entry { position: @position, id: @id, slot } }

@@ -42,8 +42,20 @@ pub fn spend(requests: [Vector], max_force: F64) -> Spending {
 // Returns the rank that got the most force, and the higher rank of two that tie. Returns none if no
 // force was spent.
 pub fn dominant_rank(shares: [Share]) -> Size? {
+  claim (result is none) == not shares.any(share => share.granted > 0.0)
+  claim if result is some(top) {
+    top < shares.size and not shares.any(share => share.granted > shares[top].granted)
+  }
+
   var dominant: Size? = none, most = 0.0
   for rank, share in shares {
+    invariant not shares[..rank].any(earlier => earlier.granted > most)
+    invariant if dominant is some(top) {
+      top < rank and most > 0.0 and shares[top].granted == most
+    } else {
+      most == 0.0
+    }
+
     if share.granted > most { (dominant, most) = (rank, share.granted) }
   }
 

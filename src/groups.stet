@@ -17,6 +17,8 @@ pub data Group {
 pub data Grouping {
   // These are in the order of their lowest members' ids.
   groups: List<Group>,
+  // The id of each agent's group, by its slot.
+  group_ids: List<Int>,
   formed: List<Formed>,
   splits: List<Split>,
 }
@@ -26,6 +28,10 @@ pub fn find_groups<Kind: Key + Copy>(
   join_distance: F64,
   split_distance: F64,
 ) -> Grouping {
+  claim every id: Int {
+    listings(result.groups, id) == by_id.count(agent => agent.id == id)
+  }
+
   var sets = UnionFind.new()
   for _, entries in entries_by_kind(by_id) { link_within(entries, join_distance, edit sets) }
   if split_distance > join_distance { hold_together(by_id, split_distance, edit sets) }
@@ -34,7 +40,7 @@ pub fn find_groups<Kind: Key + Copy>(
   Lineage { ids, formed, splits } = trace_lineage(places, by_id.map(agent => agent.group), count)
   var groups = ids.map(id => Group { id, members: [] })
   for slot, agent in by_id { groups[places[slot]].members.push(agent.id) }
-  Grouping { groups, formed, splits }
+  Grouping { groups, group_ids: places.map(place => ids[place]), formed, splits }
 }
 
 // Links the members of each old group at the longer distance, unless they're linked already.
@@ -57,16 +63,6 @@ fn hold_together<Kind: Key + Copy>(
   }
 }
 
-// Returns the agents with each one's `group` set to the group that lists it.
-pub fn enrolled<Kind: Copy>(agents: [Agent<Kind>], groups: [Group]) -> List<Agent<Kind>> {
-  var group_of = Map<Int, Int>()
-  for group in groups {
-    for member in group.members { group_of[member] = group.id }
-  }
-
-  agents.map(agent => Agent { ..agent, group: group_of.get(agent.id) })
-}
-
 // Numbers the sets in the order that they first appear, and returns each slot's number and the
 // count.
 fn places_of(sets: UnionFind, count: Size) -> (List<Size>, Size) {
@@ -78,4 +74,9 @@ fn places_of(sets: UnionFind, count: Size) -> (List<Size>, Size) {
   }
 
   (places, next)
+}
+
+// How many times the groups list an id, in all.
+pub spec fn listings(groups: [Group], id: Int) -> Int {
+  groups.sum(group => group.members.count_of(id))
 }

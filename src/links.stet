@@ -40,6 +40,8 @@ fn Linker.link_inside(self, node: Node, edit sets: UnionFind) -> Bool {
 fn Linker.link_across(self, first: Size, second: Size, edit sets: UnionFind) {
   decreases first + second
 
+  claim terminates
+
   (a, b) = (@tree.nodes[first], @tree.nodes[second])
   if a.bounds.gap_squared(b.bounds) > @distance_squared { return }
   if @are_one_set(first, second, edit sets) { return }

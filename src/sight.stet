@@ -63,6 +63,8 @@ pub fn Sight.nearest(
 fn Sight.visit(self, tree: Tree, index: Size, edit search: Search) {
   decreases index
 
+  claim terminates
+
   node = tree.nodes[index]
   if not @may_see(node.bounds) { return }
   (first, second) = node.halves else return @visit_leaf(tree, node, edit search)

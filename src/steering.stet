@@ -3,7 +3,7 @@
 import ./agents { Agent }
 import ./avoidance
 import ./behaviors { Behavior, Need }
-import ./budget { Share, dominant_rank, spend }
+import ./budget { Share, dominant_rank, follows_ranking, spend, starves_no_higher_rank }
 import ./crowd { Crowd }
 import ./geometry { Vector, shorten, zero }
 import ./obstacles { Obstacle }
@@ -29,6 +29,9 @@ pub fn steer<Kind: Key + Copy>(
   obstacles: [Obstacle],
   seconds: F64,
 ) -> Steering {
+  claim result.shares.size == ranking.size
+  claim follows_ranking(result.shares, agent.max_force) and starves_no_higher_rank(result.shares)
+
   // Aligning and cohering watch the same agents, so they share one search.
   is_flocking = ranking.any(behavior => behavior.aim is :align | :cohere)
   flockmates = if is_flocking { crowd.seen_by(agent, [agent.kind], agent.view.range) } else { [] }

@@ -19,8 +19,12 @@ pub data Node {
   halves: (Size, Size)?,
 }
 
-// Each node comes after its halves, so the root is last. A tree of no entries has no nodes.
+// Each node comes after its halves, so the root is last. A tree of no entries has no nodes. The
+// halves are equal in size, so a walk down the tree only recurses to a logarithmic depth.
 pub type Tree { pub readonly entries: List<Entry>, pub readonly nodes: List<Node> }
+  claim every index, node in @nodes {
+    if node.halves is some((first, second)) { first < index and second < index }
+  }
 
 pub fn Tree.new(take entries: List<Entry>) -> Tree {
   var tree = Tree { entries, nodes: [] }
@@ -32,6 +36,8 @@ pub fn Tree.new(take entries: List<Entry>) -> Tree {
 fn Tree.add_node(edit self, start: Size, end: Size) -> Size {
   require start < end <= @entries.size
   decreases end - start
+
+  claim result < @nodes.size and @nodes.size >= old @nodes.size
 
   var bounds = Rectangle.at(@entries[start].position), least_id = @entries[start].id
   for entry in @entries[start..end] {
