@@ -4,7 +4,7 @@
 pub module
 
 import parallel
-import ./src/agents as agent_rules { check_agent, in_id_order, pushed, slot_of }
+import ./src/agents as agent_rules { check_agent, in_id_order, is_valid_agent, pushed, slot_of }
 import ./src/behaviors
 import ./src/budget { follows_ranking, starves_no_higher_rank }
 import ./src/crowd { Crowd }
@@ -65,6 +65,7 @@ pub fn step<Kind: Key + Copy>(
   scene: Scene<Kind>,
   elapsed: Duration,
 ) -> Step<Kind> fails Problem {
+  claim succeeds == (elapsed >= 0s and is_valid_scene(scene) and are_valid_agents(agents, scene))
   claim if succeeds {
     result.agents.size == agents.size and result.steering.size == agents.size
   }
@@ -86,11 +87,10 @@ pub fn step<Kind: Key + Copy>(
     result.groups == advance(in_id_order(agents), scene, elapsed).groups
   }
 
-  claim if succeeds { agents.all_distinct(agent => agent.id) }
-
   if elapsed < 0s { fail :bad_argument("elapsed") }
   check_scene(scene)
   by_id = in_id_order(agents)
+  proof permutation_distinct(by_id, agents, agent => agent.id)
   check_agents(by_id, scene)
 
   next = advance(by_id, scene, elapsed)
@@ -157,9 +157,11 @@ fn check_scene<Kind: Key>(scene: Scene<Kind>) fails Problem {
 }
 
 fn check_agents<Kind: Key>(by_id: [Agent<Kind>], scene: Scene<Kind>) fails Problem {
-  claim if succeeds {
-    every i in 1..by_id.size { by_id[i - 1].id != by_id[i].id }
+  proved require every j in 0..by_id.size {
+    every i in 0..j { by_id[i].id <= by_id[j].id }
   }
+
+  claim succeeds == are_valid_agents(by_id, scene)
 
   for i, agent in by_id {
     check_agent(agent)
@@ -170,4 +172,13 @@ fn check_agents<Kind: Key>(by_id: [Agent<Kind>], scene: Scene<Kind>) fails Probl
 
 fn ranking_of<Kind: Key>(agent: Agent<Kind>, scene: Scene<Kind>) -> [Behavior<Kind>] {
   scene.rankings.get(agent.kind) else panic("every kind's ranking was checked")
+}
+
+spec fn is_valid_scene<Kind: Key>(scene: Scene<Kind>) -> Bool {
+  0.0 <= scene.join_distance <= (scene.split_distance else scene.join_distance) <= 1e15
+}
+
+spec fn are_valid_agents<Kind: Key>(agents: [Agent<Kind>], scene: Scene<Kind>) -> Bool {
+  agents.all_distinct(agent => agent.id)
+    and every agent in agents { is_valid_agent(agent) and scene.rankings.has(agent.kind) }
 }

@@ -33,6 +33,8 @@ pub data View {
 }
 
 pub fn check_agent<Kind>(agent: Agent<Kind>) fails Problem {
+  claim succeeds == is_valid_agent(agent)
+
   if not is_in_range(agent.position) { fail :bad_agent(agent.id, "position") }
   if not is_in_range(agent.velocity) { fail :bad_agent(agent.id, "velocity") }
   if not is_amount(agent.max_speed) { fail :bad_agent(agent.id, "max_speed") }
@@ -40,6 +42,20 @@ pub fn check_agent<Kind>(agent: Agent<Kind>) fails Problem {
   if not is_amount(agent.view.range) { fail :bad_agent(agent.id, "view.range") }
   if not (0.0 <= agent.view.degrees <= 360.0) { fail :bad_agent(agent.id, "view.degrees") }
   if agent.goal is some(goal) and not is_in_range(goal) { fail :bad_agent(agent.id, "goal") }
+}
+
+pub spec fn is_valid_agent<Kind>(agent: Agent<Kind>) -> Bool {
+  is_valid_point(agent.position)
+    and is_valid_point(agent.velocity)
+    and is_valid_point(agent.goal else zero)
+    and 0.0 <= agent.max_speed <= 1e15
+    and 0.0 <= agent.max_force <= 1e15
+    and 0.0 <= agent.view.range <= 1e15
+    and 0.0 <= agent.view.degrees <= 360.0
+}
+
+spec fn is_valid_point(point: Vector) -> Bool {
+  -1e15 <= point.x <= 1e15 and -1e15 <= point.y <= 1e15
 }
 
 // Anything that depends on more than one agent works from this order, so that the order of the

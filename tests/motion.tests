@@ -69,3 +69,11 @@ test "a behavior's bad argument is refused as it's made" {
   expect Behavior<Kind>.reach_goal(-1.0) fails :bad_argument("weight")
   expect Behavior<Kind>.seek(vector(F64.nan(), 0.0)) fails :bad_argument("point")
 }
+
+test "a problem says what's wrong" {
+  expect "{Problem.bad_argument("pace")}" == "pace is out of range"
+  expect "{Problem.path_too_short}" == "a path needs two different points"
+  expect "{Problem.bad_agent(7, "goal")}" == "agent 7's goal is out of range"
+  expect "{Problem.duplicate_id(7)}" == "two agents have the id 7"
+  expect "{Problem.no_ranking(7)}" == "the scene has no ranking for agent 7's kind"
+}

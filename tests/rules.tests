@@ -93,6 +93,12 @@ test "force goes down the ranking, and no limit is broken" (seed: u32) {
     expect at_most(agent.velocity.length(), before.max_speed)
     expect at_most(steering.force.length(), before.max_force)
 
+    // Within the speed limit, only the force changes the velocity.
+    if before.velocity.length() <= before.max_speed {
+      most_change = before.max_force * elapsed.float_seconds() + before.max_speed * 1e-12
+      expect at_most((agent.velocity - before.velocity).length(), most_change)
+    }
+
     var left = before.max_force
     for share in steering.shares {
       expect share.asked.is_finite() and share.granted == min(share.asked, left)
