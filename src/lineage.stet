@@ -53,12 +53,12 @@ fn inherit_ids(flows: [Flow], group_count: Size) -> List<Int> {
   }
 
   // A new id is never one that an agent came in with, so a report can't mean two groups by it.
-  var next = 0
-  inherited.map(id => id else {
-    while is_passed_on.has(next) { next += 1 }
-    next += 1
-    next - 1
-  })
+  var unused = List<Int>()
+  for id in reverse 0..group_count + is_passed_on.size {
+    if not is_passed_on.has(id) { unused.push(id) }
+  }
+
+  inherited.map(id => id else unused.pop() else panic("there's an unused id for every group"))
 }
 
 fn formed_by(flows: [Flow], ids: [Int]) -> List<Formed> {
