@@ -15,3 +15,21 @@
 5. Reordering the input list changes no group's membership.
 6. An agent reacts only to the nearest agents that it can see.
 7. Bad input is refused and changes nothing, so a NaN never spreads through a flock.
+
+## Other rules that a user would notice
+- All agents react to where the others were before the step. Groups are found after it.
+- A behavior is charged for the full length of its force, even if it opposes a higher one.
+- Of two behaviors that got the same force, the higher-ranked one dominates. If no force was spent,
+  none does.
+- An agent at rest sees all around. The edges of a field of view, and its range, count as inside.
+- Of two agents at the same distance, the one with the lower id counts as nearer.
+- Obstacles don't block sight. Obstacles, edges, paths and points are known even when out of view.
+- Agents on one spot, and cruising agents at rest, set off in directions that come from their ids.
+- However large its weight, a behavior closes at most half of its gap in velocity in one step.
+- An agent joins a path at the nearest place, preferring a leg that runs the way it's going. It cuts
+  corners, and stops within half of the width of the path's end.
+- A step of no time moves nothing, but still applies speed limits and reports forces and groups.
+- An agent with no `group` is new, so any group that it's in is reported as formed. A group whose
+  members were all removed just isn't listed.
+- If two parts of a group tie for its id, the one with the lowest member id keeps it. A new group
+  gets the lowest id from 0 up that no agent came in with, so ids are reused once a group is gone.
