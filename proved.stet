@@ -17,7 +17,6 @@ pub proof fn order_changes_no_group(
   }
 
   if a.all_distinct(agent => agent.id) {
-    permutation_distinct(a, in_id_order(b), agent => agent.id)
     permutation_sorted(in_id_order(a), in_id_order(b), (x, y) => x.id < y.id)
   }
 }

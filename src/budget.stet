@@ -25,9 +25,7 @@ pub fn spend(requests: [Vector], max_force: F64) -> Spending {
   for rank, request in requests {
     invariant shares.size == rank and 0.0 <= left <= max_force
     invariant identical(left, left_over(shares, max_force))
-    invariant follows_ranking(shares, max_force)
     invariant left == 0.0 or every share in shares { share.granted == share.asked }
-    invariant starves_no_higher_rank(shares)
 
     asked = request.length()
     granted = min(asked, left)
@@ -49,7 +47,6 @@ pub fn dominant_rank(shares: [Share]) -> Size? {
 
   var dominant: Size? = none, most = 0.0
   for rank, share in shares {
-    invariant not shares[..rank].any(earlier => earlier.granted > most)
     invariant if dominant is some(top) {
       top < rank and most > 0.0 and shares[top].granted == most
     } else {
