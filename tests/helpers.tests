@@ -48,3 +48,5 @@ pub fn after(agents: [Agent<Kind>], scene: Scene<Kind>, seconds: Int) -> List<Ag
 pub fn is_near(a: Vector, b: Vector, tolerance: F64 = 1e-9) -> Bool {
   (a - b).length() <= tolerance
 }
+
+pub fn points(pairs: [(Int, Int)]) -> List<Vector> { pairs.map(((x, y)) => vector(F64(x), F64(y))) }

@@ -1,8 +1,6 @@
 import flock { Agent, Behavior, Vector, vector }
 import random
-import ./helpers { Kind, after, film, fish, is_near, scene_of }
-
-fn points(pairs: [(Int, Int)]) -> List<Vector> { pairs.map(((x, y)) => vector(F64(x), F64(y))) }
+import ./helpers { Kind, after, film, fish, is_near, points, scene_of }
 
 // Whether the first agent comes near each of the points, in their order.
 fn visits(frames: [List<Agent<Kind>>], stops: [Vector], tolerance: F64) -> Bool {

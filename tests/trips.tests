@@ -1,0 +1,103 @@
+// Whole trips along paths that come back near themselves.
+
+import flock { Agent, Behavior, Scene, Vector, vector }
+import random
+import ./helpers { Kind, fish, is_near, points, scene_of }
+
+type Frames = List<List<Agent<Kind>>>
+
+const tour = points([(0, 0), (50, 0), (50, 50), (0, 50), (0, 0)])
+const block = points([(0, 0), (60, 0), (60, 40), (20, 40), (20, 0), (100, 0)])
+
+fn following(path: [Vector], is_loop: Bool = false) -> Scene<Kind> {
+  scene_of([Behavior.follow_path(path, width: 4.0, is_loop)])
+}
+
+// Takes steps of 20 ms, and returns the agents as they were at the start and after every step.
+fn run_by(
+  agents: [Agent<Kind>],
+  seconds: Int,
+  step: fn([Agent<Kind>]) -> List<Agent<Kind>> fails flock.Problem,
+) -> Frames {
+  var frames: Frames = [copy agents]
+  for tick in 0..seconds * 50 { frames.push(step(frames[tick])) }
+  frames
+}
+
+fn run(agents: [Agent<Kind>], scene: Scene<Kind>, seconds: Int = 120) -> Frames {
+  run_by(agents, seconds, now => flock.step(now, scene, 20ms).agents)
+}
+
+fn ending(frames: Frames) -> List<Agent<Kind>> { frames[frames.size - 1] }
+
+// Lists one of the stops each time that an agent comes within 8 of it.
+fn passes(frames: Frames, stops: [Vector], slot: Size = 0) -> List<Vector> {
+  var passed = List<Vector>()
+  for tick, now in frames {
+    for stop in stops {
+      was_near = tick > 0 and is_near(frames[tick - 1][slot].position, stop, 8.0)
+      if is_near(now[slot].position, stop, 8.0) and not was_near { passed.push(stop) }
+    }
+  }
+
+  passed
+}
+
+// Whether the first agent is at a point from 60 seconds on.
+fn stays_at(frames: Frames, point: Vector) -> Bool {
+  frames[60 * 50..].all(now => is_near(now[0].position, point, 2.1))
+}
+
+test "a tour that ends at its entrance is taken once, from within one width of there" {
+  frames = run([fish(1, 0.0, each(0.0, 3.0, 4.0))], following(tour))
+  expect passes(frames, tour[1..4]) == tour[1..4] and stays_at(frames, tour[4])
+}
+
+test "an agent goes around a block once, even if the scene is built afresh for each step" {
+  frames = run([fish(1, 0.0, 0.0)], following(block))
+  expect passes(frames, block[2..4]) == block[2..4] and stays_at(frames, block[5])
+  expect frames
+    == run_by([fish(1, 0.0, 0.0)], 120, now => flock.step(now, following(block), 20ms).agents)
+}
+
+test "an agent goes out to the tip of a hairpin" {
+  hairpin = points([(26, 72), (60, 89), (71, 10), (69, 90), (16, 2)])
+  frames = run([fish(1, 26.0, 72.0)], following(hairpin))
+  expect passes(frames, hairpin) == hairpin and stays_at(frames, hairpin[4])
+}
+
+test "a loop with a block in it is taken whole, lap after lap" {
+  lap = block + points([(100, -40), (0, -40)])
+  frames = run([fish(1, 0.0, 0.0)], following(lap, is_loop: true))
+
+  // The stretch from (20, 0) to (60, 0) is taken twice in a lap.
+  passed = [0, 4, 1, 2, 3, 4, 1, 5, 6, 7].map(i => lap[i])
+  expect passes(frames, lap).first_items(20) == passed + passed
+}
+
+test "twelve agents that keep apart each make the trip once, however they're listed" {
+  (path, far) = each((tour, tour[2]), (points([(0, 0), (50, 0), (0, 0)]), vector(50.0, 0.0)))
+  scene = scene_of([Behavior.separate(2.0), Behavior.follow_path(path, width: 4.0)])
+  visitors = List.filled_by(12, id => fish(id, F64(1 + id % 4), F64(id / 4 - 1)))
+  frames = run(visitors, scene)
+  for slot, visitor in ending(frames) {
+    expect passes(frames, [far], slot) == [far] and is_near(visitor.position, path[0], 10.0)
+  }
+
+  var rng = random.new(1)
+  expect frames == run_by(visitors, 120, now => {
+    var shuffled = copy now
+    rng.shuffle(edit shuffled)
+    flock.step(shuffled, scene, 20ms).agents.sorted_by(agent => agent.id)
+  })
+}
+
+test "an agent that starts partway along takes only the rest" {
+  frames = run([fish(1, 50.0, 25.0)], following(tour))
+  expect passes(frames, tour[1..4]) == tour[2..4] and stays_at(frames, tour[4])
+}
+
+test "an agent that has finished one path follows the next" {
+  finished = ending(run([fish(1, 0.0, 0.0)], following(tour)))
+  expect stays_at(run(finished, following(points([(0, 0), (-50, 0)]))), vector(-50.0, 0.0))
+}
