@@ -2,7 +2,7 @@
 
 import flock { Agent, Behavior, Scene, Vector, vector }
 import random
-import ./helpers { Kind, fish, is_near, points, scene_of }
+import ./helpers { Kind, film, fish, is_near, points, scene_of }
 
 type Frames = List<List<Agent<Kind>>>
 
@@ -100,4 +100,79 @@ test "an agent that starts partway along takes only the rest" {
 test "an agent that has finished one path follows the next" {
   finished = ending(run([fish(1, 0.0, 0.0)], following(tour)))
   expect stays_at(run(finished, following(points([(0, 0), (-50, 0)]))), vector(-50.0, 0.0))
+}
+
+// Draws a path on a small grid, so that its legs often cross, touch, double back or share a
+// stretch. In half of all paths the points are nudged, so that they only nearly do.
+fn any_corners(edit rng: random.Rng) -> List<Vector> {
+  nudge = if rng.chance(0.5) { 3.0 } else { 0.0 }
+  var cell = rng.below(9)
+  List.filled_by(2 + rng.below(7), _ => {
+    cell = (cell + 1 + rng.below(8)) % 9
+    vector(F64(cell % 3), F64(cell / 3)) * 40.0 + vector(rng.float(), rng.float()) * nudge
+  })
+}
+
+// The same line, with each leg cut into parts.
+fn divided(path: [Vector], parts: Int) -> List<Vector> {
+  List.filled_by((path.size - 1) * parts, i => {
+    path[i / parts].mix(path[i / parts + 1], F64(i % parts) / F64(parts))
+  }) + path.last_items(1)
+}
+
+fn length_of(path: [Vector]) -> F64 {
+  var length = 0.0
+  for i in 1..path.size { length += (path[i] - path[i - 1]).length() }
+  length
+}
+
+// Runs one agent until it has come near each of the stops in their order, and returns it then. It
+// mustn't go further than the limit on the way, as it would if it took a stretch twice or came back
+// for one that it had left out.
+fn visiting(
+  start: Agent<Kind>,
+  scene: Scene<Kind>,
+  stops: [Vector],
+  tolerance: F64,
+  limit: F64,
+) -> Agent<Kind> {
+  var agent = copy start, traveled = 0.0, ticks = 0
+  for stop in stops {
+    while not is_near(agent.position, stop, tolerance) {
+      agent = flock.step([agent], scene, 50ms).agents[0]
+      traveled += agent.velocity.length() * 0.05
+      ticks += 1
+      expect traveled <= limit and ticks < 20_000
+    }
+  }
+
+  agent
+}
+
+test "an agent takes every leg of any path in order, and stays at the end" (seed: u32) {
+  var rng = random.new(seed)
+  corners = any_corners(edit rng)
+  width = [0.0, 4.0, 12.0][rng.below(3)]
+  scene = scene_of([Behavior.follow_path(divided(corners, [1, 1, 40][rng.below(3)]), width)])
+  start = corners[0] + vector(rng.float() - 0.5, rng.float() - 0.5) * width
+  tolerance = width / 2.0 + 5.0
+  limit = length_of(corners) + F64(corners.size) * tolerance
+  agent = visiting(fish(1, start.x, start.y), scene, divided(corners, 4), tolerance, limit)
+
+  end = corners[corners.size - 1]
+  settling = film([agent], scene, 15)
+  expect settling.all(now => is_near(now[0].position, end, tolerance + 5.0))
+  expect settling.last_items(100).all(now => is_near(now[0].position, end, width / 2.0 + 0.1))
+}
+
+test "an agent takes every leg of any loop in order, lap after lap" (seed: u32) {
+  var rng = random.new(seed)
+  corners = any_corners(edit rng)
+  width = [0.0, 4.0, 12.0][rng.below(3)]
+  path = divided(corners, [1, 1, 40][rng.below(3)])
+  scene = scene_of([Behavior.follow_path(path, width, is_loop: true)])
+  laps = corners + corners + corners[..2]
+  tolerance = width / 2.0 + 5.0
+  limit = length_of(laps) + F64(laps.size) * tolerance
+  _ = visiting(fish(1, corners[0].x, corners[0].y), scene, divided(laps, 4), tolerance, limit)
 }
