@@ -15,6 +15,9 @@
 5. Reordering the input list changes no group's membership.
 6. An agent reacts only to the nearest agents that it can see.
 7. Bad input is refused and changes nothing, so a NaN never spreads through a flock.
+8. An agent that only follows a path takes every leg after the place where it joined, in order, and
+   stays at the end unless the path is a loop.
+9. Reordering the input list changes nobody's trip.
 
 ## Other rules that a user would notice
 - All agents react to where the others were before the step. Groups are found after it.
@@ -26,8 +29,10 @@
 - Obstacles don't block sight. Obstacles, edges, paths and points are known even when out of view.
 - Agents on one spot, and cruising agents at rest, set off in directions that come from their ids.
 - However large its weight, a behavior closes at most half of its gap in velocity in one step.
-- An agent joins a path at the nearest place, preferring a leg that runs the way it's going. It cuts
-  corners, and stops within half of the width of the path's end.
+- An agent that's new to a path, and more than one width from its first point, joins it at the
+  nearest place, preferring a leg that runs the way it's going.
+- An agent cuts corners by up to the distance that it needs to turn at full speed, or a quarter of
+  the path's length if that's less. It stops within half of the width of the path's end.
 - A step of no time moves nothing, but still applies speed limits and reports forces and groups.
 - An agent with no `group` is new, so any group that it's in is reported as formed. A group whose
   members were all removed just isn't listed.

@@ -13,10 +13,14 @@ import ./src/groups { find_groups, listings }
 import ./src/lineage
 import ./src/obstacles
 import ./src/problems { check_amount }
-import ./src/steering { steer }
+import ./src/progress
+import ./src/steering { progress_of, steer }
 
 pub type Agent<Kind> = agent_rules.Agent<Kind>
 pub type View = agent_rules.View
+pub type Progress = progress.Progress
+pub type Trip = progress.Trip
+pub type Place = progress.Place
 pub type Behavior<Kind> = behaviors.Behavior<Kind>
 pub type Need = behaviors.Need
 pub type Obstacle = obstacles.Obstacle
@@ -47,7 +51,8 @@ pub data Scene<Kind: Key> {
 }
 
 pub data Step<Kind> {
-  // The agents with their new positions, velocities and groups, in the order that they were given.
+  // The agents with their new positions, velocities, groups and progress, in the order that they
+  // were given.
   agents: List<Agent<Kind>>,
   // How each of those agents was steered.
   steering: List<Steering>,
@@ -94,9 +99,9 @@ pub fn step<Kind: Key + Copy>(
   check_agents(by_id, scene)
 
   next = advance(by_id, scene, elapsed)
-  slots = agents.map(agent => slot_of(by_id, agent))
+  slots = parallel.map(agents, agent => slot_of(by_id, agent))
   Step {
-    agents: slots.map(slot => next.agents[slot]),
+    agents: parallel.map(slots, slot => next.agents[slot]),
     steering: slots.map(slot => next.steering[slot]),
     groups: take next.groups,
     formed: take next.formed,
@@ -122,17 +127,22 @@ internal fn advance<Kind: Key + Copy>(
 
   seconds = elapsed.float_seconds()
   crowd = Crowd.new(by_id)
+
+  // These start as copies of the agents, and get each new field as it's worked out.
+  var next = parallel.map(by_id, agent => Agent {
+    ..agent,
+    progress: progress_of(agent, ranking_of(agent, scene), seconds),
+  })
+
   steered = parallel.map(
-    by_id,
+    next,
     agent => steer(agent, ranking_of(agent, scene), crowd, scene.obstacles, seconds),
   )
-  moved = List.filled_by(by_id.size, slot => pushed(by_id[slot], steered[slot].force, seconds))
-  grouping = find_groups(moved, scene.join_distance, scene.split_distance else scene.join_distance)
+  for slot, edit agent in next { agent = pushed(agent, steered[slot].force, seconds) }
+  grouping = find_groups(next, scene.join_distance, scene.split_distance else scene.join_distance)
+  for slot, edit agent in next { agent.group = grouping.group_ids[slot] }
   Step {
-    agents: List.filled_by(moved.size, slot => Agent {
-      ..moved[slot],
-      group: grouping.group_ids[slot],
-    }),
+    agents: next,
     steering: steered,
     groups: take grouping.groups,
     formed: take grouping.formed,

@@ -2,6 +2,7 @@
 
 import ./geometry { Vector, is_within, shorten, zero }
 import ./problems { Problem, is_amount, is_in_range }
+import ./progress { Progress }
 import ./tree { Entry }
 
 pub data Agent<Kind> {
@@ -20,6 +21,9 @@ pub data Agent<Kind> {
   // The id of its group, which each step fills in. Pass it back, so that the next step can tell
   // what changed.
   group: Int? = none,
+  // How far it has come along its path, which each step fills in. Pass it back, or set it to none
+  // to make the agent new to the path.
+  progress: Progress? = none,
 }
 
 // What an agent can see of the others.
@@ -42,6 +46,9 @@ pub fn check_agent<Kind>(agent: Agent<Kind>) fails Problem {
   if not is_amount(agent.view.range) { fail :bad_agent(agent.id, "view.range") }
   if not (0.0 <= agent.view.degrees <= 360.0) { fail :bad_agent(agent.id, "view.degrees") }
   if agent.goal is some(goal) and not is_in_range(goal) { fail :bad_agent(agent.id, "goal") }
+  if agent.progress is some(progress) and not progress.is_in_range() {
+    fail :bad_agent(agent.id, "progress")
+  }
 }
 
 pub spec fn is_valid_agent<Kind>(agent: Agent<Kind>) -> Bool {
@@ -52,6 +59,8 @@ pub spec fn is_valid_agent<Kind>(agent: Agent<Kind>) -> Bool {
     and 0.0 <= agent.max_force <= 1e15
     and 0.0 <= agent.view.range <= 1e15
     and 0.0 <= agent.view.degrees <= 360.0
+    and 0.0 <= (agent.progress?.first.place.fraction else 0.0) <= 1.0
+    and 0.0 <= (agent.progress?.second?.place.fraction else 0.0) <= 1.0
 }
 
 spec fn is_valid_point(point: Vector) -> Bool {

@@ -99,8 +99,9 @@ pub fn Behavior.chase<Kind: Key + Copy>(kinds: [Kind], weight: F64 = 2.0) -> Beh
   weighted(:chase(distinct(kinds)), weight)
 }
 
-// Joins the path through these points at its nearest place, and follows it anywhere within its
-// width. It stops at the end, unless the path is a loop, which leads back to its first point.
+// Joins the path through these points at its start if that's within one width, and otherwise at its
+// nearest place. It takes the legs from there in order, anywhere within the width, and stays at the
+// end, unless the path is a loop, which leads back to its first point.
 pub fn Behavior.follow_path(
   points: [Vector],
   width: F64,

@@ -1,20 +1,19 @@
 // A line through some points, and the urge to follow it.
 //
-// Nothing records how far along it an agent is. Each step finds that from where the agent is and
-// which way it's going, so an agent that was scared off a path rejoins it at the nearest place.
+// Where a path comes back near itself, an agent's position doesn't tell which leg it's on. So each
+// agent carries its place on the path from step to step, and that place only moves forward.
 
+import xxh
 import ./geometry { Segment, Vector, shorten }
 import ./problems { Problem, check_amount, check_point }
+import ./progress { Place, Progress, Trip }
 import ./urges { Body, approach_speed }
 
-pub type Route { legs: List<Leg>, length: F64, half_width: F64, is_loop: Bool }
+pub type Route { id: u64, legs: List<Leg>, length: F64, half_width: F64, is_loop: Bool }
   where not legs.is_empty()
 
 // The start is the distance along the path at which the leg begins.
 data Leg { segment: Segment, direction: Vector, start: F64, length: F64 }
-
-// A place on the path, and its distance from the path's start.
-data Place { point: Vector, distance: F64 }
 
 pub fn Route.new(points: [Vector], width: F64, is_loop: Bool) -> Route fails Problem {
   for point in points { check_point("points", point) }
@@ -31,49 +30,130 @@ pub fn Route.new(points: [Vector], width: F64, is_loop: Bool) -> Route fails Pro
   }
 
   if legs.is_empty() { fail :path_too_short }
-  Route { legs, length, half_width: width / 2.0, is_loop }
+  Route { id: hash_of(points), legs, length, half_width: width / 2.0, is_loop }
+}
+
+// Returns how far a body has come, given what it remembers.
+pub fn Route.trip(self, body: Body, progress: Progress?) -> Trip {
+  from = progress?.place_on(@id) else @joining_place(body)
+
+  // A body that was closing a loop is past the end if the path is no longer one.
+  place = if from.leg < @legs.size {
+    @advanced(from, body)
+  } else {
+    Place { leg: @legs.size - 1, fraction: 1.0 }
+  }
+
+  Trip { path: @id, place }
 }
 
 // Aims for a point further along, but keeps as much of the body's sideways offset as fits in the
 // path's width, so that a crowd isn't squeezed into single file.
-pub fn Route.follow(self, body: Body) -> Vector {
-  here = @place_of(body)
-  offset = body.position - here.point
+pub fn Route.follow(self, body: Body, progress: Progress?) -> Vector {
+  here = @trip(body, progress).place
+  offset = body.position - @point_at(here)
   lane = shorten(offset, @half_width)
-  ahead = turning_distance(body)
-  (distance, speed) = if @is_loop {
-    // On a small loop, looking too far ahead would come all the way around, and point backward.
-    ((here.distance + min(ahead, @length / 4.0)).floor_mod(@length), body.max_speed)
+  speed = if @is_loop {
+    body.max_speed
   } else {
-    remaining = max(@length - here.distance, 0.0) + (offset - lane).length()
-    (here.distance + ahead, approach_speed(body, remaining))
+    leg = @legs[here.leg]
+    remaining = max(@length - leg.start - leg.length * here.fraction, 0.0)
+    approach_speed(body, remaining + (offset - lane).length())
   }
 
-  (@point_at(distance) + lane - body.position).normalize_or_zero() * speed - body.velocity
+  target = @point_at(@target(here, body))
+  (target + lane - body.position).normalize_or_zero() * speed - body.velocity
 }
 
-// Where a path crosses or doubles back on itself, the nearest leg may not be the one that the body
-// is on. So a leg counts as further away the more it differs from the body's heading.
-fn Route.place_of(self, body: Body) -> Place {
+// Returns the start if that's within one width, and otherwise the nearest place. Where a path
+// crosses or doubles back on itself, the nearest leg may not be the one that the body is on. So a
+// leg counts as further away the more it differs from the body's heading.
+fn Route.joining_place(self, body: Body) -> Place {
+  var best = Place { leg: 0, fraction: 0.0 }, least = F64.infinity()
+  if @gap(best, body) <= 2.0 * @half_width { return best }
+
   heading = body.velocity / body.max_speed
   bias = @half_width + turning_distance(body) / 2.0
-  var best = Place { point: @legs[0].segment.start, distance: 0.0 }, least = F64.infinity()
-  for leg in @legs {
-    fraction = leg.segment.nearest_fraction(body.position)
-    point = leg.segment.at(fraction)
-    cost = (point - body.position).length() - bias * leg.direction.dot(heading)
-    if cost < least {
-      (best, least) = (Place { point, distance: leg.start + leg.length * fraction }, cost)
-    }
+  for i, leg in @legs {
+    place = @nearest_on(i, body)
+    cost = @gap(place, body) - bias * leg.direction.dot(heading)
+    if cost < least { (best, least) = (place, cost) }
   }
 
   best
 }
 
-// Returns the point at a distance along the path, or the last one if that's past the end.
-fn Route.point_at(self, distance: F64) -> Vector {
-  leg = @legs[@legs.partition_point(earlier => earlier.start <= distance) - 1]
-  leg.segment.at(min((distance - leg.start) / leg.length, 1.0))
+// Moves a place forward for as long as that brings it nearer to the body. It only looks as far as
+// the body was aiming, so other legs that pass nearby can't capture it.
+fn Route.advanced(self, from: Place, body: Body) -> Place {
+  fraction = max(from.fraction, @nearest_on(from.leg, body).fraction)
+  var here = Place { leg: from.leg, fraction }
+  for _ in @legs {
+    leg = @nearer_leg(here, body) else break
+    here = @nearest_on(leg, body)
+  }
+
+  here
+}
+
+// Of the later legs between a place and its target, returns the one that's nearest to the body, if
+// any is nearer than the place itself.
+fn Route.nearer_leg(self, here: Place, body: Body) -> Size? {
+  // A body that's further than this along a leg that it hasn't begun has to come back for it.
+  max_lead = max(2.0 * @half_width, turning_distance(body))
+  target = @target(here, body)
+  var best: Size? = none, least = @gap(here, body)
+  for count in 1..=(target.leg - here.leg).floor_mod(@legs.size) {
+    leg = (here.leg + count) % @legs.size
+    limit = if leg == target.leg { target.fraction } else { 1.0 }
+    place = Place { leg, fraction: min(@nearest_on(leg, body).fraction, limit) }
+    lead = (body.position - @point_at(place)).dot(@legs[leg].direction)
+    gap = @gap(place, body)
+    if gap < least and lead <= max_lead { (best, least) = (leg, gap) }
+  }
+
+  best
+}
+
+// Returns the place to aim for, which is the one furthest from here in the next stretch. That's
+// usually the stretch's end, but where the path turns back, aiming there would leave the turn out.
+fn Route.target(self, here: Place, body: Body) -> Place {
+  // On a short path, looking too far ahead would cut out most of it.
+  var left = @legs[here.leg].length * here.fraction + min(turning_distance(body), @length / 4.0)
+  var target = here, furthest = 0.0
+  origin = @point_at(here)
+  legs_ahead = if @is_loop { @legs.size } else { @legs.size - here.leg }
+  for count in 0..legs_ahead {
+    leg = (here.leg + count) % @legs.size
+    place = Place { leg, fraction: min(left / @legs[leg].length, 1.0) }
+    distance = (@point_at(place) - origin).length()
+    if distance >= furthest { (target, furthest) = (place, distance) }
+    left -= @legs[leg].length
+
+    // A wiggle that fits in the width doesn't count as turning back.
+    if left <= 0.0 or distance < furthest - @half_width { break }
+  }
+
+  target
+}
+
+fn Route.nearest_on(self, leg: Size, body: Body) -> Place {
+  Place { leg, fraction: @legs[leg].segment.nearest_fraction(body.position) }
+}
+
+fn Route.gap(self, place: Place, body: Body) -> F64 { (@point_at(place) - body.position).length() }
+
+fn Route.point_at(self, place: Place) -> Vector { @legs[place.leg].segment.at(place.fraction) }
+
+// Adding 0 turns -0.0 into 0.0, which is the same number with other bits.
+fn hash_of(points: [Vector]) -> u64 {
+  var bytes = List<u8>()
+  for point in points {
+    bytes.put_le64((point.x + 0.0).bits())
+    bytes.put_le64((point.y + 0.0).bits())
+  }
+
+  xxh.xxh64(bytes)
 }
 
 // How far a body goes at full speed while it makes a turn, given both its force and its gain.

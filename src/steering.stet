@@ -7,6 +7,7 @@ import ./budget { Share, dominant_rank, follows_ranking, spend, starves_no_highe
 import ./crowd { Crowd }
 import ./geometry { Vector, shorten, zero }
 import ./obstacles { Obstacle }
+import ./progress { Progress, Trip }
 import ./sight { Neighbor }
 import ./urges { Body }
 
@@ -43,6 +44,22 @@ pub fn steer<Kind: Key + Copy>(
   Steering { force: spending.force, shares: take spending.shares, dominant }
 }
 
+// Returns how far an agent has come along the two highest paths in its ranking. If it has no path
+// for now, it remembers the ones that it had.
+pub fn progress_of<Kind>(agent: Agent<Kind>, ranking: [Behavior<Kind>], seconds: F64) -> Progress? {
+  var highest: Trip? = none
+  for behavior in ranking {
+    :follow_path(route) = behavior.aim else continue
+    body = body_of(agent, behavior, seconds) else continue
+    trip = route.trip(body, agent.progress)
+    first = highest else trip
+    if trip.path != first.path { return Progress { first, second: trip } }
+    highest = first
+  }
+
+  highest.map(first => Progress { first }) else agent.progress
+}
+
 // Returns the force that a behavior would use if there were no limit.
 fn request<Kind: Key + Copy>(
   agent: Agent<Kind>,
@@ -52,21 +69,7 @@ fn request<Kind: Key + Copy>(
   obstacles: [Obstacle],
   seconds: F64,
 ) -> Vector {
-  if agent.max_speed == 0.0 { return zero }
-
-  body = Body {
-    id: agent.id,
-    position: agent.position,
-    velocity: shorten(agent.velocity, agent.max_speed),
-    max_speed: agent.max_speed,
-    max_force: agent.max_force,
-    // Force that a behavior gains is also lost to any lower one that opposes it, so it counts
-    // twice, and a higher gain would make the agent shiver from step to step. A step of no time
-    // counts as a microsecond here, to keep the gain finite.
-    gain: min(behavior.weight * agent.max_force / agent.max_speed, 0.5 / max(seconds, 1e-6)),
-  }
-
-  if body.gain == 0.0 { return zero }
+  body = body_of(agent, behavior, seconds) else return zero
   urge = match behavior.aim {
     :avoid_obstacles(clearance) => avoidance.avoid_obstacles(body, obstacles, clearance)
     :stay_within(area) => avoidance.stay_within(body, area)
@@ -80,11 +83,30 @@ fn request<Kind: Key + Copy>(
       prey = crowd.seen_by(agent, kinds, agent.view.range)
       urges.chase(body, prey, neighbor => crowd.velocity_of(neighbor))
     }
-    :follow_path(route) => route.follow(body)
+    :follow_path(route) => route.follow(body, agent.progress)
     :seek(point) => urges.arrive(body, point)
     :reach_goal => if agent.goal is some(goal) { urges.arrive(body, goal) } else { zero }
     :cruise(pace) => urges.cruise(body, pace)
   }
 
   urge * body.gain
+}
+
+// Returns none if the behavior can't move the agent at all.
+fn body_of<Kind>(agent: Agent<Kind>, behavior: Behavior<Kind>, seconds: F64) -> Body? {
+  if agent.max_speed == 0.0 { return none }
+
+  body = Body {
+    id: agent.id,
+    position: agent.position,
+    velocity: shorten(agent.velocity, agent.max_speed),
+    max_speed: agent.max_speed,
+    max_force: agent.max_force,
+    // Force that a behavior gains is also lost to any lower one that opposes it, so it counts
+    // twice, and a higher gain would make the agent shiver from step to step. A step of no time
+    // counts as a microsecond here, to keep the gain finite.
+    gain: min(behavior.weight * agent.max_force / agent.max_speed, 0.5 / max(seconds, 1e-6)),
+  }
+
+  if body.gain == 0.0 { none } else { body }
 }

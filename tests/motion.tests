@@ -1,4 +1,4 @@
-import flock { Agent, Behavior, Dominant, Problem, View, vector }
+import flock { Agent, Behavior, Dominant, Place, Problem, Progress, Trip, View, vector }
 import ./helpers { Kind, after, film, first_steering, fish, is_near, scene_of }
 
 test "an agent with no behaviors coasts, and nothing dominates it" {
@@ -42,6 +42,8 @@ test "a step of no time moves nothing" {
 test "a bad number in an agent is refused by name" {
   bad = each(F64.nan(), F64.infinity(), -2e15, 2e15)
   good = fish(7, 0.0, 0.0)
+  trip = Trip { path: 1, place: Place { leg: 0, fraction: 0.5 } }
+  bad_trip = Trip { path: 2, place: Place { leg: 0, fraction: bad } }
   (agent, field) = each(
     (Agent { ..good, position: vector(bad, 0.0) }, "position"),
     (Agent { ..good, velocity: vector(0.0, bad) }, "velocity"),
@@ -50,6 +52,8 @@ test "a bad number in an agent is refused by name" {
     (Agent { ..good, view: View { range: bad } }, "view.range"),
     (Agent { ..good, view: View { range: 1.0, degrees: bad } }, "view.degrees"),
     (Agent { ..good, goal: vector(bad, 0.0) }, "goal"),
+    (Agent { ..good, progress: Progress { first: bad_trip } }, "progress"),
+    (Agent { ..good, progress: Progress { first: trip, second: bad_trip } }, "progress"),
   )
 
   expect flock.step([agent], scene_of([]), 1s) fails Problem.bad_agent(7, field)

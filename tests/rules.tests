@@ -87,8 +87,14 @@ test "force goes down the ranking, and no limit is broken" (seed: u32) {
   step = flock.step(agents, scene, elapsed)
   for i, before in agents {
     (agent, steering) = (step.agents[i], step.steering[i])
-    expect agent
-      == Agent { ..before, position: agent.position, velocity: agent.velocity, group: agent.group }
+    expect agent == Agent {
+      ..before,
+      position: agent.position,
+      velocity: agent.velocity,
+      group: agent.group,
+      progress: agent.progress,
+    }
+
     expect agent.position.is_finite()
     expect at_most(agent.velocity.length(), before.max_speed)
     expect at_most(steering.force.length(), before.max_force)

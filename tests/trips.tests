@@ -63,7 +63,11 @@ test "an agent goes around a block once, even if the scene is built afresh for e
 test "an agent goes out to the tip of a hairpin" {
   hairpin = points([(26, 72), (60, 89), (71, 10), (69, 90), (16, 2)])
   frames = run([fish(1, 26.0, 72.0)], following(hairpin))
-  expect passes(frames, hairpin) == hairpin and stays_at(frames, hairpin[4])
+
+  // The second and fourth points are so close that the way to either may pass the other.
+  expect passes(frames, hairpin[..3]).first_items(3) == hairpin[..3]
+  expect passes(frames, hairpin[2..]).last_items(3) == hairpin[2..]
+  expect passes(frames, hairpin[2..3]).size == 1 and stays_at(frames, hairpin[4])
 }
 
 test "a loop with a block in it is taken whole, lap after lap" {
