@@ -50,3 +50,13 @@ pub fn is_near(a: Vector, b: Vector, tolerance: F64 = 1e-9) -> Bool {
 }
 
 pub fn points(pairs: [(Int, Int)]) -> List<Vector> { pairs.map(((x, y)) => vector(F64(x), F64(y))) }
+
+// Whether the first agent comes near each of the points, in their order.
+pub fn visits(frames: [List<Agent<Kind>>], stops: [Vector], tolerance: F64) -> Bool {
+  var reached = 0
+  for now in frames {
+    if reached < stops.size and is_near(now[0].position, stops[reached], tolerance) { reached += 1 }
+  }
+
+  reached == stops.size
+}

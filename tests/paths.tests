@@ -1,16 +1,6 @@
-import flock { Agent, Behavior, Vector, vector }
+import flock { Behavior, vector }
 import random
-import ./helpers { Kind, after, film, fish, is_near, points, scene_of }
-
-// Whether the first agent comes near each of the points, in their order.
-fn visits(frames: [List<Agent<Kind>>], stops: [Vector], tolerance: F64) -> Bool {
-  var reached = 0
-  for now in frames {
-    if reached < stops.size and is_near(now[0].position, stops[reached], tolerance) { reached += 1 }
-  }
-
-  reached == stops.size
-}
+import ./helpers { Kind, after, film, fish, is_near, points, scene_of, visits }
 
 test "an agent joins a path, takes its corners in order and stops at its end" {
   route = points([(0, 0), (40, 0), (40, 0), (40, 40), (0, 30)])

@@ -1,8 +1,10 @@
 // Whole trips along paths that come back near themselves.
 
-import flock { Agent, Behavior, Scene, Vector, vector }
+import flock { Agent, Behavior, Obstacle, Scene, Vector, vector }
+import json { Json }
+import parallel
 import random
-import ./helpers { Kind, film, fish, is_near, points, scene_of }
+import ./helpers { Kind, film, fish, is_near, points, scene_of, visits }
 
 type Frames = List<List<Agent<Kind>>>
 
@@ -104,6 +106,102 @@ test "an agent that starts partway along takes only the rest" {
 test "an agent that has finished one path follows the next" {
   finished = ending(run([fish(1, 0.0, 0.0)], following(tour)))
   expect stays_at(run(finished, following(points([(0, 0), (-50, 0)]))), vector(-50.0, 0.0))
+}
+
+test "an agent that's scared back to the start doesn't start over" {
+  scene = following(tour)
+  late = ending(run([fish(1, 0.0, 0.0)], scene, 9))
+  expect is_near(late[0].position, vector(50.0, 35.0), 5.0)
+
+  // The path may be outranked meanwhile, or have no weight, or be left out.
+  home = Behavior<Kind>.seek(tour[0], weight: 100.0)
+  scare: List<Behavior<Kind>> = each(
+    [home, Behavior.follow_path(tour, width: 4.0)],
+    [home, Behavior.follow_path(tour, width: 4.0, weight: 0.0)],
+    [home],
+  )
+  scared = ending(run(late, scene_of(scare), 15))
+  expect is_near(scared[0].position, tour[0], 4.0)
+
+  frames = run(scared, scene)
+  expect passes(frames, tour[1..4]) == tour[2..4] and stays_at(frames, tour[4])
+}
+
+test "an agent that's moved onto a later leg comes back for the ones before it" {
+  scene = following(divided(tour, each(1, 40)))
+  early = ending(run([fish(1, 0.0, 0.0)], scene, 2))[0]
+  position = each(vector(50.0, 40.0), vector(25.0, 50.0), vector(0.0, 20.0))
+  frames = run([Agent { ..early, position }], scene)
+  expect passes(frames, tour[1..4]) == tour[1..4] and stays_at(frames, tour[4])
+}
+
+test "an agent that's pushed off the end comes straight back" {
+  finished = ending(run([fish(1, 0.0, 0.0)], following(tour), 30))[0]
+  position = each(vector(20.0, 0.0), vector(50.0, 30.0), vector(-30.0, -30.0))
+  frames = run([Agent { ..finished, position }], following(tour))
+  expect passes(frames, tour[1..4]).is_empty() and stays_at(frames, tour[4])
+}
+
+test "an agent whose progress is cleared, or that has followed another path, goes again" {
+  finished = ending(run([fish(1, 0.0, 0.0)], following(tour), 30))[0]
+  errand = following(points([(0, 0), (-20, 0), (0, 0)]))
+  agent = each(Agent { ..finished, progress: none }, ending(run([finished], errand, 10))[0])
+  expect passes(run([agent], following(tour)), tour[1..4]) == tour[1..4]
+}
+
+test "a path is the same whatever its width, weight and rank, and the sign of its zeros" {
+  finished = ending(run([fish(1, 0.0, 0.0)], following(tour), 30))
+  same = Behavior<Kind>.follow_path([-tour[0]] + tour[1..], width: 3.0, weight: 3.0)
+  frames = run(finished, scene_of([Behavior.separate(2.0), same]))
+  expect frames.all(now => is_near(now[0].position, tour[4], 2.1))
+}
+
+test "an agent stops at the last point if its loop is opened, even on the way to the first" {
+  square = tour[..4]
+  looping = ending(run([fish(1, 0.0, 0.0)], following(square, is_loop: true), each(2, 18)))
+  frames = run(looping, following(square))
+  expect passes(frames, square[..1]).is_empty() and stays_at(frames, square[3])
+}
+
+test "an agent keeps its place on each of two paths" {
+  main = Behavior<Kind>.follow_path(tour, width: 4.0)
+  faint = Behavior<Kind>.follow_path(block, width: 4.0, weight: 1e-6)
+  frames = run([fish(1, 0.0, 0.0)], scene_of(each([main, faint], [faint, main])))
+  expect passes(frames, tour[1..4]) == tour[1..4] and stays_at(frames, tour[4])
+}
+
+test "an agent that turns slowly cuts corners, but leaves out no leg" {
+  path = each(tour, block)
+  frames = run([Agent { ..fish(1, 0.0, 0.0), max_speed: 40.0 }], following(path))
+  middles = List.filled_by(path.size - 1, i => path[i].mix(path[i + 1], 0.5))
+  expect visits(frames, middles, 10.0) and stays_at(frames, path[path.size - 1])
+}
+
+test "an agent gets past a small obstacle on a corner" {
+  rock = Obstacle.circle(vector(49.0, 2.0), radius: 6.0)
+  path = Behavior<Kind>.follow_path(divided(tour, each(1, 40)), width: 4.0)
+  frames = run([fish(1, 0.0, 0.0)], scene_of([Behavior.avoid_obstacles(1.0), path], [rock]))
+  expect passes(frames, tour[2..4]) == tour[2..4] and stays_at(frames, tour[4])
+}
+
+test "a caller that keeps only positions and velocities can still follow a simple path" {
+  scene = scene_of([Behavior.follow_path(divided(tour[..3], each(1, 40)), each(4.0, 40.0))])
+  frames = run_by([fish(1, 0.0, 0.0)], 120, now => {
+    moved = flock.step(now, scene, 20ms).agents[0]
+    [fish(1, moved.position.x, moved.position.y, moved.velocity)]
+  })
+
+  expect passes(frames, tour[1..3]) == tour[1..3] and stays_at(frames, tour[2])
+}
+
+data Saved { agents: List<Agent<Kind>> }
+Saved is Json
+
+test "a caller can save agents partway, and sort them as plain values" {
+  agents = ending(run([fish(2, 0.0, 0.0), fish(1, 9.0, 0.0)], following(tour), 9))
+  var loaded = json.decode<Saved>(json.encode(Saved { agents })).agents
+  parallel.sort_by_int(edit loaded, agent => agent.id)
+  expect loaded == agents.reversed()
 }
 
 // Draws a path on a small grid, so that its legs often cross, touch, double back or share a
