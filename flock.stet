@@ -87,9 +87,19 @@ pub fn step<Kind: Key + Copy>(
     }
   }
 
-  // The groups depend only on the agents in id order. proved.stet goes on from there.
+  // The groups and the moves depend only on the agents in id order. proved.stet goes on from there.
   claim if succeeds {
     result.groups == advance(in_id_order(agents), scene, elapsed).groups
+  }
+
+  claim if succeeds {
+    every i, agent in agents {
+      every slot, other in in_id_order(agents) {
+        if other.id == agent.id {
+          identical(result.agents[i], advance(in_id_order(agents), scene, elapsed).agents[slot])
+        }
+      }
+    }
   }
 
   if elapsed < 0s { fail :bad_argument("elapsed") }
