@@ -35,6 +35,11 @@ pub fn Route.new(points: [Vector], width: F64, is_loop: Bool) -> Route fails Pro
 
 // Returns how far a body has come, given what it remembers.
 pub fn Route.trip(self, body: Body, progress: Progress?) -> Trip {
+  // However it's jostled, a body never starts over, and one that's at the end is there for good.
+  claim if not @is_loop and progress?.place_on(@id) is some(known) and known.leg < @legs.size {
+    not is_before(result.place, known)
+  }
+
   from = progress?.place_on(@id) else @joining_place(body)
 
   // A body that was closing a loop is past the end if the path is no longer one.
@@ -86,9 +91,15 @@ fn Route.joining_place(self, body: Body) -> Place {
 // Moves a place forward for as long as that brings it nearer to the body. It only looks as far as
 // the body was aiming, so other legs that pass nearby can't capture it.
 fn Route.advanced(self, from: Place, body: Body) -> Place {
+  require from.leg < @legs.size
+
+  claim @is_loop or not is_before(result, from)
+
   fraction = max(from.fraction, @nearest_on(from.leg, body).fraction)
   var here = Place { leg: from.leg, fraction }
   for _ in @legs {
+    invariant here.leg < @legs.size and (@is_loop or not is_before(here, from))
+
     leg = @nearer_leg(here, body) else break
     here = @nearest_on(leg, body)
   }
@@ -99,6 +110,10 @@ fn Route.advanced(self, from: Place, body: Body) -> Place {
 // Of the later legs between a place and its target, returns the one that's nearest to the body, if
 // any is nearer than the place itself.
 fn Route.nearer_leg(self, here: Place, body: Body) -> Size? {
+  require here.leg < @legs.size
+
+  claim if result is some(leg) { leg < @legs.size and (@is_loop or leg > here.leg) }
+
   // A body that's further than this along a leg that it hasn't begun has to come back for it.
   max_lead = max(2.0 * @half_width, turning_distance(body))
   target = @target(here, body)
@@ -118,6 +133,10 @@ fn Route.nearer_leg(self, here: Place, body: Body) -> Size? {
 // Returns the place to aim for, which is the one furthest from here in the next stretch. That's
 // usually the stretch's end, but where the path turns back, aiming there would leave the turn out.
 fn Route.target(self, here: Place, body: Body) -> Place {
+  require here.leg < @legs.size
+
+  claim result.leg < @legs.size and (@is_loop or result.leg >= here.leg)
+
   // On a short path, looking too far ahead would cut out most of it.
   var left = @legs[here.leg].length * here.fraction + min(turning_distance(body), @length / 4.0)
   var target = here, furthest = 0.0
@@ -144,6 +163,10 @@ fn Route.nearest_on(self, leg: Size, body: Body) -> Place {
 fn Route.gap(self, place: Place, body: Body) -> F64 { (@point_at(place) - body.position).length() }
 
 fn Route.point_at(self, place: Place) -> Vector { @legs[place.leg].segment.at(place.fraction) }
+
+spec fn is_before(a: Place, b: Place) -> Bool {
+  a.leg < b.leg or (a.leg == b.leg and a.fraction < b.fraction)
+}
 
 // Adding 0 turns -0.0 into 0.0, which is the same number with other bits.
 fn hash_of(points: [Vector]) -> u64 {
