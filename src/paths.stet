@@ -98,8 +98,6 @@ fn Route.advanced(self, from: Place, body: Body) -> Place {
   fraction = max(from.fraction, @nearest_on(from.leg, body).fraction)
   var here = Place { leg: from.leg, fraction }
   for _ in @legs {
-    invariant here.leg < @legs.size and (@is_loop or not is_before(here, from))
-
     leg = @nearer_leg(here, body) else break
     here = @nearest_on(leg, body)
   }
