@@ -55,7 +55,8 @@ pub fn Route.trip(self, body: Body, progress: Progress?) -> Trip {
 // Aims for a point further along, but keeps as much of the body's sideways offset as fits in the
 // path's width, so that a crowd isn't squeezed into single file.
 pub fn Route.follow(self, body: Body, progress: Progress?) -> Vector {
-  here = @trip(body, progress).place
+  // The progress is already up to date. If it had no room for this path, the body joins afresh.
+  here = progress?.place_on(@id) else @trip(body, none).place
   offset = body.position - @point_at(here)
   lane = shorten(offset, @half_width)
   speed = if @is_loop {

@@ -170,6 +170,13 @@ test "an agent keeps its place on each of two paths" {
   expect passes(frames, tour[1..4]) == tour[1..4] and stays_at(frames, tour[4])
 }
 
+test "an agent still follows a third path, though it doesn't keep its place there" {
+  faint = [tour, block].map(path => Behavior<Kind>.follow_path(path, width: 4.0, weight: 1e-6))
+  main = Behavior<Kind>.follow_path(tour[..3], width: 4.0)
+  frames = run([fish(1, 0.0, 0.0)], scene_of(faint + [main]))
+  expect passes(frames, tour[1..3]) == tour[1..3] and stays_at(frames, tour[2])
+}
+
 test "an agent that turns slowly cuts corners, but leaves out no leg" {
   path = each(tour, block)
   frames = run([Agent { ..fish(1, 0.0, 0.0), max_speed: 40.0 }], following(path))
