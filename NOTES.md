@@ -1,16 +1,15 @@
 # Notes
 
 ## Open questions about the spec
-- **Two dimensions or three?** The spec doesn't say. Agents move in a plane.
-- **What is a group?** Here it's agents of one kind that are linked by a chain of short gaps,
-  whichever way they face. An agent with nobody near is a group of one.
-- **What if an agent arrives faster than its speed limit?** The speed limit and the force limit
-  can't both hold then. The speed limit wins, and the agent is slowed at once.
+- **Does any ranking need more than two paths?** An agent keeps its place on the two highest. Any
+  lower one is joined afresh in each step, and can trap it where it comes back near itself. Room for
+  any number would make `Agent` own memory, and some of today's programs would stop compiling.
 
 ## Rules that must always hold
 1. A lower-ranked behavior gets only the force that higher ones left over.
 2. No agent is steered harder than its force limit, beyond rounding.
-3. No agent exceeds its speed limit, beyond rounding.
+3. No agent exceeds its speed limit, beyond rounding. This outranks rule 2, so one that arrives too
+   fast is slowed at once.
 4. Every agent belongs to exactly one reported group.
 5. Reordering the input list changes no group's membership.
 6. An agent reacts only to the nearest agents that it can see.
@@ -21,6 +20,7 @@
 
 ## Other rules that a user would notice
 - All agents react to where the others were before the step. Groups are found after it.
+- Agents are linked into groups whichever way they face.
 - A behavior is charged for the full length of its force, even if it opposes a higher one.
 - Of two behaviors that got the same force, the higher-ranked one dominates. If no force was spent,
   none does.
@@ -33,6 +33,7 @@
   nearest place, preferring a leg that runs the way it's going.
 - An agent cuts corners by up to the distance that it needs to turn at full speed, or a quarter of
   the path's length if that's less. It stops within half of the width of the path's end.
+- If a loop is opened while an agent is on its closing leg, the agent goes back to the last point.
 - A step of no time moves nothing, but still applies speed limits and reports forces and groups.
 - An agent with no `group` is new, so any group that it's in is reported as formed. A group whose
   members were all removed just isn't listed.
