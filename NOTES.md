@@ -34,6 +34,9 @@
 - An agent cuts corners by up to the distance that it needs to turn at full speed, or a quarter of
   the path's length if that's less. It stops within half of the width of the path's end.
 - If a loop is opened while an agent is on its closing leg, the agent goes back to the last point.
+- If a ranking has the same points twice, the agent has one place on them, and the higher behavior
+  says whether they're a loop. While it's on the closing leg, an open path below pulls it to the last
+  point.
 - A step of no time moves nothing, but still applies speed limits and reports forces and groups.
 - An agent with no `group` is new, so any group that it's in is reported as formed. A group whose
   members were all removed just isn't listed.

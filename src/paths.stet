@@ -43,12 +43,7 @@ pub fn Route.trip(self, body: Body, progress: Progress?) -> Trip {
   from = progress?.place_on(@id) else @joining_place(body)
 
   // A body that was closing a loop is past the end if the path is no longer one.
-  place = if from.leg < @legs.size {
-    @advanced(from, body)
-  } else {
-    Place { leg: @legs.size - 1, fraction: 1.0 }
-  }
-
+  place = if from.leg < @legs.size { @advanced(from, body) } else { @end() }
   Trip { path: @id, place }
 }
 
@@ -56,7 +51,10 @@ pub fn Route.trip(self, body: Body, progress: Progress?) -> Trip {
 // path's width, so that a crowd isn't squeezed into single file.
 pub fn Route.follow(self, body: Body, progress: Progress?) -> Vector {
   // The progress is already up to date. If it had no room for this path, the body joins afresh.
-  here = progress?.place_on(@id) else @trip(body, none).place
+  known = progress?.place_on(@id) else @trip(body, none).place
+
+  // If a higher behavior takes these points as a loop, the place may be on its closing leg.
+  here = if known.leg < @legs.size { known } else { @end() }
   offset = body.position - @point_at(here)
   lane = shorten(offset, @half_width)
   speed = if @is_loop {
@@ -154,6 +152,8 @@ fn Route.target(self, here: Place, body: Body) -> Place {
 
   target
 }
+
+fn Route.end(self) -> Place { Place { leg: @legs.size - 1, fraction: 1.0 } }
 
 fn Route.nearest_on(self, leg: Size, body: Body) -> Place {
   Place { leg, fraction: @legs[leg].segment.nearest_fraction(body.position) }

@@ -163,6 +163,19 @@ test "an agent stops at the last point if its loop is opened, even on the way to
   expect passes(frames, square[..1]).is_empty() and stays_at(frames, square[3])
 }
 
+test "the higher of a loop and an open path through the same points decides the trip" {
+  square = tour[..4]
+  (is_loop, weight) = (each(true, false), 1e-6)
+  lower = Behavior<Kind>.follow_path(square, width: 4.0, is_loop: not is_loop, weight)
+  scene = scene_of([Behavior.follow_path(square, width: 4.0, is_loop), lower])
+  frames = run([fish(1, 0.0, 0.0)], scene)
+  if is_loop {
+    expect passes(frames, square).first_items(8) == square + square
+  } else {
+    expect passes(frames, square) == square and stays_at(frames, square[3])
+  }
+}
+
 test "an agent keeps its place on each of two paths" {
   main = Behavior<Kind>.follow_path(tour, width: 4.0)
   faint = Behavior<Kind>.follow_path(block, width: 4.0, weight: 1e-6)
