@@ -1,6 +1,6 @@
 // Tries the rules in NOTES.md on whole steps, with every behavior and with extreme numbers.
 
-import flock { Agent, Behavior, Obstacle, Scene, Vector, View, vector }
+import flock { Agent, Behavior, Obstacle, Place, Scene, Vector, View, vector }
 import random { Rng }
 import ./helpers { Kind, fish, scene_of }
 
@@ -9,7 +9,7 @@ type World { agents: List<Agent<Kind>>, scene: Scene<Kind>, elapsed: Duration }
 const extremes = [0.0, 5e-324, 1e-300, 1e-160, 1e-20, 1.0, 1e15]
 
 // Draws a world's numbers. In half of all worlds, some of them are extreme.
-type Dice { rng: Rng, wildness: F64 }
+type Dice { rng: Rng, wildness: F64, paths: List<List<Vector>> = [] }
 
 fn Dice.amount(edit self) -> F64 {
   if @rng.chance(@wildness) {
@@ -25,9 +25,19 @@ fn Dice.point(edit self) -> Vector {
 
 fn Dice.kinds(edit self) -> List<Kind> { @rng.sample(Kind.all, @rng.below(4)) }
 
+// Behaviors often share a path's points, and so share an agent's place on them.
+fn Dice.path(edit self) -> List<Vector> {
+  if @paths.is_empty() or @rng.chance(0.3) {
+    corners = List.filled_by(1 + @rng.below(4), _ => @point())
+    @paths.push([vector(0.5, 0.5)] + corners)
+  }
+
+  @paths[@rng.below(@paths.size)]
+}
+
 fn Dice.behavior(edit self) -> Behavior<Kind> {
   weight = @amount()
-  match @rng.below(12) {
+  match @rng.below(15) {
     0 => Behavior.avoid_obstacles(@amount(), weight)
     1 => Behavior.stay_within(@point(), @point(), weight)
     2 => Behavior.separate(@amount(), weight)
@@ -36,15 +46,10 @@ fn Dice.behavior(edit self) -> Behavior<Kind> {
     5 => Behavior.flee(@kinds(), @amount(), weight)
     6 => Behavior.flee_point(@point(), @amount(), weight)
     7 => Behavior.chase(@kinds(), weight)
-    8 => Behavior.follow_path(
-      [vector(0.5, 0.5), @point(), @point()],
-      @amount(),
-      @rng.chance(0.5),
-      weight,
-    )
+    8 => Behavior.cruise(@rng.float(), weight)
     9 => Behavior.seek(@point(), weight)
     10 => Behavior.reach_goal(weight)
-    else => Behavior.cruise(@rng.float(), weight)
+    else => Behavior.follow_path(@path(), @amount(), @rng.chance(0.5), weight)
   }
 }
 
@@ -57,9 +62,13 @@ fn Dice.agent(edit self, id: Int) -> Agent<Kind> {
     max_speed: @amount(),
     max_force: @amount(),
     view: View { range: @amount(), degrees: F64(@rng.below(9) * 45), companions: @rng.below(9) },
-    goal: @point(),
-    group: @rng.below(5),
+    goal: if @rng.chance(0.8) { @point() } else { none },
+    group: if @rng.chance(0.8) { @rng.below(5) } else { none },
   }
+}
+
+fn Dice.place(edit self) -> Place {
+  Place { leg: [0, 1, 2, 3, 4, 5, 1 << 56][@rng.below(7)], fraction: min(@amount() / 15.0, 1.0) }
 }
 
 fn any_world(seed: u32) -> World {
@@ -72,7 +81,16 @@ fn any_world(seed: u32) -> World {
 
   scene.obstacles.push(Obstacle.circle(dice.point(), dice.amount()))
   scene.obstacles.push(Obstacle.wall(dice.point(), dice.point(), dice.amount()))
-  agents = List.filled_by(dice.rng.below(50), i => dice.agent((i - 25) * (1 << 58)))
+  var agents = List.filled_by(dice.rng.below(50), i => dice.agent((i - 25) * (1 << 58)))
+
+  // Some agents are partway along their paths, and some have a place that was made up.
+  for i, stepped in flock.step(agents, scene, 0s).agents {
+    if dice.rng.chance(0.7) { agents[i].progress = stepped.progress }
+    if edit agents[i].progress is some(progress) and dice.rng.chance(0.5) {
+      progress.first.place = dice.place()
+    }
+  }
+
   World {
     agents,
     scene,
@@ -119,6 +137,17 @@ test "force goes down the ranking, and no limit is broken" (seed: u32) {
     } else {
       expect steering.force == vector(0.0, 0.0)
     }
+  }
+}
+
+// A step refuses a NaN, so this also shows that none comes out.
+test "a step accepts the agents that the last one returned, until one strays too far" (seed: u32) {
+  World { agents, scene, elapsed } = any_world(seed)
+  var now = copy agents
+  for _ in 0..10 {
+    now = flock.step(now, scene, elapsed).agents
+    expect now.all(agent => agent.position.is_finite())
+    now.retain(agent => agent.position.max_abs_component() <= 1e15)
   }
 }
 
