@@ -4,7 +4,9 @@
 pub module
 
 import parallel
-import ./src/agents as agent_rules { check_agent, in_id_order, is_valid_agent, pushed, slot_of }
+import ./src/agents as agent_rules {
+  check_agent, in_id_order, is_moved_by, is_same_agent, is_valid_agent, pushed, slot_of,
+}
 import ./src/behaviors
 import ./src/budget { follows_ranking, starves_no_higher_rank }
 import ./src/crowd { Crowd }
@@ -14,7 +16,7 @@ import ./src/lineage
 import ./src/obstacles
 import ./src/problems { check_amount }
 import ./src/progress
-import ./src/steering { progress_of, steer }
+import ./src/steering { is_paid_to, progress_of, reports_on, requests_of, steer }
 
 pub type Agent<Kind> = agent_rules.Agent<Kind>
 pub type View = agent_rules.View
@@ -80,6 +82,23 @@ pub fn step<Kind: Key + Copy>(
     every i, agent in agents { keeps_limits(agent, result.agents[i], result.steering[i]) }
   }
 
+  // Its shares are those of its own ranking, and the force that's reported is what moved it.
+  claim if succeeds {
+    every i, agent in agents {
+      scene.rankings.get(agent.kind) is some(ranking)
+        and reports_on(result.steering[i], ranking)
+        and is_moved_by(result.steering[i].force, agent, result.agents[i], elapsed.float_seconds())
+    }
+  }
+
+  // That force is the sum of what its behaviors were granted, as they saw the others before the
+  // step.
+  claim if succeeds {
+    every i, agent in agents {
+      is_paid_to(result.steering[i], requests_among(in_id_order(agents), agent, scene, elapsed))
+    }
+  }
+
   // Every agent belongs to exactly one group, and the groups list nobody else.
   claim if succeeds {
     every id: Int {
@@ -131,6 +150,21 @@ internal fn advance<Kind: Key + Copy>(
     keeps_limits(agent, result.agents[slot], result.steering[slot])
   }
 
+  claim every slot, agent in by_id {
+    scene.rankings.get(agent.kind) is some(ranking)
+      and reports_on(result.steering[slot], ranking)
+      and is_moved_by(
+        result.steering[slot].force,
+        agent,
+        result.agents[slot],
+        elapsed.float_seconds(),
+      )
+  }
+
+  claim every slot, agent in by_id {
+    is_paid_to(result.steering[slot], requests_among(by_id, agent, scene, elapsed))
+  }
+
   claim every id: Int {
     listings(result.groups, id) == by_id.count(agent => agent.id == id)
   }
@@ -162,10 +196,22 @@ internal fn advance<Kind: Key + Copy>(
 
 // The agent kept to its speed limit, and each behavior got only what the higher ones left over.
 spec fn keeps_limits<Kind>(before: Agent<Kind>, after: Agent<Kind>, spent: Steering) -> Bool {
-  after.id == before.id
+  is_same_agent(before, after)
     and is_within(after.velocity, before.max_speed)
     and follows_ranking(spent.shares, before.max_force)
     and starves_no_higher_rank(spent.shares)
+}
+
+// What an agent's behaviors ask for in a step. Only claims call this.
+fn requests_among<Kind: Key + Copy>(
+  by_id: [Agent<Kind>],
+  agent: Agent<Kind>,
+  scene: Scene<Kind>,
+  elapsed: Duration,
+) -> List<Vector> {
+  (ranking, seconds) = (ranking_of(agent, scene), elapsed.float_seconds())
+  updated = Agent { ..agent, progress: progress_of(agent, ranking, seconds) }
+  requests_of(updated, ranking, Crowd.new(by_id), scene.obstacles, seconds)
 }
 
 fn check_scene<Kind: Key>(scene: Scene<Kind>) fails Problem {
@@ -191,6 +237,8 @@ fn check_agents<Kind: Key>(by_id: [Agent<Kind>], scene: Scene<Kind>) fails Probl
 }
 
 fn ranking_of<Kind: Key>(agent: Agent<Kind>, scene: Scene<Kind>) -> [Behavior<Kind>] {
+  claim scene.rankings.get(agent.kind) is some(ranking) and identical(result, ranking)
+
   scene.rankings.get(agent.kind) else panic("every kind's ranking was checked")
 }
 

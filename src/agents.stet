@@ -1,6 +1,6 @@
 // The things that move, and how a force moves them.
 
-import ./geometry { Vector, is_within, shorten, zero }
+import ./geometry { Vector, is_shortened, is_within, shorten, zero }
 import ./problems { Problem, is_amount, is_in_range }
 import ./progress { Progress }
 import ./tree { Entry }
@@ -107,7 +107,30 @@ pub fn entries_by_kind<Kind: Key + Copy>(by_id: [Agent<Kind>]) -> Map<Kind, List
 // Returns the agent after a force has acted on it for some time.
 pub fn pushed<Kind: Copy>(agent: Agent<Kind>, force: Vector, seconds: F64) -> Agent<Kind> {
   claim is_within(result.velocity, agent.max_speed)
+  claim is_moved_by(force, agent, result, seconds)
 
   velocity = shorten(agent.velocity + force * seconds, agent.max_speed)
   Agent { ..agent, velocity, position: agent.position + velocity * seconds }
+}
+
+// The force alone changed the velocity, up to the speed limit, and the agent moved at the new one.
+pub spec fn is_moved_by<Kind>(
+  force: Vector,
+  before: Agent<Kind>,
+  after: Agent<Kind>,
+  seconds: F64,
+) -> Bool {
+  is_shortened(after.velocity, before.velocity + force * seconds, before.max_speed)
+    and identical(after.position, before.position + after.velocity * seconds)
+}
+
+// Whether two agents differ only in the fields that a step fills in.
+pub spec fn is_same_agent<Kind>(a: Agent<Kind>, b: Agent<Kind>) -> Bool {
+  identical(a, Agent {
+    ..b,
+    position: a.position,
+    velocity: a.velocity,
+    group: a.group,
+    progress: a.progress,
+  })
 }

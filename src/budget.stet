@@ -16,8 +16,8 @@ pub data Spending {
 pub fn spend(requests: [Vector], max_force: F64) -> Spending {
   require 0.0 <= max_force <= max_magnitude, requests.all(request => request.length() >= 0.0)
 
-  claim result.shares.size == requests.size
-  claim every rank, share in result.shares { share.asked == requests[rank].length() }
+  claim answers(result.shares, requests)
+  claim identical(result.force, sum_of_grants(requests, result.shares))
   claim follows_ranking(result.shares, max_force)
   claim starves_no_higher_rank(result.shares)
 
@@ -25,6 +25,7 @@ pub fn spend(requests: [Vector], max_force: F64) -> Spending {
   for rank, request in requests {
     invariant shares.size == rank and 0.0 <= left <= max_force
     invariant identical(left, left_over(shares, max_force))
+    invariant identical(force, sum_of_grants(requests, shares))
     invariant left == 0.0 or every share in shares { share.granted == share.asked }
 
     asked = request.length()
@@ -40,15 +41,15 @@ pub fn spend(requests: [Vector], max_force: F64) -> Spending {
 // Returns the rank that got the most force, and the higher rank of two that tie. Returns none if no
 // force was spent.
 pub fn dominant_rank(shares: [Share]) -> Size? {
-  claim (result is none) == not shares.any(share => share.granted > 0.0)
-  claim if result is some(top) {
-    top < shares.size and not shares.any(share => share.granted > shares[top].granted)
-  }
+  claim is_dominant(result, shares)
 
   var dominant: Size? = none, most = 0.0
   for rank, share in shares {
     invariant if dominant is some(top) {
-      top < rank and most > 0.0 and shares[top].granted == most
+      top < rank
+        and most > 0.0
+        and shares[top].granted == most
+        and every i in 0..top { not (shares[i].granted >= most) }
     } else {
       most == 0.0
     }
@@ -57,6 +58,30 @@ pub fn dominant_rank(shares: [Share]) -> Size? {
   }
 
   dominant
+}
+
+// There's a share for each request, in the same order, which asks for that request's length.
+pub spec fn answers(shares: [Share], requests: [Vector]) -> Bool {
+  shares.size == requests.size
+    and every rank, share in shares { share.asked == requests[rank].length() }
+}
+
+// Adds up the requests, each scaled to the length that it was granted.
+pub spec fn sum_of_grants(requests: [Vector], shares: [Share]) -> Vector {
+  last = shares.last() else return zero
+  higher = sum_of_grants(requests, shares[..shares.size - 1])
+  request = requests.get(shares.size - 1) else zero
+  if last.granted > 0.0 { higher + request * (last.granted / last.asked) } else { higher }
+}
+
+// The rank got some force, no other got more, and no higher one got as much. There's no such rank
+// only if no force was spent.
+pub spec fn is_dominant(rank: Size?, shares: [Share]) -> Bool {
+  top = rank else return not shares.any(share => share.granted > 0.0)
+  top < shares.size
+    and shares[top].granted > 0.0
+    and not shares.any(share => share.granted > shares[top].granted)
+    and every higher in 0..top { not (shares[higher].granted >= shares[top].granted) }
 }
 
 // Each behavior got what it asked for, or else all that the higher ones left over.

@@ -18,6 +18,7 @@ pub fn shorten(v: Vector, limit: F64) -> Vector {
   require v.x.abs() <= 1e25, v.y.abs() <= 1e25, 0.0 <= limit <= 1e25
 
   claim is_within(result, limit)
+  claim is_shortened(result, v, limit)
 
   length = v.length()
   if length < limit { return v }
@@ -58,4 +59,12 @@ pub fn Rectangle.gap_squared(self, other: Rectangle) -> F64 {
 // Whether a vector is no longer than the limit, beyond rounding.
 pub spec fn is_within(v: Vector, limit: F64) -> Bool {
   (v.x * v.x + v.y * v.y).sqrt() <= limit * (1.0 + 1e-12) + 1e-20
+}
+
+// Whether a vector is the original if that's under the limit, and otherwise the one as long as the
+// limit that points the same way, beyond rounding.
+pub spec fn is_shortened(v: Vector, original: Vector, limit: F64) -> Bool {
+  length = original.length()
+  if length < limit { return identical(v, original) }
+  identical(v, if length < 1e-25 { zero } else { original / length * limit })
 }

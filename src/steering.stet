@@ -3,7 +3,10 @@
 import ./agents { Agent }
 import ./avoidance
 import ./behaviors { Behavior, Need }
-import ./budget { Share, dominant_rank, follows_ranking, spend, starves_no_higher_rank }
+import ./budget {
+  Share, answers, dominant_rank, follows_ranking, is_dominant, spend, starves_no_higher_rank,
+  sum_of_grants,
+}
 import ./crowd { Crowd }
 import ./geometry { Vector, shorten, zero }
 import ./obstacles { Obstacle }
@@ -30,18 +33,58 @@ pub fn steer<Kind: Key + Copy>(
   obstacles: [Obstacle],
   seconds: F64,
 ) -> Steering {
-  claim result.shares.size == ranking.size
   claim follows_ranking(result.shares, agent.max_force) and starves_no_higher_rank(result.shares)
+  claim reports_on(result, ranking)
+  claim is_paid_to(result, requests_of(agent, ranking, crowd, obstacles, seconds))
 
-  // Aligning and cohering watch the same agents, so they share one search.
-  is_flocking = ranking.any(behavior => behavior.aim is :align | :cohere)
-  flockmates = if is_flocking { crowd.seen_by(agent, [agent.kind], agent.view.range) } else { [] }
-  requests =
-    ranking.map(behavior => request(agent, behavior, crowd, flockmates, obstacles, seconds))
-  spending = spend(requests, agent.max_force)
+  spending = spend(requests_of(agent, ranking, crowd, obstacles, seconds), agent.max_force)
   dominant =
     dominant_rank(spending.shares).map(rank => Dominant { rank, need: ranking[rank].need() })
   Steering { force: spending.force, shares: take spending.shares, dominant }
+}
+
+// There's a share for each behavior, and the one that got the most is named as dominant.
+pub spec fn reports_on<Kind>(steering: Steering, ranking: [Behavior<Kind>]) -> Bool {
+  steering.shares.size == ranking.size
+    and is_dominant(steering.dominant?.rank, steering.shares)
+    and if steering.dominant is some(dominant) { dominant.need == ranking[dominant.rank].need() }
+}
+
+// The shares ask for these requests, and the force is the sum of what they were granted.
+pub spec fn is_paid_to(steering: Steering, requests: [Vector]) -> Bool {
+  answers(steering.shares, requests)
+    and identical(steering.force, sum_of_grants(requests, steering.shares))
+}
+
+// Returns the force that each behavior would use if there were no limit.
+pub fn requests_of<Kind: Key + Copy>(
+  agent: Agent<Kind>,
+  ranking: [Behavior<Kind>],
+  crowd: Crowd<Kind>,
+  obstacles: [Obstacle],
+  seconds: F64,
+) -> List<Vector> {
+  // Each request is that of the behavior at its rank, whatever else is in the ranking.
+  claim result.size == ranking.size
+  claim every rank, behavior in ranking {
+    identical(
+      result[rank],
+      request(agent, behavior, crowd, flockmates_for(agent, [behavior], crowd), obstacles, seconds),
+    )
+  }
+
+  flockmates = flockmates_for(agent, ranking, crowd)
+  ranking.map(behavior => request(agent, behavior, crowd, flockmates, obstacles, seconds))
+}
+
+// Aligning and cohering watch the same agents, so they share one search.
+fn flockmates_for<Kind: Key + Copy>(
+  agent: Agent<Kind>,
+  ranking: [Behavior<Kind>],
+  crowd: Crowd<Kind>,
+) -> List<Neighbor> {
+  is_flocking = ranking.any(behavior => behavior.aim is :align | :cohere)
+  if is_flocking { crowd.seen_by(agent, [agent.kind], agent.view.range) } else { [] }
 }
 
 // Returns how far an agent has come along the two highest paths in its ranking. If it has no path
