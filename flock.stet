@@ -8,7 +8,7 @@ import ./src/agents as agent_rules {
   check_agent, in_id_order, is_moved_by, is_same_agent, is_valid_agent, pushed, slot_of,
 }
 import ./src/behaviors
-import ./src/budget { follows_ranking, starves_no_higher_rank }
+import ./src/budget { follows_ranking, is_within_force, starves_no_higher_rank }
 import ./src/crowd { Crowd }
 import ./src/geometry { is_within }
 import ./src/groups { find_groups, listings }
@@ -194,10 +194,11 @@ internal fn advance<Kind: Key + Copy>(
   }
 }
 
-// The agent kept to its speed limit, and each behavior got only what the higher ones left over.
+// The agent kept to its limits, and each behavior got only what the higher ones left over.
 spec fn keeps_limits<Kind>(before: Agent<Kind>, after: Agent<Kind>, spent: Steering) -> Bool {
   is_same_agent(before, after)
     and is_within(after.velocity, before.max_speed)
+    and is_within_force(spent.force, before.max_force, spent.shares.size)
     and follows_ranking(spent.shares, before.max_force)
     and starves_no_higher_rank(spent.shares)
 }

@@ -1,5 +1,7 @@
 // Spends an agent's force down its ranking.
 
+part proofs/force_limit
+
 import ./geometry { Vector, max_magnitude, zero }
 
 // How much force a behavior wanted, and how much of that it got.
@@ -14,22 +16,27 @@ pub data Spending {
 // Grants each request in turn until the force runs out. A request is charged its full length even
 // if it opposes an earlier one, so opposing requests never free up force for a later one.
 pub fn spend(requests: [Vector], max_force: F64) -> Spending {
-  require 0.0 <= max_force <= max_magnitude, requests.all(request => request.length() >= 0.0)
+  // No behavior can ask for anywhere near this much, so only a NaN or a bug is stopped here.
+  require 0.0 <= max_force <= max_magnitude,
+    requests.all(request => 0.0 <= request.length() <= 1e28)
 
   claim answers(result.shares, requests)
   claim identical(result.force, sum_of_grants(requests, result.shares))
   claim follows_ranking(result.shares, max_force)
   claim starves_no_higher_rank(result.shares)
+  claim is_within_force(result.force, max_force, requests.size)
 
   var force = zero, shares = List<Share>(), left = max_force
   for rank, request in requests {
     invariant shares.size == rank and 0.0 <= left <= max_force
     invariant identical(left, left_over(shares, max_force))
     invariant identical(force, sum_of_grants(requests, shares))
+    invariant if rank <= 1_000_000 { force.length() <= max_force - left + slack(max_force, rank) }
     invariant left == 0.0 or every share in shares { share.granted == share.asked }
 
     asked = request.length()
     granted = min(asked, left)
+    proof grant_keeps_limit(force, request, granted, left, max_force, rank)
     if granted > 0.0 { force += request * (granted / asked) }
     shares.push(Share { asked, granted })
     left -= granted
@@ -101,4 +108,13 @@ pub spec fn starves_no_higher_rank(shares: [Share]) -> Bool {
 spec fn left_over(shares: [Share], max_force: F64) -> F64 {
   last = shares.last() else return max_force
   left_over(shares[..shares.size - 1], max_force) - last.granted
+}
+
+// Whether a force is within its limit, beyond the rounding that each of some behaviors adds.
+pub spec fn is_within_force(force: Vector, max_force: F64, behaviors: Size) -> Bool {
+  if behaviors <= 1_000_000 { force.length() <= max_force + slack(max_force, behaviors) }
+}
+
+spec fn slack(max_force: F64, behaviors: Size) -> F64 {
+  F64(behaviors) * (max_force * 1e-12 + 1e-20)
 }

@@ -34,3 +34,9 @@ test "the force is the sum of what was granted, within the limit" (
   expect (spending.force - sum).length() <= 1e-12 * max_force
   expect spending.force.length() <= max_force * (1.0 + 1e-12)
 }
+
+// Each of these is too small to change what's left, and large enough to round the force up.
+test "rounding can add a little to the force for each behavior, but no more" {
+  requests = [vector(0.25, 0.0)] + List.filled(100_000, vector(3e-17, 0.0)) + [vector(9.0, 0.0)]
+  expect 1.0 <= spend(requests, 1.0).force.x <= 1.0 + 1e-11
+}

@@ -4,8 +4,8 @@ import ./agents { Agent }
 import ./avoidance
 import ./behaviors { Behavior, Need }
 import ./budget {
-  Share, answers, dominant_rank, follows_ranking, is_dominant, spend, starves_no_higher_rank,
-  sum_of_grants,
+  Share, answers, dominant_rank, follows_ranking, is_dominant, is_within_force, spend,
+  starves_no_higher_rank, sum_of_grants,
 }
 import ./crowd { Crowd }
 import ./geometry { Vector, shorten, zero }
@@ -34,6 +34,7 @@ pub fn steer<Kind: Key + Copy>(
   seconds: F64,
 ) -> Steering {
   claim follows_ranking(result.shares, agent.max_force) and starves_no_higher_rank(result.shares)
+  claim is_within_force(result.force, agent.max_force, result.shares.size)
   claim reports_on(result, ranking)
   claim is_paid_to(result, requests_of(agent, ranking, crowd, obstacles, seconds))
 
