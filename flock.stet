@@ -11,7 +11,7 @@ import ./src/behaviors
 import ./src/budget { follows_ranking, is_within_force, starves_no_higher_rank }
 import ./src/crowd { Crowd }
 import ./src/geometry { is_within }
-import ./src/groups { find_groups, listings }
+import ./src/groups { are_proper, find_groups, listings, lists }
 import ./src/lineage
 import ./src/obstacles
 import ./src/problems { check_amount }
@@ -106,6 +106,12 @@ pub fn step<Kind: Key + Copy>(
     }
   }
 
+  // No group is empty, their ids differ, and each agent's `group` names the one that lists it.
+  claim if succeeds {
+    are_proper(result.groups)
+      and every agent in result.agents { lists(result.groups, agent.group, agent.id) }
+  }
+
   // The groups and the moves depend only on the agents in id order. proved.stet goes on from there.
   claim if succeeds {
     result.groups == advance(in_id_order(agents), scene, elapsed).groups
@@ -168,6 +174,9 @@ internal fn advance<Kind: Key + Copy>(
   claim every id: Int {
     listings(result.groups, id) == by_id.count(agent => agent.id == id)
   }
+
+  claim are_proper(result.groups)
+  claim every agent in result.agents { lists(result.groups, agent.group, agent.id) }
 
   seconds = elapsed.float_seconds()
   crowd = Crowd.new(by_id)

@@ -32,6 +32,10 @@ pub fn find_groups<Kind: Key + Copy>(
     listings(result.groups, id) == by_id.count(agent => agent.id == id)
   }
 
+  claim are_proper(result.groups)
+  claim result.group_ids.size == by_id.size
+  claim every slot, agent in by_id { lists(result.groups, result.group_ids[slot], agent.id) }
+
   var sets = UnionFind.new()
   for _, entries in entries_by_kind(by_id) { link_within(entries, join_distance, edit sets) }
   if split_distance > join_distance { hold_together(by_id, split_distance, edit sets) }
@@ -39,7 +43,15 @@ pub fn find_groups<Kind: Key + Copy>(
   (places, count) = places_of(sets, by_id.size)
   Lineage { ids, formed, splits } = trace_lineage(places, by_id.map(agent => agent.group), count)
   var groups = ids.map(id => Group { id, members: [] })
-  for slot, agent in by_id { groups[places[slot]].members.push(agent.id) }
+  for slot, agent in by_id {
+    invariant groups.size == ids.size and every place, group in groups { group.id == ids[place] }
+    invariant every done in 0..slot {
+      places[done] < groups.size and groups[places[done]].members.has(by_id[done].id)
+    }
+
+    groups[places[slot]].members.push(agent.id)
+  }
+
   Grouping { groups, group_ids: places.map(place => ids[place]), formed, splits }
 }
 
@@ -66,8 +78,12 @@ fn hold_together<Kind: Key + Copy>(
 // Numbers the sets in the order that they first appear, and returns each slot's number and the
 // count.
 fn places_of(sets: UnionFind, count: Size) -> (List<Size>, Size) {
+  claim result.0.size == count and every place in 0..result.1 { result.0.has(place) }
+
   var places = List<Size>(), next = 0
   for slot, root in sets.labels(count) {
+    invariant places.size == slot and every place in 0..next { places.has(place) }
+
     // A set's root is its lowest slot.
     places.push(if root == slot { next } else { places[root] })
     if root == slot { next += 1 }
@@ -79,4 +95,14 @@ fn places_of(sets: UnionFind, count: Size) -> (List<Size>, Size) {
 // How many times the groups list an id, in all.
 pub spec fn listings(groups: [Group], id: Int) -> Int {
   groups.sum(group => group.members.count_of(id))
+}
+
+// No group is empty, and no two have the same id.
+pub spec fn are_proper(groups: [Group]) -> Bool {
+  groups.all_distinct(group => group.id) and every group in groups { not group.members.is_empty() }
+}
+
+// Whether a group with this id has this member.
+pub spec fn lists(groups: [Group], id: Int?, member: Int) -> Bool {
+  any group in groups { group.id == id and group.members.has(member) }
 }

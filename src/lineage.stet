@@ -29,7 +29,7 @@ data Flow { place: Size, source: Int?, count: Size }
 pub fn trace_lineage(places: [Size], sources: [Int?], group_count: Size) -> Lineage {
   require places.size == sources.size
 
-  claim result.ids.size == group_count
+  claim result.ids.size == group_count and result.ids.all_distinct(id => id)
 
   var counts = Map<(Size, Int?), Int>()
   for i, place in places { counts.increment((place, sources[i])) }
@@ -40,10 +40,18 @@ pub fn trace_lineage(places: [Size], sources: [Int?], group_count: Size) -> Line
 
 // The largest flows pass their ids on first, so an id follows the bulk of its group.
 fn inherit_ids(flows: [Flow], group_count: Size) -> List<Int> {
-  claim result.size == group_count
+  claim result.size == group_count and result.all_distinct(id => id)
 
   var inherited = List<Int?>.filled(group_count, none), is_passed_on = Map<Int, Bool>()
   for flow in flows.sorted_by(flow => -flow.count) {
+    invariant every id in inherited {
+      if id is some(taken) { is_passed_on.get(taken) == true }
+    }
+
+    invariant every j in 0..inherited.size {
+      every i in 0..j { inherited[i] is none or inherited[i] != inherited[j] }
+    }
+
     source = flow.source else continue
     edit is_taken = is_passed_on.get_or_insert(source, false)
     if not is_taken and inherited[flow.place] is none {
@@ -55,10 +63,29 @@ fn inherit_ids(flows: [Flow], group_count: Size) -> List<Int> {
   // A new id is never one that an agent came in with, so a report can't mean two groups by it.
   var unused = List<Int>()
   for id in reverse 0..group_count + is_passed_on.size {
+    invariant every other in unused { other >= id and not is_passed_on.has(other) }
+    invariant unused.all_distinct(other => other)
+
     if not is_passed_on.has(id) { unused.push(id) }
   }
 
-  inherited.map(id => id else unused.pop() else panic("there's an unused id for every group"))
+  var ids = List<Int>()
+  for place, id in inherited {
+    invariant ids.size == place and ids.all_distinct(other => other)
+    invariant unused.all_distinct(other => other)
+    invariant every other in unused { not is_passed_on.has(other) }
+    invariant every i, given in ids {
+      if inherited[i] is some(kept) {
+        given == kept
+      } else {
+        not is_passed_on.has(given) and every other in unused { other != given }
+      }
+    }
+
+    ids.push(id else unused.pop() else panic("there's an unused id for every group"))
+  }
+
+  ids
 }
 
 fn formed_by(flows: [Flow], ids: [Int]) -> List<Formed> {
