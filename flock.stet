@@ -16,7 +16,9 @@ import ./src/lineage
 import ./src/obstacles
 import ./src/problems { check_amount }
 import ./src/progress
-import ./src/steering { is_paid_to, progress_of, reports_on, requests_of, steer }
+import ./src/steering {
+  goes_only_forward, is_paid_to, keeps_places, progress_of, reports_on, requests_of, steer,
+}
 
 pub type Agent<Kind> = agent_rules.Agent<Kind>
 pub type View = agent_rules.View
@@ -99,6 +101,15 @@ pub fn step<Kind: Key + Copy>(
     }
   }
 
+  // It keeps its place on its two highest paths, and never goes back along an open one.
+  claim if succeeds {
+    every i, agent in agents {
+      scene.rankings.get(agent.kind) is some(ranking)
+        and keeps_places(agent, result.agents[i].progress, ranking)
+        and goes_only_forward(agent.progress, result.agents[i].progress, ranking)
+    }
+  }
+
   // Every agent belongs to exactly one group, and the groups list nobody else.
   claim if succeeds {
     every id: Int {
@@ -171,6 +182,12 @@ internal fn advance<Kind: Key + Copy>(
     is_paid_to(result.steering[slot], requests_among(by_id, agent, scene, elapsed))
   }
 
+  claim every slot, agent in by_id {
+    scene.rankings.get(agent.kind) is some(ranking)
+      and keeps_places(agent, result.agents[slot].progress, ranking)
+      and goes_only_forward(agent.progress, result.agents[slot].progress, ranking)
+  }
+
   claim every id: Int {
     listings(result.groups, id) == by_id.count(agent => agent.id == id)
   }
@@ -179,6 +196,7 @@ internal fn advance<Kind: Key + Copy>(
   claim every agent in result.agents { lists(result.groups, agent.group, agent.id) }
 
   seconds = elapsed.float_seconds()
+  prove seconds <= 1e20
   crowd = Crowd.new(by_id)
 
   // These start as copies of the agents, and get each new field as it's worked out.

@@ -6,11 +6,16 @@
 import xxh
 import ./geometry { Segment, Vector, shorten }
 import ./problems { Problem, check_amount, check_point }
-import ./progress { Place, Progress, Trip }
+import ./progress { Place, Progress, Trip, is_before }
 import ./urges { Body, approach_speed }
 
-pub type Route { id: u64, legs: List<Leg>, length: F64, half_width: F64, is_loop: Bool }
-  where not legs.is_empty()
+pub type Route {
+  pub readonly id: u64,
+  legs: List<Leg>,
+  length: F64,
+  half_width: F64,
+  is_loop: Bool,
+} where not legs.is_empty()
 
 // The start is the distance along the path at which the leg begins.
 data Leg { segment: Segment, direction: Vector, start: F64, length: F64 }
@@ -36,9 +41,11 @@ pub fn Route.new(points: [Vector], width: F64, is_loop: Bool) -> Route fails Pro
 // Returns how far a body has come, given what it remembers.
 pub fn Route.trip(self, body: Body, progress: Progress?) -> Trip {
   // However it's jostled, a body never starts over, and one that's at the end is there for good.
-  claim if not @is_loop and progress?.place_on(@id) is some(known) and known.leg < @legs.size {
+  claim if progress?.place_on(@id) is some(known) and @is_open_at(known) {
     not is_before(result.place, known)
   }
+
+  claim result.path == @id
 
   from = progress?.place_on(@id) else @joining_place(body)
 
@@ -163,9 +170,8 @@ fn Route.gap(self, place: Place, body: Body) -> F64 { (@point_at(place) - body.p
 
 fn Route.point_at(self, place: Place) -> Vector { @legs[place.leg].segment.at(place.fraction) }
 
-spec fn is_before(a: Place, b: Place) -> Bool {
-  a.leg < b.leg or (a.leg == b.leg and a.fraction < b.fraction)
-}
+// Whether this isn't a loop, and has the leg that a place is on.
+pub spec fn Route.is_open_at(self, place: Place) -> Bool { not @is_loop and place.leg < @legs.size }
 
 // Adding 0 turns -0.0 into 0.0, which is the same number with other bits.
 fn hash_of(points: [Vector]) -> u64 {

@@ -15,6 +15,15 @@ pub fn Progress.is_in_range(self) -> Bool {
 }
 
 pub fn Progress.place_on(self, path: u64) -> Place? {
+  claim (result is not none) == (@first.path == path or @second?.path == path)
+  claim if result is some(place) {
+    identical(Trip { path, place }, @first) or identical(some(Trip { path, place }), @second)
+  }
+
   if @first.path == path { return @first.place }
   if @second is some(trip) and trip.path == path { trip.place } else { none }
+}
+
+pub spec fn is_before(a: Place, b: Place) -> Bool {
+  a.leg < b.leg or (a.leg == b.leg and a.fraction < b.fraction)
 }

@@ -10,7 +10,7 @@ import ./budget {
 import ./crowd { Crowd }
 import ./geometry { Vector, shorten, zero }
 import ./obstacles { Obstacle }
-import ./progress { Progress, Trip }
+import ./progress { Progress, Trip, is_before }
 import ./sight { Neighbor }
 import ./urges { Body }
 
@@ -91,8 +91,18 @@ fn flockmates_for<Kind: Key + Copy>(
 // Returns how far an agent has come along the two highest paths in its ranking. If it has no path
 // for now, it remembers the ones that it had.
 pub fn progress_of<Kind>(agent: Agent<Kind>, ranking: [Behavior<Kind>], seconds: F64) -> Progress? {
+  claim goes_only_forward(agent.progress, result, ranking)
+  claim if seconds <= 1e20 { keeps_places(agent, result, ranking) }
+
   var highest: Trip? = none
-  for behavior in ranking {
+  for rank, behavior in ranking {
+    invariant if highest is some(first) { is_forward(agent.progress, first, ranking) }
+    invariant if seconds <= 1e20 {
+      (every i in 0..rank {
+        path_of(agent, ranking[i]) is none or path_of(agent, ranking[i]) == highest?.path
+      }) and (highest is none or any i in 0..rank { path_of(agent, ranking[i]) == highest?.path })
+    }
+
     :follow_path(route) = behavior.aim else continue
     body = body_of(agent, behavior, seconds) else continue
     trip = route.trip(body, agent.progress)
@@ -102,6 +112,69 @@ pub fn progress_of<Kind>(agent: Agent<Kind>, ranking: [Behavior<Kind>], seconds:
   }
 
   highest.map(first => Progress { first }) else agent.progress
+}
+
+// No place that's kept has moved back, unless the ranking has its path as a loop, or without its
+// leg.
+pub spec fn goes_only_forward<Kind>(
+  before: Progress?,
+  after: Progress?,
+  ranking: [Behavior<Kind>],
+) -> Bool {
+  opaque
+
+  every path: u64 {
+    if after?.place_on(path) is some(place) { is_forward(before, Trip { path, place }, ranking) }
+  }
+}
+
+spec fn is_forward<Kind>(before: Progress?, trip: Trip, ranking: [Behavior<Kind>]) -> Bool {
+  known = before?.place_on(trip.path) else return true
+  not is_before(trip.place, known) or any behavior in ranking {
+    behavior.aim is :follow_path(route) and route.id == trip.path and not route.is_open_at(known)
+  }
+}
+
+// The agent has a place on each of its two highest paths. With no path, it keeps what it had.
+pub spec fn keeps_places<Kind>(
+  agent: Agent<Kind>,
+  after: Progress?,
+  ranking: [Behavior<Kind>],
+) -> Bool {
+  opaque
+
+  if ranking.all(behavior => path_of(agent, behavior) is none) {
+    return identical(after, agent.progress)
+  }
+
+  every rank, behavior in ranking {
+    if path_of(agent, behavior) is some(path) {
+      after?.place_on(path) is not none or has_two_other_paths(agent, ranking[..rank], path)
+    }
+  }
+}
+
+spec fn has_two_other_paths<Kind>(
+  agent: Agent<Kind>,
+  ranking: [Behavior<Kind>],
+  path: u64,
+) -> Bool {
+  any a in ranking {
+    any b in ranking {
+      path_of(agent, a) is some(one)
+        and path_of(agent, b) is some(other)
+        and one != other
+        and one != path
+        and other != path
+    }
+  }
+}
+
+// The path that a behavior follows, unless it has no weight or the agent can't be steered.
+spec fn path_of<Kind>(agent: Agent<Kind>, behavior: Behavior<Kind>) -> u64? {
+  :follow_path(route) = behavior.aim else return none
+  has_pull = agent.max_speed != 0.0 and behavior.weight * agent.max_force / agent.max_speed != 0.0
+  if has_pull { route.id } else { none }
 }
 
 // Returns the force that a behavior would use if there were no limit.
