@@ -123,9 +123,11 @@ pub fn step<Kind: Key + Copy>(
       and every agent in result.agents { lists(result.groups, agent.group, agent.id) }
   }
 
-  // The groups and the moves depend only on the agents in id order. proved.stet goes on from there.
+  // The whole result depends only on the agents in id order. proved.stet goes on from there.
   claim if succeeds {
     result.groups == advance(in_id_order(agents), scene, elapsed).groups
+      and result.formed == advance(in_id_order(agents), scene, elapsed).formed
+      and result.splits == advance(in_id_order(agents), scene, elapsed).splits
   }
 
   claim if succeeds {
@@ -133,6 +135,10 @@ pub fn step<Kind: Key + Copy>(
       every slot, other in in_id_order(agents) {
         if other.id == agent.id {
           identical(result.agents[i], advance(in_id_order(agents), scene, elapsed).agents[slot])
+            and identical(
+              result.steering[i],
+              advance(in_id_order(agents), scene, elapsed).steering[slot],
+            )
         }
       }
     }
