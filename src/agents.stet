@@ -1,7 +1,7 @@
 // The things that move, and how a force moves them.
 
 import ./geometry { Vector, is_shortened, is_within, shorten, zero }
-import ./problems { Problem, is_amount, is_in_range }
+import ./problems { Problem, is_amount, is_in_range, is_valid_point }
 import ./progress { Progress }
 import ./tree { Entry }
 
@@ -61,10 +61,6 @@ pub spec fn is_valid_agent<Kind>(agent: Agent<Kind>) -> Bool {
     and 0.0 <= agent.view.degrees <= 360.0
     and 0.0 <= (agent.progress?.first.place.fraction else 0.0) <= 1.0
     and 0.0 <= (agent.progress?.second?.place.fraction else 0.0) <= 1.0
-}
-
-spec fn is_valid_point(point: Vector) -> Bool {
-  -1e15 <= point.x <= 1e15 and -1e15 <= point.y <= 1e15
 }
 
 // Anything that depends on more than one agent works from this order, so that the order of the

@@ -5,8 +5,8 @@
 // have no unit, and the defaults suit any scale.
 
 import ./geometry { Rectangle, Vector }
-import ./paths { Route }
-import ./problems { Problem, check_amount, check_point }
+import ./paths { Route, is_valid_path }
+import ./problems { Problem, check_amount, check_point, is_valid_amount, is_valid_point }
 
 // Names each sort of behavior, for reports.
 pub type Need =
@@ -42,6 +42,9 @@ internal type Aim<Kind> =
 // Brakes and turns to keep a clearance from the scene's obstacles, whether or not they're in view.
 pub fn Behavior.avoid_obstacles(clearance: F64, weight: F64 = 16.0) -> Behavior<Kind>
     fails Problem {
+  claim succeeds == (is_valid_amount(clearance) and is_valid_amount(weight))
+  claim if succeeds { result.need() == :avoid_obstacles }
+
   check_amount("clearance", clearance)
   weighted(:avoid_obstacles(clearance), weight)
 }
@@ -49,6 +52,10 @@ pub fn Behavior.avoid_obstacles(clearance: F64, weight: F64 = 16.0) -> Behavior<
 // Turns aside at the edges of the rectangle with these opposite corners, or comes back into it.
 pub fn Behavior.stay_within(corner: Vector, opposite: Vector, weight: F64 = 16.0) -> Behavior<Kind>
     fails Problem {
+  claim succeeds
+    == (is_valid_point(corner) and is_valid_point(opposite) and is_valid_amount(weight))
+  claim if succeeds { result.need() == :stay_within }
+
   check_point("corner", corner)
   check_point("opposite", opposite)
   weighted(:stay_within(Rectangle.at(corner).including(opposite)), weight)
@@ -61,17 +68,26 @@ pub fn Behavior.separate<Kind: Key + Copy>(
   weight: F64 = 2.0,
   from: [Kind]? = none,
 ) -> Behavior<Kind> fails Problem {
+  claim succeeds == (is_valid_amount(distance) and is_valid_amount(weight))
+  claim if succeeds { result.need() == :separate }
+
   check_amount("distance", distance)
   weighted(:separate(distance, from.map(kinds => distinct(kinds))), weight)
 }
 
 // Matches the mean velocity of the nearest agents of its own kind.
 pub fn Behavior.align(weight: F64 = 1.5) -> Behavior<Kind> fails Problem {
+  claim succeeds == is_valid_amount(weight)
+  claim if succeeds { result.need() == :align }
+
   weighted(:align, weight)
 }
 
 // Moves toward the middle of the nearest agents of its own kind.
 pub fn Behavior.cohere(weight: F64 = 0.3) -> Behavior<Kind> fails Problem {
+  claim succeeds == is_valid_amount(weight)
+  claim if succeeds { result.need() == :cohere }
+
   weighted(:cohere, weight)
 }
 
@@ -81,6 +97,9 @@ pub fn Behavior.flee<Kind: Key + Copy>(
   distance: F64,
   weight: F64 = 4.0,
 ) -> Behavior<Kind> fails Problem {
+  claim succeeds == (is_valid_amount(distance) and is_valid_amount(weight))
+  claim if succeeds { result.need() == :flee }
+
   check_amount("distance", distance)
   weighted(:flee(distinct(kinds), distance), weight)
 }
@@ -88,6 +107,10 @@ pub fn Behavior.flee<Kind: Key + Copy>(
 // Runs from a point, such as the mouse pointer, whether or not it's in view.
 pub fn Behavior.flee_point(point: Vector, distance: F64, weight: F64 = 4.0) -> Behavior<Kind>
     fails Problem {
+  claim succeeds
+    == (is_valid_point(point) and is_valid_amount(distance) and is_valid_amount(weight))
+  claim if succeeds { result.need() == :flee_point }
+
   check_point("point", point)
   check_amount("distance", distance)
   weighted(:flee_point(point, distance), weight)
@@ -96,6 +119,9 @@ pub fn Behavior.flee_point(point: Vector, distance: F64, weight: F64 = 4.0) -> B
 // Heads off the nearest agent of these kinds.
 pub fn Behavior.chase<Kind: Key + Copy>(kinds: [Kind], weight: F64 = 2.0) -> Behavior<Kind>
     fails Problem {
+  claim succeeds == is_valid_amount(weight)
+  claim if succeeds { result.need() == :chase }
+
   weighted(:chase(distinct(kinds)), weight)
 }
 
@@ -108,22 +134,35 @@ pub fn Behavior.follow_path(
   is_loop: Bool = false,
   weight: F64 = 2.0,
 ) -> Behavior<Kind> fails Problem {
+  claim succeeds
+    == (is_valid_path(points, is_loop) and is_valid_amount(width) and is_valid_amount(weight))
+  claim if succeeds { result.need() == :follow_path }
+
   weighted(:follow_path(Route.new(points, width, is_loop)), weight)
 }
 
 // Heads for a point that all agents of the kind share, and slows to a stop there.
 pub fn Behavior.seek(point: Vector, weight: F64 = 2.0) -> Behavior<Kind> fails Problem {
+  claim succeeds == (is_valid_point(point) and is_valid_amount(weight))
+  claim if succeeds { result.need() == :seek }
+
   check_point("point", point)
   weighted(:seek(point), weight)
 }
 
 // Heads for the agent's own `goal`, if it has one, and slows to a stop there.
 pub fn Behavior.reach_goal(weight: F64 = 2.0) -> Behavior<Kind> fails Problem {
+  claim succeeds == is_valid_amount(weight)
+  claim if succeeds { result.need() == :reach_goal }
+
   weighted(:reach_goal, weight)
 }
 
 // Holds a pace, from 0 to 1 of the agent's speed limit, whichever way it's going. At 0 it brakes.
 pub fn Behavior.cruise(pace: F64, weight: F64 = 1.0) -> Behavior<Kind> fails Problem {
+  claim succeeds == (0.0 <= pace <= 1.0 and is_valid_amount(weight))
+  claim if succeeds { result.need() == :cruise }
+
   if not (0.0 <= pace <= 1.0) { fail :bad_argument("pace") }
   weighted(:cruise(pace), weight)
 }

@@ -1,7 +1,7 @@
 // Things to steer around.
 
 import ./geometry { Rectangle, Segment, Vector }
-import ./problems { Problem, check_amount, check_point }
+import ./problems { Problem, check_amount, check_point, is_valid_amount, is_valid_point }
 
 // Covers every point within the radius of a segment. A circle's segment has no length.
 pub type Obstacle {
@@ -11,6 +11,8 @@ pub type Obstacle {
 }
 
 pub fn Obstacle.circle(center: Vector, radius: F64) -> Obstacle fails Problem {
+  claim succeeds == (is_valid_point(center) and is_valid_amount(radius))
+
   check_point("center", center)
   check_amount("radius", radius)
   around(Segment { start: center, end: center }, radius)
@@ -18,6 +20,8 @@ pub fn Obstacle.circle(center: Vector, radius: F64) -> Obstacle fails Problem {
 
 // A straight wall with rounded ends. Join several to make any outline.
 pub fn Obstacle.wall(start: Vector, end: Vector, thickness: F64 = 0.0) -> Obstacle fails Problem {
+  claim succeeds == (is_valid_point(start) and is_valid_point(end) and is_valid_amount(thickness))
+
   check_point("start", start)
   check_point("end", end)
   check_amount("thickness", thickness)

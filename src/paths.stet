@@ -5,7 +5,7 @@
 
 import xxh
 import ./geometry { Segment, Vector, shorten }
-import ./problems { Problem, check_amount, check_point }
+import ./problems { Problem, check_amount, check_point, is_valid_amount, is_valid_point }
 import ./progress { Place, Progress, Trip, is_before }
 import ./urges { Body, approach_speed }
 
@@ -21,12 +21,16 @@ pub type Route {
 data Leg { segment: Segment, direction: Vector, start: F64, length: F64 }
 
 pub fn Route.new(points: [Vector], width: F64, is_loop: Bool) -> Route fails Problem {
+  claim succeeds == (is_valid_path(points, is_loop) and is_valid_amount(width))
+
   for point in points { check_point("points", point) }
   check_amount("width", width)
 
   var legs = List<Leg>(), length = 0.0
   leg_count = if is_loop { points.size } else { points.size - 1 }
   for i in 0..leg_count {
+    invariant legs.is_empty() == every done in 0..i { not has_leg_from(points, done) }
+
     segment = Segment { start: points[i], end: points[(i + 1) % points.size] }
     along = segment.end - segment.start
     direction = along.normalize() else continue  // A repeated point adds nothing.
@@ -36,6 +40,16 @@ pub fn Route.new(points: [Vector], width: F64, is_loop: Bool) -> Route fails Pro
 
   if legs.is_empty() { fail :path_too_short }
   Route { id: hash_of(points), legs, length, half_width: width / 2.0, is_loop }
+}
+
+// The points are in range, and some leg between them has a length.
+pub spec fn is_valid_path(points: [Vector], is_loop: Bool) -> Bool {
+  leg_count = if is_loop { points.size } else { points.size - 1 }
+  points.all(point => is_valid_point(point)) and any i in 0..leg_count { has_leg_from(points, i) }
+}
+
+spec fn has_leg_from(points: [Vector], i: Int) -> Bool {
+  0 <= i < points.size and (points[(i + 1) % points.size] - points[i]).normalize() is not none
 }
 
 // Returns how far a body has come, given what it remembers.

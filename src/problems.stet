@@ -38,3 +38,10 @@ pub fn check_amount(name: Str, x: F64) fails Problem {
 pub fn check_point(name: Str, point: Vector) fails Problem {
   if not is_in_range(point) { fail :bad_argument(name) }
 }
+
+// Claims use these, and not the checks above, so that a slip in a check can't change both.
+pub spec fn is_valid_amount(x: F64) -> Bool { 0.0 <= x <= 1e15 }
+
+pub spec fn is_valid_point(point: Vector) -> Bool {
+  -1e15 <= point.x <= 1e15 and -1e15 <= point.y <= 1e15
+}

@@ -1,0 +1,107 @@
+// Tries each argument of each behavior and obstacle, on both sides of each end of its range.
+
+import flock { Agent, Behavior, Obstacle, Scene, Vector, View, vector }
+import ./helpers { Kind, fish, points, scene_of }
+
+const origin = vector(0.0, 0.0)
+const line = points([(0, 0), (9, 0)])
+
+// This is the next number after 1e15.
+const too_large = 1_000_000_000_000_000.125
+
+const good_amounts = [0.0, -0.0, 5e-324, 1e15]
+const good_coordinates = [0.0, 1e15, -1e15]
+
+fn bad_coordinates() -> List<F64> {
+  [F64.nan(), F64.infinity(), -F64.infinity(), too_large, -too_large]
+}
+
+fn bad_amounts() -> List<F64> { bad_coordinates() + [-1.0, -5e-324] }
+
+// Expects a function to accept every amount, and to refuse any other number by the given name.
+fn takes_amount<T>(name: Str, make: fn(F64) -> T fails flock.Problem) {
+  for good in good_amounts { expect make(good) succeeds }
+  for bad in bad_amounts() { expect make(bad) fails :bad_argument(name) }
+}
+
+fn takes_point<T>(name: Str, make: fn(Vector) -> T fails flock.Problem) {
+  for good in good_coordinates { expect make(vector(good, -good)) succeeds }
+  for bad in bad_coordinates() {
+    expect make(vector(bad, 1.0)) fails :bad_argument(name)
+    expect make(vector(1.0, bad)) fails :bad_argument(name)
+  }
+}
+
+test "every behavior checks its weight" {
+  takes_amount("weight", weight => Behavior<Kind>.avoid_obstacles(1.0, weight))
+  takes_amount("weight", weight => Behavior<Kind>.stay_within(line[0], line[1], weight))
+  takes_amount("weight", weight => Behavior<Kind>.separate(1.0, weight))
+  takes_amount("weight", weight => Behavior<Kind>.align(weight))
+  takes_amount("weight", weight => Behavior<Kind>.cohere(weight))
+  takes_amount("weight", weight => Behavior.flee([Kind.shark], 1.0, weight))
+  takes_amount("weight", weight => Behavior<Kind>.flee_point(origin, 1.0, weight))
+  takes_amount("weight", weight => Behavior.chase([Kind.shark], weight))
+  takes_amount("weight", weight => Behavior<Kind>.follow_path(line, 1.0, false, weight))
+  takes_amount("weight", weight => Behavior<Kind>.seek(origin, weight))
+  takes_amount("weight", weight => Behavior<Kind>.reach_goal(weight))
+  takes_amount("weight", weight => Behavior<Kind>.cruise(0.5, weight))
+}
+
+test "every behavior checks its distances" {
+  takes_amount("clearance", clearance => Behavior<Kind>.avoid_obstacles(clearance))
+  takes_amount("distance", distance => Behavior<Kind>.separate(distance))
+  takes_amount("distance", distance => Behavior.flee([Kind.shark], distance))
+  takes_amount("distance", distance => Behavior<Kind>.flee_point(origin, distance))
+  takes_amount("width", width => Behavior<Kind>.follow_path(line, width))
+}
+
+test "every behavior checks its points" {
+  takes_point("corner", corner => Behavior<Kind>.stay_within(corner, origin))
+  takes_point("opposite", opposite => Behavior<Kind>.stay_within(origin, opposite))
+  takes_point("point", point => Behavior<Kind>.flee_point(point, 1.0))
+  takes_point("point", point => Behavior<Kind>.seek(point))
+
+  (at, is_loop) = (each(0, 1, 2), each(true, false))
+  takes_point("points", point => {
+    Behavior<Kind>.follow_path(line[..at] + [point] + line[at..], 1.0, is_loop)
+  })
+}
+
+test "a pace is from 0 to 1" {
+  for good in [0.0, 1.0] { expect Behavior<Kind>.cruise(good) succeeds }
+  for bad in bad_amounts() + [1.0 + F64.epsilon()] {
+    expect Behavior<Kind>.cruise(bad) fails :bad_argument("pace")
+  }
+}
+
+test "every obstacle checks its points and its size" {
+  takes_point("center", center => Obstacle.circle(center, 1.0))
+  takes_amount("radius", radius => Obstacle.circle(origin, radius))
+  takes_point("start", start => Obstacle.wall(start, origin))
+  takes_point("end", end => Obstacle.wall(origin, end))
+  takes_amount("thickness", thickness => Obstacle.wall(line[0], line[1], thickness))
+}
+
+test "a step checks the scene's distances" {
+  (agents, scene) = ([fish(1, 0.0, 0.0)], Scene { ..scene_of([]), join_distance: 0.0 })
+  takes_amount("join_distance", join_distance => {
+    flock.step(agents, Scene { ..scene, join_distance }, 1s)
+  })
+
+  takes_amount("split_distance", split_distance => {
+    flock.step(agents, Scene { ..scene, split_distance }, 1s)
+  })
+}
+
+test "a step refuses an agent's limit that's only just out of range" {
+  good = fish(7, 0.0, 0.0)
+  (agent, field) = each(
+    (Agent { ..good, max_speed: -5e-324 }, "max_speed"),
+    (Agent { ..good, max_force: -5e-324 }, "max_force"),
+    (Agent { ..good, view: View { range: -5e-324 } }, "view.range"),
+    (Agent { ..good, view: View { range: 1.0, degrees: -5e-324 } }, "view.degrees"),
+    (Agent { ..good, view: View { range: 1.0, degrees: 360.000001 } }, "view.degrees"),
+  )
+
+  expect flock.step([fish(1, 0.0, 0.0), agent], scene_of([]), 1s) fails :bad_agent(7, field)
+}
