@@ -27,6 +27,11 @@ pub fn Crowd.new<Kind: Key + Copy>(by_id: [Agent<Kind>]) -> Crowd<Kind> {
 // Returns the nearest agents of some kinds, or of any kind, that an agent can see within a
 // distance.
 pub fn Crowd.seen_by(self, agent: Agent<Kind>, kinds: [Kind]?, distance: F64) -> List<Neighbor> {
+  spec range = min(distance, agent.view.range)
+
+  claim result.size <= agent.view.companions
+  claim every neighbor in result { Sight.of(agent).can_see(neighbor, range * range) }
+
   chosen: List<Size> = if kinds is some(listed) {
     listed.filter_map(kind => @tree_of.get(kind))
   } else {

@@ -47,6 +47,7 @@ fn Linker.link_across(self, first: Size, second: Size, edit sets: UnionFind) {
   if @are_one_set(first, second, edit sets) { return }
 
   if a.halves is some((left, right)) and a.end - a.start >= b.end - b.start {
+    // allow(deep-input): a node's halves are equal in size, so the depth is logarithmic.
     @link_across(left, second, edit sets)
     @link_across(right, second, edit sets)
   } else if b.halves is some((left, right)) {

@@ -49,10 +49,16 @@ pub fn Sight.nearest(
   range: F64,
   count: Size,
 ) -> List<Neighbor> {
+  claim result.size <= count
+  claim every neighbor in result { @can_see(neighbor, range * range) }
+
   if count == 0 { return [] }
 
   var search = Search { count, range_squared: range * range }
   for index in chosen {
+    invariant @has_found_only_visible(search)
+    invariant search.count == count and identical(search.range_squared, range * range)
+
     tree = trees[index]
     if not tree.nodes.is_empty() { @visit(tree, tree.nodes.size - 1, edit search) }
   }
@@ -64,6 +70,8 @@ fn Sight.visit(self, tree: Tree, index: Size, edit search: Search) {
   decreases index
 
   claim terminates
+  claim if @has_found_only_visible(old search) { @has_found_only_visible(search) }
+  claim identical(search, Search { ..old search, found: search.found })
 
   node = tree.nodes[index]
   if not @may_see(node.bounds) { return }
@@ -75,6 +83,7 @@ fn Sight.visit(self, tree: Tree, index: Size, edit search: Search) {
     swap(edit near, edit far)
   }
 
+  // allow(deep-input): a node's halves are equal in size, so the depth is logarithmic.
   if search.wants(near.distance_squared, near.id) { @visit(tree, near.index, edit search) }
   if search.wants(far.distance_squared, far.id) { @visit(tree, far.index, edit search) }
 }
@@ -92,7 +101,12 @@ fn Sight.lead(self, tree: Tree, index: Size) -> Lead {
 }
 
 fn Sight.visit_leaf(self, tree: Tree, leaf: Node, edit search: Search) {
+  claim if @has_found_only_visible(old search) { @has_found_only_visible(search) }
+  claim identical(search, Search { ..old search, found: search.found })
+
   for entry in tree.entries[leaf.start..leaf.end] {
+    invariant if @has_found_only_visible(old search) { @has_found_only_visible(search) }
+
     offset = entry.position - @position
     distance_squared = offset.length_squared()
     if not search.wants(distance_squared, entry.id) { continue }
@@ -115,6 +129,28 @@ fn Sight.may_see(self, bounds: Rectangle) -> Bool {
 fn Sight.reaches(self, bounds: Rectangle, normal: Vector) -> Bool {
   best = ((bounds.low - @position) * normal).max((bounds.high - @position) * normal)
   best.x + best.y >= 0.0
+}
+
+// Whether a neighbor is another agent, in range and in the field of view.
+pub spec fn Sight.can_see(self, neighbor: Neighbor, range_squared: F64) -> Bool {
+  neighbor.id != @id
+    and neighbor.offset.length_squared() <= range_squared
+    and neighbor.distance_squared <= range_squared
+    and @faces(neighbor.offset)
+}
+
+spec fn Sight.faces(self, offset: Vector) -> Bool {
+  (is_left_in, is_right_in) = (offset.dot(@left_normal) >= 0.0, offset.dot(@right_normal) >= 0.0)
+  match @shape {
+    :narrow => is_left_in and is_right_in
+    :wide => is_left_in or is_right_in
+    :all_around => true
+  }
+}
+
+spec fn Sight.has_found_only_visible(self, search: Search) -> Bool {
+  search.found.size <= search.count
+    and every neighbor in search.found.items() { @can_see(neighbor, search.range_squared) }
 }
 
 fn Search.wants(self, distance_squared: F64, id: Int) -> Bool {
