@@ -40,5 +40,7 @@
 - A step of no time moves nothing, but still applies speed limits and reports forces and groups.
 - An agent with no `group` is new, so any group that it's in is reported as formed. A group whose
   members were all removed just isn't listed.
-- If two parts of a group tie for its id, the one with the lowest member id keeps it. A new group
-  gets the lowest id from 0 up that no agent came in with, so ids are reused once a group is gone.
+- The largest parts of old groups pass their ids on first, and of two that tie, the one with the
+  lowest member id. So if a group's largest part joins a larger one, its next part keeps the id.
+- A new group gets the lowest id from 0 up that no agent came in with, so ids are reused once a group
+  is gone.

@@ -1,4 +1,4 @@
-import flock { Agent, Formed, Scene, Split, Step, vector }
+import flock { Agent, Formed, Scene, Split, Step, View, vector }
 import random
 import ./helpers { Kind, fish, scene_of }
 
@@ -135,4 +135,43 @@ test "every change of company is reported, and nothing else is" (seed: u32) {
   }
 
   expect step.formed == formed and step.splits == splits
+}
+
+// Gives out the ids one at a time, each to the largest part of an old group that can still pass its
+// id on. The new groups are given as their members, in id order.
+fn plain_ids(groups: [List<Agent<Kind>>]) -> List<Int> {
+  var parts = List<(Int, Int, Size, Int)>(), ids = List<Int?>.filled(groups.size, none)
+  for place, group in groups {
+    for agent in group {
+      source = agent.group else continue
+      parts.push((-group.count(other => other.group == source), agent.id, place, source))
+    }
+  }
+
+  for (_, _, place, source) in parts.sorted() {
+    if ids[place] is none and not ids.has(source) { ids[place] = source }
+  }
+
+  for place in 0..groups.size {
+    var id = 0
+    while ids.has(id) or parts.any(part => part.3 == id) { id += 1 }
+    if ids[place] is none { ids[place] = id }
+  }
+
+  ids.filter_map(id => id)
+}
+
+test "ids follow the largest parts, and a new group gets the lowest that's free" (seed: u32) {
+  var rng = random.new(seed)
+  before = scattered(edit rng)
+  groups = flock.step(before, scene_of([]), 1s).groups
+  by_id = before.sorted_by(agent => agent.id)
+  expect groups.map(group => group.id)
+    == plain_ids(groups.map(group => by_id.filter(agent => group.members.has(agent.id))))
+}
+
+test "agents are linked whatever they can see" {
+  view = each(View { range: 30.0, degrees: 10.0 }, View { range: 0.0, companions: 0 })
+  back_to_back = [fish(1, 0.0, 0.0, vector(-1.0, 0.0)), fish(2, 1.0, 0.0, vector(1.0, 0.0))]
+  expect members(back_to_back.map(agent => Agent { ..agent, view }), scene_of([])) == [[1, 2]]
 }
