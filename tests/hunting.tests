@@ -47,3 +47,24 @@ test "a chaser aims ahead of the nearest prey, and catches it" {
   expect is_near(first_steering(agents, scene).force, vector(16.0, 12.0))
   expect film(agents, scene, 4).any(now => is_near(now[0].position, now[2].position, 0.5))
 }
+
+test "a fish runs mostly from the nearer shark, however often their kind is listed" {
+  watcher = Agent { ..fish(1, 0.0, 0.0), view: View { range: 30.0, companions: 2 } }
+  kinds: List<Kind> = each([:shark], [:shark, :shark])
+  agents = [watcher, shark(2, -8.0, 0.0), shark(3, 0.0, -10.0)]
+  force = first_steering(agents, scene_of([Behavior.flee(kinds, 16.0, weight: 1.0)])).force
+  expect is_near(force, vector(8.0, 6.0))
+}
+
+test "of two prey at the same distance, a chaser takes the one with the lower id" {
+  x = each(5.0, -5.0)
+  agents = [fish(1, 0.0, 0.0), shark(3, -x, 0.0), shark(2, x, 0.0)]
+  force = first_steering(agents, scene_of([Behavior.chase([Kind.shark], weight: 1.0)])).force
+  expect force == vector(4.0 * x, 0.0)
+}
+
+test "a chaser still closes in on prey that's crossing too fast to match" {
+  agents = [fish(1, 0.0, 0.0), shark(2, 20.0, 0.0, vector(0.0, 900.0))]
+  force = first_steering(agents, scene_of([Behavior.chase([Kind.shark], weight: 1.0)])).force
+  expect is_near(force, vector(12.0, 16.0))
+}

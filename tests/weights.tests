@@ -1,0 +1,62 @@
+// How much force each behavior asks for.
+
+import flock { Agent, Behavior, Obstacle, vector }
+import ./helpers { Kind, first_steering, fish, is_near, points, scene_of }
+
+test "each behavior has the default weight that README.md gives" {
+  (low, high, path) = (vector(-9.0, -9.0), vector(2.0, 9.0), points([(0, 0), (0, 50)]))
+  (default, explicit): (Behavior<Kind>, Behavior<Kind>) = each(
+    (Behavior.avoid_obstacles(1.0), Behavior.avoid_obstacles(1.0, weight: 16.0)),
+    (Behavior.stay_within(low, high), Behavior.stay_within(low, high, weight: 16.0)),
+    (Behavior.flee([Kind.fish], 9.0), Behavior.flee([Kind.fish], 9.0, weight: 4.0)),
+    (Behavior.flee_point(high, 20.0), Behavior.flee_point(high, 20.0, weight: 4.0)),
+    (Behavior.separate(9.0), Behavior.separate(9.0, weight: 2.0)),
+    (Behavior.align(), Behavior.align(weight: 1.5)),
+    (Behavior.cohere(), Behavior.cohere(weight: 0.3)),
+    (Behavior.chase([Kind.fish]), Behavior.chase([Kind.fish], weight: 2.0)),
+    (Behavior.follow_path(path, 1.0), Behavior.follow_path(path, 1.0, weight: 2.0)),
+    (Behavior.seek(low), Behavior.seek(low, weight: 2.0)),
+    (Behavior.reach_goal(), Behavior.reach_goal(weight: 2.0)),
+    (Behavior.cruise(0.5), Behavior.cruise(0.5, weight: 1.0)),
+  )
+
+  // The step is short, so that no weight is capped.
+  agents = [Agent { ..fish(1, 0.0, 0.0, vector(8.0, 0.0)), goal: low }, fish(2, 0.0, 3.0)]
+  rocks = [Obstacle.circle(vector(3.0, 1.0), 1.0)]
+  [a, b] = [default, explicit].map(behavior => {
+    flock.step(agents, scene_of([behavior], rocks), 1ms).steering[0].shares[0].asked
+  }) else panic("there are two")
+
+  expect a == b and a > 0.0
+}
+
+test "however large its weight, a behavior closes half of its gap in velocity in a step" {
+  agent = Agent { ..fish(1, 0.0, 0.0, vector(2.0, 0.0)), max_force: 1e15 }
+  scene = scene_of([Behavior.cruise(1.0, weight: each(1.0, 1e15))])
+  step = flock.step([agent], scene, each(1us, 100us, 20ms, 1h))
+  expect is_near(step.agents[0].velocity, vector(6.0, 0.0))
+}
+
+test "a behavior spends no force on slowing an agent to its speed limit" {
+  agent = fish(1, 0.0, 0.0, vector(500.0, 0.0))
+  expect first_steering([agent], scene_of([Behavior.cruise(1.0)])).dominant is none
+}
+
+test "an agent with no goal leaves its force to the next behavior" {
+  scene = scene_of([Behavior.reach_goal(), Behavior.cruise(1.0)])
+  steering = first_steering([fish(1, 0.0, 0.0, vector(5.0, 0.0))], scene)
+  expect steering.shares.map(share => share.granted) == [0.0, 10.0]
+}
+
+test "a crush of neighbors, or a fast one, asks for no more than the whole speed limit" {
+  others = List.filled_by(7, i => fish(2 + i, 0.0, -1.0, vector(0.0, 900.0)))
+  behavior: Behavior<Kind> = each(Behavior.separate(4.0, weight: 0.5), Behavior.align(weight: 0.5))
+  steering = first_steering([fish(1, 0.0, 0.0)] + others, scene_of([behavior]))
+  expect is_near(steering.force, vector(0.0, 10.0))
+}
+
+test "a step of no time still applies speed limits and reports forces" {
+  step = flock.step([fish(1, 1.0, 2.0, vector(0.0, 500.0))], scene_of([Behavior.cruise(0.5)]), 0s)
+  expect step.agents == [Agent { ..fish(1, 1.0, 2.0, vector(0.0, 10.0)), group: 0 }]
+  expect step.steering[0].force == vector(0.0, -10.0)
+}
