@@ -60,3 +60,44 @@ test "an obstacle's bad argument is refused" {
   expect Obstacle.circle(vector(0.0, 0.0), -1.0) fails :bad_argument("radius")
   expect Obstacle.wall(vector(0.0, 0.0), vector(F64.infinity(), 0.0)) fails :bad_argument("end")
 }
+
+// Obstacles are skipped by their bounds, which are tight for a level wall and loose for a slanted
+// one. So this fails if one is skipped while it still matters.
+test "a wall ahead brakes an agent just as hard, whichever way the scene is turned" {
+  (gap, weight) = (F64(each(1..25)), each(1.0, 16.0))
+  forces = [vector(1.0, 0.0), vector(0.6, 0.8)].map(ahead => {
+    (middle, half) = (ahead * gap, ahead.perpendicular() * 90.0)
+    wall = Obstacle.wall(middle - half, middle + half)
+    scene = scene_of([Behavior.avoid_obstacles(1.0, weight)], [wall])
+    first_steering([fish(1, 0.0, 0.0, ahead * 10.0)], scene).shares[0].asked
+  })
+
+  expect forces[0].is_near(forces[1], 1e-9)
+}
+
+// The wider wedge is 33 degrees and the thinner is 9. NOTES.md has an open question on thinner
+// ones.
+test "an agent that's lured at full speed into a wedge comes to rest inside it" {
+  (tip, opening) = (vector(100.0, 0.0), each(8.0, 30.0))
+  walls = [opening, -opening].map(y => Obstacle.wall(vector(0.0, y), tip))
+  lure = Behavior<Kind>.seek(vector(900.0, 0.0), weight: each(2.0, 50.0))
+  scene = scene_of([Behavior.avoid_obstacles(1.0), lure], walls)
+  frames = film([fish(1, 0.0, 0.0, vector(10.0, 0.0))], scene, 120)
+  for now in frames {
+    expect now[0].position.y.abs() < opening * (1.0 - now[0].position.x / 100.0)
+  }
+
+  expect frames[frames.size - 1][0].velocity.length() < 0.01
+}
+
+test "a wall across the tip of a very thin wedge holds an agent" {
+  opening = each(2.0, 4.0)
+  sides = [opening, -opening].map(y => Obstacle.wall(vector(0.0, y), vector(100.0, 0.0)))
+  cap = Obstacle.wall(vector(90.0, -1.0), vector(90.0, 1.0))
+  lure = Behavior<Kind>.seek(vector(900.0, 0.0), weight: each(2.0, 50.0))
+  scene = scene_of([Behavior.avoid_obstacles(1.0), lure], sides + [cap])
+  for now in film([fish(1, 0.0, 0.0, vector(10.0, 0.0))], scene, 120) {
+    expect now[0].position.x < 90.0
+    expect now[0].position.y.abs() < opening * (1.0 - now[0].position.x / 100.0)
+  }
+}

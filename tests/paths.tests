@@ -1,6 +1,6 @@
 import flock { Behavior, vector }
 import random
-import ./helpers { Kind, after, film, fish, is_near, points, scene_of, visits }
+import ./helpers { Kind, after, film, first_steering, fish, is_near, points, scene_of, visits }
 
 test "an agent joins a path, takes its corners in order and stops at its end" {
   route = points([(0, 0), (40, 0), (40, 0), (40, 40), (0, 30)])
@@ -58,4 +58,26 @@ test "an agent keeps going around any loop" (seed: u32) {
   span = (route[0] - route[1]).length()
   last = frames[frames.size - 1][0].position
   expect frames.last_items(200).any(now => not is_near(now[0].position, last, min(span / 8.0, 5.0)))
+}
+
+test "an agent that's new to a path joins the nearby leg that runs its way" {
+  there_and_back = points([(0, 0), (100, 0), (100, 2), (0, 2)])
+  scene = scene_of([Behavior.follow_path(there_and_back, width: 4.0)])
+  (speed, leg) = each((8.0, 0), (-8.0, 2))
+  agent = fish(1, 50.0, each(0.5, 1.5), vector(speed, 0.0))
+  expect flock.step([agent], scene, 20ms).agents[0].progress?.first.place.leg == leg
+}
+
+test "an agent looks past a wiggle that fits in the width, and takes one that doesn't" {
+  wiggly = points([(0, 0), (0, 1), (0, 0), (50, 0)])
+  (width, force) = each((4.0, vector(20.0, 0.0)), (1.0, vector(0.0, 20.0)))
+  scene = scene_of([Behavior.follow_path(wiggly, width)])
+  expect is_near(first_steering([fish(1, 0.0, 0.0)], scene).force, force)
+}
+
+test "an open path pulls to its last point while a loop above it is on the closing leg" {
+  square = points([(0, 0), (50, 0), (50, 50), (0, 50)])
+  faint_loop = Behavior<Kind>.follow_path(square, width: 0.0, is_loop: true, weight: 1e-12)
+  scene = scene_of([faint_loop, Behavior.follow_path(square, width: 0.0)])
+  expect is_near(first_steering([fish(1, 0.0, 25.0)], scene).force, vector(0.0, 20.0))
 }

@@ -156,6 +156,13 @@ test "a path is the same whatever its width, weight and rank, and the sign of it
   expect frames.all(now => is_near(now[0].position, tour[4], 2.1))
 }
 
+test "a path is a new one if any coordinate differs" {
+  finished = ending(run([fish(1, 0.0, 0.0)], following(tour), 30))
+  var other = copy tour
+  other[each(0, 2, 4)] += each(vector(0.001, 0.0), vector(0.0, 0.001))
+  expect passes(run(finished, following(other), 30), tour[1..4]) == tour[1..4]
+}
+
 test "an agent stops at the last point if its loop is opened, even on the way to the first" {
   square = tour[..4]
   looping = ending(run([fish(1, 0.0, 0.0)], following(square, is_loop: true), each(2, 18)))
