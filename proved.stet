@@ -70,8 +70,11 @@ pub fn use_laws_with_common_kinds(
 
 fn use_laws<Kind: Key + Copy>(agents: [Agent<Kind>], scene: Scene<Kind>) {
   claim if step(agents, scene, 0s) returns once { once.agents.size == agents.size } by {
-    // These calls are what has the laws proved for this kind.
+    // The claim needs neither law, but a law is only proved for this kind if it's called here.
     order_changes_no_group(agents, agents, scene, 0s)
-    if agents.size > 0 { order_changes_no_trip(agents, agents, scene, 0s, 0, 0) }
+    if agents.size > 0 {
+      // Each call has a comment so that `stet prove --prune` keeps it.
+      order_changes_no_trip(agents, agents, scene, 0s, 0, 0)
+    }
   }
 }

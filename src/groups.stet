@@ -44,7 +44,6 @@ pub fn find_groups<Kind: Key + Copy>(
   Lineage { ids, formed, splits } = trace_lineage(places, by_id.map(agent => agent.group), count)
   var groups = ids.map(id => Group { id, members: [] })
   for slot, agent in by_id {
-    invariant groups.size == ids.size and every place, group in groups { group.id == ids[place] }
     invariant every done in 0..slot {
       places[done] < groups.size and groups[places[done]].members.has(by_id[done].id)
     }
@@ -82,8 +81,6 @@ fn places_of(sets: UnionFind, count: Size) -> (List<Size>, Size) {
 
   var places = List<Size>(), next = 0
   for slot, root in sets.labels(count) {
-    invariant places.size == slot and every place in 0..next { places.has(place) }
-
     // A set's root is its lowest slot.
     places.push(if root == slot { next } else { places[root] })
     if root == slot { next += 1 }

@@ -56,9 +56,6 @@ pub fn Sight.nearest(
 
   var search = Search { count, range_squared: range * range }
   for index in chosen {
-    invariant @has_found_only_visible(search)
-    invariant search.count == count and identical(search.range_squared, range * range)
-
     tree = trees[index]
     if not tree.nodes.is_empty() { @visit(tree, tree.nodes.size - 1, edit search) }
   }

@@ -96,7 +96,6 @@ proof fn reach_of_nearby(direction: Vector, a: Vector, b: Vector, length: F64) {
 
   reach_of_difference(direction, a, b, 2.0 * length + 1e-24)
   reach_of_short(direction, a - b, length * 4e-15 + 1e-25)
-  reach_of_short(direction, b, 2.0 * length + 1e-24)
   errors_of_nearby(direction.dot(a), direction.dot(b), direction.dot(a - b), length)
 }
 
@@ -139,7 +138,6 @@ proof fn grant_fits(v: Vector, part: F64) {
 
   claim fits(v * (part / v.length()), 2.0 * part + 1e-24)
 
-  fits_its_length(v)
   component_fits(v.x, v.length(), part)
   component_fits(v.y, v.length(), part)
 }
@@ -150,8 +148,6 @@ proof fn component_fits(x: F64, length: F64, part: F64) {
   claim (x * (part / length)).abs() <= 2.0 * part + 1e-24
 
   prove 0.0 <= part / length <= 1.0
-
-  if length >= 1e-25 { prove length * (part / length) <= part * 1.01 + 1e-26 }
 }
 
 proof fn reach_of_grant(direction: Vector, v: Vector, part: F64) {
@@ -159,11 +155,12 @@ proof fn reach_of_grant(direction: Vector, v: Vector, part: F64) {
 
   claim direction.dot(v * (part / v.length())) <= part * (1.0 + 2e-13) + 1e-23
 
-  fits_its_length(v)
   grant_fits(v, part)
   if v.length() >= 1e-25 {
     unit = v / v.length()
     own_direction_gives_length(v)
+
+    // A unit vector reaches at most 1 in any direction, and the grant is nearly a multiple of one.
     reach_of_direction(direction, unit)
     reach_of_scaled(direction, unit, part)
     scaling_in_either_order(v.x, v.length(), part)
