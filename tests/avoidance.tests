@@ -101,3 +101,16 @@ test "a wall across the tip of a very thin wedge holds an agent" {
     expect now[0].position.y.abs() < opening * (1.0 - now[0].position.x / 100.0)
   }
 }
+
+test "two lower ranks can't drag a nimble agent through a wall, or out of its area" {
+  lure = vector(900.0, 0.0)
+  wall = Obstacle.wall(vector(25.0, -900.0), vector(25.0, 900.0))
+  barrier: Behavior<Kind> = each(
+    Behavior.avoid_obstacles(5.0),
+    Behavior.stay_within(vector(-20.0, -20.0), vector(20.0, 20.0)),
+  )
+
+  scene = scene_of([barrier, Behavior.seek(lure), Behavior.reach_goal()], [wall])
+  agent = Agent { ..fish(1, 0.0, 0.0), max_force: 400.0, goal: lure }
+  for now in film([agent], scene, 20) { expect now[0].position.x < 25.0 }
+}
