@@ -1,0 +1,86 @@
+// Tries the rule that walls and edges hold an agent against its lower ranks, with agents of any
+// scale, from those that take a thousand steps to reach full speed to those that need far less than
+// one.
+
+import flock { Agent, Behavior, Obstacle, Vector, vector }
+import math { tau }
+import random { Rng }
+import ./helpers { Kind, fish, scene_of }
+
+// An agent, its steps, and the weights of the lower ranks that lure it.
+data Trial { agent: Agent<Kind>, elapsed: Duration, weights: List<F64> }
+
+fn any_trial(edit rng: Rng) -> Trial {
+  elapsed = [1ms, 20ms, 100ms, 1s][rng.below(4)]
+  max_speed = any_power_of_ten(edit rng, -2.0, 3.0)
+  max_force = max_speed / elapsed.float_seconds() * any_power_of_ten(edit rng, -3.0, 2.0)
+  weights = List.filled_by(1 + rng.below(4), _ => [2.0, 50.0][rng.below(2)])
+  Trial { agent: Agent { ..fish(1, 0.0, 0.0), max_speed, max_force }, elapsed, weights }
+}
+
+fn any_power_of_ten(edit rng: Rng, low: F64, high: F64) -> F64 {
+  F64(10).pow(low + rng.float() * (high - low))
+}
+
+fn direction_at(radians: F64) -> Vector { vector(radians.cos(), radians.sin()) }
+
+// The least clearance that README.md says will hold the agent.
+fn Trial.clearance(self) -> F64 {
+  (speed, force, seconds) = (@agent.max_speed, @agent.max_force, @elapsed.float_seconds())
+  pull = min(force * seconds, speed * F64(@weights.size))
+  (speed + 4.0 * pull) * seconds + speed * speed / force / 256.0
+}
+
+// Sends the agent at a point, as fast as it can go with room to brake, while its lower ranks seek
+// the lure. Returns it as it was after every step.
+fn Trial.charge(
+  self,
+  barrier: Behavior<Kind>,
+  walls: [Obstacle],
+  point: Vector,
+  heading: Vector,
+  lure: Vector,
+) -> List<Agent<Kind>> {
+  scene = scene_of([barrier] + @weights.map(weight => Behavior<Kind>.seek(lure, weight)), walls)
+  run_up = @agent.max_speed * @elapsed.float_seconds() * 30.0
+  speed = min(@agent.max_speed, (@agent.max_force * run_up).sqrt())
+  var agent = Agent { ..@agent, position: point - heading * run_up, velocity: heading * speed }
+  List.filled_by(600, _ => {
+    agent = flock.step([agent], scene, @elapsed).agents[0]
+    agent
+  })
+}
+
+// A point that's far past the origin, either dead ahead or to one side.
+fn Trial.any_lure(self, heading: Vector, edit rng: Rng) -> Vector {
+  aside = if rng.chance(0.5) { 0.0 } else { rng.normal() }
+  heading.rotate(vector(1.0, aside)) * @clearance() * 1000.0
+}
+
+test "no lower ranks press an agent through a wall" (seed: u32) {
+  var rng = random.new(seed)
+  trial = any_trial(edit rng)
+  (heading, clearance) = (direction_at(rng.float() * tau), trial.clearance())
+  end = heading.perpendicular() * clearance * 1e4
+  (barrier, lure) = (Behavior<Kind>.avoid_obstacles(clearance), trial.any_lure(heading, edit rng))
+  for agent in trial.charge(
+    barrier,
+    [Obstacle.wall(-end, end)],
+    -heading * clearance,
+    heading,
+    lure,
+  ) {
+    expect agent.position.dot(heading) < 0.0
+  }
+}
+
+test "no lower ranks press an agent far out of its area" (seed: u32) {
+  var rng = random.new(seed)
+  trial = any_trial(edit rng)
+  (heading, margin) = (direction_at(rng.float() * tau / 4.0), trial.clearance())
+  corner = vector(0.0, 0.0)
+  barrier = Behavior<Kind>.stay_within(corner, vector(-1e4, -1e4) * margin)
+  for agent in trial.charge(barrier, [], corner, heading, trial.any_lure(heading, edit rng)) {
+    expect agent.position.x < margin and agent.position.y < margin
+  }
+}
