@@ -1,7 +1,7 @@
 // The urges that keep an agent off obstacles and inside an area. Each surface sets a limit on how
 // fast the agent may approach it, and the agent wants to shed any speed above that.
 
-import ./geometry { Rectangle, Vector, shorten, vector, zero }
+import ./geometry { Rectangle, Vector, max_magnitude, shorten, vector, zero }
 import ./obstacles { Obstacle }
 import ./urges { Body, approach_speed, braking_distance, own_direction }
 
@@ -42,13 +42,18 @@ pub fn stay_within(body: Body, area: Rectangle) -> Vector {
 // A negative gap means that the body is past the surface, and then it has to be moving back out.
 // That's stiffer than the approach, so that lower ranks can't press it far in.
 fn push_from_surface(body: Body, outward: Vector, gap: F64) -> Vector {
-  allowed = if gap >= 0.0 {
-    approach_speed(body, gap)
-  } else {
-    max(body.gain * gap, -body.max_speed)
-  }
-
+  allowed = if gap >= 0.0 { approach_speed(body, gap) } else { -retreat_speed(body, -gap) }
   outward * max(-body.velocity.dot(outward) - allowed, 0.0)
+}
+
+fn retreat_speed(body: Body, depth: F64) -> F64 { min(body.gain * depth, full_push(body)) }
+
+// The push that asks for all of a body's force, or for the part of it that a weight under 1 allows.
+// Where the gain is capped, that's more than the speed limit. Any less would leave the lower ranks
+// enough force to outpush it.
+fn full_push(body: Body) -> F64 {
+  push = min(body.weight, 1.0) * body.max_force / body.gain
+  min(max(push, body.max_speed), max_magnitude)
 }
 
 // Adds a turn to the braking, so that a body goes around what's dead ahead instead of stopping. The
@@ -56,7 +61,7 @@ fn push_from_surface(body: Body, outward: Vector, gap: F64) -> Vector {
 // braking. It fades with the speed, so a body that's held against a surface comes to rest.
 fn with_swerve(body: Body, push: Vector) -> Vector {
   outward = push.normalize() else return zero
-  braking = shorten(push, 2.0 * body.max_speed)
+  braking = shorten(push, 2.0 * full_push(body))
   turn = min(braking.length(), max(-body.velocity.dot(outward), 0.0)) / 2.0
   side = outward.perpendicular()
   if body.velocity.dot(side) >= 0.0 { braking + side * turn } else { braking - side * turn }

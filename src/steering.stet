@@ -219,6 +219,7 @@ fn body_of<Kind>(agent: Agent<Kind>, behavior: Behavior<Kind>, seconds: F64) -> 
     velocity: shorten(agent.velocity, agent.max_speed),
     max_speed: agent.max_speed,
     max_force: agent.max_force,
+    weight: behavior.weight,
     // Force that a behavior gains is also lost to any lower one that opposes it, so it counts
     // twice, and a higher gain would make the agent shiver from step to step. A step of no time
     // counts as a microsecond here, to keep the gain finite.

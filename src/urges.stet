@@ -12,6 +12,7 @@ pub data Body {
   velocity: Vector,
   max_speed: F64,
   max_force: F64,
+  weight: F64,
   // The behavior's force for each unit of velocity that it wants to change.
   gain: F64,
 }

@@ -60,3 +60,10 @@ test "a step of no time still applies speed limits and reports forces" {
   expect step.agents == [Agent { ..fish(1, 1.0, 2.0, vector(0.0, 10.0)), group: 0 }]
   expect step.steering[0].force == vector(0.0, -10.0)
 }
+
+test "far outside its area, an agent asks for all of its force, or a low weight's part of it" {
+  (weight, max_force) = (each(0.25, 1.0), each(20.0, 1e4))
+  area = Behavior<Kind>.stay_within(vector(-9.0, -9.0), vector(9.0, 9.0), weight)
+  steering = first_steering([Agent { ..fish(1, 900.0, 0.0), max_force }], scene_of([area]))
+  expect is_near(steering.force, vector(-max_force * weight, 0.0))
+}
