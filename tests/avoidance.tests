@@ -114,3 +114,11 @@ test "two lower ranks can't drag a nimble agent through a wall, or out of its ar
   agent = Agent { ..fish(1, 0.0, 0.0), max_force: 400.0, goal: lure }
   for now in film([agent], scene, 20) { expect now[0].position.x < 25.0 }
 }
+
+test "an agent comes to rest at the joint of two walls, as it does at one wall" {
+  halves = [-90.0, 90.0].map(x => Obstacle.wall(vector(0.0, 0.0), vector(x, 0.0)))
+  scene = scene_of([Behavior.avoid_obstacles(1.0), Behavior.seek(vector(0.0, -9.0))], halves)
+  for now in film([fish(1, 0.0, 20.0)], scene, 30).last_items(20) {
+    expect now[0].velocity.length() < 0.01
+  }
+}
