@@ -5,7 +5,7 @@
 import flock { Agent, Behavior, Obstacle, Vector, vector }
 import math { tau }
 import random { Rng }
-import ./helpers { Kind, fish, scene_of }
+import ./helpers { Kind, first_steering, fish, scene_of }
 
 // An agent, its steps, and the weights of the lower ranks that lure it.
 data Trial { agent: Agent<Kind>, elapsed: Duration, weights: List<F64> }
@@ -83,4 +83,23 @@ test "no lower ranks press an agent far out of its area" (seed: u32) {
   for agent in trial.charge(barrier, [], corner, heading, trial.any_lure(heading, edit rng)) {
     expect agent.position.x < margin and agent.position.y < margin
   }
+}
+
+// The pieces may be of any length, and may overlap or repeat.
+test "a wall brakes an agent just as hard, however many pieces it's made of" (seed: u32) {
+  var rng = random.new(seed)
+  heading = direction_at(rng.float() * tau)
+  (middle, along) = (heading * (0.5 + rng.float() * 3.0), heading.perpendicular())
+  whole = Obstacle.wall(middle - along * 90.0, middle + along * 90.0)
+  pieces = List.filled_by(1 + rng.below(20), _ => {
+    Obstacle.wall(middle + along * rng.normal(), middle + along * rng.normal())
+  })
+
+  agent = fish(1, 0.0, 0.0, heading * (rng.float() * 10.0))
+  ranking: List<Behavior<Kind>> = [Behavior.avoid_obstacles(1.0)]
+  alone = first_steering([agent], scene_of(ranking, [whole])).shares[0].asked
+  pieced = first_steering([agent], scene_of(ranking, pieces + [whole])).shares[0].asked
+
+  // A piece's end pushes aslant, which turns the push, and so changes the total a little.
+  expect 0.75 * alone <= pieced <= 1.1 * alone
 }
