@@ -8,7 +8,7 @@ import ./urges { Body, approach_speed, braking_distance, own_direction }
 pub fn avoid_obstacles(body: Body, obstacles: [Obstacle], clearance: F64) -> Vector {
   heading = body.velocity.normalize_or_zero()
   reach = clearance + braking_distance(body)
-  var push = zero, free_run = F64.infinity()
+  var pushes = Pushes {}, free_run = F64.infinity()
   for obstacle in obstacles {
     limit = reach + obstacle.radius
     if obstacle.spine_bounds.gap_squared(Rectangle.at(body.position)) > limit * limit { continue }
@@ -16,7 +16,7 @@ pub fn avoid_obstacles(body: Body, obstacles: [Obstacle], clearance: F64) -> Vec
     offset = body.position - obstacle.spine.at(obstacle.spine.nearest_fraction(body.position))
     outward = offset.normalize() else own_direction(body.id)
     gap = offset.length() - obstacle.radius
-    push += push_from_surface(body, outward, gap - clearance)
+    pushes.add(push_from_surface(body, outward, gap - clearance))
     closing = -heading.dot(outward)
     if closing > 0.0 {
       free_run = min(free_run, max(gap - clearance / 2.0, 0.0) / closing)
@@ -26,7 +26,25 @@ pub fn avoid_obstacles(body: Body, obstacles: [Obstacle], clearance: F64) -> Vec
   // In a narrow corner the walls' pushes nearly cancel, so the body also has to be able to stop
   // before whatever is straight ahead.
   excess = max(body.velocity.length() - approach_speed(body, free_run), 0.0)
-  with_swerve(body, push) - heading * excess
+  with_swerve(body, pushes.combined()) - heading * excess
+}
+
+// Adds up the pushes of several surfaces. `squares` is the sum of their squared lengths.
+type Pushes { sum: Vector = zero, squares: F64 = 0.0, longest: F64 = 0.0 }
+
+fn Pushes.add(edit self, push: Vector) {
+  @sum += push
+  @squares += push.length_squared()
+  @longest = max(@longest, push.length())
+}
+
+// Surfaces that face the same way ask for the same braking, and their sum would throw the body
+// back. So it's cut to the length that gives them, on average, what they asked for, but never to
+// less than the longest. That leaves it alone if they're square to each other or opposed.
+fn Pushes.combined(self) -> Vector {
+  length = @sum.length()
+  if length * length <= @squares { return @sum }
+  shorten(@sum, max(@squares / length, @longest))
 }
 
 pub fn stay_within(body: Body, area: Rectangle) -> Vector {
