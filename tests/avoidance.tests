@@ -75,10 +75,9 @@ test "a wall ahead brakes an agent just as hard, whichever way the scene is turn
   expect forces[0].is_near(forces[1], 1e-9)
 }
 
-// The wider wedge is 33 degrees and the thinner is 9. NOTES.md has an open question on thinner
-// ones.
+// The wedges are from 1 to 33 degrees.
 test "an agent that's lured at full speed into a wedge comes to rest inside it" {
-  (tip, opening) = (vector(100.0, 0.0), each(8.0, 30.0))
+  (tip, opening) = (vector(100.0, 0.0), each(1.0, 4.0, 8.0, 30.0))
   walls = [opening, -opening].map(y => Obstacle.wall(vector(0.0, y), tip))
   lure = Behavior<Kind>.seek(vector(900.0, 0.0), weight: each(2.0, 50.0))
   scene = scene_of([Behavior.avoid_obstacles(1.0), lure], walls)
@@ -121,4 +120,16 @@ test "an agent comes to rest at the joint of two walls, as it does at one wall" 
   for now in film([fish(1, 0.0, 20.0)], scene, 30).last_items(20) {
     expect now[0].velocity.length() < 0.01
   }
+}
+
+test "an agent gets along a corridor or through a doorway that's too narrow for its clearance" {
+  goal = vector(60.0, 0.0)
+  walls: List<Obstacle> = each(
+    [0.75, -0.75].map(y => Obstacle.wall(vector(-9.0, y), vector(90.0, y))),
+    [0.25, -0.25].map(y => Obstacle.wall(vector(-9.0, y), vector(90.0, y))),
+    [0.9, -0.9].map(y => Obstacle.wall(vector(30.0, y), vector(30.0, y * 90.0))),
+  )
+
+  scene = scene_of([Behavior.avoid_obstacles(1.0), Behavior.seek(goal)], walls)
+  expect is_near(after([fish(1, 0.0, each(0.0, 0.1))], scene, 90)[0].position, goal, 0.1)
 }
