@@ -103,3 +103,19 @@ test "a wall brakes an agent just as hard, however many pieces it's made of" (se
   // A piece's end pushes aslant, which turns the push, and so changes the total a little.
   expect 0.75 * alone <= pieced <= 1.1 * alone
 }
+
+test "no lower ranks press an agent through a corner, however sharp or blunt" (seed: u32) {
+  var rng = random.new(seed)
+  trial = any_trial(edit rng)
+  (heading, clearance) = (direction_at(rng.float() * tau), trial.clearance())
+
+  // The corner is at the origin, and is from a fifth of a degree to flat.
+  half = any_power_of_ten(edit rng, -3.0, 0.0) * tau / 4.0
+  reach = clearance / half.sin()
+  ends = [half, -half].map(angle => -heading.rotate(direction_at(angle)) * reach * 1e4)
+  walls = ends.map(end => Obstacle.wall(vector(0.0, 0.0), end))
+  (barrier, lure) = (Behavior<Kind>.avoid_obstacles(clearance), trial.any_lure(heading, edit rng))
+  for agent in trial.charge(barrier, walls, -heading * reach, heading, lure) {
+    expect ends[0].cross(agent.position) < 0.0 and ends[1].cross(agent.position) > 0.0
+  }
+}
