@@ -4,10 +4,6 @@
 - **Does any ranking need more than two paths?** An agent keeps its place on the two highest. Any
   lower one is joined afresh in each step, and can trap it where it comes back near itself. Room for
   any number would make `Agent` own memory, and some of today's programs would stop compiling.
-- **Should a very sharp corner hold an agent?** Where two walls meet at 5 degrees or less, their
-  pushes nearly cancel, and a lower rank can press an agent through the tip at a tenth of its speed.
-  Corners of 9 degrees hold in tests. Pushing harder there would change how agents move among any
-  several obstacles, and in narrow corridors most of all, so it's left as it is.
 
 ## Rules that must always hold
 1. A lower-ranked behavior gets only the force that higher ones left over.

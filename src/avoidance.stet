@@ -5,10 +5,16 @@ import ./geometry { Rectangle, Vector, max_magnitude, shorten, vector, zero }
 import ./obstacles { Obstacle }
 import ./urges { Body, approach_speed, braking_distance, own_direction }
 
+// Two surfaces count as parallel within this many radians, so that rounding doesn't make a corner.
+const parallel_margin = 1e-6
+
+// The nearest part of an obstacle. The gap is negative for a body that's inside it.
+data Surface { outward: Vector, gap: F64 }
+
 pub fn avoid_obstacles(body: Body, obstacles: [Obstacle], clearance: F64) -> Vector {
   heading = body.velocity.normalize_or_zero()
   reach = clearance + braking_distance(body)
-  var pushes = Pushes {}, free_run = F64.infinity()
+  var pushes = Pushes {}, too_close = List<Surface>(), free_run = F64.infinity()
   for obstacle in obstacles {
     limit = reach + obstacle.radius
     if obstacle.spine_bounds.gap_squared(Rectangle.at(body.position)) > limit * limit { continue }
@@ -17,6 +23,7 @@ pub fn avoid_obstacles(body: Body, obstacles: [Obstacle], clearance: F64) -> Vec
     outward = offset.normalize() else own_direction(body.id)
     gap = offset.length() - obstacle.radius
     pushes.add(push_from_surface(body, outward, gap - clearance))
+    if gap < clearance { too_close.push(Surface { outward, gap }) }
     closing = -heading.dot(outward)
     if closing > 0.0 {
       free_run = min(free_run, max(gap - clearance / 2.0, 0.0) / closing)
@@ -26,7 +33,20 @@ pub fn avoid_obstacles(body: Body, obstacles: [Obstacle], clearance: F64) -> Vec
   // In a narrow corner the walls' pushes nearly cancel, so the body also has to be able to stop
   // before whatever is straight ahead.
   excess = max(body.velocity.length() - approach_speed(body, free_run), 0.0)
-  with_swerve(body, pushes.combined()) - heading * excess
+  with_swerve(body, pushes.combined() + push_from_corner(body, too_close, clearance))
+    - heading * excess
+}
+
+// Braking can't keep lower ranks from inching a body into a narrow corner. So where its sides are
+// less than one clearance apart, this pushes toward the opening. At the tip, that's as hard as a
+// flat wall pushes a body that touches it.
+fn push_from_corner(body: Body, surfaces: [Surface], clearance: F64) -> Vector {
+  nearest = surfaces.min_by(surface => surface.gap) else return zero
+  facing = surfaces.filter(surface => surface.outward.dot(nearest.outward) < 0.0)
+  opposite = facing.min_by(surface => surface.gap) else return zero
+  (width, opening) = (nearest.gap + opposite.gap, nearest.outward + opposite.outward)
+  if width >= clearance or opening.length() <= parallel_margin { return zero }
+  opening / opening.length() * retreat_speed(body, clearance - width)
 }
 
 // Adds up the pushes of several surfaces. `squares` is the sum of their squared lengths.
