@@ -133,3 +133,9 @@ test "an agent gets along a corridor or through a doorway that's too narrow for 
   scene = scene_of([Behavior.avoid_obstacles(1.0), Behavior.seek(goal)], walls)
   expect is_near(after([fish(1, 0.0, each(0.0, 0.1))], scene, 90)[0].position, goal, 0.1)
 }
+
+test "an agent that starts where two rocks overlap gets out" {
+  rocks = [-3.0, 3.0].map(x => Obstacle.circle(vector(x, 0.0), 5.0))
+  scene = scene_of([Behavior.avoid_obstacles(1.0)], rocks)
+  expect after([fish(1, each(0.0, 1.0), 0.0)], scene, 4)[0].position.length() > 8.0
+}
