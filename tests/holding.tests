@@ -5,7 +5,7 @@
 import flock { Agent, Behavior, Obstacle, Vector, vector }
 import math { tau }
 import random { Rng }
-import ./helpers { Kind, first_steering, fish, scene_of }
+import ./helpers { Kind, after, first_steering, fish, scene_of }
 
 // An agent, its steps, and the weights of the lower ranks that lure it.
 data Trial { agent: Agent<Kind>, elapsed: Duration, weights: List<F64> }
@@ -118,4 +118,21 @@ test "no lower ranks press an agent through a corner, however sharp or blunt" (s
   for agent in trial.charge(barrier, walls, -heading * reach, heading, lure) {
     expect ends[0].cross(agent.position) < 0.0 and ends[1].cross(agent.position) > 0.0
   }
+}
+
+// Whole coordinates often put the agent on a spine, or exactly between two. A wall with no length
+// is a circle.
+test "an agent gets out of any two obstacles" (seed: u32) {
+  var rng = random.new(seed)
+  spines = List.filled_by(2, _ => {
+    middle = vector(F64(rng.below(5) - 2), F64(rng.below(3) - 1))
+    half = vector(F64(rng.below(2)), F64(rng.below(2))) * 6.0
+    (middle - half, middle + half)
+  })
+
+  walls = spines.map(((start, end)) => Obstacle.wall(start, end, thickness: 8.0))
+  scene = scene_of([Behavior.avoid_obstacles(1.0)], walls)
+
+  // Nothing brakes it once it's out, and no obstacle reaches this far.
+  expect after([fish(rng.below(9), 0.0, 0.0)], scene, 15)[0].position.length() > 15.0
 }
