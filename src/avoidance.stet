@@ -45,8 +45,13 @@ fn push_from_corner(body: Body, surfaces: [Surface], clearance: F64) -> Vector {
   facing = surfaces.filter(surface => surface.outward.dot(nearest.outward) < 0.0)
   opposite = facing.min_by(surface => surface.gap) else return zero
   (width, opening) = (nearest.gap + opposite.gap, nearest.outward + opposite.outward)
-  if width >= clearance or opening.length() <= parallel_margin { return zero }
-  opening / opening.length() * retreat_speed(body, clearance - width)
+  if width >= clearance { return zero }
+
+  speed = retreat_speed(body, clearance - width)
+  if opening.length() > parallel_margin { return opening / opening.length() * speed }
+
+  // Parallel sides are a corridor, unless they overlap. Then the way out is along the seam.
+  if width < 0.0 { sideways(body, nearest.outward) * speed } else { zero }
 }
 
 // Adds up the pushes of several surfaces. `squares` is the sum of their squared lengths.
@@ -101,6 +106,11 @@ fn with_swerve(body: Body, push: Vector) -> Vector {
   outward = push.normalize() else return zero
   braking = shorten(push, 2.0 * full_push(body))
   turn = min(braking.length(), max(-body.velocity.dot(outward), 0.0)) / 2.0
+  braking + sideways(body, outward) * turn
+}
+
+// Of the two directions along a surface, returns the one that's nearer to the body's heading.
+fn sideways(body: Body, outward: Vector) -> Vector {
   side = outward.perpendicular()
-  if body.velocity.dot(side) >= 0.0 { braking + side * turn } else { braking - side * turn }
+  if body.velocity.dot(side) >= 0.0 { side } else { -side }
 }
