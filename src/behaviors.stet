@@ -7,6 +7,7 @@
 import ./geometry { Rectangle, Vector }
 import ./paths { Route, is_valid_path }
 import ./problems { Problem, check_amount, check_point, is_valid_amount, is_valid_point }
+import ./progress { Place }
 
 // Names each sort of behavior, for reports.
 pub type Need =
@@ -137,6 +138,12 @@ pub fn Behavior.follow_path(
   claim succeeds
     == (is_valid_path(points, is_loop) and is_valid_amount(width) and is_valid_amount(weight))
   claim if succeeds { result.need() == :follow_path }
+
+  // A step's claims let a place move back on a loop, so a path is one only if the caller says so.
+  claim if succeeds {
+    result.aim is :follow_path(route)
+      and route.is_open_at(Place { leg: 0, fraction: 0.0 }) == (not is_loop)
+  }
 
   weighted(:follow_path(Route.new(points, width, is_loop)), weight)
 }

@@ -30,6 +30,7 @@ pub fn Crowd.seen_by(self, agent: Agent<Kind>, kinds: [Kind]?, distance: F64) ->
   spec range = min(distance, agent.view.range)
 
   claim result.size <= agent.view.companions
+  claim every neighbor in result { neighbor.id != agent.id }
   claim every neighbor in result { Sight.of(agent).can_see(neighbor, range * range) }
 
   chosen: List<Size> = if kinds is some(listed) {
