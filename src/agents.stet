@@ -30,7 +30,7 @@ pub data Agent<Kind> {
 pub data View {
   range: F64,
   // The whole width of the field of view, from 0 to 360, centered on the way that the agent is
-  // moving. An agent at rest sees all around.
+  // moving. An agent whose velocity is zero sees all around.
   degrees: F64 = 360.0,
   // A behavior watches at most this many agents, nearest first. Starlings watch about seven.
   companions: Size = 7,
