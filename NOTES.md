@@ -1,22 +1,7 @@
 # Notes
 
 ## Open questions about the spec
-- **Does any ranking need more than two paths?** An agent keeps its place on the two highest. Any
-  lower one is joined afresh in each step, and can trap it where it comes back near itself. Room for
-  any number would make `Agent` own memory, and some of today's programs would stop compiling.
-- **Should an agent that has slowed to a stop see all around?** Only one whose velocity is zero does.
-  One that stops at its goal keeps a speed of about 1e-13, so it still faces the way that it came, and
-  ignores a shark behind it. The alternative is a speed under which it counts as at rest. The caller
-  would have to give that, since a fraction of `max_speed` is wrong where that's set huge.
-- **Should obstacles be solid?** They only push, so lower ranks can press an agent through a thin wall
-  if its clearance is less than README.md asks. The alternative is to trim what lower ranks ask for
-  near a wall, or to stop the move there, and then a step would no longer be just the sum of its
-  behaviors.
-- **Should behaviors share one cap on how much they correct in a step?** Each has its own, so four
-  that are all at it overshoot together, and the agent shivers. Two are enough against a wall, and a
-  sharp corner of many short walls can do it too. A behavior is at its cap once its weight times
-  `max_force` times the step is half of `max_speed`. A shared cap would make what a behavior asks for
-  depend on the rest of the ranking.
+None.
 
 ## Rules that must always hold
 1. A lower-ranked behavior gets only the force that higher ones left over.
@@ -25,13 +10,19 @@
    fast is slowed at once.
 4. Every agent belongs to exactly one reported group.
 5. Reordering the input list changes no group's membership.
-6. An agent reacts only to the nearest agents that it can see.
+6. An agent reacts only to the nearest agents that it can see. If it's faster than its rest speed,
+   those are in its field of view.
 7. Bad input is refused and changes nothing, so a NaN never spreads through a flock.
 8. An agent that only follows a path takes every leg after the place where it joined, in order, and
    stays at the end unless the path is a loop.
 9. Reordering the input list changes nobody's trip.
 10. Lower ranks don't press an agent through a wall or a corner, given the clearance that README.md
     asks for, or further than that out of its area.
+11. An agent keeps its place on every path that it follows. `Agent` is a plain value with room for
+    two, so a ranking with more is refused.
+12. An agent that only heads for its goal, and is held back by walls or edges, comes to rest. That's
+    with the default weights and steps from 16,667 microseconds to 50 ms, for speed limit 10, force
+    20 and clearance 1, or for 1.4, 3 and 0.3.
 
 ## Other rules that a user would notice
 - All agents react to where the others were before the step. Groups are found after it.
@@ -39,8 +30,7 @@
 - A behavior is charged for the full length of its force, even if it opposes a higher one.
 - Of two behaviors that got the same force, the higher-ranked one dominates. If no force was spent,
   none does.
-- An agent with no velocity sees all around. The edges of a field of view, and its range, count as
-  inside.
+- The edges of a field of view, and its range, count as inside.
 - Of two agents at the same distance, the one with the lower id counts as nearer.
 - Obstacles don't block sight. Obstacles, edges, paths and points are known even when out of view.
 - Agents on one spot, and cruising agents at rest, set off in directions that come from their ids.
