@@ -1,0 +1,53 @@
+// Tries the rule that an agent comes to rest where walls or edges keep it from its goal.
+
+import flock { Agent, Behavior, Obstacle, Vector, vector }
+import ./helpers { Kind, fish, is_near, scene_of }
+
+// Sends an agent to its goal, which is ranked below the barriers. Expects it to be at rest in every
+// step from 60 seconds on, and returns where.
+fn resting_place(
+  start: Agent<Kind>,
+  barriers: [Behavior<Kind>],
+  walls: [Obstacle],
+  elapsed: Duration = 20ms,
+  until: Duration = 120s,
+) -> Vector {
+  scene = scene_of(barriers + [Behavior<Kind>.reach_goal()], walls)
+  var agent = copy start, time = 0s
+  while time < until {
+    agent = flock.step([agent], scene, elapsed).agents[0]
+    time += elapsed
+    if time >= 60s { expect agent.velocity.length() < 0.01 }
+  }
+
+  agent.position
+}
+
+fn area_ending_at(x: F64) -> Behavior<Kind> {
+  Behavior.stay_within(vector(-50.0, -50.0), vector(x, 50.0))
+}
+
+fn tank_wall() -> Obstacle { Obstacle.wall(vector(10.0, -50.0), vector(10.0, 50.0)) }
+
+fn swimmer() -> Agent<Kind> { Agent { ..fish(1, 0.0, 0.0), goal: vector(20.0, 3.0) } }
+
+fn walker() -> Agent<Kind> { Agent { ..swimmer(), max_speed: 1.4, max_force: 3.0 } }
+
+test "an agent rests where a wall and an edge hold it together" {
+  barriers = [Behavior<Kind>.avoid_obstacles(1.0), area_ending_at(9.0)]
+  ranked = if each(true, false) { copy barriers[..] } else { barriers.reversed() }
+  place = resting_place(swimmer(), ranked, [tank_wall()], each(20ms, 16_667us, 50ms))
+  expect is_near(place, vector(9.0, 3.0), 0.2)
+}
+
+test "an agent rests at an edge that two areas share" {
+  inner = Behavior<Kind>.stay_within(vector(-20.0, -20.0), vector(9.0, 20.0))
+  expect is_near(resting_place(swimmer(), [area_ending_at(9.0), inner], []), vector(9.0, 3.0), 0.2)
+}
+
+test "a walker rests where a wall and an edge hold it together" {
+  barriers = [Behavior<Kind>.avoid_obstacles(0.3), area_ending_at(9.7)]
+  ranked = if each(true, false) { copy barriers[..] } else { barriers.reversed() }
+  place = resting_place(walker(), ranked, [tank_wall()], each(20ms, 16_667us, 50ms))
+  expect is_near(place, vector(9.7, 3.0), 0.2)
+}
