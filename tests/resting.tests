@@ -1,6 +1,7 @@
 // Tries the rule that an agent comes to rest where walls or edges keep it from its goal.
 
 import flock { Agent, Behavior, Obstacle, Vector, vector }
+import random { Rng }
 import ./helpers { Kind, fish, is_near, scene_of }
 
 // Sends an agent to its goal, which is ranked below the barriers. Expects it to be at rest in every
@@ -50,4 +51,47 @@ test "a walker rests where a wall and an edge hold it together" {
   ranked = if each(true, false) { copy barriers[..] } else { barriers.reversed() }
   place = resting_place(walker(), ranked, [tank_wall()], each(20ms, 16_667us, 50ms))
   expect is_near(place, vector(9.7, 3.0), 0.2)
+}
+
+// An agent with the limits and steps that the rule covers. Its goal is ahead of the origin.
+data Trial { agent: Agent<Kind>, clearance: F64, elapsed: Duration }
+
+fn any_trial(edit rng: Rng) -> Trial {
+  (agent, clearance) = if rng.chance(0.5) { (swimmer(), 1.0) } else { (walker(), 0.3) }
+  goal = direction_at(between(edit rng, -0.6, 0.6)) * between(edit rng, 3.0, 30.0) * clearance
+  Trial { agent: Agent { ..agent, goal }, clearance, elapsed: [16_667us, 20ms, 50ms][rng.below(3)] }
+}
+
+// The start is in clearances.
+fn Trial.expect_rest(self, start: Vector, barriers: [Behavior<Kind>], walls: [Obstacle]) {
+  agent = Agent { ..@agent, position: start * @clearance }
+  place = resting_place(agent, barriers, walls, @elapsed, until: 63s)
+
+  // It was held back, and didn't get through to its goal.
+  expect place.x < 1.5 * @clearance
+}
+
+fn between(edit rng: Rng, low: F64, high: F64) -> F64 { low + rng.float() * (high - low) }
+
+fn direction_at(radians: F64) -> Vector { vector(radians.cos(), radians.sin()) }
+
+test "an agent rests however many barriers hold it, in any order" (seed: u32) {
+  var rng = random.new(seed)
+  trial = any_trial(edit rng)
+
+  // The barriers hold it at the origin or very near, and the wall may be aslant.
+  ahead = direction_at(if rng.chance(0.5) { 0.0 } else { between(edit rng, -0.5, 0.5) })
+  (middle, half) = (ahead * trial.clearance, ahead.perpendicular() * 90.0)
+  barriers = List.filled_by(2 + rng.below(4), _ => {
+    shift = if rng.chance(0.5) { 0.0 } else { between(edit rng, -0.05, 0.05) * trial.clearance }
+    if rng.chance(0.3) {
+      return Behavior<Kind>.avoid_obstacles(trial.clearance + shift)
+    }
+
+    Behavior<Kind>.stay_within(vector(-90.0, -90.0), vector(shift, [90.0, shift][rng.below(2)]))
+  })
+
+  trial.expect_rest(vector(-8.0, -1.0), barriers + [area_ending_at(trial.clearance)], [
+    Obstacle.wall(middle - half, middle + half),
+  ])
 }
