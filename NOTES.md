@@ -38,6 +38,8 @@ None.
   Avoiding obstacles may close all of it, for one that's dead ahead.
 - Obstacles that face the same way, such as the pieces of one wall, brake an agent about as hard as
   the nearest would alone.
+- Below half of its speed limit, an agent's `avoid_obstacles` or `stay_within` asks only for what
+  those of a higher rank leave undone. So a wall and an edge together hold it as one would alone.
 - An agent that's new to a path, and more than one width from its first point, joins it at the
   nearest place, preferring a leg that runs the way it's going.
 - An agent cuts corners by up to the distance that it needs to turn at full speed, or a quarter of

@@ -86,8 +86,15 @@ pub fn stay_within(body: Body, area: Rectangle) -> Vector {
 // That's stiffer than the approach, so that lower ranks can't press it far in.
 fn push_from_surface(body: Body, outward: Vector, gap: F64) -> Vector {
   allowed = if gap >= 0.0 { approach_speed(body, gap) } else { -retreat_speed(body, -gap) }
-  outward * max(-body.velocity.dot(outward) - allowed, 0.0)
+
+  // Barriers that each held a body in full would together throw it back, so a lower one only adds
+  // what the higher ones leave undone.
+  done = if is_slow(body) { max(body.held.dot(outward), 0.0) / body.gain } else { 0.0 }
+  outward * max(-body.velocity.dot(outward) - allowed - done, 0.0)
 }
+
+// Whether a body may be coming to rest. A faster one gets all the braking that there is.
+fn is_slow(body: Body) -> Bool { body.velocity.length() < body.max_speed / 2.0 }
 
 fn retreat_speed(body: Body, depth: F64) -> F64 { min(body.gain * depth, full_push(body)) }
 

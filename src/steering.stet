@@ -65,17 +65,43 @@ pub fn requests_of<Kind: Key + Copy>(
   obstacles: [Obstacle],
   seconds: F64,
 ) -> List<Vector> {
-  // Each request is that of the behavior at its rank, whatever else is in the ranking.
+  // Each request is that of the behavior at its rank, whatever else is in the ranking, except that
+  // a barrier allows for the barriers above it.
   claim result.size == ranking.size
   claim every rank, behavior in ranking {
     identical(
       result[rank],
-      request(agent, behavior, crowd, flockmates_for(agent, [behavior], crowd), obstacles, seconds),
+      request(
+        agent,
+        behavior,
+        crowd,
+        flockmates_for(agent, [behavior], crowd),
+        obstacles,
+        seconds,
+        if is_barrier(behavior) { held_by(ranking[..rank], result[..rank]) } else { zero },
+      ),
     )
   }
 
   flockmates = flockmates_for(agent, ranking, crowd)
-  ranking.map(behavior => request(agent, behavior, crowd, flockmates, obstacles, seconds))
+  var held = zero
+  ranking.map(behavior => {
+    force = request(agent, behavior, crowd, flockmates, obstacles, seconds, held)
+    if is_barrier(behavior) { held += force }
+    force
+  })
+}
+
+fn is_barrier<Kind>(behavior: Behavior<Kind>) -> Bool {
+  behavior.aim is :avoid_obstacles(_) | :stay_within(_)
+}
+
+// Adds up the requests of the barriers in a ranking.
+spec fn held_by<Kind>(ranking: [Behavior<Kind>], requests: [Vector]) -> Vector {
+  last = ranking.last() else return zero
+  request = requests.last() else return zero
+  higher = held_by(ranking[..ranking.size - 1], requests[..requests.size - 1])
+  if is_barrier(last) { higher + request } else { higher }
 }
 
 // Aligning and cohering watch the same agents, so they share one search.
@@ -185,11 +211,13 @@ fn request<Kind: Key + Copy>(
   flockmates: [Neighbor],
   obstacles: [Obstacle],
   seconds: F64,
+  held: Vector,
 ) -> Vector {
   body = body_of(agent, behavior, seconds) else return zero
   urge = match behavior.aim {
-    :avoid_obstacles(clearance) => avoidance.avoid_obstacles(body, obstacles, clearance)
-    :stay_within(area) => avoidance.stay_within(body, area)
+    :avoid_obstacles(clearance) =>
+      avoidance.avoid_obstacles(Body { ..body, held }, obstacles, clearance)
+    :stay_within(area) => avoidance.stay_within(Body { ..body, held }, area)
     :separate(distance, kinds) =>
       urges.separate(body, crowd.seen_by(agent, kinds, distance), distance)
     :align => urges.align(body, flockmates, neighbor => crowd.velocity_of(neighbor))

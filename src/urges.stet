@@ -15,6 +15,8 @@ pub data Body {
   weight: F64,
   // The behavior's force for each unit of velocity that it wants to change.
   gain: F64,
+  // The force that barriers of a higher rank ask for. Only another barrier is told of it.
+  held: Vector = zero,
 }
 
 // Each neighbor pushes harder the further it is inside the distance.
