@@ -53,6 +53,45 @@ test "a walker rests where a wall and an edge hold it together" {
   expect is_near(place, vector(9.7, 3.0), 0.2)
 }
 
+// Cuts the line from one point to another into walls of equal length.
+fn pieces(start: Vector, end: Vector, count: Size) -> List<Obstacle> {
+  outline(List.filled_by(count + 1, i => start.mix(end, F64(i) / F64(count))))
+}
+
+fn outline(corners: [Vector]) -> List<Obstacle> {
+  List.filled_by(corners.size - 1, i => Obstacle.wall(corners[i], corners[i + 1]))
+}
+
+fn wedge(opening: F64, count: Size) -> List<Obstacle> {
+  [opening, -opening].flat_map(y => pieces(vector(0.0, y), vector(40.0, 0.0), count))
+}
+
+test "an agent rests in a sharp corner, whether its walls are whole or in pieces" {
+  (opening, low, high) = each((4.0, 29.0, 32.0), (7.0, 33.0, 36.0))
+  agent = Agent { ..fish(1, 15.0, 0.5), goal: vector(80.0, 0.0) }
+  place = resting_place(agent, [Behavior.avoid_obstacles(1.0)], wedge(opening, each(1, 80)))
+  expect low <= place.x <= high and place.y.abs() < opening * (1.0 - place.x / 40.0)
+}
+
+test "an agent rests in a sharp corner when its goal is off to one side" {
+  agent = Agent { ..fish(1, 15.0, 0.5), goal: vector(60.0, 15.0) }
+  place = resting_place(agent, [Behavior.avoid_obstacles(1.0)], wedge(3.0, 1))
+  expect is_near(place, vector(28.0, 0.0), 1.0)
+}
+
+test "an agent rests against a straight wall that's in pieces" {
+  agent = Agent { ..swimmer(), goal: vector(40.0, 8.0) }
+  wall = pieces(vector(10.0, -40.0), vector(10.0, 40.0), each(40, 160, 320))
+  place = resting_place(agent, [Behavior.avoid_obstacles(1.0)], wall, 16_667us)
+  expect is_near(place, vector(9.0, 8.0), 0.5)
+}
+
+test "an agent rests against the side of a corridor that's too narrow for its clearance" {
+  walls = [0.8, -0.8].map(x => Obstacle.wall(vector(x, -50.0), vector(x, 50.0)))
+  place = resting_place(swimmer(), [Behavior.avoid_obstacles(1.0)], walls)
+  expect is_near(place, vector(0.0, 3.0), 0.2)
+}
+
 // An agent with the limits and steps that the rule covers. Its goal is ahead of the origin.
 data Trial { agent: Agent<Kind>, clearance: F64, elapsed: Duration }
 
