@@ -1,6 +1,7 @@
 // Tries the rule that an agent comes to rest where walls or edges keep it from its goal.
 
 import flock { Agent, Behavior, Obstacle, Vector, vector }
+import math { tau }
 import random { Rng }
 import ./helpers { Kind, fish, is_near, scene_of }
 
@@ -133,4 +134,58 @@ test "an agent rests however many barriers hold it, in any order" (seed: u32) {
   trial.expect_rest(vector(-8.0, -1.0), barriers + [area_ending_at(trial.clearance)], [
     Obstacle.wall(middle - half, middle + half),
   ])
+}
+
+// The same outline, with each side either whole or cut into pieces as short as a sixth of a
+// clearance. The corners are in clearances.
+fn Trial.walls_through(self, corners: [Vector], edit rng: Rng) -> List<Obstacle> {
+  density = if rng.chance(0.3) { 0.0 } else { between(edit rng, 0.3, 6.0) }
+  var walls = List<Obstacle>()
+  for i in 1..corners.size {
+    count = 1 + ((corners[i] - corners[i - 1]).length() * density).to_int_clamped(0, 150)
+    walls.append(pieces(corners[i - 1] * @clearance, corners[i] * @clearance, count))
+  }
+
+  walls
+}
+
+test "an agent rests in any corner, however its walls are cut" (seed: u32) {
+  var rng = random.new(seed)
+  trial = any_trial(edit rng)
+
+  // The corner is at the origin, and is from 6 degrees to flat.
+  half = (90.0 * F64(30).pow(-rng.float())).to_radians()
+  depth = 1.0 / half.sin()
+  [left, right] =
+    [half, -half].map(angle => -direction_at(angle) * (depth + 25.0)) else panic("there are two")
+
+  walls = trial.walls_through([left, vector(0.0, 0.0), right], edit rng)
+  trial.expect_rest(vector(-depth - 5.0, 0.1), [Behavior.avoid_obstacles(trial.clearance)], walls)
+}
+
+test "an agent rests in any pen, from a triangle to a traced circle" (seed: u32) {
+  var rng = random.new(seed)
+  trial = any_trial(edit rng)
+
+  // The smallest pens have no room for the clearance. None reaches past the origin.
+  (sides, turn) = (3 + rng.below([6, 60][rng.below(2)]), rng.float() * tau)
+  radius = between(edit rng, 0.9, 8.0) / (tau / 2.0 / F64(sides)).cos()
+  center = vector(-radius, 0.0)
+  corners = List.filled_by(sides + 1, i => {
+    center + direction_at(turn + tau * F64(i % sides) / F64(sides)) * radius
+  })
+
+  walls = trial.walls_through(corners, edit rng)
+  trial.expect_rest(center, [Behavior.avoid_obstacles(trial.clearance)], walls)
+}
+
+test "an agent rests against the side of any corridor" (seed: u32) {
+  var rng = random.new(seed)
+  trial = any_trial(edit rng)
+  half = between(edit rng, 0.65, 1.5)
+  walls = [half, -half].flat_map(x => {
+    trial.walls_through([vector(x, -25.0), vector(x, 25.0)], edit rng)
+  })
+
+  trial.expect_rest(vector(0.0, 0.0), [Behavior.avoid_obstacles(trial.clearance)], walls)
 }
