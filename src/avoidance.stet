@@ -1,6 +1,7 @@
 // The urges that keep an agent off obstacles and inside an area. Each surface sets a limit on how
 // fast the agent may approach it, and the agent wants to shed any speed above that.
 
+import math { tau }
 import ./geometry { Rectangle, Vector, max_magnitude, shorten, vector, zero }
 import ./obstacles { Obstacle }
 import ./urges { Body, approach_speed, braking_distance, own_direction }
@@ -8,41 +9,118 @@ import ./urges { Body, approach_speed, braking_distance, own_direction }
 // Two surfaces count as parallel within this many radians, so that rounding doesn't make a corner.
 const parallel_margin = 1e-6
 
+// A surface within this many clearances is nearby, and helps to hem a body in.
+const nearby = 1.5
+
+const compass: List<Vector> =
+  List.filled_by(16, i => vector((F64(i) * tau / 16.0).cos(), (F64(i) * tau / 16.0).sin()))
+
 // The nearest part of an obstacle. The gap is negative for a body that's inside it.
 data Surface { outward: Vector, gap: F64 }
 
 pub fn avoid_obstacles(body: Body, obstacles: [Obstacle], clearance: F64) -> Vector {
-  heading = body.velocity.normalize_or_zero()
-  reach = clearance + braking_distance(body)
-  var pushes = Pushes {}, too_close = List<Surface>(), free_run = F64.infinity()
+  surfaces = surfaces_near(body, obstacles, clearance)
+  if surfaces.is_empty() { return zero }
+  if is_hemmed_in(body, surfaces, clearance) { return settle(body, surfaces, clearance) }
+
+  var pushes = Pushes {}
+  for surface in surfaces {
+    pushes.add(push_from_surface(body, surface.outward, surface.gap - clearance))
+  }
+
+  with_swerve(body, pushes.combined() + push_from_corner(body, surfaces, clearance))
+    + stop_short(body, surfaces, clearance)
+}
+
+// Leaves out most of the obstacles that are too far away to matter.
+fn surfaces_near(body: Body, obstacles: [Obstacle], clearance: F64) -> List<Surface> {
+  reach = max(clearance + braking_distance(body), nearby * clearance)
+  var surfaces = List<Surface>()
   for obstacle in obstacles {
     limit = reach + obstacle.radius
     if obstacle.spine_bounds.gap_squared(Rectangle.at(body.position)) > limit * limit { continue }
 
     offset = body.position - obstacle.spine.at(obstacle.spine.nearest_fraction(body.position))
     outward = offset.normalize() else own_direction(body.id)
-    gap = offset.length() - obstacle.radius
-    pushes.add(push_from_surface(body, outward, gap - clearance))
-    if gap < clearance { too_close.push(Surface { outward, gap }) }
-    closing = -heading.dot(outward)
+    surfaces.push(Surface { outward, gap: offset.length() - obstacle.radius })
+  }
+
+  surfaces
+}
+
+// In a narrow corner the walls' pushes nearly cancel, so the body also has to be able to stop
+// before whatever is straight ahead.
+fn stop_short(body: Body, surfaces: [Surface], clearance: F64) -> Vector {
+  heading = body.velocity.normalize_or_zero()
+  var free_run = F64.infinity()
+  for surface in surfaces {
+    closing = -heading.dot(surface.outward)
     if closing > 0.0 {
-      free_run = min(free_run, max(gap - clearance / 2.0, 0.0) / closing)
+      free_run = min(free_run, max(surface.gap - clearance / 2.0, 0.0) / closing)
     }
   }
 
-  // In a narrow corner the walls' pushes nearly cancel, so the body also has to be able to stop
-  // before whatever is straight ahead.
-  excess = max(body.velocity.length() - approach_speed(body, free_run), 0.0)
-  with_swerve(body, pushes.combined() + push_from_corner(body, too_close, clearance))
-    - heading * excess
+  -heading * max(body.velocity.length() - approach_speed(body, free_run), 0.0)
+}
+
+fn is_hemmed_in(body: Body, surfaces: [Surface], clearance: F64) -> Bool {
+  is_slow(body)
+    and surfaces.any(surface => surface.gap < clearance)
+    and surfaces.count(surface => surface.gap < nearby * clearance) > 1
+}
+
+// Holds a body that's hemmed in, so that it comes to rest. That takes three things:
+// - All the surfaces together may answer a change in its velocity hardly more than one would, or it
+//   overshoots in every step.
+// - It mustn't swerve, which would turn each bump from one surface to the next into speed.
+// - The push mustn't jump as a surface starts to count, or the body shivers on that very spot.
+fn settle(body: Body, surfaces: [Surface], clearance: F64) -> Vector {
+  // Only the surfaces that it's moving toward mind its speed, so opposite ones don't both brake it.
+  pushes = surfaces.map(surface => {
+    velocity = if body.velocity.dot(surface.outward) < 0.0 { body.velocity } else { zero }
+    push_from_surface(Body { ..body, velocity }, surface.outward, surface.gap - clearance)
+  })
+
+  // Two surfaces are combined as usual, which holds a body more firmly in their corner.
+  var usual = Pushes {}
+  for push in pushes { usual.add(push) }
+  push = usual.combined()
+    .mix(shorten(strongest_each_way(pushes), usual.longest), crowding(surfaces, clearance))
+
+  // Walls hardly brake a swing along a thin wedge, so there's a little drag.
+  shorten(push + push_from_corner(body, surfaces, clearance), 2.0 * full_push(body))
+    + stop_short(body, surfaces, clearance) / 2.0
+    - body.velocity / 100.0
+}
+
+// Rises from 0 to 1 as a third surface comes from nearby to within the clearance.
+fn crowding(surfaces: [Surface], clearance: F64) -> F64 {
+  limit = nearby * clearance
+  gaps = surfaces.map(surface => surface.gap).filter(gap => gap < limit).sorted_by(gap => gap)
+  third = gaps.get(2) else return 0.0
+  min((limit - third) / (limit - clearance), 1.0)
+}
+
+// Counts only the strongest push in each direction, so it doesn't matter how many pieces a wall
+// has, even if another wall faces it. The scale is the one at which a lone push comes out as it is.
+fn strongest_each_way(pushes: [Vector]) -> Vector {
+  var total = zero
+  for direction in compass {
+    var strongest = 0.0
+    for push in pushes { strongest = max(strongest, push.dot(direction)) }
+    total += direction * strongest
+  }
+
+  total * (4.0 / F64(compass.size))
 }
 
 // Braking can't keep lower ranks from inching a body into a narrow corner. So where its sides are
 // less than one clearance apart, this pushes toward the opening. At the tip, that's as hard as a
 // flat wall pushes a body that touches it.
 fn push_from_corner(body: Body, surfaces: [Surface], clearance: F64) -> Vector {
-  nearest = surfaces.min_by(surface => surface.gap) else return zero
-  facing = surfaces.filter(surface => surface.outward.dot(nearest.outward) < 0.0)
+  too_close = surfaces.filter(surface => surface.gap < clearance)
+  nearest = too_close.min_by(surface => surface.gap) else return zero
+  facing = too_close.filter(surface => surface.outward.dot(nearest.outward) < 0.0)
   opposite = facing.min_by(surface => surface.gap) else return zero
   (width, opening) = (nearest.gap + opposite.gap, nearest.outward + opposite.outward)
   if width >= clearance { return zero }
