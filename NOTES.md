@@ -41,8 +41,8 @@ None.
 - Below half of its speed limit, an agent's `avoid_obstacles` or `stay_within` asks only for what
   those of a higher rank leave undone. So a wall and an edge together hold it as one would alone.
 - An agent is hemmed in if it's below half of its speed limit, inside the clearance of one obstacle,
-  and within one and a half clearances of another. Then it doesn't turn aside, there's a slight drag
-  on it, and a wall in many pieces holds it about as a whole one would.
+  within one and a half clearances of another, and inside none. Then it doesn't turn aside, there's
+  a slight drag on it, and a wall in many pieces holds it about as a whole one would.
 - An agent that's new to a path, and more than one width from its first point, joins it at the
   nearest place, preferring a leg that runs the way it's going.
 - An agent cuts corners by up to the distance that it needs to turn at full speed, or a quarter of

@@ -63,8 +63,10 @@ fn stop_short(body: Body, surfaces: [Surface], clearance: F64) -> Vector {
   -heading * max(body.velocity.length() - approach_speed(body, free_run), 0.0)
 }
 
+// A body that's inside an obstacle isn't to settle there, and may need to swerve to get out.
 fn is_hemmed_in(body: Body, surfaces: [Surface], clearance: F64) -> Bool {
   is_slow(body)
+    and surfaces.all(surface => surface.gap >= 0.0)
     and surfaces.any(surface => surface.gap < clearance)
     and surfaces.count(surface => surface.gap < nearby * clearance) > 1
 }

@@ -139,3 +139,11 @@ test "an agent that starts where two rocks overlap gets out" {
   scene = scene_of([Behavior.avoid_obstacles(1.0)], rocks)
   expect after([fish(1, each(0.0, 1.0), 0.0)], scene, 4)[0].position.length() > 8.0
 }
+
+// Its id sends it along the walls, so only swerving takes it off their middle line.
+test "an agent that starts on the middle line of two thick walls gets out" {
+  walls =
+    [-7.0, -6.0].map(x => Obstacle.wall(vector(x, 0.0), vector(x + 12.0, 0.0), thickness: 8.0))
+  scene = scene_of([Behavior.avoid_obstacles(1.0)], walls)
+  expect after([fish(0, 0.0, 0.0)], scene, 15)[0].position.length() > 15.0
+}
