@@ -192,6 +192,9 @@ fn full_push(body: Body) -> F64 {
 fn with_swerve(body: Body, push: Vector) -> Vector {
   outward = push.normalize() else return zero
   braking = shorten(push, 2.0 * full_push(body))
+
+  // Turning along this surface would only run the body into the barrier that's already holding it.
+  if is_slow(body) and body.held != zero { return braking }
   turn = min(braking.length(), max(-body.velocity.dot(outward), 0.0)) / 2.0
   braking + sideways(body, outward) * turn
 }

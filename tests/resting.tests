@@ -54,6 +54,18 @@ test "a walker rests where a wall and an edge hold it together" {
   expect is_near(place, vector(9.7, 3.0), 0.2)
 }
 
+test "an agent rests where a slanted wall crosses an edge that two areas share" {
+  barriers: List<Behavior<Kind>> = [
+    area_ending_at(0.0),
+    Behavior.stay_within(vector(-90.0, -90.0), vector(-0.002317, -0.002317)),
+    Behavior.avoid_obstacles(1.04196),
+  ]
+
+  wall = Obstacle.wall(vector(25.059202, -86.446726), vector(-23.132214, 86.982186))
+  agent = Agent { ..fish(1, -8.0, -1.0), goal: vector(14.22775, -0.07895) }
+  expect is_near(resting_place(agent, barriers, [wall]), vector(0.0, -0.15), 0.2)
+}
+
 // Cuts the line from one point to another into walls of equal length.
 fn pieces(start: Vector, end: Vector, count: Size) -> List<Obstacle> {
   outline(List.filled_by(count + 1, i => start.mix(end, F64(i) / F64(count))))
