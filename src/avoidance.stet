@@ -89,7 +89,8 @@ fn settle(body: Body, surfaces: [Surface], clearance: F64) -> Vector {
   push = usual.combined()
     .mix(shorten(strongest_each_way(pushes), usual.longest), crowding(surfaces, clearance))
 
-  // Walls hardly brake a swing along a thin wedge, so there's a little drag.
+  // Stopping short adds to the walls' own braking, so it's halved. But they hardly brake a swing
+  // along a thin wedge, so there's a little drag.
   shorten(push + push_from_corner(body, surfaces, clearance), 2.0 * full_push(body))
     + stop_short(body, surfaces, clearance) / 2.0
     - body.velocity / 100.0

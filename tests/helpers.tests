@@ -51,6 +51,14 @@ pub fn is_near(a: Vector, b: Vector, tolerance: F64 = 1e-9) -> Bool {
 
 pub fn points(pairs: [(Int, Int)]) -> List<Vector> { pairs.map(((x, y)) => vector(F64(x), F64(y))) }
 
+pub fn direction_at(radians: F64) -> Vector { vector(radians.cos(), radians.sin()) }
+
+// Cuts the line from one point to another into walls of equal length.
+pub fn pieces(start: Vector, end: Vector, count: Size) -> List<Obstacle> {
+  corners = List.filled_by(count + 1, i => start.mix(end, F64(i) / F64(count)))
+  List.filled_by(count, i => Obstacle.wall(corners[i], corners[i + 1]))
+}
+
 // Whether the first agent comes near each of the points, in their order.
 pub fn visits(frames: [List<Agent<Kind>>], stops: [Vector], tolerance: F64) -> Bool {
   var reached = 0

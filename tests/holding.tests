@@ -5,7 +5,7 @@
 import flock { Agent, Behavior, Obstacle, Vector, vector }
 import math { tau }
 import random { Rng }
-import ./helpers { Kind, after, first_steering, fish, scene_of }
+import ./helpers { Kind, after, direction_at, first_steering, fish, pieces, scene_of }
 
 // An agent, its steps, and the weights of the lower ranks that lure it.
 data Trial { agent: Agent<Kind>, elapsed: Duration, weights: List<F64> }
@@ -21,8 +21,6 @@ fn any_trial(edit rng: Rng) -> Trial {
 fn any_power_of_ten(edit rng: Rng, low: F64, high: F64) -> F64 {
   F64(10).pow(low + rng.float() * (high - low))
 }
-
-fn direction_at(radians: F64) -> Vector { vector(radians.cos(), radians.sin()) }
 
 // The least clearance that README.md says will hold the agent.
 fn Trial.clearance(self) -> F64 {
@@ -113,8 +111,15 @@ test "no lower ranks press an agent through a corner, however sharp or blunt" (s
   half = any_power_of_ten(edit rng, -3.0, 0.0) * tau / 4.0
   reach = clearance / half.sin()
   ends = [half, -half].map(angle => -heading.rotate(direction_at(angle)) * reach * 1e4)
-  walls = ends.map(end => Obstacle.wall(vector(0.0, 0.0), end))
   (barrier, lure) = (Behavior<Kind>.avoid_obstacles(clearance), trial.any_lure(heading, edit rng))
+
+  // The walls are whole, or in pieces as far as the agent could be held.
+  count = each(0, 1 + rng.below(60))
+  walls = ends.flat_map(end => {
+    joint = if count == 0 { vector(0.0, 0.0) } else { end * 2e-4 }
+    pieces(vector(0.0, 0.0), joint, count) + [Obstacle.wall(joint, end)]
+  })
+
   for agent in trial.charge(barrier, walls, -heading * reach, heading, lure) {
     expect ends[0].cross(agent.position) < 0.0 and ends[1].cross(agent.position) > 0.0
   }

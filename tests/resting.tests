@@ -3,7 +3,7 @@
 import flock { Agent, Behavior, Obstacle, Vector, vector }
 import math { tau }
 import random { Rng }
-import ./helpers { Kind, fish, is_near, scene_of }
+import ./helpers { Kind, direction_at, fish, is_near, pieces, scene_of }
 
 // Sends an agent to its goal, which is ranked below the barriers. Expects it to be at rest in every
 // step from 60 seconds on, and returns where.
@@ -66,15 +66,6 @@ test "an agent rests where a slanted wall crosses an edge that two areas share" 
   expect is_near(resting_place(agent, barriers, [wall]), vector(0.0, -0.15), 0.2)
 }
 
-// Cuts the line from one point to another into walls of equal length.
-fn pieces(start: Vector, end: Vector, count: Size) -> List<Obstacle> {
-  outline(List.filled_by(count + 1, i => start.mix(end, F64(i) / F64(count))))
-}
-
-fn outline(corners: [Vector]) -> List<Obstacle> {
-  List.filled_by(corners.size - 1, i => Obstacle.wall(corners[i], corners[i + 1]))
-}
-
 fn wedge(opening: F64, count: Size) -> List<Obstacle> {
   [opening, -opening].flat_map(y => pieces(vector(0.0, y), vector(40.0, 0.0), count))
 }
@@ -124,8 +115,6 @@ fn Trial.expect_rest(self, start: Vector, barriers: [Behavior<Kind>], walls: [Ob
 }
 
 fn between(edit rng: Rng, low: F64, high: F64) -> F64 { low + rng.float() * (high - low) }
-
-fn direction_at(radians: F64) -> Vector { vector(radians.cos(), radians.sin()) }
 
 test "an agent rests however many barriers hold it, in any order" (seed: u32) {
   var rng = random.new(seed)
