@@ -147,3 +147,15 @@ test "an agent that starts on the middle line of two thick walls gets out" {
   scene = scene_of([Behavior.avoid_obstacles(1.0)], walls)
   expect after([fish(0, 0.0, 0.0)], scene, 15)[0].position.length() > 15.0
 }
+
+test "farther walls don't weaken the braking for the nearest" {
+  walls = ([2.0] + List.filled_by(20, i => 4.0 + F64(i) / 10.0)).map(x => {
+    Obstacle.wall(vector(x, -50.0), vector(x, 50.0))
+  })
+
+  agent = fish(1, 0.0, 0.0, vector(10.0, 0.0))
+  ranking: List<Behavior<Kind>> = [Behavior.avoid_obstacles(1.0)]
+  alone = first_steering([agent], scene_of(ranking, walls[..1])).shares[0].asked
+  together = first_steering([agent], scene_of(ranking, walls)).shares[0].asked
+  expect alone.is_near(260.6, 0.05) and together.is_near(alone, 1e-9)
+}

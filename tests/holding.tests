@@ -102,6 +102,24 @@ test "a wall brakes an agent just as hard, however many pieces it's made of" (se
   expect 0.75 * alone <= pieced <= 1.1 * alone
 }
 
+test "walls that face the same way brake an agent as the nearest would alone" (seed: u32) {
+  var rng = random.new(seed)
+  heading = direction_at(rng.float() * tau)
+  gaps = List.filled_by(2 + rng.below(20), _ => 0.5 + rng.float() * 5.5).sorted_by(gap => gap)
+  half = heading.perpendicular() * 90.0
+  var walls = gaps.map(gap => Obstacle.wall(heading * gap - half, heading * gap + half))
+
+  agent = fish(1, 0.0, 0.0, heading * (rng.float() * 10.0))
+  ranking: List<Behavior<Kind>> = [Behavior.avoid_obstacles(1.0)]
+  alone = first_steering([agent], scene_of(ranking, walls[..1])).shares[0].asked
+  rng.shuffle(edit walls)
+  together = first_steering([agent], scene_of(ranking, walls)).shares[0].asked
+
+  // An agent that's hemmed in doesn't swerve, and so asks for a little less.
+  may_be_hemmed_in = gaps[0] < 1.0 and agent.velocity.length() < 5.0
+  expect together.is_near(alone, if may_be_hemmed_in { alone / 5.0 } else { 1e-9 })
+}
+
 test "no lower ranks press an agent through a corner, however sharp or blunt" (seed: u32) {
   var rng = random.new(seed)
   trial = any_trial(edit rng)
