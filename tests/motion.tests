@@ -76,6 +76,7 @@ test "a behavior's bad argument is refused as it's made" {
 
 test "a problem says what's wrong" {
   expect "{Problem.bad_argument("pace")}" == "pace is out of range"
+  expect "{Problem.bad_argument("rankings")}" == "a ranking may have at most two paths"
   expect "{Problem.path_too_short}" == "a path needs two different points"
   expect "{Problem.bad_agent(7, "goal")}" == "agent 7's goal is out of range"
   expect "{Problem.duplicate_id(7)}" == "two agents have the id 7"

@@ -190,11 +190,30 @@ test "an agent keeps its place on each of two paths" {
   expect passes(frames, tour[1..4]) == tour[1..4] and stays_at(frames, tour[4])
 }
 
-test "an agent still follows a third path, though it doesn't keep its place there" {
-  faint = [tour, block].map(path => Behavior<Kind>.follow_path(path, width: 4.0, weight: 1e-6))
-  main = Behavior<Kind>.follow_path(tour[..3], width: 4.0)
-  frames = run([fish(1, 0.0, 0.0)], scene_of(faint + [main]))
-  expect passes(frames, tour[1..3]) == tour[1..3] and stays_at(frames, tour[2])
+// One of several parallel paths.
+fn lane(number: Int, weight: F64 = 2.0, is_loop: Bool = false) -> Behavior<Kind> {
+  Behavior.follow_path(points([(0, number * 10), (50, number * 10)]), width: 4.0, is_loop, weight)
+}
+
+test "a ranking with three paths is refused, even if no agent has its kind" {
+  var scene = scene_of([])
+  scene.rankings[each(Kind.fish, Kind.crab)] = [lane(0), lane(1), lane(2)]
+  agents: List<Agent<Kind>> = each([fish(1, 0.0, 0.0)], [])
+  expect flock.step(agents, scene, 20ms) fails :bad_argument("rankings")
+}
+
+test "a path doesn't count if it has no weight, repeats another, or is in another ranking" {
+  (own, other): (List<Behavior<Kind>>, List<Behavior<Kind>>) = each(
+    ([lane(0, weight: 0.0), lane(1), lane(2)], []),
+    ([lane(0), lane(1, weight: 0.0), lane(2)], []),
+    ([lane(0), lane(1), lane(2, weight: 0.0)], []),
+    ([lane(0), lane(1), lane(0, is_loop: true)], []),
+    ([lane(0), lane(1)], [lane(1), lane(2)]),
+  )
+
+  var scene = scene_of(own)
+  scene.rankings[:shark] = other
+  expect flock.step([fish(1, 0.0, 0.0)], scene, 20ms) succeeds
 }
 
 test "an agent that turns slowly cuts corners, but leaves out no leg" {
