@@ -101,7 +101,7 @@ pub fn step<Kind: Key + Copy>(
     }
   }
 
-  // It keeps its place on its two highest paths, and never goes back along an open one.
+  // It keeps its place on every path that it follows, and never goes back along an open one.
   claim if succeeds {
     every i, agent in agents {
       scene.rankings.get(agent.kind) is some(ranking)

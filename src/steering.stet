@@ -161,7 +161,7 @@ spec fn is_forward<Kind>(before: Progress?, trip: Trip, ranking: [Behavior<Kind>
   }
 }
 
-// The agent has a place on each of its two highest paths. With no path, it keeps what it had.
+// The agent has a place on every path that it follows. With no path, it keeps what it had.
 pub spec fn keeps_places<Kind>(
   agent: Agent<Kind>,
   after: Progress?,
@@ -173,26 +173,8 @@ pub spec fn keeps_places<Kind>(
     return identical(after, agent.progress)
   }
 
-  every rank, behavior in ranking {
-    if path_of(agent, behavior) is some(path) {
-      after?.place_on(path) is not none or has_two_other_paths(agent, ranking[..rank], path)
-    }
-  }
-}
-
-spec fn has_two_other_paths<Kind>(
-  agent: Agent<Kind>,
-  ranking: [Behavior<Kind>],
-  path: u64,
-) -> Bool {
-  any a in ranking {
-    any b in ranking {
-      path_of(agent, a) is some(one)
-        and path_of(agent, b) is some(other)
-        and one != other
-        and one != path
-        and other != path
-    }
+  every behavior in ranking {
+    if path_of(agent, behavior) is some(path) { after?.place_on(path) is not none }
   }
 }
 
