@@ -17,7 +17,8 @@ import ./src/obstacles
 import ./src/problems { check_amount }
 import ./src/progress
 import ./src/steering {
-  goes_only_forward, is_paid_to, keeps_places, progress_of, reports_on, requests_of, steer,
+  check_ranking, goes_only_forward, has_at_most_two_paths, is_paid_to, keeps_places, progress_of,
+  reports_on, requests_of, steer,
 }
 
 pub type Agent<Kind> = agent_rules.Agent<Kind>
@@ -43,7 +44,8 @@ pub fn vector(x: F64, y: F64) -> Vector { geometry.vector(x, y) }
 
 // Everything that agents react to, apart from each other. It may differ from one step to the next.
 pub data Scene<Kind: Key> {
-  // Each kind's behaviors, most urgent first. A kind with an empty list just coasts.
+  // Each kind's behaviors, most urgent first. A kind with an empty list just coasts. A ranking may
+  // have at most two different paths, not counting those with a weight of 0.
   rankings: Map<Kind, List<Behavior<Kind>>>,
   obstacles: List<Obstacle> = [],
   // Two agents of one kind are in the same group if they're this close.
@@ -168,6 +170,8 @@ internal fn advance<Kind: Key + Copy>(
   scene: Scene<Kind>,
   elapsed: Duration,
 ) -> Step<Kind> {
+  proved require is_valid_scene(scene), every agent in by_id { is_valid_agent(agent) }
+
   claim result.agents.size == by_id.size and result.steering.size == by_id.size
   claim every slot, agent in by_id {
     keeps_limits(agent, result.agents[slot], result.steering[slot])
@@ -249,11 +253,15 @@ fn requests_among<Kind: Key + Copy>(
 }
 
 fn check_scene<Kind: Key>(scene: Scene<Kind>) fails Problem {
+  claim succeeds == is_valid_scene(scene)
+
   check_amount("join_distance", scene.join_distance)
   if scene.split_distance is some(distance) {
     check_amount("split_distance", distance)
     if distance < scene.join_distance { fail :bad_argument("split_distance") }
   }
+
+  for _, ranking in scene.rankings { check_ranking(ranking) }
 }
 
 fn check_agents<Kind: Key>(by_id: [Agent<Kind>], scene: Scene<Kind>) fails Problem {
@@ -278,6 +286,7 @@ fn ranking_of<Kind: Key>(agent: Agent<Kind>, scene: Scene<Kind>) -> [Behavior<Ki
 
 spec fn is_valid_scene<Kind: Key>(scene: Scene<Kind>) -> Bool {
   0.0 <= scene.join_distance <= (scene.split_distance else scene.join_distance) <= 1e15
+    and every _, ranking in scene.rankings { has_at_most_two_paths(ranking) }
 }
 
 spec fn are_valid_agents<Kind: Key>(agents: [Agent<Kind>], scene: Scene<Kind>) -> Bool {

@@ -71,8 +71,7 @@ pub fn Route.trip(self, body: Body, progress: Progress?) -> Trip {
 // Aims for a point further along, but keeps as much of the body's sideways offset as fits in the
 // path's width, so that a crowd isn't squeezed into single file.
 pub fn Route.follow(self, body: Body, progress: Progress?) -> Vector {
-  // The progress is already up to date. If it had no room for this path, the body joins afresh.
-  known = progress?.place_on(@id) else @trip(body, none).place
+  known = progress?.place_on(@id) else panic("the progress is up to date, and has every path")
 
   // If a higher behavior takes these points as a loop, the place may be on its closing leg.
   here = if known.leg < @legs.size { known } else { @end() }

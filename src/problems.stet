@@ -3,7 +3,8 @@
 import ./geometry { Vector, max_magnitude }
 
 pub type Problem =
-  // Holds the name of an argument that's outside its range.
+  // Holds the name of an argument that's outside its range. For "rankings", one has too many paths.
+  // That isn't a case of its own, because a caller's `match` on these would stop compiling.
   | bad_argument(Text)
   // A path has fewer than two different points.
   | path_too_short
@@ -17,6 +18,7 @@ pub type Problem =
 pub Problem is Shown {
   fn text(self) -> Text {
     match self {
+      :bad_argument("rankings") => "a ranking may have at most two paths"
       :bad_argument(name) => "{name} is out of range"
       :path_too_short => "a path needs two different points"
       :bad_agent(id, field) => "agent {id}'s {field} is out of range"

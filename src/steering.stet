@@ -1,6 +1,6 @@
 // Works out the force on one agent, from its ranked behaviors.
 
-import ./agents { Agent }
+import ./agents { Agent, is_valid_agent }
 import ./avoidance
 import ./behaviors { Behavior, Need }
 import ./budget {
@@ -10,6 +10,7 @@ import ./budget {
 import ./crowd { Crowd }
 import ./geometry { Vector, shorten, zero }
 import ./obstacles { Obstacle }
+import ./problems { Problem }
 import ./progress { Progress, Trip, is_before }
 import ./sight { Neighbor }
 import ./urges { Body }
@@ -84,12 +85,24 @@ pub fn requests_of<Kind: Key + Copy>(
   }
 
   flockmates = flockmates_for(agent, ranking, crowd)
-  var held = zero
-  ranking.map(behavior => {
+  var requests = List<Vector>(), held = zero
+  requests.reserve(ranking.size)
+  for rank, behavior in ranking {
+    invariant requests.size == rank and identical(held, held_by(ranking[..rank], requests))
+    invariant every i in 0..rank {
+      above = held_by(ranking[..i], requests[..i])
+      identical(
+        requests[i],
+        request(agent, ranking[i], crowd, flockmates, obstacles, seconds, above),
+      )
+    }
+
     force = request(agent, behavior, crowd, flockmates, obstacles, seconds, held)
     if is_barrier(behavior) { held += force }
-    force
-  })
+    requests.push(force)
+  }
+
+  requests
 }
 
 fn is_barrier<Kind>(behavior: Behavior<Kind>) -> Bool {
@@ -114,11 +127,53 @@ fn flockmates_for<Kind: Key + Copy>(
   if is_flocking { crowd.seen_by(agent, [agent.kind], agent.view.range) } else { [] }
 }
 
-// Returns how far an agent has come along the two highest paths in its ranking. If it has no path
-// for now, it remembers the ones that it had.
+// An agent has room for its place on two paths, and could be trapped on one that it had to join
+// afresh in every step.
+pub fn check_ranking<Kind>(ranking: [Behavior<Kind>]) fails Problem {
+  claim succeeds == has_at_most_two_paths(ranking)
+
+  var first: u64? = none, second: u64? = none
+  for rank, behavior in ranking {
+    invariant first is none or any i in 0..rank { weighted_path(ranking[i]) == first }
+    invariant second is none or any i in 0..rank { weighted_path(ranking[i]) == second }
+    invariant second is none or (first is not none and first != second)
+    invariant every i in 0..rank {
+      if weighted_path(ranking[i]) is some(path) { first == path or second == path }
+    }
+
+    :follow_path(route) = behavior.aim else continue
+    if behavior.weight == 0.0 or first == route.id or second == route.id { continue }
+    if second is not none { fail :bad_argument("rankings") }
+    if first is none { first = route.id } else { second = route.id }
+  }
+}
+
+// Of any three paths that have a weight, two have the same points.
+pub spec fn has_at_most_two_paths<Kind>(ranking: [Behavior<Kind>]) -> Bool {
+  every a in ranking {
+    every b in ranking {
+      every c in ranking {
+        if weighted_path(a) is some(x)
+            and weighted_path(b) is some(y)
+            and weighted_path(c) is some(z) {
+          x == y or x == z or y == z
+        }
+      }
+    }
+  }
+}
+
+spec fn weighted_path<Kind>(behavior: Behavior<Kind>) -> u64? {
+  if behavior.aim is :follow_path(route) and behavior.weight != 0.0 { route.id } else { none }
+}
+
+// Returns how far an agent has come along the paths in its ranking. If it has no path for now, it
+// remembers the ones that it had.
 pub fn progress_of<Kind>(agent: Agent<Kind>, ranking: [Behavior<Kind>], seconds: F64) -> Progress? {
   claim goes_only_forward(agent.progress, result, ranking)
-  claim if seconds <= 1e20 { keeps_places(agent, result, ranking) }
+  claim if seconds <= 1e20 and is_valid_agent(agent) and has_at_most_two_paths(ranking) {
+    keeps_places(agent, result, ranking)
+  }
 
   var highest: Trip? = none
   for rank, behavior in ranking {

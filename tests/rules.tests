@@ -25,9 +25,15 @@ fn Dice.point(edit self) -> Vector {
 
 fn Dice.kinds(edit self) -> List<Kind> { @rng.sample(Kind.all, @rng.below(4)) }
 
+// A ranking has at most two paths, and may share one with the ranking that was drawn before it.
+fn Dice.ranking(edit self) -> List<Behavior<Kind>> {
+  @paths = copy @paths.last_items(1)
+  List.filled_by(@rng.below(7), _ => @behavior())
+}
+
 // Behaviors often share a path's points, and so share an agent's place on them.
 fn Dice.path(edit self) -> List<Vector> {
-  if @paths.is_empty() or @rng.chance(0.3) {
+  if @paths.is_empty() or (@paths.size < 2 and @rng.chance(0.5)) {
     corners = List.filled_by(1 + @rng.below(4), _ => @point())
     @paths.push([vector(0.5, 0.5)] + corners)
   }
@@ -75,9 +81,7 @@ fn any_world(seed: u32) -> World {
   var dice = Dice { rng: random.new(seed), wildness: if seed % 2 == 0 { 0.0 } else { 0.5 } }
   var scene = Scene { ..scene_of([]), join_distance: dice.amount() / 4.0 }
   scene.split_distance = scene.join_distance * 1.5
-  for kind in Kind.all {
-    scene.rankings[kind] = List.filled_by(dice.rng.below(7), _ => dice.behavior())
-  }
+  for kind in Kind.all { scene.rankings[kind] = dice.ranking() }
 
   scene.obstacles.push(Obstacle.circle(dice.point(), dice.amount()))
   scene.obstacles.push(Obstacle.wall(dice.point(), dice.point(), dice.amount()))
