@@ -30,10 +30,13 @@ pub data Agent<Kind> {
 pub data View {
   range: F64,
   // The whole width of the field of view, from 0 to 360, centered on the way that the agent is
-  // moving. An agent whose velocity is zero sees all around.
+  // moving.
   degrees: F64 = 360.0,
   // A behavior watches at most this many agents, nearest first. Starlings watch about seven.
   companions: Size = 7,
+  // An agent that comes into a step no faster than this sees all around. One that stops by itself
+  // keeps a tiny speed, so at 0 it goes on facing the way that it came.
+  rest_speed: F64 = 0.0,
 }
 
 pub fn check_agent<Kind>(agent: Agent<Kind>) fails Problem {

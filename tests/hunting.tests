@@ -1,4 +1,4 @@
-import flock { Agent, Behavior, Dominant, Vector, View, vector }
+import flock { Agent, Behavior, Dominant, Scene, Vector, View, vector }
 import ./helpers { Kind, film, first_steering, fish, is_near, scene_of }
 
 fn shark(id: Int, x: F64, y: F64, velocity: Vector = vector(0.0, 0.0)) -> Agent<Kind> {
@@ -67,4 +67,45 @@ test "a chaser still closes in on prey that's crossing too fast to match" {
   agents = [fish(1, 0.0, 0.0), shark(2, 20.0, 0.0, vector(0.0, 900.0))]
   force = first_steering(agents, scene_of([Behavior.chase([Kind.shark], weight: 1.0)])).force
   expect is_near(force, vector(12.0, 16.0))
+}
+
+const fish_view = View { range: 30.0, degrees: 300.0 }
+
+fn wary_scene() -> Scene<Kind> {
+  scene_of([Behavior.flee([Kind.shark], 15.0), Behavior.reach_goal()])
+}
+
+test "a fish that has stopped at its goal sees a shark behind it, if it has a rest speed" {
+  view = each(View { ..fish_view, rest_speed: 0.01 }, fish_view)
+  scene = wary_scene()
+  var agent = Agent { ..fish(1, 0.0, 0.0), view, goal: vector(20.0, 0.0) }
+  for _ in 0..1500 { agent = flock.step([agent], scene, 20ms).agents[0] }
+
+  steering = first_steering([agent, shark(2, 10.0, 0.0)], scene)
+  if view == fish_view {
+    expect steering.shares[0].asked == 0.0
+  } else {
+    expect steering.shares[0].asked.is_near(26.67, 0.005) and steering.dominant?.need == :flee
+  }
+}
+
+test "a fish looks behind it up to its rest speed, and only within its range" {
+  (speed, range, does_flee) = each((0.5, 30.0, true), (0.51, 30.0, false), (0.5, 9.0, false))
+  agent = Agent {
+    ..fish(1, 20.0, 0.0, vector(speed, 0.0)),
+    view: View { ..fish_view, range, rest_speed: 0.5 },
+    goal: vector(20.0, 0.0),
+  }
+
+  steering = first_steering([agent, shark(2, 10.0, 0.0)], wary_scene())
+  expect (steering.shares[0].asked > 0.0) == does_flee
+}
+
+test "a fish that comes in over its rest speed doesn't look behind, even if its limit is lower" {
+  agent = Agent {
+    ..fish(1, 20.0, 0.0, vector(12.0, 0.0)),
+    view: View { ..fish_view, rest_speed: 11.0 },
+  }
+
+  expect first_steering([agent, shark(2, 10.0, 0.0)], wary_scene()).dominant is none
 }
