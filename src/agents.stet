@@ -62,6 +62,7 @@ pub spec fn is_valid_agent<Kind>(agent: Agent<Kind>) -> Bool {
     and 0.0 <= agent.max_force <= 1e15
     and 0.0 <= agent.view.range <= 1e15
     and 0.0 <= agent.view.degrees <= 360.0
+    and 0.0 <= agent.view.rest_speed <= 1e15
     and 0.0 <= (agent.progress?.first.place.fraction else 0.0) <= 1.0
     and 0.0 <= (agent.progress?.second?.place.fraction else 0.0) <= 1.0
 }

@@ -1,6 +1,6 @@
 // Finds the nearest agents that one agent can see.
 
-import ./agents { Agent }
+import ./agents { Agent, is_valid_agent }
 import ./geometry { Rectangle, Vector, vector, zero }
 import ./tree { Node, Tree }
 
@@ -26,6 +26,12 @@ pub data Neighbor { id: Int, slot: Size, offset: Vector, distance_squared: F64 }
 type Search { count: Size, range_squared: F64, found: Heap<Neighbor> = Heap() }
 
 pub fn Sight.of<Kind>(agent: Agent<Kind>) -> Sight {
+  // An agent sees all around just when its view is a full circle, or it's at rest.
+  claim if is_valid_agent(agent) {
+    (result.shape == :all_around)
+      == (agent.view.degrees == 360.0 or agent.velocity.length() <= agent.view.rest_speed)
+  }
+
   all_around = Sight { id: agent.id, position: agent.position, shape: :all_around }
   if agent.view.degrees >= 360.0 { return all_around }
   heading = agent.velocity.normalize() else return all_around

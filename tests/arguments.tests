@@ -105,3 +105,16 @@ test "a step refuses an agent's limit that's only just out of range" {
 
   expect flock.step([fish(1, 0.0, 0.0), agent], scene_of([]), 1s) fails :bad_agent(7, field)
 }
+
+test "a step checks a view's rest speed" {
+  (agent, scene) = (fish(7, 0.0, 0.0), scene_of([]))
+  for rest_speed in good_amounts {
+    view = View { range: 1.0, rest_speed }
+    expect flock.step([Agent { ..agent, view }], scene, 1s) succeeds
+  }
+
+  for rest_speed in bad_amounts() {
+    view = View { range: 1.0, rest_speed }
+    expect flock.step([Agent { ..agent, view }], scene, 1s) fails :bad_agent(7, "view.rest_speed")
+  }
+}

@@ -67,7 +67,12 @@ fn Dice.agent(edit self, id: Int) -> Agent<Kind> {
     velocity: @point(),
     max_speed: @amount(),
     max_force: @amount(),
-    view: View { range: @amount(), degrees: F64(@rng.below(9) * 45), companions: @rng.below(9) },
+    view: View {
+      range: @amount(),
+      degrees: F64(@rng.below(9) * 45),
+      companions: @rng.below(9),
+      rest_speed: @amount(),
+    },
     goal: if @rng.chance(0.8) { @point() } else { none },
     group: if @rng.chance(0.8) { @rng.below(5) } else { none },
   }
@@ -166,6 +171,19 @@ test "dropping the lowest behavior leaves the others' shares as they were" (seed
   for i, steering in cut.steering {
     expect steering.shares == full.steering[i].shares[..steering.shares.size]
   }
+}
+
+test "a rest speed opens a slow agent's view, and changes nothing else" (seed: u32) {
+  World { agents, scene, elapsed } = any_world(seed)
+  plain = agents.map(agent => {
+    is_resting = agent.velocity.length() <= agent.view.rest_speed
+    degrees = if is_resting { 360.0 } else { agent.view.degrees }
+    Agent { ..agent, view: View { ..agent.view, degrees, rest_speed: 0.0 } }
+  })
+
+  var expected = flock.step(plain, scene, elapsed)
+  for i, agent in agents { expected.agents[i].view = agent.view }
+  expect flock.step(agents, scene, elapsed) == expected
 }
 
 test "every agent is in exactly one group" (seed: u32) {

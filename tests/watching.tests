@@ -14,7 +14,7 @@ fn plainly_watched(
   visible = others.filter(other => {
     (offset, heading) = (other.position - watcher.position, watcher.velocity)
     angle = heading.cross(offset).atan2(heading.dot(offset)).abs().to_degrees()
-    is_ahead = heading.length() == 0.0
+    is_ahead = heading.length() <= watcher.view.rest_speed
       or offset.length() == 0.0
       or angle <= watcher.view.degrees / 2.0 + 1e-8
     kinds.has(other.kind) and is_ahead and offset.length() <= watcher.view.range
@@ -24,7 +24,7 @@ fn plainly_watched(
   copy nearest.first_items(watcher.view.companions)
 }
 
-// Whole coordinates make for ties, piles and agents on the edge of the view.
+// Whole numbers make for ties, piles, agents on the edge of the view and at just their rest speed.
 fn any_agent(id: Int, edit rng: random.Rng) -> Agent<Kind> {
   velocity = vector(F64(rng.below(5) - 2), F64(rng.below(5) - 2))
   Agent {
@@ -34,6 +34,7 @@ fn any_agent(id: Int, edit rng: random.Rng) -> Agent<Kind> {
       range: F64(rng.below(15)),
       degrees: F64(rng.below(9) * 45),
       companions: rng.below(9),
+      rest_speed: F64(rng.below(3)),
     },
   }
 }
