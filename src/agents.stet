@@ -48,6 +48,7 @@ pub fn check_agent<Kind>(agent: Agent<Kind>) fails Problem {
   if not is_amount(agent.max_force) { fail :bad_agent(agent.id, "max_force") }
   if not is_amount(agent.view.range) { fail :bad_agent(agent.id, "view.range") }
   if not (0.0 <= agent.view.degrees <= 360.0) { fail :bad_agent(agent.id, "view.degrees") }
+  if not is_amount(agent.view.rest_speed) { fail :bad_agent(agent.id, "view.rest_speed") }
   if agent.goal is some(goal) and not is_in_range(goal) { fail :bad_agent(agent.id, "goal") }
   if agent.progress is some(progress) and not progress.is_in_range() {
     fail :bad_agent(agent.id, "progress")

@@ -33,9 +33,10 @@ pub fn Sight.of<Kind>(agent: Agent<Kind>) -> Sight {
   }
 
   all_around = Sight { id: agent.id, position: agent.position, shape: :all_around }
-  if agent.view.degrees >= 360.0 { return all_around }
-  heading = agent.velocity.normalize() else return all_around
+  speed = agent.velocity.length()
+  if agent.view.degrees >= 360.0 or speed <= agent.view.rest_speed { return all_around }
 
+  heading = agent.velocity / speed
   half = agent.view.degrees.to_radians() / 2.0 + edge_margin
   (sin, cos) = (half.sin(), half.cos())
   Sight {
