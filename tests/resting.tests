@@ -96,6 +96,12 @@ test "an agent rests against the side of a corridor that's too narrow for its cl
   expect is_near(place, vector(0.0, 3.0), 0.2)
 }
 
+test "an agent rests in a corridor that's narrower than one clearance" {
+  walls = [0.45, -0.45].map(x => Obstacle.wall(vector(x, -50.0), vector(x, 50.0)))
+  place = resting_place(swimmer(), [Behavior.avoid_obstacles(1.0)], walls, 50ms)
+  expect is_near(place, vector(0.0, 3.0), 0.2)
+}
+
 // An agent with the limits and steps that the rule covers. Its goal is ahead of the origin.
 data Trial { agent: Agent<Kind>, clearance: F64, elapsed: Duration }
 
