@@ -89,10 +89,14 @@ fn settle(body: Body, surfaces: [Surface], clearance: F64) -> Vector {
   push = usual.combined()
     .mix(shorten(strongest_each_way(pushes), usual.longest), crowding(surfaces, clearance))
 
-  // Stopping short adds to the walls' own braking, so it's halved. But they hardly brake a swing
-  // along a thin wedge, so there's a little drag.
+  // Stopping short adds to the walls' own braking, so it's halved. Walls that face each other are
+  // twice as stiff as one, and leave room for only a third of it.
+  is_squeezed = pushes.any(one => one.dot(usual.sum) < 0.0)
+  braking = stop_short(body, surfaces, clearance) / if is_squeezed { 3.0 } else { 2.0 }
+
+  // The walls hardly brake a swing along a thin wedge, so there's a little drag.
   shorten(push + push_from_corner(body, surfaces, clearance), 2.0 * full_push(body))
-    + stop_short(body, surfaces, clearance) / 2.0
+    + braking
     - body.velocity / 100.0
 }
 
