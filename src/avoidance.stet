@@ -90,9 +90,12 @@ fn settle(body: Body, surfaces: [Surface], clearance: F64) -> Vector {
     .mix(shorten(strongest_each_way(pushes), usual.longest), crowding(surfaces, clearance))
 
   // Stopping short adds to the walls' own braking, so it's halved. Walls that face each other are
-  // twice as stiff as one, and leave room for only a third of it.
-  is_squeezed = pushes.any(one => one.dot(usual.sum) < 0.0)
-  braking = stop_short(body, surfaces, clearance) / if is_squeezed { 3.0 } else { 2.0 }
+  // so stiff together that it may only brake along them.
+  var braking = stop_short(body, surfaces, clearance) / 2.0
+  if pushes.any(one => one.dot(usual.sum) < 0.0) {
+    nearest = surfaces.min_by(surface => surface.gap) else panic("it's hemmed in")
+    braking -= nearest.outward * braking.dot(nearest.outward)
+  }
 
   // The walls hardly brake a swing along a thin wedge, so there's a little drag.
   shorten(push + push_from_corner(body, surfaces, clearance), 2.0 * full_push(body))

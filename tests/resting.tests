@@ -102,6 +102,16 @@ test "an agent rests in a corridor that's narrower than one clearance" {
   expect is_near(place, vector(0.0, 3.0), 0.2)
 }
 
+test "an agent rests in a narrow corridor whose sides are both in pieces" {
+  walls = [(0.4543, 151), (-0.4543, 136)].flat_map(((x, count)) => {
+    pieces(vector(x, -25.0), vector(x, 25.0), count)
+  })
+
+  agent = Agent { ..fish(1, 0.0, 4.9245), goal: vector(26.4778, 4.6251) }
+  place = resting_place(agent, [Behavior.avoid_obstacles(1.0)], walls, 50ms)
+  expect is_near(place, vector(0.0, 4.7), 0.2)
+}
+
 // An agent with the limits and steps that the rule covers. Its goal is ahead of the origin.
 data Trial { agent: Agent<Kind>, clearance: F64, elapsed: Duration }
 
