@@ -66,6 +66,20 @@ test "an agent rests where a slanted wall crosses an edge that two areas share" 
   expect is_near(resting_place(agent, barriers, [wall]), vector(0.0, -0.15), 0.2)
 }
 
+test "a walker rests where two areas and two clearances meet in one corner" {
+  area = Behavior<Kind>.stay_within(vector(-90.0, -90.0), vector(0.0, 0.0))
+  barriers: List<Behavior<Kind>> = [
+    Behavior.avoid_obstacles(0.3),
+    area,
+    area,
+    Behavior.avoid_obstacles(0.31145),
+  ]
+
+  wall = Obstacle.wall(vector(-38.740495, -81.235854), vector(39.281201, 80.975782))
+  agent = Agent { ..walker(), position: vector(-2.4, -0.3), goal: vector(8.090223, 2.067907) }
+  expect is_near(resting_place(agent, barriers, [wall], 50ms), vector(0.0, 0.0), 0.05)
+}
+
 fn wedge(opening: F64, count: Size) -> List<Obstacle> {
   [opening, -opening].flat_map(y => pieces(vector(0.0, y), vector(40.0, 0.0), count))
 }
