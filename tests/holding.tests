@@ -159,3 +159,23 @@ test "an agent gets out of any two obstacles" (seed: u32) {
   // Nothing brakes it once it's out, and no obstacle reaches this far.
   expect after([fish(rng.below(9), 0.0, 0.0)], scene, 15)[0].position.length() > 15.0
 }
+
+// Barriers that outbid each other would never let an agent rest.
+test "a slow agent's barrier asks for nothing if it's a repeat of a higher one" (seed: u32) {
+  var rng = random.new(seed)
+  heading = direction_at(rng.float() * tau)
+  (middle, half) = (heading * (0.6 + rng.float()), heading.perpendicular() * 90.0)
+  areas = List.filled_by(1 + rng.below(3), _ => {
+    corner = vector(rng.normal(), rng.normal()) / 10.0
+    Behavior<Kind>.stay_within(corner, direction_at(rng.float() * tau) * 900.0)
+  })
+
+  var ranking = areas + [Behavior<Kind>.avoid_obstacles(1.0)]
+  rng.shuffle(edit ranking)
+  scene = scene_of(ranking + areas, [Obstacle.wall(middle - half, middle + half)])
+
+  // It's at rest, so nothing turns it aside.
+  for share in first_steering([fish(1, 0.0, 0.0)], scene).shares[ranking.size..] {
+    expect share.asked < 1e-9
+  }
+}
