@@ -40,7 +40,7 @@ None.
   the nearest would alone.
 - Below half of its speed limit, an agent's `avoid_obstacles` or `stay_within` asks only for what
   those of a higher rank leave undone, and doesn't turn it aside while they're pushing. So a wall and
-  an edge together hold it as one would alone.
+  an edge together hold it as one would alone. It doesn't make up for one that pushes the other way.
 - An agent is hemmed in if it's below half of its speed limit, inside the clearance of one obstacle,
   within one and a half clearances of another, and inside none. Then it doesn't turn aside, there's
   a slight drag on it, and a wall in many pieces holds it about as a whole one would.

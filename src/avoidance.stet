@@ -176,9 +176,10 @@ fn push_from_surface(body: Body, outward: Vector, gap: F64) -> Vector {
   allowed = if gap >= 0.0 { approach_speed(body, gap) } else { -retreat_speed(body, -gap) }
 
   // Barriers that each held a body in full would together throw it back, so a lower one only adds
-  // what the higher ones leave undone.
-  done = if is_slow(body) { max(body.held.dot(outward), 0.0) / body.gain } else { 0.0 }
-  outward * max(-body.velocity.dot(outward) - allowed - done, 0.0)
+  // what the higher ones leave undone. It doesn't make up for one that pushes the other way, or
+  // they'd outbid each other.
+  done = if is_slow(body) { body.held.sum(force => max(force.dot(outward), 0.0)) } else { 0.0 }
+  outward * max(-body.velocity.dot(outward) - allowed - done / body.gain, 0.0)
 }
 
 // Whether a body may be coming to rest. A faster one gets all the braking that there is.
@@ -202,7 +203,7 @@ fn with_swerve(body: Body, push: Vector) -> Vector {
   braking = shorten(push, 2.0 * full_push(body))
 
   // Turning along this surface would only run the body into the barrier that's already holding it.
-  if is_slow(body) and body.held != zero { return braking }
+  if is_slow(body) and not body.held.is_empty() { return braking }
   turn = min(braking.length(), max(-body.velocity.dot(outward), 0.0)) / 2.0
   braking + sideways(body, outward) * turn
 }

@@ -79,13 +79,13 @@ pub fn requests_of<Kind: Key + Copy>(
         flockmates_for(agent, [behavior], crowd),
         obstacles,
         seconds,
-        if is_barrier(behavior) { held_by(ranking[..rank], result[..rank]) } else { zero },
+        if is_barrier(behavior) { held_by(ranking[..rank], result[..rank]) } else { [] },
       ),
     )
   }
 
   flockmates = flockmates_for(agent, ranking, crowd)
-  var requests = List<Vector>(), held = zero
+  var requests = List<Vector>(), held = List<Vector>()
   requests.reserve(ranking.size)
   for rank, behavior in ranking {
     invariant requests.size == rank and identical(held, held_by(ranking[..rank], requests))
@@ -98,7 +98,7 @@ pub fn requests_of<Kind: Key + Copy>(
     }
 
     force = request(agent, behavior, crowd, flockmates, obstacles, seconds, held)
-    if is_barrier(behavior) { held += force }
+    if is_barrier(behavior) and force != zero { held.push(force) }
     requests.push(force)
   }
 
@@ -109,12 +109,12 @@ fn is_barrier<Kind>(behavior: Behavior<Kind>) -> Bool {
   behavior.aim is :avoid_obstacles(_) | :stay_within(_)
 }
 
-// Adds up the requests of the barriers in a ranking.
-spec fn held_by<Kind>(ranking: [Behavior<Kind>], requests: [Vector]) -> Vector {
-  last = ranking.last() else return zero
-  request = requests.last() else return zero
+// Lists the requests of the barriers in a ranking that ask for anything.
+spec fn held_by<Kind>(ranking: [Behavior<Kind>], requests: [Vector]) -> List<Vector> {
+  last = ranking.last() else return []
+  request = requests.last() else return []
   higher = held_by(ranking[..ranking.size - 1], requests[..requests.size - 1])
-  if is_barrier(last) { higher + request } else { higher }
+  if is_barrier(last) and request != zero { higher + [request] } else { higher }
 }
 
 // Aligning and cohering watch the same agents, so they share one search.
@@ -248,7 +248,7 @@ fn request<Kind: Key + Copy>(
   flockmates: [Neighbor],
   obstacles: [Obstacle],
   seconds: F64,
-  held: Vector,
+  held: [Vector],
 ) -> Vector {
   body = body_of(agent, behavior, seconds) else return zero
   urge = match behavior.aim {

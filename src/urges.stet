@@ -15,8 +15,9 @@ pub data Body {
   weight: F64,
   // The behavior's force for each unit of velocity that it wants to change.
   gain: F64,
-  // The force that barriers of a higher rank ask for. Only another barrier is told of it.
-  held: Vector = zero,
+  // The forces of the higher-ranked barriers that are pushing. Only another barrier is told of
+  // them.
+  held: [Vector] = [],
 }
 
 // Each neighbor pushes harder the further it is inside the distance.
