@@ -235,3 +235,30 @@ test "an agent rests in any corridor that's about one clearance wide" (seed: u32
   start = vector(0.0, level + between(edit rng, -0.3, 0.3))
   trial.expect_rest(start, [Behavior.avoid_obstacles(trial.clearance)], walls)
 }
+
+test "several behaviors don't make an agent shiver at the step that README.md gives" (seed: u32) {
+  var rng = random.new(seed)
+  weights = List.filled_by(1 + rng.below(8), _ => between(edit rng, 1.0, 4.0))
+  max_force = F64(10).pow(between(edit rng, 0.0, 3.0))
+  seconds = 10.0 / (2.0 * max_force * weights.sum())
+  elapsed = 1us * (seconds * 1e6).to_int_clamped(1, 10_000_000)
+
+  // The lures are within 20 steps of the start, and may be behind the barrier, which is halfway.
+  (stride, clearance) = (10.0 * seconds, 40.0 * seconds + 0.4 / max_force)
+  barrier: Behavior<Kind> = each(
+    Behavior.avoid_obstacles(clearance),
+    Behavior.stay_within(vector(-1e4, -1e4), vector(stride * 10.0, 1e4)),
+  )
+
+  x = stride * 10.0 + clearance
+  lures = weights.map(weight => {
+    Behavior<Kind>.seek(vector(rng.float() * 20.0, rng.float() * 5.0) * stride, weight)
+  })
+
+  scene = scene_of([barrier] + lures, [Obstacle.wall(vector(x, -1e4), vector(x, 1e4))])
+  var agent = Agent { ..fish(1, 0.0, 0.0), max_force }
+  for tick in 0..3000 {
+    agent = flock.step([agent], scene, elapsed).agents[0]
+    if tick >= 2900 { expect agent.velocity.length() < 0.01 }
+  }
+}
