@@ -1,6 +1,6 @@
 import flock { Agent, Behavior, Obstacle, Vector, vector }
 import random
-import ./helpers { Kind, after, film, first_steering, fish, is_near, scene_of }
+import ./helpers { Kind, after, film, first_steering, fish, is_near, pieces, scene_of }
 
 test "an agent goes around a rock that's dead ahead, and reaches its goal" {
   goal = vector(60.0, 0.0)
@@ -158,4 +158,14 @@ test "farther walls don't weaken the braking for the nearest" {
   alone = first_steering([agent], scene_of(ranking, walls[..1])).shares[0].asked
   together = first_steering([agent], scene_of(ranking, walls)).shares[0].asked
   expect alone.is_near(260.6, 0.05) and together.is_near(alone, 1e-9)
+}
+
+test "every agent gets through a doorway that's two clearances wide" {
+  (count, elapsed) = (each(1, 100), each(16_667us, 20ms, 50ms))
+  walls = [1.0, -1.0].flat_map(y => pieces(vector(0.0, y), vector(0.0, y * 30.0), count))
+  scene = scene_of([Behavior.avoid_obstacles(1.0), Behavior.reach_goal()], walls)
+  goal = vector(10.0, 0.0)
+  var agents = List.filled_by(20, id => Agent { ..fish(id, -10.0, F64(id) - 9.5), goal })
+  for _ in 0..1500 { agents = flock.step(agents, scene, elapsed).agents }
+  expect agents.all(agent => is_near(agent.position, goal, 0.1))
 }
