@@ -1,7 +1,17 @@
 # Notes
 
 ## Open questions about the spec
-None.
+- **Must rules 10 and 12 hold where there's no room for the clearance?** They don't yet in these
+  places. The alternative is to change how obstacles push there, or to make them solid.
+  - In a pen less than about 1.3 clearances across, an agent often shivers, since each corner pushes
+    it into another.
+  - In a corridor less than about 0.85 clearances wide, both sides push as hard as they can and
+    cancel, so a goal can press an agent through one.
+  - In a corridor of short walls that's less than two clearances wide, about one agent in 2,000 keeps
+    circling by a joint. A long run of "any corridor that's about one clearance wide" can find one.
+    Ignoring the joints cures that, but lets more agents through the sides, and rule 10 comes first.
+  - Where an area leaves no room outside a wall's clearance, the two use up all of an agent's force
+    against each other. By rule 1 its goal gets none, so it may keep sliding along the wall.
 
 ## Rules that must always hold
 1. A lower-ranked behavior gets only the force that higher ones left over.
@@ -22,7 +32,7 @@ None.
     two, so a ranking with more is refused.
 12. An agent that only heads for its goal, and is held back by walls or edges, comes to rest. That's
     with the default weights and steps from 16,667 microseconds to 50 ms, for speed limit 10, force
-    20 and clearance 1, or for 1.4, 3 and 0.3.
+    20 and clearance 1, or for 1.4, 3 and 0.3. The open question lists where it falls short.
 
 ## Other rules that a user would notice
 - All agents react to where the others were before the step. Groups are found after it.
