@@ -89,6 +89,8 @@ pub fn requests_of<Kind: Key + Copy>(
   requests.reserve(ranking.size)
   for rank, behavior in ranking {
     invariant requests.size == rank and identical(held, held_by(ranking[..rank], requests))
+
+    // Each earlier request was made with just the barriers above it. This saves a long search.
     invariant every i in 0..rank {
       above = held_by(ranking[..i], requests[..i])
       identical(
