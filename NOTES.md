@@ -1,17 +1,7 @@
 # Notes
 
 ## Open questions about the spec
-- **Must rules 10 and 12 hold where there's no room for the clearance?** They don't yet in these
-  places. The alternative is to change how obstacles push there, or to make them solid.
-  - In a pen less than about 1.3 clearances across, an agent often shivers, since each corner pushes
-    it into another.
-  - In a corridor less than about 0.85 clearances wide, both sides push as hard as they can and
-    cancel, so a goal can press an agent through one.
-  - In a corridor of short walls that's less than two clearances wide, about one agent in 2,000 keeps
-    circling by a joint. A long run of "any corridor that's about one clearance wide" can find one.
-    Ignoring the joints cures that, but lets more agents through the sides, and rule 10 comes first.
-  - Where an area leaves no room outside a wall's clearance, the two use up all of an agent's force
-    against each other. By rule 1 its goal gets none, so it may keep sliding along the wall.
+None.
 
 ## Rules that must always hold
 1. A lower-ranked behavior gets only the force that higher ones left over.
@@ -26,13 +16,20 @@
 8. An agent that only follows a path takes every leg after the place where it joined, in order, and
    stays at the end unless the path is a loop.
 9. Reordering the input list changes nobody's trip.
-10. Lower ranks don't press an agent through a wall or a corner, given the clearance that README.md
-    asks for, or further than that out of its area.
+10. Lower ranks don't press an agent's body into a wall or a corner, given the clearance and the
+    room that README.md asks for, or further than that clearance out of its area.
 11. An agent keeps its place on every path that it follows. `Agent` is a plain value with room for
     two, so a ranking with more is refused.
 12. An agent that only heads for its goal, and is held back by walls or edges, comes to rest. That's
     with the default weights and steps from 16,667 microseconds to 50 ms, for speed limit 10, force
-    20 and clearance 1, or for 1.4, 3 and 0.3. The open question lists where it falls short.
+    20 and clearance 1, or for 1.4, 3 and 0.3. It needn't where there's no room for its body and its
+    clearance, as README.md says.
+13. An agent is reported as touching just when its body overlaps another's, and the one named is the
+    deepest.
+14. Two agents on their own that see each other, rank giving way first, and have the clearance, force
+    and room that README.md asks for, never overlap.
+15. Giving way asks for nothing unless a companion is within the clearance, or on course to be.
+16. A packed crowd that gives way, and only wants its goals, settles.
 
 ## Other rules that a user would notice
 - All agents react to where the others were before the step. Groups are found after it.
