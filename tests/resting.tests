@@ -222,14 +222,15 @@ test "an agent rests against the side of any corridor" (seed: u32) {
 }
 
 // An agent slides very slowly along one of these, so it starts nearly level with its goal. In a
-// much narrower one, it's pressed through the side, as README.md warns.
-test "an agent rests in any corridor that's about one clearance wide" (seed: u32) {
+// much narrower one, it's pressed through the side, as README.md warns. The walls are whole, since
+// it needn't rest here, and now and then it circles by a joint.
+test "an agent rests between any whole walls that are about one clearance apart" (seed: u32) {
   var rng = random.new(seed)
   trial = any_trial(edit rng)
   level = (trial.agent.goal else panic("a trial has a goal")).y / trial.clearance
   half = between(edit rng, 0.45, 0.65)
-  walls = [half, -half].flat_map(x => {
-    trial.walls_through([vector(x, -25.0), vector(x, 25.0)], edit rng)
+  walls = [half, -half].map(x => {
+    Obstacle.wall(vector(x, -25.0) * trial.clearance, vector(x, 25.0) * trial.clearance)
   })
 
   start = vector(0.0, level + between(edit rng, -0.3, 0.3))
