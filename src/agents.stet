@@ -10,6 +10,8 @@ pub data Agent<Kind> {
   id: Int,
   kind: Kind,
   position: Vector,
+  // Its body is a disc around its position. Obstacles and edges hold all of it.
+  radius: F64 = 0.0,
   // Speeds are in your own unit of distance per second.
   velocity: Vector = zero,
   max_speed: F64,
@@ -43,6 +45,7 @@ pub fn check_agent<Kind>(agent: Agent<Kind>) fails Problem {
   claim succeeds == is_valid_agent(agent)
 
   if not is_in_range(agent.position) { fail :bad_agent(agent.id, "position") }
+  if not is_amount(agent.radius) { fail :bad_agent(agent.id, "radius") }
   if not is_in_range(agent.velocity) { fail :bad_agent(agent.id, "velocity") }
   if not is_amount(agent.max_speed) { fail :bad_agent(agent.id, "max_speed") }
   if not is_amount(agent.max_force) { fail :bad_agent(agent.id, "max_force") }
@@ -59,6 +62,7 @@ pub spec fn is_valid_agent<Kind>(agent: Agent<Kind>) -> Bool {
   is_valid_point(agent.position)
     and is_valid_point(agent.velocity)
     and is_valid_point(agent.goal else zero)
+    and 0.0 <= agent.radius <= 1e15
     and 0.0 <= agent.max_speed <= 1e15
     and 0.0 <= agent.max_force <= 1e15
     and 0.0 <= agent.view.range <= 1e15

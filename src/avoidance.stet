@@ -15,7 +15,7 @@ const nearby = 1.5
 const compass: List<Vector> =
   List.filled_by(16, i => vector((F64(i) * tau / 16.0).cos(), (F64(i) * tau / 16.0).sin()))
 
-// The nearest part of an obstacle. The gap is negative for a body that's inside it.
+// The nearest part of an obstacle. The gap is from the body's rim, and is negative if they overlap.
 data Surface { outward: Vector, gap: F64 }
 
 pub fn avoid_obstacles(body: Body, obstacles: [Obstacle], clearance: F64) -> Vector {
@@ -37,12 +37,13 @@ fn surfaces_near(body: Body, obstacles: [Obstacle], clearance: F64) -> List<Surf
   reach = max(clearance + braking_distance(body), nearby * clearance)
   var surfaces = List<Surface>()
   for obstacle in obstacles {
-    limit = reach + obstacle.radius
+    radius = obstacle.radius + body.radius
+    limit = reach + radius
     if obstacle.spine_bounds.gap_squared(Rectangle.at(body.position)) > limit * limit { continue }
 
     offset = body.position - obstacle.spine.at(obstacle.spine.nearest_fraction(body.position))
     outward = offset.normalize() else own_direction(body.id)
-    surfaces.push(Surface { outward, gap: offset.length() - obstacle.radius })
+    surfaces.push(Surface { outward, gap: offset.length() - radius })
   }
 
   surfaces
@@ -161,7 +162,8 @@ fn Pushes.combined(self) -> Vector {
 }
 
 pub fn stay_within(body: Body, area: Rectangle) -> Vector {
-  (above_low, below_high) = (body.position - area.low, area.high - body.position)
+  room = area.inset(body.radius)
+  (above_low, below_high) = (body.position - room.low, room.high - body.position)
   push = push_from_surface(body, vector(1.0, 0.0), above_low.x)
     + push_from_surface(body, vector(0.0, 1.0), above_low.y)
     + push_from_surface(body, vector(-1.0, 0.0), below_high.x)

@@ -50,6 +50,12 @@ pub fn Rectangle.including(self, point: Vector) -> Rectangle {
   Rectangle { low: @low.min(point), high: @high.max(point) }
 }
 
+// Moves each side in by the margin, but not past the middle.
+pub fn Rectangle.inset(self, margin: F64) -> Rectangle {
+  (middle, shift) = ((@low + @high) / 2.0, vector(margin, margin))
+  Rectangle { low: middle.min(@low + shift), high: middle.max(@high - shift) }
+}
+
 // The square of the shortest distance between two rectangles. Rounding never makes it more than the
 // `length_squared` between a point of each, so a search can rule a rectangle out by it.
 pub fn Rectangle.gap_squared(self, other: Rectangle) -> F64 {

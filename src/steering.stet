@@ -283,6 +283,7 @@ fn body_of<Kind>(agent: Agent<Kind>, behavior: Behavior<Kind>, seconds: F64) -> 
   body = Body {
     id: agent.id,
     position: agent.position,
+    radius: agent.radius,
     velocity: shorten(agent.velocity, agent.max_speed),
     max_speed: agent.max_speed,
     max_force: agent.max_force,

@@ -8,6 +8,7 @@ import ./sight { Neighbor }
 pub data Body {
   id: Int,
   position: Vector,
+  radius: F64,
   // This is already within the speed limit.
   velocity: Vector,
   max_speed: F64,

@@ -106,6 +106,17 @@ test "a step refuses an agent's limit that's only just out of range" {
   expect flock.step([fish(1, 0.0, 0.0), agent], scene_of([]), 1s) fails :bad_agent(7, field)
 }
 
+test "a step checks an agent's radius" {
+  (agent, scene) = (fish(7, 0.0, 0.0), scene_of([]))
+  for radius in good_amounts {
+    expect flock.step([Agent { ..agent, radius }], scene, 1s) succeeds
+  }
+
+  for radius in bad_amounts() {
+    expect flock.step([Agent { ..agent, radius }], scene, 1s) fails :bad_agent(7, "radius")
+  }
+}
+
 test "a step checks a view's rest speed" {
   (agent, scene) = (fish(7, 0.0, 0.0), scene_of([]))
   for rest_speed in good_amounts {

@@ -1,4 +1,5 @@
 import flock { Agent, Behavior, Obstacle, Scene, Steering, Vector, View, vector }
+import random { Rng }
 
 pub type Kind = fish | shark | crab
 
@@ -52,6 +53,8 @@ pub fn is_near(a: Vector, b: Vector, tolerance: F64 = 1e-9) -> Bool {
 pub fn points(pairs: [(Int, Int)]) -> List<Vector> { pairs.map(((x, y)) => vector(F64(x), F64(y))) }
 
 pub fn direction_at(radians: F64) -> Vector { vector(radians.cos(), radians.sin()) }
+
+pub fn between(edit rng: Rng, low: F64, high: F64) -> F64 { low + rng.float() * (high - low) }
 
 // Cuts the line from one point to another into walls of equal length.
 pub fn pieces(start: Vector, end: Vector, count: Size) -> List<Obstacle> {

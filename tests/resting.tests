@@ -3,7 +3,7 @@
 import flock { Agent, Behavior, Obstacle, Vector, vector }
 import math { tau }
 import random { Rng }
-import ./helpers { Kind, direction_at, fish, is_near, pieces, scene_of }
+import ./helpers { Kind, between, direction_at, fish, is_near, pieces, scene_of }
 
 // Sends an agent to its goal, which is ranked below the barriers. Expects it to be at rest in every
 // step from 60 seconds on, and returns where.
@@ -126,6 +126,20 @@ test "an agent rests in a narrow corridor whose sides are both in pieces" {
   expect is_near(place, vector(0.0, 4.7), 0.2)
 }
 
+test "a body rests with its rim at the clearance from a wall, or at the edge of its area" {
+  body = Agent { ..swimmer(), radius: 2.0 }
+  at_wall = resting_place(body, [Behavior.avoid_obstacles(1.0)], [tank_wall()])
+  expect is_near(at_wall, vector(7.0, 3.0), 0.2)
+  expect is_near(resting_place(body, [area_ending_at(9.0)], []), vector(7.0, 3.0), 0.2)
+}
+
+test "a body rests at the middle of an area that's too narrow for it" {
+  (radius, y) = each((40.0, 3.0), (60.0, 0.0))
+  body = Agent { ..swimmer(), radius }
+  place = resting_place(body, [area_ending_at(9.0)], [], each(20ms, 16_667us, 50ms))
+  expect is_near(place, vector(-20.5, y), 0.2)
+}
+
 // An agent with the limits and steps that the rule covers. Its goal is ahead of the origin.
 data Trial { agent: Agent<Kind>, clearance: F64, elapsed: Duration }
 
@@ -143,8 +157,6 @@ fn Trial.expect_rest(self, start: Vector, barriers: [Behavior<Kind>], walls: [Ob
   // It was held back, and didn't get through to its goal.
   expect place.x < 1.5 * @clearance
 }
-
-fn between(edit rng: Rng, low: F64, high: F64) -> F64 { low + rng.float() * (high - low) }
 
 test "an agent rests however many barriers hold it, in any order" (seed: u32) {
   var rng = random.new(seed)
@@ -219,6 +231,44 @@ test "an agent rests against the side of any corridor" (seed: u32) {
   })
 
   trial.expect_rest(vector(0.0, 0.0), [Behavior.avoid_obstacles(trial.clearance)], walls)
+}
+
+test "a body rests in any corridor that's two clearances wider than it" (seed: u32) {
+  var rng = random.new(seed)
+  var trial = any_trial(edit rng)
+  radius = between(edit rng, 0.0, 8.0)
+  trial.agent.radius = radius * trial.clearance
+  half = radius + between(edit rng, 1.0, 1.5)
+  walls = [half, -half].flat_map(x => {
+    trial.walls_through([vector(x, -25.0), vector(x, 25.0)], edit rng)
+  })
+
+  trial.expect_rest(vector(0.0, 0.0), [Behavior.avoid_obstacles(trial.clearance)], walls)
+}
+
+test "a body rests in any corner, however its walls are cut" (seed: u32) {
+  var rng = random.new(seed)
+  var trial = any_trial(edit rng)
+  radius = between(edit rng, 0.0, 8.0)
+  trial.agent.radius = radius * trial.clearance
+
+  // The body would touch both walls at the origin.
+  half = (90.0 * F64(30).pow(-rng.float())).to_radians()
+  (tip, depth) = (vector(radius / half.sin(), 0.0), 1.0 / half.sin())
+  [left, right] = [half, -half].map(angle => { tip - direction_at(angle) * (tip.x + depth + 25.0) })
+    else panic("there are two")
+
+  walls = trial.walls_through([left, tip, right], edit rng)
+  trial.expect_rest(vector(-depth - 5.0, 0.1), [Behavior.avoid_obstacles(trial.clearance)], walls)
+}
+
+test "a body rests in any area that's about its own size, or smaller" (seed: u32) {
+  var rng = random.new(seed)
+  var trial = any_trial(edit rng)
+  trial.agent.radius = 4.0 * trial.clearance
+  half = vector(between(edit rng, 2.0, 5.0), between(edit rng, 2.0, 6.0)) * trial.clearance
+  start = vector(rng.normal(), rng.normal()) * 3.0
+  trial.expect_rest(start, [Behavior.stay_within(-half, half)], [])
 }
 
 // An agent slides very slowly along one of these, so it starts nearly level with its goal. In a

@@ -64,6 +64,7 @@ fn Dice.agent(edit self, id: Int) -> Agent<Kind> {
     id,
     kind: Kind.all[@rng.below(3)],
     position: @point(),
+    radius: if @rng.chance(0.5) { @amount() } else { 0.0 },
     velocity: @point(),
     max_speed: @amount(),
     max_force: @amount(),
