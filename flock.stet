@@ -20,6 +20,7 @@ import ./src/steering {
   check_ranking, goes_only_forward, has_at_most_two_paths, is_paid_to, keeps_places, progress_of,
   reports_on, requests_of, steer,
 }
+import ./src/touching { find_touching }
 
 pub type Agent<Kind> = agent_rules.Agent<Kind>
 pub type View = agent_rules.View
@@ -62,6 +63,9 @@ pub data Step<Kind> {
   agents: List<Agent<Kind>>,
   // How each of those agents was steered.
   steering: List<Steering>,
+  // For each of those, the id of the agent whose body it overlaps most deeply at the new positions,
+  // or none. Of two that tie, it's the lower id.
+  touching: List<Int?>,
   // The groups at the new positions, in the order of their lowest members' ids.
   groups: List<Group>,
   // How those differ from the groups that the agents came in with.
@@ -157,6 +161,7 @@ pub fn step<Kind: Key + Copy>(
   Step {
     agents: parallel.map(slots, slot => next.agents[slot]),
     steering: slots.map(slot => next.steering[slot]),
+    touching: slots.map(slot => next.touching[slot]),
     groups: take next.groups,
     formed: take next.formed,
     splits: take next.splits,
@@ -222,9 +227,11 @@ internal fn advance<Kind: Key + Copy>(
   for slot, edit agent in next { agent = pushed(agent, steered[slot].force, seconds) }
   grouping = find_groups(next, scene.join_distance, scene.split_distance else scene.join_distance)
   for slot, edit agent in next { agent.group = grouping.group_ids[slot] }
+  touching = find_touching(next)
   Step {
     agents: next,
     steering: steered,
+    touching,
     groups: take grouping.groups,
     formed: take grouping.formed,
     splits: take grouping.splits,

@@ -4,7 +4,26 @@
 import flock { Agent, Behavior, Scene, View, vector }
 import random
 
-type Layout = spread | pile | dense | line | facing_away | many_kinds
+type Layout =
+  | spread
+  | pile
+  | dense
+  | line
+  | facing_away
+  | many_kinds
+  | bodies
+  | few_giants
+  | pile_of_bodies
+  | two_sizes_nearly_piled
+
+fn radius_in(layout: Layout, id: Int, count: Size, side: F64) -> F64 {
+  match layout {
+    :spread | :pile | :dense | :line | :facing_away | :many_kinds => 0.0
+    :bodies | :pile_of_bodies => 0.5 + F64(id % 1009) / 1000.0
+    :few_giants => if id % (count / 20 + 1) == 0 { side / F64(3 + id % 11) } else { 0.5 }
+    :two_sizes_nearly_piled => if id < count / 2 { 0.5 } else { 1.0 }
+  }
+}
 
 fn agents_in(layout: Layout, count: Size) -> List<Agent<Int>> {
   var rng = random.new(1)
@@ -12,8 +31,9 @@ fn agents_in(layout: Layout, count: Size) -> List<Agent<Int>> {
   List.filled_by(count, id => {
     (x, y) = (rng.float(), rng.float())
     position = match layout {
-      :spread | :many_kinds => vector(x, y) * side
-      :pile => vector(0.0, 0.0)
+      :spread | :many_kinds | :bodies | :few_giants => vector(x, y) * side
+      :pile | :pile_of_bodies => vector(0.0, 0.0)
+      :two_sizes_nearly_piled => vector(x, y) * 1e-20
       :dense => vector(x, y)
       :line | :facing_away => vector(F64(id) * 3.0, 0.0)
     }
@@ -22,6 +42,7 @@ fn agents_in(layout: Layout, count: Size) -> List<Agent<Int>> {
       id,
       kind: if layout == :many_kinds { id % 1000 } else { 0 },
       position,
+      radius: radius_in(layout, id, count, side),
       velocity: if layout == :facing_away {
         vector(0.0, 5.0)
       } else {
@@ -54,10 +75,14 @@ fn main() {
   rankings = Map.of(List.filled_by(1000, kind => kind), kind => (kind, ranking))
   scene = Scene { rankings, join_distance: 5.0, split_distance: 8.0 }
   for layout in Layout.all {
-    agents = flock.step(agents_in(layout, count), scene, 0s).agents
+    // A step of no time leaves a pile as it is, so that one is timed too.
     start = Clock.monotonic()
+    agents = flock.step(agents_in(layout, count), scene, 0s).agents
+    middle = Clock.monotonic()
     step = flock.step(agents, scene, 16ms)
-    Console.print("{layout.name}: {step.groups.size} groups in {Clock.monotonic() - start}")
+    times = "{middle - start} and {Clock.monotonic() - middle}"
+    touching = step.touching.count(id => id is not none)
+    Console.print("{layout.name}: {step.groups.size} groups and {touching} touching in {times}")
 
     if step.groups.flat_map(group => group.members).sorted() != agents.map(agent => agent.id) {
       panic("the groups don't have every agent once")

@@ -202,6 +202,7 @@ test "reordering the agents changes no motion and no group, to the last bit" (se
   (a, b) = (flock.step(agents, scene, elapsed), flock.step(shuffled, scene, elapsed))
   expect a.agents == b.agents.sorted_by(agent => agent.id)
   expect a.groups == b.groups and a.formed == b.formed and a.splits == b.splits
+  for i, agent in shuffled { expect b.touching[i] == a.touching[(agent.id >> 58) + 25] }
 }
 
 test "thousands of agents on one spot are one group" {
