@@ -2,9 +2,9 @@
 // fast the agent may approach it, and the agent wants to shed any speed above that.
 
 import math { tau }
-import ./geometry { Rectangle, Vector, max_magnitude, shorten, vector, zero }
+import ./geometry { Rectangle, Vector, shorten, vector, zero }
 import ./obstacles { Obstacle }
-import ./urges { Body, approach_speed, braking_distance, own_direction }
+import ./urges { Body, approach_speed, braking_distance, full_push, own_direction }
 
 // Two surfaces count as parallel within this many radians, so that rounding doesn't make a corner.
 const parallel_margin = 1e-6
@@ -188,14 +188,6 @@ fn push_from_surface(body: Body, outward: Vector, gap: F64) -> Vector {
 fn is_slow(body: Body) -> Bool { body.velocity.length() < body.max_speed / 2.0 }
 
 fn retreat_speed(body: Body, depth: F64) -> F64 { min(body.gain * depth, full_push(body)) }
-
-// The push that asks for all of a body's force, or for the part of it that a weight under 1 allows.
-// Where the gain is capped, that's more than the speed limit. Any less would leave the lower ranks
-// enough force to outpush it.
-fn full_push(body: Body) -> F64 {
-  push = min(body.weight, 1.0) * body.max_force / body.gain
-  min(max(push, body.max_speed), max_magnitude)
-}
 
 // Adds a turn to the braking, so that a body goes around what's dead ahead instead of stopping. The
 // turn is square to the total push, since turns from each wall of a corner could cancel the

@@ -23,6 +23,7 @@ pub type Need =
   | seek
   | reach_goal
   | cruise
+  | give_way
 
 pub type Behavior<Kind> { internal readonly aim: Aim<Kind>, internal readonly weight: F64 }
 
@@ -39,6 +40,7 @@ internal type Aim<Kind> =
   | seek(Vector)
   | reach_goal
   | cruise(F64)
+  | give_way(F64, List<Kind>?)
 
 // Brakes and turns to keep a clearance from the scene's obstacles, whether or not they're in view.
 pub fn Behavior.avoid_obstacles(clearance: F64, weight: F64 = 16.0) -> Behavior<Kind>
@@ -60,6 +62,20 @@ pub fn Behavior.stay_within(corner: Vector, opposite: Vector, weight: F64 = 16.0
   check_point("corner", corner)
   check_point("opposite", opposite)
   weighted(:stay_within(Rectangle.at(corner).including(opposite)), weight)
+}
+
+// Turns and brakes for agents whose bodies are on course to come within the clearance of its own,
+// and moves away from those that are within it. They may be of any kind, unless `to` lists some.
+pub fn Behavior.give_way<Kind: Key + Copy>(
+  clearance: F64,
+  weight: F64 = 16.0,
+  to: [Kind]? = none,
+) -> Behavior<Kind> fails Problem {
+  claim succeeds == (is_valid_amount(clearance) and is_valid_amount(weight))
+  claim if succeeds { result.need() == :give_way }
+
+  check_amount("clearance", clearance)
+  weighted(:give_way(clearance, to.map(kinds => distinct(kinds))), weight)
 }
 
 // Moves away from agents that are closer than the distance. They may be of any kind, unless `from`
@@ -188,6 +204,7 @@ pub fn Behavior.need(self) -> Need {
     :seek(_) => :seek
     :reach_goal => :reach_goal
     :cruise(_) => :cruise
+    :give_way(_, _) => :give_way
   }
 }
 

@@ -9,6 +9,7 @@ import ./budget {
 }
 import ./crowd { Crowd }
 import ./geometry { Vector, shorten, zero }
+import ./giving_way { give_way }
 import ./obstacles { Obstacle }
 import ./problems { Problem }
 import ./progress { Progress, Trip, is_before }
@@ -257,6 +258,10 @@ fn request<Kind: Key + Copy>(
     :avoid_obstacles(clearance) =>
       avoidance.avoid_obstacles(Body { ..body, held }, obstacles, clearance)
     :stay_within(area) => avoidance.stay_within(Body { ..body, held }, area)
+    :give_way(clearance, kinds) => {
+      companions = crowd.seen_by(agent, kinds, agent.view.range)
+      give_way(body, companions, clearance, neighbor => crowd.motion_of(neighbor))
+    }
     :separate(distance, kinds) =>
       urges.separate(body, crowd.seen_by(agent, kinds, distance), distance)
     :align => urges.align(body, flockmates, neighbor => crowd.velocity_of(neighbor))

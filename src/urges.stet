@@ -1,7 +1,7 @@
 // The change of velocity that each behavior wants. None is more than a few times the speed limit.
 
 import math { tau }
-import ./geometry { Vector, shorten, vector, zero }
+import ./geometry { Vector, max_magnitude, shorten, vector, zero }
 import ./sight { Neighbor }
 
 // An agent, as one of its behaviors sees it.
@@ -38,7 +38,7 @@ fn closeness(offset: Vector, distance: F64) -> F64 {
 }
 
 // Two agents on the same spot get opposite directions, or they'd never part.
-fn away_from(body: Body, neighbor: Neighbor) -> Vector {
+pub fn away_from(body: Body, neighbor: Neighbor) -> Vector {
   (-neighbor.offset).normalize()
     else (own_direction(body.id) - own_direction(neighbor.id)).normalize_or_zero()
 }
@@ -110,6 +110,14 @@ pub fn approach_speed(body: Body, distance: F64) -> F64 {
 pub fn braking_distance(body: Body) -> F64 {
   speed = body.velocity.length()
   max(speed * speed / body.max_force, 4.0 * speed / body.gain)
+}
+
+// The push that asks for all of a body's force, or for the part of it that a weight under 1 allows.
+// Where the gain is capped, that's more than the speed limit. Any less would leave the lower ranks
+// enough force to outpush it.
+pub fn full_push(body: Body) -> F64 {
+  push = min(body.weight, 1.0) * body.max_force / body.gain
+  min(max(push, body.max_speed), max_magnitude)
 }
 
 pub fn cruise(body: Body, pace: F64) -> Vector {

@@ -35,6 +35,7 @@ fn takes_point<T>(name: Str, make: fn(Vector) -> T fails flock.Problem) {
 test "every behavior checks its weight" {
   takes_amount("weight", weight => Behavior<Kind>.avoid_obstacles(1.0, weight))
   takes_amount("weight", weight => Behavior<Kind>.stay_within(line[0], line[1], weight))
+  takes_amount("weight", weight => Behavior<Kind>.give_way(1.0, weight))
   takes_amount("weight", weight => Behavior<Kind>.separate(1.0, weight))
   takes_amount("weight", weight => Behavior<Kind>.align(weight))
   takes_amount("weight", weight => Behavior<Kind>.cohere(weight))
@@ -49,6 +50,7 @@ test "every behavior checks its weight" {
 
 test "every behavior checks its distances" {
   takes_amount("clearance", clearance => Behavior<Kind>.avoid_obstacles(clearance))
+  takes_amount("clearance", clearance => Behavior<Kind>.give_way(clearance))
   takes_amount("distance", distance => Behavior<Kind>.separate(distance))
   takes_amount("distance", distance => Behavior.flee([Kind.shark], distance))
   takes_amount("distance", distance => Behavior<Kind>.flee_point(origin, distance))

@@ -43,7 +43,7 @@ fn Dice.path(edit self) -> List<Vector> {
 
 fn Dice.behavior(edit self) -> Behavior<Kind> {
   weight = @amount()
-  match @rng.below(15) {
+  match @rng.below(17) {
     0 => Behavior.avoid_obstacles(@amount(), weight)
     1 => Behavior.stay_within(@point(), @point(), weight)
     2 => Behavior.separate(@amount(), weight)
@@ -55,6 +55,8 @@ fn Dice.behavior(edit self) -> Behavior<Kind> {
     8 => Behavior.cruise(@rng.float(), weight)
     9 => Behavior.seek(@point(), weight)
     10 => Behavior.reach_goal(weight)
+    11 => Behavior.give_way(@amount(), weight)
+    12 => Behavior.give_way(@amount(), weight, to: @kinds())
     else => Behavior.follow_path(@path(), @amount(), @rng.chance(0.5), weight)
   }
 }

@@ -50,6 +50,8 @@ test "an agent is steered as if it saw just the nearest that are in its view" (s
   (behavior, kinds): (Behavior<Kind>, List<Kind>) = each(
     (Behavior.separate(distance, weight), copy Kind.all[..]),
     (Behavior.separate(distance, weight, from: some_kinds), some_kinds),
+    (Behavior.give_way(distance, weight), copy Kind.all[..]),
+    (Behavior.give_way(distance, weight, to: some_kinds), some_kinds),
     (Behavior.align(weight), [Kind.fish]),
     (Behavior.cohere(weight), [Kind.fish]),
     (Behavior.flee(some_kinds, distance, weight), some_kinds),

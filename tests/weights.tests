@@ -8,6 +8,7 @@ test "each behavior has the default weight that README.md gives" {
   (default, explicit): (Behavior<Kind>, Behavior<Kind>) = each(
     (Behavior.avoid_obstacles(1.0), Behavior.avoid_obstacles(1.0, weight: 16.0)),
     (Behavior.stay_within(low, high), Behavior.stay_within(low, high, weight: 16.0)),
+    (Behavior.give_way(4.0), Behavior.give_way(4.0, weight: 16.0)),
     (Behavior.flee([Kind.fish], 9.0), Behavior.flee([Kind.fish], 9.0, weight: 4.0)),
     (Behavior.flee_point(high, 20.0), Behavior.flee_point(high, 20.0, weight: 4.0)),
     (Behavior.separate(9.0), Behavior.separate(9.0, weight: 2.0)),
