@@ -1,0 +1,132 @@
+// Sends walkers and chart markers through each other to their goals, and expects them not to touch.
+
+import flock { Agent, Behavior, Obstacle, Scene, Step, Vector, View, vector }
+import math { tau }
+import ./helpers { Kind, direction_at, is_near, scene_of }
+
+fn walker(id: Int, position: Vector, goal: Vector) -> Agent<Kind> {
+  view = View { range: 8.0 }
+  Agent { id, kind: :fish, position, goal, radius: 0.25, max_speed: 1.4, max_force: 3.0, view }
+}
+
+fn first_walker() -> Agent<Kind> { walker(1, vector(0.0, 0.0), vector(10.0, 0.0)) }
+
+fn street(walls: [Obstacle] = []) -> Scene<Kind> {
+  scene_of([Behavior.avoid_obstacles(0.1), Behavior.give_way(0.1), Behavior.reach_goal()], walls)
+}
+
+fn is_home(agent: Agent<Kind>, tolerance: F64 = 0.5) -> Bool {
+  agent.goal is some(goal) and is_near(agent.position, goal, tolerance)
+}
+
+fn are_apart(step: Step<Kind>) -> Bool { step.touching.all(id => id is none) }
+
+// Returns every step, and expects that no two bodies overlap after any of them.
+fn walk(start: [Agent<Kind>], total: Duration, elapsed: Duration = 20ms) -> List<Step<Kind>> {
+  var steps = List<Step<Kind>>(), agents = copy start
+  for _ in 0..total.micros() / elapsed.micros() {
+    step = flock.step(agents, street(), elapsed)
+    expect are_apart(step)
+    agents = step.agents
+    steps.push(step)
+  }
+
+  steps
+}
+
+fn at_end(steps: [Step<Kind>]) -> List<Agent<Kind>> { steps[steps.size - 1].agents }
+
+test "two walkers who meet head-on each keep right, and get home" {
+  other = walker(2, vector(10.0, 0.0), vector(0.0, 0.0))
+  steps = walk([first_walker(), other], 15s, each(20ms, 16_667us, 50ms))
+  expect at_end(steps).all(agent => is_home(agent))
+  passing = steps.first_where(step => step.agents[0].position.x >= step.agents[1].position.x)
+  expect passing is some(step) and step.agents[0].position.y < 0.0 < step.agents[1].position.y
+}
+
+test "two walkers who start face to face within the clearance keep right too" {
+  other = walker(2, vector(each(0.51, 0.59, 0.6), 0.0), vector(-10.0, 0.0))
+  steps = walk([first_walker(), other], 15s, each(20ms, 50ms))
+  expect at_end(steps).all(agent => is_home(agent))
+  passing = steps.first_where(step => step.agents[0].position.x >= step.agents[1].position.x)
+  expect passing is some(step) and step.agents[0].position.y < 0.0 < step.agents[1].position.y
+}
+
+test "two walkers in lanes that are apart don't give way" {
+  for step in walk([first_walker(), walker(2, vector(10.0, 2.0), vector(0.0, 2.0))], 15s) {
+    expect step.steering.all(steering => steering.shares[1].asked == 0.0)
+  }
+}
+
+test "two walkers whose ways cross get home" {
+  steps = walk([first_walker(), walker(2, vector(5.0, -5.0), vector(5.0, 5.0))], 15s)
+  expect at_end(steps).all(agent => is_home(agent))
+}
+
+fn cart_at(x: F64) -> Agent<Kind> {
+  Agent { ..first_walker(), id: 2, kind: :crab, position: vector(x, 0.0), radius: 1.0, goal: none }
+}
+
+test "a walker goes around a cart that stands in the way" {
+  steps = walk([first_walker(), cart_at(5.0)], 15s)
+  expect is_home(at_end(steps)[0]) and at_end(steps)[1].position == vector(5.0, 0.0)
+  expect steps.any(step => step.steering[0].dominant?.need == :give_way)
+}
+
+test "a walker goes around a cart that comes at it and doesn't give way" {
+  cart = Agent { ..cart_at(12.0), velocity: vector(-1.0, 0.0) }
+  expect is_home(at_end(walk([first_walker(), cart], 15s))[0])
+}
+
+test "twelve walkers cross a circle through its middle" {
+  walkers = List.filled_by(12, id => {
+    start = direction_at(F64(id) * tau / 12.0) * 6.0
+    walker(id, start, -start)
+  })
+
+  expect at_end(walk(walkers, 40s)).all(agent => is_home(agent))
+}
+
+test "forty walkers each way get along a corridor, and touch neither each other nor a wall" {
+  set_time_limit(120s)
+  var agents = List<Agent<Kind>>()
+  for i in 0..10 {
+    for y in 1..=4 {
+      (west, east) = (vector(1.2 * F64(i), F64(y)), vector(28.0 + 1.2 * F64(i), F64(y)))
+      agents.push(walker(agents.size, west, east))
+      agents.push(walker(agents.size, east, west))
+    }
+  }
+
+  scene = street([0.0, 5.0].map(y => Obstacle.wall(vector(-10.0, y), vector(50.0, y))))
+  for _ in 0..6000 {
+    step = flock.step(agents, scene, 20ms)
+    expect are_apart(step) and step.agents.all(agent => 0.25 < agent.position.y < 4.75)
+    agents = step.agents
+  }
+
+  expect agents.all(agent => is_home(agent))
+}
+
+test "markers of three sizes settle near goals that are too close together" {
+  var agents = List.filled_by(40, id => Agent {
+    id,
+    kind: Kind.fish,
+    position: vector(20.0 * F64(id), if id % 2 == 0 { -100.0 } else { 100.0 }),
+    radius: F64(4 + 2 * (id % 3)),
+    max_speed: 200.0,
+    max_force: 800.0,
+    view: View { range: 100.0 },
+    goal: vector(300.0 + 3.0 * F64(id), 0.0),
+  })
+
+  scene = scene_of([Behavior.give_way(4.0), Behavior.reach_goal()])
+  for tick in 1..=2400 {
+    step = flock.step(agents, scene, 16_667us)
+    agents = step.agents
+    if tick >= 1799 {
+      expect are_apart(step)
+      expect agents.all(agent => is_home(agent, 50.0) and agent.velocity.length() < 1.0)
+    }
+  }
+}
