@@ -1,7 +1,7 @@
 // The urge to keep a clearance between bodies.
 //
-// A push here either works against the speed of one body past another, or is a spring that both
-// feel alike. So giving way takes energy out of a crowd, and a packed one settles.
+// A push here either works against a speed, or is a spring that both bodies feel alike. So giving
+// way takes energy out of a crowd, and a packed one settles.
 
 import ./geometry { Vector, max_magnitude, shorten, zero }
 import ./sight { Neighbor }
@@ -51,7 +51,10 @@ pub fn give_way(
     }
   }
 
-  shorten(push, 2.0 * full_push(body))
+  // A body that's pinned to a wall has no force left for its goal, and so nothing else to damp it.
+  // The drag is kept to a small part of the squeeze, so that it hardly slows one that's walking.
+  drag = shorten(body.velocity / 8.0, threats.sum(threat => threat.spring(body)) / 40.0)
+  shorten(push - drag, 2.0 * full_push(body))
 }
 
 fn Encounter.is_too_close(self) -> Bool { @distance < @reach }
@@ -92,11 +95,14 @@ fn Encounter.dodge(self) -> Vector {
   outward * change - @velocity * (2.0 * directness * (1.0 - directness))
 }
 
-// A damped spring, which is half as stiff as a wall's since there's a body at each end. The damping
-// weakens it as they part, but never to nothing.
+// This is half as stiff as a wall's, since there's a body at each end.
+fn Encounter.spring(self, body: Body) -> F64 {
+  min(body.gain * max(@reach - @distance, 0.0) / 2.0, max_magnitude)
+}
+
+// The damping weakens the spring as they part, but never to nothing.
 fn Encounter.back_off(self, body: Body, urgency: F64) -> Vector {
-  spring = min(body.gain * (@reach - @distance) / 2.0, max_magnitude)
-  damping = @closing_speed() * urgency
+  (spring, damping) = (@spring(body), @closing_speed() * urgency)
   push = if damping >= 0.0 { spring + damping } else { spring * (spring / (spring - damping)) }
 
   // Without a nudge, two that are exactly in line could lean on each other for good.

@@ -56,6 +56,12 @@ pub fn direction_at(radians: F64) -> Vector { vector(radians.cos(), radians.sin(
 
 pub fn between(edit rng: Rng, low: F64, high: F64) -> F64 { low + rng.float() * (high - low) }
 
+// The least clearance that README.md asks for giving way, with this many behaviors in the ranking.
+pub fn clearance_for(agent: Agent<Kind>, seconds: F64, behaviors: Size) -> F64 {
+  (speed, force) = (agent.max_speed, agent.max_force)
+  8.0 * seconds * min(force * seconds, speed * F64(behaviors)) + speed * speed / force / 64.0
+}
+
 // Cuts the line from one point to another into walls of equal length.
 pub fn pieces(start: Vector, end: Vector, count: Size) -> List<Obstacle> {
   corners = List.filled_by(count + 1, i => start.mix(end, F64(i) / F64(count)))
