@@ -29,7 +29,8 @@ None.
 14. Two agents on their own that see each other, rank giving way first, and have the clearance, force
     and room that README.md asks for, never overlap.
 15. Giving way asks for nothing unless a companion is within the clearance, or on course to be.
-16. A packed crowd that gives way, and only wants its goals, settles.
+16. A packed crowd that gives way, and only wants its goals, settles. That's if each agent sees all
+    that press on it, as README.md says.
 
 ## Other rules that a user would notice
 - All agents react to where the others were before the step. Groups are found after it.
@@ -51,6 +52,10 @@ None.
 - An agent is hemmed in if it's below half of its speed limit, inside the clearance of one obstacle,
   within one and a half clearances of another, and inside none. Then it doesn't turn aside, there's
   a slight drag on it, and a wall in many pieces holds it about as a whole one would.
+- Giving way judges a course by the two velocities, each cut to its speed limit, however far off the
+  meeting is. Two that aren't exactly head-on pass on the side that they're already on.
+- An agent that gives way has a slight drag on it while another is within its clearance.
+- Bodies that only just meet aren't touching, and nor are two points on one spot.
 - An agent that's new to a path, and more than one width from its first point, joins it at the
   nearest place, preferring a leg that runs the way it's going.
 - An agent cuts corners by up to the distance that it needs to turn at full speed, or a quarter of

@@ -16,6 +16,9 @@ type Layout =
   | pile_of_bodies
   | two_sizes_nearly_piled
 
+// Agents of this kind have bodies, and give way.
+const with_bodies = 1000
+
 fn radius_in(layout: Layout, id: Int, count: Size, side: F64) -> F64 {
   match layout {
     :spread | :pile | :dense | :line | :facing_away | :many_kinds => 0.0
@@ -38,11 +41,12 @@ fn agents_in(layout: Layout, count: Size) -> List<Agent<Int>> {
       :line | :facing_away => vector(F64(id) * 3.0, 0.0)
     }
 
+    radius = radius_in(layout, id, count, side)
     Agent {
       id,
-      kind: if layout == :many_kinds { id % 1000 } else { 0 },
+      kind: if radius > 0.0 { with_bodies } else if layout == :many_kinds { id % 1000 } else { 0 },
       position,
-      radius: radius_in(layout, id, count, side),
+      radius,
       velocity: if layout == :facing_away {
         vector(0.0, 5.0)
       } else {
@@ -72,7 +76,8 @@ fn main() {
     Behavior.cohere(),
     Behavior.cruise(0.7),
   ]
-  rankings = Map.of(List.filled_by(1000, kind => kind), kind => (kind, ranking))
+  var rankings = Map.of(List.filled_by(1000, kind => kind), kind => (kind, ranking))
+  rankings[with_bodies] = [Behavior<Int>.give_way(0.5)] + ranking[1..]
   scene = Scene { rankings, join_distance: 5.0, split_distance: 8.0 }
   for layout in Layout.all {
     // A step of no time leaves a pile as it is, so that one is timed too.

@@ -78,6 +78,38 @@ test "a walker goes around a cart that comes at it and doesn't give way" {
   expect is_home(at_end(walk([first_walker(), cart], 15s))[0])
 }
 
+// Whether any bodies overlap in the next ten seconds.
+fn ever_touch(start: [Agent<Kind>], scene: Scene<Kind>) -> Bool {
+  var agents = copy start
+  for _ in 0..500 {
+    step = flock.step(agents, scene, 20ms)
+    if not are_apart(step) { return true }
+    agents = step.agents
+  }
+
+  false
+}
+
+test "walkers who drift together side by side touch, if each is in the other's blind spot" {
+  degrees = each(150.0, 360.0)
+  walkers = [(1, 1.0), (2, -1.0)].map(((id, y)) => {
+    Agent {
+      ..walker(id, vector(0.0, y), vector(20.0, -y * 3.0)),
+      view: View { range: 8.0, degrees },
+    }
+  })
+
+  expect ever_touch(walkers, street()) == (degrees < 360.0)
+}
+
+test "a walker with too few companions misses a large body behind a small one" {
+  companions = each(1, 2)
+  watcher = Agent { ..first_walker(), view: View { range: 8.0, companions } }
+  bystander = Agent { ..cart_at(1.0), id: 3, position: vector(1.0, 0.7), radius: 0.1 }
+  cart = Agent { ..cart_at(5.0), radius: 3.5 }
+  expect ever_touch([watcher, bystander, cart], street()) == (companions == 1)
+}
+
 test "twelve walkers cross a circle through its middle" {
   walkers = List.filled_by(12, id => {
     start = direction_at(F64(id) * tau / 12.0) * 6.0

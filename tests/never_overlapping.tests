@@ -41,12 +41,14 @@ fn any_lures(
   })
 }
 
-test "two agents that rank giving way first never overlap" (seed: u32) {
-  var rng = random.new(seed)
-  elapsed = [1ms, 20ms, 100ms, 1s][rng.below(4)]
+fn expect_apart(
+  first: Agent<Kind>,
+  second: Agent<Kind>,
+  elapsed: Duration,
+  steps: Size,
+  edit rng: Rng,
+) {
   (seconds, lower_ranks) = (elapsed.float_seconds(), rng.below(5))
-  first = any_agent(1, seconds, edit rng)
-  second = if rng.chance(0.3) { Agent { ..first, id: 2 } } else { any_agent(2, seconds, edit rng) }
   var agents: List<Agent<Kind>> = [first, Agent { ..second, kind: :shark }]
 
   least = max(
@@ -80,8 +82,33 @@ test "two agents that rank giving way first never overlap" (seed: u32) {
     scene.rankings[agent.kind] = [Behavior<Kind>.give_way(clearances[i])] + lures
   }
 
-  for _ in 0..1200 {
+  for _ in 0..steps {
     agents = flock.step(agents, scene, elapsed).agents
     expect (agents[0].position - agents[1].position).length() >= contact
   }
+}
+
+test "two agents that rank giving way first never overlap" (seed: u32) {
+  var rng = random.new(seed)
+  elapsed = [1ms, 20ms, 100ms, 1s][rng.below(4)]
+  first = any_agent(1, elapsed.float_seconds(), edit rng)
+  other = any_agent(2, elapsed.float_seconds(), edit rng)
+  second = if rng.chance(0.3) { Agent { ..first, id: 2 } } else { other }
+  expect_apart(first, second, elapsed, 1200, edit rng)
+}
+
+// Far past this limit, the nimbler one can dart into the other's way too late for it to stop.
+test "nor do two sluggish ones, if one takes ten times as long to reach full speed" (seed: u32) {
+  var rng = random.new(seed)
+  steps_to_speed = any_power_of_ten(edit rng, 1.0, 3.3)
+  [first, second] = [(1, 1.0), (2, 10.0)].map(((id, quickness)) => {
+    max_speed = any_power_of_ten(edit rng, -1.0, 1.0)
+    Agent {
+      ..fish(id, 0.0, 0.0),
+      max_speed,
+      max_force: max_speed / 0.02 / steps_to_speed * quickness,
+    }
+  }) else panic("there are two")
+
+  expect_apart(first, second, 20ms, 5000, edit rng)
 }
