@@ -1,7 +1,10 @@
 # Notes
 
 ## Open questions about the spec
-None.
+- **Must every walker in a crowded corridor get home?** The ticket's 80 do. But if their starts are
+  shifted a little, then about one time in thirty a few lock together by a wall for good. The wall and
+  giving way use all the force of the one that's pinned, so by rule 1 its goal gets none. The
+  alternative is to keep stirring a crowd that's stuck, which would break rule 16.
 
 ## Rules that must always hold
 1. A lower-ranked behavior gets only the force that higher ones left over.

@@ -20,7 +20,7 @@ import ./src/steering {
   check_ranking, goes_only_forward, has_at_most_two_paths, is_paid_to, keeps_places, progress_of,
   reports_on, requests_of, steer,
 }
-import ./src/touching { find_touching }
+import ./src/touching { find_touching, names_deepest, order_changes_no_touch }
 
 pub type Agent<Kind> = agent_rules.Agent<Kind>
 pub type View = agent_rules.View
@@ -116,6 +116,13 @@ pub fn step<Kind: Key + Copy>(
     }
   }
 
+  // It's reported as touching just when its body overlaps another's, and the deepest is named.
+  claim if succeeds {
+    result.touching.size == agents.size and every i, agent in result.agents {
+      names_deepest(result.touching[i], agent, result.agents)
+    }
+  }
+
   // Every agent belongs to exactly one group, and the groups list nobody else.
   claim if succeeds {
     every id: Int {
@@ -158,8 +165,25 @@ pub fn step<Kind: Key + Copy>(
 
   next = advance(by_id, scene, elapsed)
   slots = parallel.map(agents, agent => slot_of(by_id, agent))
+  moved = parallel.map(slots, slot => next.agents[slot])
+  prove every slot in 0..by_id.size {
+    any i in 0..slots.size { slots[i] == slot }
+  }
+
+  prove every one in next.agents {
+    any other in moved { identical(one, other) }
+  }
+
+  prove every one in moved {
+    any other in next.agents { identical(one, other) }
+  }
+
+  prove every i, agent in moved { names_deepest(next.touching[slots[i]], agent, moved) } by {
+    order_changes_no_touch(next.touching[slots[i]], agent, next.agents, moved)
+  }
+
   Step {
-    agents: parallel.map(slots, slot => next.agents[slot]),
+    agents: moved,
     steering: slots.map(slot => next.steering[slot]),
     touching: slots.map(slot => next.touching[slot]),
     groups: take next.groups,
@@ -201,6 +225,11 @@ internal fn advance<Kind: Key + Copy>(
     scene.rankings.get(agent.kind) is some(ranking)
       and keeps_places(agent, result.agents[slot].progress, ranking)
       and goes_only_forward(agent.progress, result.agents[slot].progress, ranking)
+  }
+
+  claim result.touching.size == by_id.size
+  claim every slot, agent in result.agents {
+    names_deepest(result.touching[slot], agent, result.agents)
   }
 
   claim every id: Int {

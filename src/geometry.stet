@@ -59,7 +59,16 @@ pub fn Rectangle.inset(self, margin: F64) -> Rectangle {
 // The square of the shortest distance between two rectangles. Rounding never makes it more than the
 // `length_squared` between a point of each, so a search can rule a rectangle out by it.
 pub fn Rectangle.gap_squared(self, other: Rectangle) -> F64 {
-  zero.max(@low - other.high).max(other.low - @high).length_squared()
+  // Both differences start from this rectangle, as an offset does, which the proof of that needs.
+  zero.max(@low - other.high).max(-(@high - other.low)).length_squared()
+}
+
+// The longest step at the highest speed doesn't take an agent this far. A NaN isn't bounded.
+pub fn is_bounded(point: Vector) -> Bool { -1e28 <= point.x <= 1e28 and -1e28 <= point.y <= 1e28 }
+
+pub spec fn encloses(bounds: Rectangle, point: Vector) -> Bool {
+  -1e28 <= bounds.low.x <= point.x <= bounds.high.x <= 1e28
+    and -1e28 <= bounds.low.y <= point.y <= bounds.high.y <= 1e28
 }
 
 // Whether a vector is no longer than the limit, beyond rounding.

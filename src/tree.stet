@@ -26,7 +26,24 @@ pub type Tree { pub readonly entries: List<Entry>, pub readonly nodes: List<Node
     if node.halves is some((first, second)) { first < index and second < index }
   }
 
+// Whether a node covers some of a tree's entries, and its halves share them out.
+pub spec fn is_sound(node: Node, nodes: [Node], count: Int) -> Bool {
+  node.start < node.end <= count
+    and if node.halves is some((first, second)) {
+      first < nodes.size
+        and second < nodes.size
+        and nodes[first].start == node.start
+        and nodes[first].end == nodes[second].start
+        and nodes[second].end == node.end
+    }
+}
+
 pub fn Tree.new(take entries: List<Entry>) -> Tree {
+  claim every node in result.nodes { is_sound(node, result.nodes, result.entries.size) }
+  claim if result.entries.size > 0 {
+    result.nodes.last() is some(root) and root.start == 0 and root.end == result.entries.size
+  }
+
   var tree = Tree { entries, nodes: [] }
   if not tree.entries.is_empty() { _ = tree.add_node(0, tree.entries.size) }
   tree
@@ -37,7 +54,12 @@ fn Tree.add_node(edit self, start: Size, end: Size) -> Size {
   require start < end <= @entries.size
   decreases end - start
 
-  claim result < @nodes.size and @nodes.size >= old @nodes.size
+  claim result == @nodes.size - 1 and @nodes.size > old @nodes.size
+  claim @nodes[result].start == start and @nodes[result].end == end
+  claim identical(@nodes[..old @nodes.size], old @nodes) and @entries.size == old @entries.size
+  claim every index in old @nodes.size..@nodes.size {
+    is_sound(@nodes[index], @nodes, @entries.size)
+  }
 
   var bounds = Rectangle.at(@entries[start].position), least_id = @entries[start].id
   for entry in @entries[start..end] {
