@@ -206,7 +206,6 @@ fn Index.best_case(self, index: Size, disc: Disc) -> Overlap {
 
   prove -1e30 <= wide.depth <= 1e30 and -1e30 <= narrow.depth <= 1e30 by {
     depth_is_limited(disc, @discs_in(index)[0], bounds, widest.radius)
-    depth_is_limited(disc, @discs_in(index)[0], bounds, rest.radius)
   }
 
   if narrow.beats(wide) { narrow } else { wide }

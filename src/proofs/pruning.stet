@@ -111,9 +111,6 @@ proof fn depth_grows(own: F64, narrow: F64, wide: F64, near: F64, far: F64) {
   require 0.0 <= own <= 1e15, 0.0 <= narrow <= wide <= 1e15, 0.0 <= near <= far <= 1e29
 
   claim own + narrow - far <= own + wide - near
-
-  prove own + narrow <= own + wide
-  prove own + narrow - far <= own + narrow - near
 }
 
 proof fn gap_is_least(bounds: Rectangle, inside: Vector, from: Vector) {
@@ -142,24 +139,12 @@ proof fn square_grows(small: F64, large: F64) {
   require 0.0 <= small, small <= large <= 3e28 or -3e28 <= large <= -small
 
   claim 0.0 <= small * small <= large * large <= 1e57
-
-  if large >= 0.0 {
-    prove small * small <= small * large
-    prove small * large <= large * large
-  } else {
-    prove small * small <= small * -large
-    prove small * -large <= -large * -large
-    prove -large * -large == large * large
-  }
 }
 
 proof fn root_grows(a: F64, more_a: F64, b: F64, more_b: F64) {
   require 0.0 <= a <= more_a <= 1e57, 0.0 <= b <= more_b <= 1e57
 
   claim 0.0 <= (a + b).sqrt() <= (more_a + more_b).sqrt() <= 1e29
-
-  prove a + b <= more_a + b
-  prove more_a + b <= more_a + more_b
 
   square_root_grows(a + b, more_a + more_b)
 }
