@@ -1,10 +1,11 @@
 # Notes
 
 ## Open questions about the spec
-- **Must every walker in a crowded corridor get home?** The ticket's 80 do. But if their starts are
-  shifted a little, then about one time in thirty a few lock together by a wall for good. The wall and
-  giving way use all the force of the one that's pinned, so by rule 1 its goal gets none. The
-  alternative is to keep stirring a crowd that's stuck, which would break rule 16.
+- **Where do strays go if their kind has no chain that's large enough,** as with a lone shark? The
+  ticket says that small groups aren't reported, but rule 4 puts every agent in a reported group, and
+  rule 17 keeps it from another kind's. So each of those chains stays a group of its own, under the
+  least size, and can form and split. The alternative is one group for all of that kind, which would
+  announce fewer splits, but has strays draw each other, and can still be too small.
 
 ## Rules that must always hold
 1. A lower-ranked behavior gets only the force that higher ones left over.
@@ -34,10 +35,14 @@
 15. Giving way asks for nothing unless a companion is within the clearance, or on course to be.
 16. A packed crowd that gives way, and only wants its goals, settles. That's if each agent sees all
     that press on it, as README.md says.
+17. A stray is never counted with agents of another kind.
+18. The least size changes nobody's steering, motion or touching.
 
 ## Other rules that a user would notice
 - All agents react to where the others were before the step. Groups are found after it.
 - Agents are linked into groups whichever way they face.
+- If several members of a chain are equally close to some strays, the lowest of their ids stands for
+  it in a tie with another chain. The strays' own ids play no part.
 - A behavior is charged for the full length of its force, even if it opposes a higher one.
 - Of two behaviors that got the same force, the higher-ranked one dominates. If no force was spent,
   none does.
