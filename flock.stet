@@ -55,6 +55,9 @@ pub data Scene<Kind: Key> {
   // distance by default. A longer one keeps an agent on the fringe from leaving and rejoining at
   // every step.
   split_distance: F64? = none,
+  // A chain of linked agents with fewer members than this is counted with the nearest chain of its
+  // kind that has enough. If its kind has no such chain, it stays a group of its own.
+  least_size: Size = 1,
 }
 
 pub data Step<Kind> {
@@ -254,7 +257,8 @@ internal fn advance<Kind: Key + Copy>(
     agent => steer(agent, ranking_of(agent, scene), crowd, scene.obstacles, seconds),
   )
   for slot, edit agent in next { agent = pushed(agent, steered[slot].force, seconds) }
-  grouping = find_groups(next, scene.join_distance, scene.split_distance else scene.join_distance)
+  split_distance = scene.split_distance else scene.join_distance
+  grouping = find_groups(next, scene.join_distance, split_distance, scene.least_size)
   for slot, edit agent in next { agent.group = grouping.group_ids[slot] }
   touching = find_touching(next)
   Step {

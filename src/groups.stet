@@ -4,9 +4,10 @@ import graph { UnionFind }
 import ./agents { Agent, entries_by_kind }
 import ./lineage { Formed, Lineage, Split, trace_lineage }
 import ./links { link_within }
+import ./strays { count_in_strays }
 import ./tree { Entry }
 
-// Agents of one kind that are linked by a chain of short gaps.
+// Agents of one kind that are linked by a chain of short gaps, and any strays counted with them.
 pub data Group {
   // This stays with the bulk of the group from step to step.
   id: Int,
@@ -27,6 +28,7 @@ pub fn find_groups<Kind: Key + Copy>(
   by_id: [Agent<Kind>],
   join_distance: F64,
   split_distance: F64,
+  least_size: Size,
 ) -> Grouping {
   claim every id: Int {
     listings(result.groups, id) == by_id.count(agent => agent.id == id)
@@ -39,6 +41,7 @@ pub fn find_groups<Kind: Key + Copy>(
   var sets = UnionFind.new()
   for _, entries in entries_by_kind(by_id) { link_within(entries, join_distance, edit sets) }
   if split_distance > join_distance { hold_together(by_id, split_distance, edit sets) }
+  if least_size > 1 { count_in_strays(by_id, least_size, edit sets) }
 
   (places, count) = places_of(sets, by_id.size)
   Lineage { ids, formed, splits } = trace_lineage(places, by_id.map(agent => agent.group), count)

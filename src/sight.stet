@@ -25,6 +25,10 @@ pub data Neighbor { id: Int, slot: Size, offset: Vector, distance_squared: F64 }
 // The nearest agents that have been found so far, with the farthest of them first in the heap.
 type Search { count: Size, range_squared: F64, found: Heap<Neighbor> = Heap() }
 
+pub fn Sight.all_around(id: Int, position: Vector) -> Sight {
+  Sight { id, position, shape: :all_around }
+}
+
 pub fn Sight.of<Kind>(agent: Agent<Kind>) -> Sight {
   // An agent sees all around just when its view is a full circle, or it's at rest.
   claim if is_valid_agent(agent) {
@@ -32,7 +36,7 @@ pub fn Sight.of<Kind>(agent: Agent<Kind>) -> Sight {
       == (agent.view.degrees == 360.0 or agent.velocity.length() <= agent.view.rest_speed)
   }
 
-  all_around = Sight { id: agent.id, position: agent.position, shape: :all_around }
+  all_around = Sight.all_around(agent.id, agent.position)
   speed = agent.velocity.length()
   if agent.view.degrees >= 360.0 or speed <= agent.view.rest_speed { return all_around }
 
@@ -173,7 +177,7 @@ fn Search.add(edit self, neighbor: Neighbor) {
   }
 }
 
-fn is_farther(a: Neighbor, b: Neighbor) -> Bool {
+pub fn is_farther(a: Neighbor, b: Neighbor) -> Bool {
   is_nearer(b.distance_squared, b.id, a.distance_squared, a.id)
 }
 
