@@ -18,22 +18,48 @@ test "groups are found where the agents end the step" {
   expect members(agents, scene_of([])) == [[1], [2, 3]]
 }
 
-// Grows each group outward from its lowest id, by trying every other agent.
 fn plain_members(agents: [Agent<Kind>], scene: Scene<Kind>) -> List<List<Int>> {
-  var left = agents.sorted_by(agent => agent.id), groups = List<List<Int>>()
+  chains = plain_chains(agents, scene)
+  var groups = List<List<Int>>.filled(chains.size, [])
+  for place, chain in chains {
+    home = if chain.size < scene.least_size { plain_host(chain, chains, scene) } else { none }
+    groups[home else place].append(chain.map(agent => agent.id))
+  }
+
+  groups.filter(group => not group.is_empty()).map(group => group.sorted()).sorted()
+}
+
+// Finds the nearest chain of the strays' kind that's large enough, by trying every pair of agents.
+fn plain_host(strays: [Agent<Kind>], chains: [List<Agent<Kind>>], scene: Scene<Kind>) -> Size? {
+  var pairs = List<(F64, Int, Size)>()
+  for place, chain in chains {
+    if chain.size < scene.least_size or chain[0].kind != strays[0].kind { continue }
+    for member in chain {
+      for stray in strays {
+        pairs.push(((member.position - stray.position).length(), member.id, place))
+      }
+    }
+  }
+
+  pairs.min_by(((distance, id, _)) => (distance, id)).map(((_, _, place)) => place)
+}
+
+// Grows each chain outward from its lowest id, by trying every other agent.
+fn plain_chains(agents: [Agent<Kind>], scene: Scene<Kind>) -> List<List<Agent<Kind>>> {
+  var left = agents.sorted_by(agent => agent.id), chains = List<List<Agent<Kind>>>()
   while not left.is_empty() {
-    var group: List<Agent<Kind>> = [left.remove(0)], done = 0
-    while done < group.size {
-      member = group[done]
-      group.append(left.filter(other => are_linked(member, other, scene)))
+    var chain: List<Agent<Kind>> = [left.remove(0)], done = 0
+    while done < chain.size {
+      member = chain[done]
+      chain.append(left.filter(other => are_linked(member, other, scene)))
       left.retain(other => not are_linked(member, other, scene))
       done += 1
     }
 
-    groups.push(group.map(agent => agent.id).sorted())
+    chains.push(chain)
   }
 
-  groups
+  chains
 }
 
 fn are_linked(a: Agent<Kind>, b: Agent<Kind>, scene: Scene<Kind>) -> Bool {
@@ -64,7 +90,8 @@ test "the groups are those that comparing every two agents gives" (seed: u32) {
   agents = scattered(edit rng)
   join_distance = F64(rng.below(8))
   split_distance: F64? = if rng.chance(0.3) { none } else { join_distance + F64(rng.below(6)) }
-  scene = Scene { ..scene_of([]), join_distance, split_distance }
+  least_size = each(1, 2 + rng.below(7))
+  scene = Scene { ..scene_of([]), join_distance, split_distance, least_size }
   expect members(agents, scene) == plain_members(agents, scene)
 }
 
@@ -117,7 +144,7 @@ test "a bad group distance is refused" {
 test "every change of company is reported, and nothing else is" (seed: u32) {
   var rng = random.new(seed)
   before = scattered(edit rng)
-  step = flock.step(before, scene_of([]), 1s)
+  step = flock.step(before, Scene { ..scene_of([]), least_size: each(1, 3) }, 1s)
   pairs = List.filled_by(before.size, i => (before[i].group, step.agents[i].group))
   var formed = List<Formed>(), splits = List<Split>()
   for group in step.groups {
@@ -164,7 +191,7 @@ fn plain_ids(groups: [List<Agent<Kind>>]) -> List<Int> {
 test "ids follow the largest parts, and a new group gets the lowest that's free" (seed: u32) {
   var rng = random.new(seed)
   before = scattered(edit rng)
-  groups = flock.step(before, scene_of([]), 1s).groups
+  groups = flock.step(before, Scene { ..scene_of([]), least_size: each(1, 3) }, 1s).groups
   by_id = before.sorted_by(agent => agent.id)
   expect groups.map(group => group.id)
     == plain_ids(groups.map(group => by_id.filter(agent => group.members.has(agent.id))))

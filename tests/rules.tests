@@ -103,11 +103,9 @@ fn any_world(seed: u32) -> World {
     }
   }
 
-  World {
-    agents,
-    scene,
-    elapsed: [0s, 1us, 16ms, 1s, Duration.from_ms(Int.max_value())][dice.rng.below(5)],
-  }
+  elapsed = [0s, 1us, 16ms, 1s, Duration.from_ms(Int.max_value())][dice.rng.below(5)]
+  scene.least_size = dice.rng.below(5)
+  World { agents, scene, elapsed }
 }
 
 fn at_most(x: F64, limit: F64) -> Bool { x <= limit * (1.0 + 1e-12) + 1e-20 }
@@ -195,6 +193,38 @@ test "every agent is in exactly one group" (seed: u32) {
   expect groups.flat_map(group => group.members).sorted() == agents.map(agent => agent.id).sorted()
   expect Set.of(groups.map(group => group.id)).size == groups.size
   expect groups.all(group => not group.members.is_empty())
+}
+
+test "no group mixes kinds, or is too small if its kind has a large enough chain" (seed: u32) {
+  World { agents, scene, elapsed } = any_world(seed)
+  kinds = Map.of(agents, agent => (agent.id, agent.kind))
+  chains = flock.step(agents, Scene { ..scene, least_size: 1 }, elapsed).groups
+  large = chains.filter(chain => chain.members.size >= scene.least_size)
+  for group in flock.step(agents, scene, elapsed).groups {
+    kind = kinds.get(group.members[0])
+    expect group.members.all(id => kinds.get(id) == kind)
+    if large.any(chain => kinds.get(chain.members[0]) == kind) {
+      expect large.count(chain => chain.members.all(id => group.members.has(id))) == 1
+    } else {
+      expect chains.any(chain => chain.members == group.members)
+    }
+  }
+}
+
+test "the least size changes nobody's steering, motion or touching, step after step" (seed: u32) {
+  World { agents, scene, elapsed } = any_world(seed)
+  var plain = copy agents, counted = copy agents
+  for _ in 0..3 {
+    a = flock.step(plain, Scene { ..scene, least_size: 1 }, elapsed)
+    b = flock.step(counted, Scene { ..scene, least_size: scene.least_size + 2 }, elapsed)
+    expect a.steering == b.steering and a.touching == b.touching
+    for i, agent in a.agents {
+      expect b.agents[i] == Agent { ..agent, group: b.agents[i].group }
+    }
+
+    plain = a.agents.filter(agent => agent.position.max_abs_component() <= 1e15)
+    counted = b.agents.filter(agent => agent.position.max_abs_component() <= 1e15)
+  }
 }
 
 test "reordering the agents changes no motion and no group, to the last bit" (seed: u32) {
