@@ -15,6 +15,9 @@ type Layout =
   | few_giants
   | pile_of_bodies
   | two_sizes_nearly_piled
+  | scattered_strays
+  | strays_around_pile
+  | pile_of_strays
 
 // Agents of this kind have bodies, and give way.
 const with_bodies = 1000
@@ -22,9 +25,18 @@ const with_bodies = 1000
 fn radius_in(layout: Layout, id: Int, count: Size, side: F64) -> F64 {
   match layout {
     :spread | :pile | :dense | :line | :facing_away | :many_kinds => 0.0
+    :scattered_strays | :strays_around_pile | :pile_of_strays => 0.0
     :bodies | :pile_of_bodies => 0.5 + F64(id % 1009) / 1000.0
     :few_giants => if id % (count / 20 + 1) == 0 { side / F64(3 + id % 11) } else { 0.5 }
     :two_sizes_nearly_piled => if id < count / 2 { 0.5 } else { 1.0 }
+  }
+}
+
+fn least_size_in(layout: Layout, count: Size) -> Size {
+  match layout {
+    :scattered_strays | :strays_around_pile => 5
+    :pile_of_strays => count / 2
+    else => 1
   }
 }
 
@@ -38,6 +50,9 @@ fn agents_in(layout: Layout, count: Size) -> List<Agent<Int>> {
       :pile | :pile_of_bodies => vector(0.0, 0.0)
       :two_sizes_nearly_piled => vector(x, y) * 1e-20
       :dense => vector(x, y)
+      :scattered_strays => vector(x, y) * side * 2.0
+      :strays_around_pile => vector(x - 0.5, y - 0.5) * side * F64(id % 2 * 100)
+      :pile_of_strays => vector(x, y) + vector(if id % 3 == 0 { side } else { 0.0 }, 0.0)
       :line | :facing_away => vector(F64(id) * 3.0, 0.0)
     }
 
@@ -78,8 +93,10 @@ fn main() {
   ]
   var rankings = Map.of(List.filled_by(1000, kind => kind), kind => (kind, ranking))
   rankings[with_bodies] = [Behavior<Int>.give_way(0.5)] + ranking[1..]
-  scene = Scene { rankings, join_distance: 5.0, split_distance: 8.0 }
+  var scene = Scene { rankings, join_distance: 5.0, split_distance: 8.0 }
   for layout in Layout.all {
+    scene.least_size = least_size_in(layout, count)
+
     // A step of no time leaves a pile as it is, so that one is timed too.
     start = Clock.monotonic()
     agents = flock.step(agents_in(layout, count), scene, 0s).agents
@@ -91,6 +108,10 @@ fn main() {
 
     if step.groups.flat_map(group => group.members).sorted() != agents.map(agent => agent.id) {
       panic("the groups don't have every agent once")
+    }
+
+    if step.groups.any(group => group.members.size < scene.least_size) {
+      panic("a group is too small")
     }
 
     if step.agents.any(agent => not (agent.velocity.length() <= 10.000001)) {
