@@ -230,6 +230,17 @@ internal fn advance<Kind: Key + Copy>(
       and goes_only_forward(agent.progress, result.agents[slot].progress, ranking)
   }
 
+  // Of the scene, only its rankings and obstacles affect how an agent is steered.
+  claim every slot, agent in by_id {
+    (ranking, seconds) = (ranking_of(agent, scene), elapsed.float_seconds())
+    updated = Agent { ..agent, progress: progress_of(agent, ranking, seconds) }
+    identical(result.agents[slot].progress, updated.progress)
+      and identical(
+        result.steering[slot],
+        steer(updated, ranking, Crowd.new(by_id), scene.obstacles, seconds),
+      )
+  }
+
   claim result.touching.size == by_id.size
   claim every slot, agent in result.agents {
     names_deepest(result.touching[slot], agent, result.agents)

@@ -2,6 +2,7 @@
 
 import ./flock { Agent, Scene, step }
 import ./src/agents { in_id_order }
+import ./src/touching { same_bodies_touch_alike }
 
 // Reordering the input list changes no group's membership, nor its id, nor what's reported to
 // have formed or split.
@@ -50,6 +51,41 @@ pub proof fn order_changes_no_trip<Kind: Key + Copy>(
   }
 }
 
+// The least size changes nobody's steering, motion or touching: an agent comes out the same, to the
+// last bit, but for its group.
+pub proof fn least_size_changes_only_groups<Kind: Key + Copy>(
+  agents: [Agent<Kind>],
+  scene: Scene<Kind>,
+  least_size: Size,
+  elapsed: Duration,
+  i: Size,
+) {
+  require i < agents.size
+
+  claim if step(agents, scene, elapsed) returns first {
+    if step(agents, Scene { ..scene, least_size }, elapsed) returns second {
+      identical(first.steering[i], second.steering[i])
+        and identical(first.agents[i], Agent { ..second.agents[i], group: first.agents[i].group })
+        and first.touching[i] == second.touching[i]
+    }
+  }
+
+  if step(agents, scene, elapsed) returns first {
+    if step(agents, Scene { ..scene, least_size }, elapsed) returns second {
+      prove every j in 0..agents.size {
+        identical(first.steering[j], second.steering[j])
+          and identical(first.agents[j].progress, second.agents[j].progress)
+      }
+
+      prove every j in 0..agents.size {
+        identical(first.agents[j], Agent { ..second.agents[j], group: first.agents[j].group })
+      }
+
+      same_bodies_touch_alike(first.agents, second.agents, i, first.touching[i], second.touching[i])
+    }
+  }
+}
+
 pub type Species = fish | shark | crab
 
 pub data Squad { team: Text, species: Species, number: Int? }
@@ -70,11 +106,14 @@ pub fn use_laws_with_common_kinds(
 
 fn use_laws<Kind: Key + Copy>(agents: [Agent<Kind>], scene: Scene<Kind>) {
   claim if step(agents, scene, 0s) returns once { once.agents.size == agents.size } by {
-    // The claim needs neither law, but a law is only proved for this kind if it's called here.
+    // The claim needs none of the laws, but a law is only proved for this kind if it's called here.
     order_changes_no_group(agents, agents, scene, 0s)
     if agents.size > 0 {
       // Each call has a comment so that `stet prove --prune` keeps it.
       order_changes_no_trip(agents, agents, scene, 0s, 0, 0)
+
+      // This one is kept in the same way.
+      least_size_changes_only_groups(agents, scene, 3, 0s, 0)
     }
   }
 }

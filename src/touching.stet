@@ -80,6 +80,26 @@ pub proof fn order_changes_no_touch<Kind>(
   claim names_deepest(named, agent, b)
 }
 
+// Who is named depends only on the agents' ids, positions and radii.
+pub proof fn same_bodies_touch_alike<Kind>(
+  a: [Agent<Kind>],
+  b: [Agent<Kind>],
+  i: Size,
+  named_in_a: Int?,
+  named_in_b: Int?,
+) {
+  require i < a.size, a.size == b.size
+  require every j, agent in a {
+    agent.id == b[j].id
+      and identical(agent.position, b[j].position)
+      and identical(agent.radius, b[j].radius)
+  }
+
+  require names_deepest(named_in_a, a[i], a), names_deepest(named_in_b, b[i], b)
+
+  claim named_in_a == named_in_b
+}
+
 // How much closer their centers are than the sum of their radii.
 spec fn depth_between<Kind>(a: Agent<Kind>, b: Agent<Kind>) -> F64 {
   (a.radius + b.radius) - (b.position - a.position).length()
