@@ -13,12 +13,16 @@ pub fn count_in_strays<Kind: Key + Copy>(
   least_size: Size,
   edit sets: UnionFind,
 ) {
+  claim if keeps_kinds_apart(old sets, by_id) { keeps_kinds_apart(sets, by_id) }
+
   // Chains are judged as they are here, so that one stray never draws another after it.
   chains = sets.labels(by_id.size)
   var sizes = List.filled(by_id.size, 0)
   for chain in chains { sizes[chain] += 1 }
 
   for _, entries in entries_by_kind(by_id) {
+    invariant if keeps_kinds_apart(old sets, by_id) { keeps_kinds_apart(sets, by_id) }
+
     strays = entries.filter(entry => sizes[chains[entry.slot]] < least_size)
 
     // With no hosts, the chains stay as they are, since every agent has to be in a group.
@@ -31,7 +35,13 @@ pub fn count_in_strays<Kind: Key + Copy>(
       if is_farther(best, host) { best = host }
     }
 
-    for chain, host in closest { _ = sets.union(chain, host.slot) }
+    for chain, host in closest {
+      invariant if keeps_kinds_apart(old sets, by_id) { keeps_kinds_apart(sets, by_id) }
+
+      // The prover can't see that a tree holds only the entries that it was given.
+      if by_id[chain].kind != by_id[host.slot].kind { panic("a host is of its strays' kind") }
+      _ = sets.union(chain, host.slot)
+    }
   }
 }
 
@@ -43,4 +53,11 @@ fn nearest_hosts(strays: [Entry], take hosts: List<Entry>) -> List<Neighbor> {
   parallel.map(strays, stray => {
     Sight.all_around(stray.id, stray.position).nearest(trees, [0], F64.infinity(), count: 1)[0]
   })
+}
+
+// Every agent is of the same kind as the first in its set.
+spec fn keeps_kinds_apart<Kind: Key>(sets: UnionFind, by_id: [Agent<Kind>]) -> Bool {
+  every slot, agent in by_id {
+    by_id.get(sets.smallest_in_set(slot)) is some(first) and first.kind == agent.kind
+  }
 }
