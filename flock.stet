@@ -163,6 +163,8 @@ pub fn step<Kind: Key + Copy>(
   if elapsed < 0s { fail :bad_argument("elapsed") }
   check_scene(scene)
   by_id = in_id_order(agents)
+
+  // Sorting neither makes nor hides a repeated id, so it's enough to check the sorted list.
   proof permutation_distinct(by_id, agents, agent => agent.id)
   check_agents(by_id, scene)
 

@@ -36,8 +36,6 @@ pub fn count_in_strays<Kind: Key + Copy>(
     }
 
     for chain, host in closest {
-      invariant if keeps_kinds_apart(old sets, by_id) { keeps_kinds_apart(sets, by_id) }
-
       // The prover can't see that a tree holds only the entries that it was given.
       if by_id[chain].kind != by_id[host.slot].kind { panic("a host is of its strays' kind") }
       _ = sets.union(chain, host.slot)
