@@ -44,6 +44,15 @@ test "two walkers who meet head-on each keep right, and get home" {
   expect passing is some(step) and step.agents[0].position.y < 0.0 < step.agents[1].position.y
 }
 
+test "two walkers whose views are just under 360 degrees swap places" {
+  view = View { range: 8.0, degrees: 359.9999999999998 }
+  walkers = [(1, -5.0), (2, 5.0)].map(((id, x)) => {
+    Agent { ..walker(id, vector(x, 0.0), vector(-x, 0.0)), view }
+  })
+
+  expect at_end(walk(walkers, 300s)).all(agent => is_home(agent, 0.01))
+}
+
 test "two walkers who start face to face within the clearance keep right too" {
   other = walker(2, vector(each(0.51, 0.59, 0.6), 0.0), vector(-10.0, 0.0))
   steps = walk([first_walker(), other], 15s, each(20ms, 50ms))

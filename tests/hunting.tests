@@ -109,3 +109,10 @@ test "a fish that comes in over its rest speed doesn't look behind, even if its 
 
   expect first_steering([agent, shark(2, 10.0, 0.0)], wary_scene()).dominant is none
 }
+
+test "a fish flees a shark that's dead ahead, however wide its view" {
+  view = View { range: 30.0, degrees: each(90.0, 359.0, 359.9999999, 359.9999999999998, 360.0) }
+  agents = [Agent { ..fish(1, 0.0, 0.0, vector(5.0, 0.0)), view }, shark(2, 5.0, 0.0)]
+  steering = first_steering(agents, scene_of([Behavior.flee([Kind.shark], 15.0)]))
+  expect is_near(steering.force, vector(-20.0, 0.0))
+}
