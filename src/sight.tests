@@ -1,3 +1,4 @@
+import math { tau }
 import random
 import ./agents { View }
 import ./tree { Entry }
@@ -59,5 +60,28 @@ test "a search finds what looking at every agent does" (seed: u32) {
     agent = watcher(points[0], velocity, F64(rng.below(25) * 15))
     (range, count) = (F64(rng.below(40)), rng.below(20))
     expect seen(agent, points, range, count) == plainly_seen(agent, points, range, count)
+  }
+}
+
+// The views close in on each width at which a view changes its shape, down to the last bit.
+test "widening a view never hides an agent that was in it" (seed: u32) {
+  var rng = random.new(seed)
+  widths = List.filled_by(120, i => {
+    (middle, offset) = (F64(i % 3 * 180), F64(10).pow(2.0 - 16.0 * rng.float()))
+    if i % 3 == 0 or (i % 3 == 1 and rng.chance(0.5)) { middle + offset } else { middle - offset }
+  })
+
+  // The others are dead ahead, abeam, dead behind and anywhere.
+  ahead = vector(rng.normal(), rng.normal())
+  turns = [0.0, 0.25, 0.5, 0.75] + List.filled_by(20, _ => rng.float())
+  points = [zero] + turns.map(turn => ahead.rotate(vector((turn * tau).cos(), (turn * tau).sin())))
+
+  // With this width, the margin at each edge just closes the blind spot.
+  closing = 360.0 - (2.0 * edge_margin).to_degrees()
+  var narrower: List<Int> = [1]
+  for degrees in (widths + [0.0, 180.0, closing, 360.0]).sorted_by(width => width) {
+    wider = seen(watcher(zero, ahead * 3.0, degrees), points, 99.0, 99)
+    expect narrower.all(id => wider.has(id))
+    narrower = wider
   }
 }
