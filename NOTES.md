@@ -37,6 +37,7 @@
     that press on it, as README.md says.
 17. A stray is never counted with agents of another kind.
 18. The least size changes nobody's steering, motion or touching.
+19. Widening a view never hides an agent that was in it.
 
 ## Other rules that a user would notice
 - All agents react to where the others were before the step. Groups are found after it.

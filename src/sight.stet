@@ -8,11 +8,13 @@ import ./tree { Node, Tree }
 const edge_margin = 1e-9
 
 // A field of view, as two half planes that meet at the agent. A narrow view is what lies in both,
-// and one of 180 degrees or more is what lies in either.
+// and one of 180 degrees or more is what lies in either, or ahead. Near 360 degrees the half planes
+// are back to back, and the margin or rounding can open a gap between them in front.
 pub type Sight {
   id: Int,
   position: Vector,
   shape: Shape,
+  heading: Vector = zero,
   left_normal: Vector = zero,
   right_normal: Vector = zero,
 }
@@ -46,6 +48,7 @@ pub fn Sight.of<Kind>(agent: Agent<Kind>) -> Sight {
   Sight {
     ..all_around,
     shape: if cos > 0.0 { :narrow } else { :wide },
+    heading,
     left_normal: heading.rotate(vector(sin, -cos)),
     right_normal: heading.rotate(vector(sin, cos)),
   }
@@ -128,7 +131,9 @@ fn Sight.visit_leaf(self, tree: Tree, leaf: Node, edit search: Search) {
 fn Sight.may_see(self, bounds: Rectangle) -> Bool {
   match @shape {
     :narrow => @reaches(bounds, @left_normal) and @reaches(bounds, @right_normal)
-    :wide => @reaches(bounds, @left_normal) or @reaches(bounds, @right_normal)
+    :wide => @reaches(bounds, @left_normal)
+      or @reaches(bounds, @right_normal)
+      or @reaches(bounds, @heading)
     :all_around => true
   }
 }
@@ -151,7 +156,7 @@ spec fn Sight.faces(self, offset: Vector) -> Bool {
   (is_left_in, is_right_in) = (offset.dot(@left_normal) >= 0.0, offset.dot(@right_normal) >= 0.0)
   match @shape {
     :narrow => is_left_in and is_right_in
-    :wide => is_left_in or is_right_in
+    :wide => is_left_in or is_right_in or offset.dot(@heading) >= 0.0
     :all_around => true
   }
 }
