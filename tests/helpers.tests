@@ -26,6 +26,11 @@ pub fn scene_of(ranking: [Behavior<Kind>], obstacles: [Obstacle] = []) -> Scene<
   }
 }
 
+// Has a test try both rankings of two behaviors.
+pub fn in_either_order(a: Behavior<Kind>, b: Behavior<Kind>) -> List<Behavior<Kind>> {
+  if each(true, false) { [a, b] } else { [b, a] }
+}
+
 // How the first of the agents is steered in one short step.
 pub fn first_steering(agents: [Agent<Kind>], scene: Scene<Kind>) -> Steering {
   flock.step(agents, scene, 20ms).steering[0]

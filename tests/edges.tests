@@ -1,0 +1,75 @@
+// Sends fish into the corners where a wall meets the edge of their area, with either ranked first.
+
+import flock { Agent, Behavior, Obstacle, Vector, vector }
+import ./helpers { Kind, fish, in_either_order, is_near, scene_of }
+
+// An area, and a wall that the fish start to the right of.
+data Tank { low: Vector, high: Vector, start: Vector, end: Vector }
+
+// Runs for five minutes. Expects that no fish crosses the wall, or is further outside than the
+// margin. Returns where the first one ends, if they all rest from three minutes on.
+fn Tank.hold(self, school: [Agent<Kind>], lower: [Behavior<Kind>], margin: F64) -> Vector? {
+  barriers = in_either_order(Behavior.stay_within(@low, @high), Behavior.avoid_obstacles(1.0))
+  scene = scene_of(barriers + lower, [Obstacle.wall(@start, @end)])
+  var agents = copy school, has_rested = true
+  for tick in 1..=15_000 {
+    agents = flock.step(agents, scene, 20ms).agents
+    for agent in agents {
+      expect (@end - @start).cross(agent.position - @start) < 0.0
+      expect is_near(agent.position, agent.position.max(@low).min(@high), margin)
+      if tick >= 9000 and agent.velocity.length() >= 0.01 { has_rested = false }
+    }
+  }
+
+  if has_rested { agents[0].position } else { none }
+}
+
+fn Tank.resting_place(self, start: Vector, goal: Vector, margin: F64) -> Vector? {
+  @hold([Agent { ..fish(1, start.x, start.y), goal }], [Behavior.reach_goal()], margin)
+}
+
+fn tank_with_wall(start: Vector, end: Vector) -> Tank {
+  Tank { low: vector(-100.0, 0.0), high: vector(100.0, 100.0), start, end }
+}
+
+test "a fish rests in the square corner of a wall and an edge" {
+  tank = tank_with_wall(vector(0.0, -50.0), vector(0.0, 100.0))
+  place = tank.resting_place(vector(30.0, 30.0), vector(-30.0, -30.0), margin: 0.25)
+  expect place is some(point) and is_near(point, vector(1.0, 0.0), 0.2)
+}
+
+test "a fish rests in the sharp corner of a wall and an edge" {
+  h = each(100.0, 50.0, 20.0)
+  tank = tank_with_wall(vector(-100.0, -h), vector(100.0, h))
+  expect tank.resting_place(vector(60.0, 0.3 * h), vector(-50.0, 5.0), margin: 0.5) is not none
+}
+
+test "a fish rests in the thin corner of a wall and an edge" {
+  tank = Tank {
+    low: vector(-300.0, 0.0),
+    high: vector(300.0, 300.0),
+    start: vector(-200.0, -10.0),
+    end: vector(200.0, 10.0),
+  }
+
+  expect tank.resting_place(vector(60.0, 2.0), vector(-50.0, -2.0), margin: 1.0) is not none
+}
+
+test "a school stays on its side of a slanted divider" {
+  set_time_limit(120s)
+  tank = Tank {
+    low: vector(-50.0, -30.0),
+    high: vector(50.0, 30.0),
+    start: vector(-20.0, -60.0),
+    end: vector(20.0, 60.0),
+  }
+
+  school = List.filled_by(30, i => fish(i, F64(35 + 2 * (i % 5)), F64(2 * (i / 5))))
+  flocking: List<Behavior<Kind>> = [
+    Behavior.separate(3.0),
+    Behavior.align(),
+    Behavior.cohere(),
+    Behavior.cruise(1.0),
+  ]
+  _ = tank.hold(school, flocking, margin: 0.5)
+}
