@@ -5,7 +5,9 @@
 import flock { Agent, Behavior, Obstacle, Vector, vector }
 import math { tau }
 import random { Rng }
-import ./helpers { Kind, after, direction_at, first_steering, fish, pieces, scene_of }
+import ./helpers {
+  Kind, after, direction_at, first_steering, fish, in_either_order, pieces, scene_of,
+}
 
 // An agent, its steps, and the weights of the lower ranks that lure it.
 data Trial { agent: Agent<Kind>, elapsed: Duration, weights: List<F64> }
@@ -33,13 +35,13 @@ fn Trial.clearance(self) -> F64 {
 // the lure. Returns it as it was after every step.
 fn Trial.charge(
   self,
-  barrier: Behavior<Kind>,
+  barriers: [Behavior<Kind>],
   walls: [Obstacle],
   point: Vector,
   heading: Vector,
   lure: Vector,
 ) -> List<Agent<Kind>> {
-  scene = scene_of([barrier] + @weights.map(weight => Behavior<Kind>.seek(lure, weight)), walls)
+  scene = scene_of(barriers + @weights.map(weight => Behavior<Kind>.seek(lure, weight)), walls)
   run_up = @agent.max_speed * @elapsed.float_seconds() * 30.0
   speed = min(@agent.max_speed, (@agent.max_force * run_up).sqrt())
   var agent = Agent { ..@agent, position: point - heading * run_up, velocity: heading * speed }
@@ -62,7 +64,7 @@ test "no lower ranks press an agent through a wall" (seed: u32) {
   end = heading.perpendicular() * clearance * 1e4
   (barrier, lure) = (Behavior<Kind>.avoid_obstacles(clearance), trial.any_lure(heading, edit rng))
   for agent in trial.charge(
-    barrier,
+    [barrier],
     [Obstacle.wall(-end, end)],
     -heading * clearance,
     heading,
@@ -78,7 +80,7 @@ test "no lower ranks press an agent far out of its area" (seed: u32) {
   (heading, margin) = (direction_at(rng.float() * tau / 4.0), trial.clearance())
   corner = vector(0.0, 0.0)
   barrier = Behavior<Kind>.stay_within(corner, vector(-1e4, -1e4) * margin)
-  for agent in trial.charge(barrier, [], corner, heading, trial.any_lure(heading, edit rng)) {
+  for agent in trial.charge([barrier], [], corner, heading, trial.any_lure(heading, edit rng)) {
     expect agent.position.x < margin and agent.position.y < margin
   }
 }
@@ -138,8 +140,46 @@ test "no lower ranks press an agent through a corner, however sharp or blunt" (s
     pieces(vector(0.0, 0.0), joint, count) + [Obstacle.wall(joint, end)]
   })
 
-  for agent in trial.charge(barrier, walls, -heading * reach, heading, lure) {
+  for agent in trial.charge([barrier], walls, -heading * reach, heading, lure) {
     expect ends[0].cross(agent.position) < 0.0 and ends[1].cross(agent.position) > 0.0
+  }
+}
+
+// A way into a corner at the origin, from between the x axis and the angle, or along either side.
+fn any_heading_into(angle: F64, edit rng: Rng) -> Vector {
+  -direction_at(angle * [0.0, 1.0, rng.float(), rng.float()][rng.below(4)])
+}
+
+test "no lower ranks press an agent through the corner of a wall and an edge" (seed: u32) {
+  var rng = random.new(seed)
+  trial = any_trial(edit rng)
+  (clearance, far) = (trial.clearance(), trial.clearance() * 1e6)
+
+  // The edge is along the x axis, and the corner is from a fifth of a degree to flat.
+  angle = [any_power_of_ten(edit rng, -3.0, 0.0), 0.1 + 0.9 * rng.float()][rng.below(2)] * tau / 2.0
+  (along, heading) = (direction_at(angle), any_heading_into(angle, edit rng))
+  middle = along.perpendicular() * clearance
+  wall = Obstacle.wall(middle - along * far, middle + along * far)
+  area = Behavior<Kind>.stay_within(vector(-far, 0.0), vector(far, far))
+  barriers = in_either_order(area, Behavior.avoid_obstacles(clearance))
+  lure = trial.any_lure(heading, edit rng)
+  for agent in trial.charge(barriers, [wall], vector(0.0, 0.0), heading, lure) {
+    expect agent.position.y > -clearance and along.cross(agent.position) < clearance
+  }
+}
+
+test "no lower ranks press an agent far out of a corner that two areas make" (seed: u32) {
+  var rng = random.new(seed)
+  trial = any_trial(edit rng)
+  (margin, far) = (trial.clearance(), trial.clearance() * 1e6)
+  barriers = [vector(0.0, -far), vector(-far, 0.0)].map(corner => {
+    Behavior<Kind>.stay_within(corner, vector(far, far))
+  })
+
+  heading = any_heading_into(tau / 4.0, edit rng)
+  lure = trial.any_lure(heading, edit rng)
+  for agent in trial.charge(barriers, [], vector(0.0, 0.0), heading, lure) {
+    expect agent.position.x > -margin and agent.position.y > -margin
   }
 }
 

@@ -3,7 +3,7 @@
 import flock { Agent, Behavior, Obstacle, Vector, vector }
 import math { tau }
 import random { Rng }
-import ./helpers { Kind, between, direction_at, fish, is_near, pieces, scene_of }
+import ./helpers { Kind, between, direction_at, fish, in_either_order, is_near, pieces, scene_of }
 
 // Sends an agent to its goal, which is ranked below the barriers. Expects it to be at rest in every
 // step from 60 seconds on, and returns where.
@@ -204,6 +204,24 @@ test "an agent rests in any corner, however its walls are cut" (seed: u32) {
 
   walls = trial.walls_through([left, vector(0.0, 0.0), right], edit rng)
   trial.expect_rest(vector(-depth - 5.0, 0.1), [Behavior.avoid_obstacles(trial.clearance)], walls)
+}
+
+test "a body rests in any corner of a wall and an edge, whichever is ranked first" (seed: u32) {
+  var rng = random.new(seed)
+  var trial = any_trial(edit rng)
+  radius = [0.0, between(edit rng, 0.0, 3.0)][rng.below(2)]
+  trial.agent.radius = radius * trial.clearance
+
+  // The edge is along the x axis, and the corner is from 6 to 120 degrees. There's just room for
+  // the body and its clearance at the origin.
+  angle = (120.0 * F64(20).pow(-rng.float())).to_radians()
+  along = -direction_at(-angle)
+  middle = -along.perpendicular() * (1.0 + radius)
+  walls = trial.walls_through([middle + along * 60.0, middle - along * 25.0], edit rng)
+  area = Behavior<Kind>.stay_within(vector(-90.0, -trial.agent.radius), vector(90.0, 90.0))
+  trial.agent.goal = direction_at(between(edit rng, -0.5, 0.5) - angle / 2.0) * 30.0
+  start = -direction_at(-angle * rng.float()) * between(edit rng, 5.0, 40.0)
+  trial.expect_rest(start, in_either_order(area, Behavior.avoid_obstacles(trial.clearance)), walls)
 }
 
 test "an agent rests in any pen, from a triangle to a traced circle" (seed: u32) {
