@@ -21,7 +21,8 @@
    stays at the end unless the path is a loop.
 9. Reordering the input list changes nobody's trip.
 10. Lower ranks don't press an agent's body into a wall or a corner, given the clearance and the
-    room that README.md asks for, or further than that clearance out of its area.
+    room that README.md asks for, or further than that clearance out of its area. Walls and edges
+    hold it together, whichever is ranked first.
 11. An agent keeps its place on every path that it follows. `Agent` is a plain value with room for
     two, so a ranking with more is refused.
 12. An agent that only heads for its goal, and is held back by walls or edges, comes to rest. That's
@@ -58,6 +59,9 @@
 - Below half of its speed limit, an agent's `avoid_obstacles` or `stay_within` asks only for what
   those of a higher rank leave undone, and doesn't turn it aside while they're pushing. So a wall and
   an edge together hold it as one would alone. It doesn't make up for one that pushes the other way.
+- Where an edge meets an obstacle or another area's edge, the lower-ranked of the two behaviors
+  brakes for the corner, and the higher asks for what it would alone. So an agent also slows a little
+  to pass between an obstacle and an edge, and if the two leave it no room, the higher one wins.
 - An agent is hemmed in if it's below half of its speed limit, inside the clearance of one obstacle,
   within one and a half clearances of another, and inside none. Then it doesn't turn aside, there's
   a slight drag on it, and a wall in many pieces holds it about as a whole one would.

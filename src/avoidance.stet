@@ -15,11 +15,92 @@ const nearby = 1.5
 const compass: List<Vector> =
   List.filled_by(16, i => vector((F64(i) * tau / 16.0).cos(), (F64(i) * tau / 16.0).sin()))
 
-// The nearest part of an obstacle. The gap is from the body's rim, and is negative if they overlap.
+// What a behavior holds a body to: a clearance from the scene's obstacles, or an area.
+pub type Barrier = clearance(F64) | area(Rectangle)
+
+// The nearest part of an obstacle, or an edge. The gap is from the body's rim, and is negative if
+// they overlap.
 data Surface { outward: Vector, gap: F64 }
 
-pub fn avoid_obstacles(body: Body, obstacles: [Obstacle], clearance: F64) -> Vector {
-  surfaces = surfaces_near(body, obstacles, clearance)
+// The urge of a barrier, given those that are ranked above it.
+pub fn hold(body: Body, barrier: Barrier, higher: [Barrier], obstacles: [Obstacle]) -> Vector {
+  var push = match barrier {
+    :clearance(clearance) => avoid_obstacles(body, obstacles, clearance)
+    :area(area) => stay_within(body, area)
+  }
+
+  // A repeat makes no new corners. Nor do two clearances, since each knows of every obstacle.
+  if higher.has(barrier) { return push }
+  for above in higher {
+    (:area(area), other) | (other, :area(area)) = (barrier, above) else continue
+    push += brake_for_corners(body, area, other, obstacles, push)
+  }
+
+  push
+}
+
+// A barrier knows nothing of lower ones. In a corner that it shares with one, it would turn the
+// body into the other side, and leave that no force. So the lower one adds to its own push whatever
+// it takes to stop at the corner, and early enough that the higher one has little to do.
+fn brake_for_corners(
+  body: Body,
+  area: Rectangle,
+  other: Barrier,
+  obstacles: [Obstacle],
+  push: Vector,
+) -> Vector {
+  // No corner needs braking for while either of its sides is further off than this.
+  reach = 3.0 * braking_distance(body) + full_depth(body)
+  edges = edges_of(body, area)
+  if edges.all(edge => edge.gap > reach) { return zero }
+
+  sides = match other {
+    :clearance(clearance) => surfaces_near(body, obstacles, clearance + reach)
+      .map(surface => Surface { ..surface, gap: surface.gap - clearance })
+    :area(second) => copy edges_of(body, second)[..]
+  }
+
+  var braking = zero
+  for edge in edges {
+    for side in sides {
+      Surface { outward, gap } = corner_between(body, edge, side) else continue
+
+      // One that opens past another edge is no way out.
+      if edges.any(third => third.gap < 0.0 and third.outward.dot(outward) < 0.0) { continue }
+      done = max(push.dot(outward), 0.0) + held_along(body, outward)
+      excess = -body.velocity.dot(outward) - allowed_speed(body, gap) - done
+      if excess <= braking.length() { continue }
+
+      // The sides may not really meet, so a fast body isn't turned from a way between them.
+      is_passing = gap >= 0.0 and not is_slow(body)
+      braking = (if is_passing { -body.velocity.normalize_or_zero() } else { outward }) * excess
+    }
+  }
+
+  braking
+}
+
+// A surface across the corner that two others would make if they were flat. It counts as only half
+// as far off as where they'd meet, unless they face so alike that one helps the other.
+fn corner_between(body: Body, a: Surface, b: Surface) -> Surface? {
+  opening = a.outward + b.outward
+  length = opening.length()
+  if length <= parallel_margin { return none }
+
+  // Being far past one side doesn't put a body in a corner with the other.
+  room = max(a.gap, -full_depth(body)) + max(b.gap, -full_depth(body))
+  gap = if room < 0.0 {
+    room / max(length, 1.0)
+  } else {
+    room / length * max(a.outward.dot(b.outward), 0.5)
+  }
+
+  Surface { outward: opening / length, gap }
+}
+
+fn avoid_obstacles(body: Body, obstacles: [Obstacle], clearance: F64) -> Vector {
+  reach = max(clearance + braking_distance(body), nearby * clearance)
+  surfaces = surfaces_near(body, obstacles, reach)
   if surfaces.is_empty() { return zero }
   if is_hemmed_in(body, surfaces, clearance) { return settle(body, surfaces, clearance) }
 
@@ -32,9 +113,8 @@ pub fn avoid_obstacles(body: Body, obstacles: [Obstacle], clearance: F64) -> Vec
     + stop_short(body, surfaces, clearance)
 }
 
-// Leaves out most of the obstacles that are too far away to matter.
-fn surfaces_near(body: Body, obstacles: [Obstacle], clearance: F64) -> List<Surface> {
-  reach = max(clearance + braking_distance(body), nearby * clearance)
+// Leaves out most of the obstacles that are out of reach of the body's rim.
+fn surfaces_near(body: Body, obstacles: [Obstacle], reach: F64) -> List<Surface> {
   var surfaces = List<Surface>()
   for obstacle in obstacles {
     radius = obstacle.radius + body.radius
@@ -161,33 +241,49 @@ fn Pushes.combined(self) -> Vector {
   shorten(@sum, max(@squares / length, @longest))
 }
 
-pub fn stay_within(body: Body, area: Rectangle) -> Vector {
+fn stay_within(body: Body, area: Rectangle) -> Vector {
+  var push = zero
+  for edge in edges_of(body, area) { push += push_from_surface(body, edge.outward, edge.gap) }
+  with_swerve(body, push)
+}
+
+fn edges_of(body: Body, area: Rectangle) -> [Surface; 4] {
   room = area.inset(body.radius)
   (above_low, below_high) = (body.position - room.low, room.high - body.position)
-  push = push_from_surface(body, vector(1.0, 0.0), above_low.x)
-    + push_from_surface(body, vector(0.0, 1.0), above_low.y)
-    + push_from_surface(body, vector(-1.0, 0.0), below_high.x)
-    + push_from_surface(body, vector(0.0, -1.0), below_high.y)
+  [
+    Surface { outward: vector(1.0, 0.0), gap: above_low.x },
+    Surface { outward: vector(0.0, 1.0), gap: above_low.y },
+    Surface { outward: vector(-1.0, 0.0), gap: below_high.x },
+    Surface { outward: vector(0.0, -1.0), gap: below_high.y },
+  ]
+}
 
-  with_swerve(body, push)
+fn push_from_surface(body: Body, outward: Vector, gap: F64) -> Vector {
+  // Barriers that each held a body in full would together throw it back, so a lower one only adds
+  // what the higher ones leave undone. It doesn't make up for one that pushes the other way, or
+  // they'd outbid each other.
+  done = if is_slow(body) { held_along(body, outward) } else { 0.0 }
+  outward * max(-body.velocity.dot(outward) - allowed_speed(body, gap) - done, 0.0)
 }
 
 // A negative gap means that the body is past the surface, and then it has to be moving back out.
 // That's stiffer than the approach, so that lower ranks can't press it far in.
-fn push_from_surface(body: Body, outward: Vector, gap: F64) -> Vector {
-  allowed = if gap >= 0.0 { approach_speed(body, gap) } else { -retreat_speed(body, -gap) }
+fn allowed_speed(body: Body, gap: F64) -> F64 {
+  if gap >= 0.0 { approach_speed(body, gap) } else { -retreat_speed(body, -gap) }
+}
 
-  // Barriers that each held a body in full would together throw it back, so a lower one only adds
-  // what the higher ones leave undone. It doesn't make up for one that pushes the other way, or
-  // they'd outbid each other.
-  done = if is_slow(body) { body.held.sum(force => max(force.dot(outward), 0.0)) } else { 0.0 }
-  outward * max(-body.velocity.dot(outward) - allowed - done / body.gain, 0.0)
+// The change of velocity in a direction that the higher barriers have already asked for.
+fn held_along(body: Body, direction: Vector) -> F64 {
+  body.held.sum(force => max(force.dot(direction), 0.0)) / body.gain
 }
 
 // Whether a body may be coming to rest. A faster one gets all the braking that there is.
 fn is_slow(body: Body) -> Bool { body.velocity.length() < body.max_speed / 2.0 }
 
 fn retreat_speed(body: Body, depth: F64) -> F64 { min(body.gain * depth, full_push(body)) }
+
+// The depth past a surface at which its push stops growing.
+fn full_depth(body: Body) -> F64 { full_push(body) / body.gain }
 
 // Adds a turn to the braking, so that a body goes around what's dead ahead instead of stopping. The
 // turn is square to the total push, since turns from each wall of a corner could cancel the

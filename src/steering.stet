@@ -1,7 +1,7 @@
 // Works out the force on one agent, from its ranked behaviors.
 
 import ./agents { Agent, is_valid_agent }
-import ./avoidance
+import ./avoidance { Barrier }
 import ./behaviors { Behavior, Need }
 import ./budget {
   Share, answers, dominant_rank, follows_ranking, is_dominant, is_within_force, spend,
@@ -81,6 +81,7 @@ pub fn requests_of<Kind: Key + Copy>(
         obstacles,
         seconds,
         if is_barrier(behavior) { held_by(ranking[..rank], result[..rank]) } else { [] },
+        barriers_over(ranking, rank),
       ),
     )
   }
@@ -96,11 +97,29 @@ pub fn requests_of<Kind: Key + Copy>(
       above = held_by(ranking[..i], requests[..i])
       identical(
         requests[i],
-        request(agent, ranking[i], crowd, flockmates, obstacles, seconds, above),
+        request(
+          agent,
+          ranking[i],
+          crowd,
+          flockmates,
+          obstacles,
+          seconds,
+          above,
+          barriers_over(ranking, i),
+        ),
       )
     }
 
-    force = request(agent, behavior, crowd, flockmates, obstacles, seconds, held)
+    force = request(
+      agent,
+      behavior,
+      crowd,
+      flockmates,
+      obstacles,
+      seconds,
+      held,
+      barriers_over(ranking, rank),
+    )
     if is_barrier(behavior) and force != zero { held.push(force) }
     requests.push(force)
   }
@@ -110,6 +129,16 @@ pub fn requests_of<Kind: Key + Copy>(
 
 fn is_barrier<Kind>(behavior: Behavior<Kind>) -> Bool {
   behavior.aim is :avoid_obstacles(_) | :stay_within(_)
+}
+
+// Lists the barriers that are above a rank, if its behavior is one that allows for them.
+fn barriers_over<Kind>(ranking: [Behavior<Kind>], rank: Size) -> List<Barrier> {
+  if not is_barrier(ranking[rank]) { return [] }
+  ranking[..rank].filter_map(behavior => match behavior.aim {
+    :avoid_obstacles(clearance) if behavior.weight > 0.0 => Barrier.clearance(clearance)
+    :stay_within(area) if behavior.weight > 0.0 => Barrier.area(area)
+    else => none
+  })
 }
 
 // Lists the requests of the barriers in a ranking that ask for anything.
@@ -252,12 +281,13 @@ fn request<Kind: Key + Copy>(
   obstacles: [Obstacle],
   seconds: F64,
   held: [Vector],
+  barriers: [Barrier],
 ) -> Vector {
   body = body_of(agent, behavior, seconds) else return zero
   urge = match behavior.aim {
     :avoid_obstacles(clearance) =>
-      avoidance.avoid_obstacles(Body { ..body, held }, obstacles, clearance)
-    :stay_within(area) => avoidance.stay_within(Body { ..body, held }, area)
+      avoidance.hold(Body { ..body, held }, :clearance(clearance), barriers, obstacles)
+    :stay_within(area) => avoidance.hold(Body { ..body, held }, :area(area), barriers, obstacles)
     :give_way(clearance, kinds) => {
       companions = crowd.seen_by(agent, kinds, agent.view.range)
       give_way(body, companions, clearance, neighbor => crowd.motion_of(neighbor))

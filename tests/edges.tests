@@ -1,7 +1,7 @@
 // Sends fish into the corners where a wall meets the edge of their area, with either ranked first.
 
 import flock { Agent, Behavior, Obstacle, Vector, vector }
-import ./helpers { Kind, fish, in_either_order, is_near, scene_of }
+import ./helpers { Kind, after, film, first_steering, fish, in_either_order, is_near, scene_of }
 
 // An area, and a wall that the fish start to the right of.
 data Tank { low: Vector, high: Vector, start: Vector, end: Vector }
@@ -72,4 +72,34 @@ test "a school stays on its side of a slanted divider" {
     Behavior.cruise(1.0),
   ]
   _ = tank.hold(school, flocking, margin: 0.5)
+}
+
+fn floor() -> Behavior<Kind> {
+  Behavior.stay_within(vector(-100.0, 0.0), vector(100.0, 100.0))
+}
+
+test "a fish gets between an edge and an obstacle that leaves it its clearance" {
+  y = each(1.1, 2.0)
+  obstacle = each(
+    Obstacle.wall(vector(0.0, y), vector(each(-40.0, 0.0, 40.0), 90.0)),
+    Obstacle.circle(vector(0.0, y + 8.0), 8.0),
+  )
+
+  barriers = in_either_order(floor(), Behavior.avoid_obstacles(1.0))
+  scene = scene_of(barriers + [Behavior<Kind>.seek(vector(40.0, 0.0))], [obstacle])
+  expect is_near(after([fish(1, -40.0, 0.0)], scene, 20)[0].position, vector(40.0, 0.0), 0.1)
+}
+
+test "a lower-ranked area doesn't pull a fish through a wall that's in the way" {
+  wall = Obstacle.wall(vector(-900.0, -9.0), vector(900.0, -9.0))
+  scene = scene_of([Behavior.avoid_obstacles(1.0), floor()], [wall])
+  expect film([fish(1, 0.0, -30.0)], scene, 20).all(now => now[0].position.y < -9.5)
+}
+
+test "an area with no weight makes no corner" {
+  area = Behavior<Kind>.stay_within(vector(-100.0, 0.0), vector(100.0, 100.0), weight: 0.0)
+  (avoid, walls) = (Behavior<Kind>.avoid_obstacles(1.0), [Obstacle.circle(vector(0.0, 2.0), 1.0)])
+  agents = [fish(1, 5.0, 1.0, vector(-7.0, -7.0))]
+  expect first_steering(agents, scene_of([area, avoid], walls)).force
+    == first_steering(agents, scene_of([avoid], walls)).force
 }

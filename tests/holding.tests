@@ -201,7 +201,7 @@ test "an agent gets out of any two obstacles" (seed: u32) {
 }
 
 // Barriers that outbid each other would never let an agent rest.
-test "a slow agent's barrier asks for nothing if it's a repeat of a higher one" (seed: u32) {
+fn expect_repeats_to_ask_for_nothing(seed: u32) {
   var rng = random.new(seed)
   heading = direction_at(rng.float() * tau)
   (middle, half) = (heading * (0.6 + rng.float()), heading.perpendicular() * 90.0)
@@ -218,4 +218,12 @@ test "a slow agent's barrier asks for nothing if it's a repeat of a higher one" 
   for share in first_steering([fish(1, 0.0, 0.0)], scene).shares[ranking.size..] {
     expect share.asked < 1e-9
   }
+}
+
+test "a slow agent's barrier asks for nothing if it's a repeat of a higher one" (seed: u32) {
+  expect_repeats_to_ask_for_nothing(seed)
+}
+
+test "a repeat asks for nothing where the agent is in more than one corner" {
+  expect_repeats_to_ask_for_nothing(each(1, 3_932_895_242))
 }
