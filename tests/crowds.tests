@@ -149,6 +149,29 @@ test "forty walkers each way get along a corridor, and touch neither each other 
   expect agents.all(agent => is_home(agent))
 }
 
+test "walkers who gather at a fountain come to rest, and never touch" {
+  set_time_limit(120s)
+  (count, radius, elapsed) =
+    each((24, 0.5, 50ms), (24, 0.5, 20ms), (24, 0.5, 16_667us), (40, 1.0, 50ms))
+
+  middle = vector(0.0, 0.0)
+  var agents =
+    List.filled_by(count, i => walker(i, vector(F64(-4 - i / 5), F64(i % 5 - 2)), middle))
+  ranking: List<Behavior<Kind>> = [
+    Behavior.avoid_obstacles(0.3),
+    Behavior.give_way(0.25),
+    Behavior.reach_goal(),
+  ]
+
+  scene = scene_of(ranking, [Obstacle.circle(middle, radius)])
+  for tick in 1..=300_000_000 / elapsed.micros() {
+    step = flock.step(agents, scene, elapsed)
+    agents = step.agents
+    expect are_apart(step)
+    if elapsed * tick >= 180s { expect agents.all(agent => agent.velocity.length() < 0.01) }
+  }
+}
+
 test "markers of three sizes settle near goals that are too close together" {
   var agents = List.filled_by(40, id => Agent {
     id,
