@@ -1,8 +1,9 @@
 // Tries the rule that a packed crowd settles, if it only gives way and heads for its goals.
 
 import flock { Agent, Behavior, Obstacle, Scene, View, vector }
+import math { tau }
 import random { Rng }
-import ./helpers { Kind, between, clearance_for, fish, scene_of }
+import ./helpers { Kind, between, clearance_for, direction_at, fish, scene_of }
 
 // Up to two dozen agents in loose rows to the left of the origin, which is their goal.
 fn any_crowd(model: Agent<Kind>, edit rng: Rng) -> List<Agent<Kind>> {
@@ -65,6 +66,36 @@ fn expect_to_settle(seed: u32) {
 test "a crowd with one goal settles, in the open or against a barrier" (seed: u32) {
   set_time_limit(120s)
   expect_to_settle(seed)
+}
+
+test "a crowd settles around a rock of any size, round or with sides" (seed: u32) {
+  set_time_limit(120s)
+  var rng = random.new(seed)
+  swimmer = Agent { ..fish(0, 0.0, 0.0), radius: 2.0 }
+  walker = Agent { ..swimmer, radius: 0.25, max_speed: 1.4, max_force: 3.0 }
+  (model, clearance) = if rng.chance(0.5) { (swimmer, 1.0) } else { (walker, 0.25) }
+
+  // The rock is from a tenth of a body's width to ten times it. The crowd starts clear of it.
+  size = model.radius * F64(10).pow(between(edit rng, -1.0, 1.0))
+  var agents = any_crowd(model, edit rng)
+  for edit agent in agents { agent.position.x -= size }
+
+  sides = 3 + rng.below(6)
+  corners = List.filled_by(sides + 1, i => direction_at(tau * F64(i) / F64(sides)) * size)
+  rock: List<Obstacle> = if rng.chance(0.7) {
+    [Obstacle.circle(vector(0.0, 0.0), size)]
+  } else {
+    List.filled_by(sides, i => Obstacle.wall(corners[i], corners[i + 1]))
+  }
+
+  ranking: List<Behavior<Kind>> = [
+    Behavior.avoid_obstacles(clearance),
+    Behavior.give_way(clearance),
+    Behavior.reach_goal(),
+  ]
+
+  elapsed = [16_667us, 20ms, 50ms][rng.below(3)]
+  expect overlaps_at_rest(agents, scene_of(ranking, rock), elapsed) is not none
 }
 
 // With no drag, these swayed along the barrier for good.
