@@ -34,8 +34,8 @@
 14. Two agents on their own that see each other, rank giving way first, and have the clearance, force
     and room that README.md asks for, never overlap.
 15. Giving way asks for nothing unless a companion is within the clearance, or on course to be.
-16. A packed crowd that gives way, and only wants its goals, settles. That's if each agent sees all
-    that press on it, as README.md says.
+16. A packed crowd that gives way, and only wants its goals, settles, in the open, against a barrier
+    or around a rock of any size. That's if each agent sees all that press on it, as README.md says.
 17. A stray is never counted with agents of another kind.
 18. The least size changes nobody's steering, motion or touching.
 19. Widening a view never hides an agent that was in it.

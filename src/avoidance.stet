@@ -113,6 +113,23 @@ fn avoid_obstacles(body: Body, obstacles: [Obstacle], clearance: F64) -> Vector 
     + stop_short(body, surfaces, clearance)
 }
 
+// The widest clearance that any of the barriers keeps, or none if they don't avoid obstacles.
+pub fn widest_clearance(barriers: [Barrier]) -> F64? {
+  var widest: F64? = none
+  for barrier in barriers {
+    if barrier is :clearance(clearance) { widest = max(clearance, widest else 0.0) }
+  }
+
+  widest
+}
+
+// Whether a body may be coming to rest inside the clearance that the barriers keep.
+pub fn is_leaning(body: Body, barriers: [Barrier], obstacles: [Obstacle]) -> Bool {
+  clearance = widest_clearance(barriers) else return false
+  is_slow(body)
+    and surfaces_near(body, obstacles, clearance).any(surface => surface.gap < clearance)
+}
+
 // Leaves out most of the obstacles that are out of reach of the body's rim.
 fn surfaces_near(body: Body, obstacles: [Obstacle], reach: F64) -> List<Surface> {
   var surfaces = List<Surface>()

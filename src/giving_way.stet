@@ -14,6 +14,10 @@ const head_on_margin = 1e-6
 // half they shiver against walls.
 const full_urgency = 0.375
 
+// The most that it acts on for all that press on it, while it leans on an obstacle. That damps it
+// too, and around a rock both push it the same way, so with more it overshoots in every step.
+const leaning_urgency = 0.125
+
 // A companion's own velocity and size.
 pub data Motion { velocity: Vector, radius: F64 }
 
@@ -26,6 +30,7 @@ pub fn give_way(
   companions: [Neighbor],
   clearance: F64,
   motion_of: fn(Neighbor) -> Motion,
+  is_leaning: fn() -> Bool,
 ) -> Vector {
   var threats = companions.map(companion => {
     other = motion_of(companion)
@@ -41,11 +46,13 @@ pub fn give_way(
 
   // Together they may answer a change of velocity only once over, or the body overshoots.
   total = max(threats.sum(threat => threat.urgency(body)), 1.0)
+  pressing = threats.count(threat => threat.is_too_close())
+  most = if pressing > 0 and is_leaning() { leaning_urgency / F64(pressing) } else { full_urgency }
   var push = zero
   for threat in threats {
     urgency = threat.urgency(body) / total
     push += if threat.is_too_close() {
-      threat.back_off(body, urgency)
+      threat.back_off(body, min(urgency, most))
     } else {
       threat.dodge() * urgency
     }

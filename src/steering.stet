@@ -68,7 +68,7 @@ pub fn requests_of<Kind: Key + Copy>(
   seconds: F64,
 ) -> List<Vector> {
   // Each request is that of the behavior at its rank, whatever else is in the ranking, except that
-  // a barrier allows for the barriers above it.
+  // some allow for the barriers above them.
   claim result.size == ranking.size
   claim every rank, behavior in ranking {
     identical(
@@ -133,7 +133,10 @@ fn is_barrier<Kind>(behavior: Behavior<Kind>) -> Bool {
 
 // Lists the barriers that are above a rank, if its behavior is one that allows for them.
 fn barriers_over<Kind>(ranking: [Behavior<Kind>], rank: Size) -> List<Barrier> {
-  if not is_barrier(ranking[rank]) { return [] }
+  if ranking[rank].aim is not (:avoid_obstacles(_) | :stay_within(_) | :give_way(_, _)) {
+    return []
+  }
+
   ranking[..rank].filter_map(behavior => match behavior.aim {
     :avoid_obstacles(clearance) if behavior.weight > 0.0 => Barrier.clearance(clearance)
     :stay_within(area) if behavior.weight > 0.0 => Barrier.area(area)
@@ -290,7 +293,13 @@ fn request<Kind: Key + Copy>(
     :stay_within(area) => avoidance.hold(Body { ..body, held }, :area(area), barriers, obstacles)
     :give_way(clearance, kinds) => {
       companions = crowd.seen_by(agent, kinds, agent.view.range)
-      give_way(body, companions, clearance, neighbor => crowd.motion_of(neighbor))
+      give_way(
+        body,
+        companions,
+        clearance,
+        neighbor => crowd.motion_of(neighbor),
+        () => avoidance.is_leaning(body, barriers, obstacles),
+      )
     }
     :separate(distance, kinds) =>
       urges.separate(body, crowd.seen_by(agent, kinds, distance), distance)
