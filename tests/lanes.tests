@@ -1,0 +1,64 @@
+// Tries the rule that an undisturbed agent keeps its lane through a path's corners.
+
+import flock { Agent, Behavior, Scene, Vector, vector }
+import math { tau }
+import ./helpers { Kind, direction_at, fish, is_near, points, scene_of }
+
+const lanes = [-8.0, -4.0, 0.0, 4.0, 8.0]
+
+fn abreast() -> List<Agent<Kind>> { List.filled_by(5, id => fish(id, 0.0, lanes[id])) }
+
+fn following(path: [Vector], is_loop: Bool = false) -> Scene<Kind> {
+  scene_of([Behavior.follow_path(path, width: 20.0, is_loop)])
+}
+
+// A circle that sets off from the origin toward +x, and turns left.
+fn ring(radius: F64) -> List<Vector> {
+  List.filled_by(100, i => vector(0.0, radius) + direction_at(tau * F64(i - 25) / 100.0) * radius)
+}
+
+test "five fish come to the end of a path as far apart as they set off" {
+  (end, left, tolerance) = each(
+    (vector(100.0, 100.0), vector(-1.0, 0.0), 1.5),
+    (vector(100.0, -100.0), vector(1.0, 0.0), 1.5),
+    (vector(200.0, 0.0), vector(0.0, 1.0), 1e-6),
+  )
+
+  scene = following(points([(0, 0), (100, 0)]) + [end])
+  var agents = abreast()
+  for tick in 1..=15_000 {
+    agents = flock.step(agents, scene, 20ms).agents
+    if tick >= 9000 { expect agents.all(agent => agent.velocity.length() < 0.01) }
+  }
+
+  for i, agent in agents {
+    expect is_near(agent.position, end + left * lanes[i], tolerance)
+  }
+}
+
+test "five fish keep their lanes on a square, lap after lap" {
+  scene = following(points([(0, 0), (100, 0), (100, 100), (0, 100)]), is_loop: true)
+  var agents = abreast(), passes = 0
+  for _ in 0..15_000 {
+    moved = flock.step(agents, scene, 20ms).agents
+    for i, agent in moved {
+      if agents[i].position.x < 50.0 <= agent.position.x {
+        expect agent.position.y.is_near(lanes[i], 2.0)
+        passes += 1
+      }
+    }
+
+    agents = moved
+  }
+
+  expect passes >= 5 * 6
+}
+
+test "five fish keep their lanes on a circle" {
+  scene = following(ring(50.0), is_loop: true)
+  var agents = abreast()
+  for _ in 0..15_000 { agents = flock.step(agents, scene, 20ms).agents }
+  for i, agent in agents {
+    expect (agent.position - vector(0.0, 50.0)).length().is_near(50.0 - lanes[i], 0.5)
+  }
+}
