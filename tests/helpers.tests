@@ -73,6 +73,13 @@ pub fn pieces(start: Vector, end: Vector, count: Size) -> List<Obstacle> {
   List.filled_by(count, i => Obstacle.wall(corners[i], corners[i + 1]))
 }
 
+// The same line, with each leg cut into parts.
+pub fn divided(path: [Vector], parts: Int) -> List<Vector> {
+  List.filled_by((path.size - 1) * parts, i => {
+    path[i / parts].mix(path[i / parts + 1], F64(i % parts) / F64(parts))
+  }) + path.last_items(1)
+}
+
 // Whether the first agent comes near each of the points, in their order.
 pub fn visits(frames: [List<Agent<Kind>>], stops: [Vector], tolerance: F64) -> Bool {
   var reached = 0

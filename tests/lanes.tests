@@ -2,7 +2,8 @@
 
 import flock { Agent, Behavior, Scene, Vector, vector }
 import math { tau }
-import ./helpers { Kind, direction_at, fish, is_near, points, scene_of }
+import random
+import ./helpers { Kind, between, direction_at, divided, fish, is_near, points, scene_of }
 
 const lanes = [-8.0, -4.0, 0.0, 4.0, 8.0]
 
@@ -60,5 +61,33 @@ test "five fish keep their lanes on a circle" {
   for _ in 0..15_000 { agents = flock.step(agents, scene, 20ms).agents }
   for i, agent in agents {
     expect (agent.position - vector(0.0, 50.0)).length().is_near(50.0 - lanes[i], 0.5)
+  }
+}
+
+// The corners are up to a full about-turn, and the legs are long enough to settle on.
+test "an agent comes out of any corner in the lane that it went in by" (seed: u32) {
+  var rng = random.new(seed)
+  max_force = F64(10).pow(between(edit rng, 0.3, 2.0))
+  width = between(edit rng, 1.0, 40.0)
+  length = 8.0 * (max(100.0 / max_force, 2.0) + width / 2.0)
+  var corners = points([(0, 0)]), heading = vector(1.0, 0.0)
+  for _ in 0..2 + rng.below(4) {
+    corners.push(corners[corners.size - 1] + heading * length)
+    heading = heading.rotate(direction_at(tau * [0.5, rng.float(), rng.float()][rng.below(3)]))
+  }
+
+  lane = width * between(edit rng, -0.5, 0.5)
+  scene = scene_of([Behavior.follow_path(divided(corners, [1, 40][rng.below(2)]), width)])
+  var agent = Agent { ..fish(1, 0.0, lane), max_force }, ticks = 0
+
+  // It passes a point in that lane, late on each leg.
+  for i in 1..corners.size {
+    left = (corners[i] - corners[i - 1]).perpendicular() / length
+    mark = corners[i - 1].mix(corners[i], 0.75) + left * lane
+    while not is_near(agent.position, mark, 0.3 + length / 400.0) {
+      agent = flock.step([agent], scene, 50ms).agents[0]
+      ticks += 1
+      expect F64(ticks) < 4.0 * length * F64(corners.size)
+    }
   }
 }

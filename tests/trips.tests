@@ -4,7 +4,7 @@ import flock { Agent, Behavior, Obstacle, Scene, Vector, vector }
 import json { Json }
 import parallel
 import random
-import ./helpers { Kind, film, fish, is_near, points, scene_of, visits }
+import ./helpers { Kind, divided, film, fish, is_near, points, scene_of, visits }
 
 type Frames = List<List<Agent<Kind>>>
 
@@ -259,13 +259,6 @@ fn any_corners(edit rng: random.Rng) -> List<Vector> {
     cell = (cell + 1 + rng.below(8)) % 9
     vector(F64(cell % 3), F64(cell / 3)) * 40.0 + vector(rng.float(), rng.float()) * nudge
   })
-}
-
-// The same line, with each leg cut into parts.
-fn divided(path: [Vector], parts: Int) -> List<Vector> {
-  List.filled_by((path.size - 1) * parts, i => {
-    path[i / parts].mix(path[i / parts + 1], F64(i % parts) / F64(parts))
-  }) + path.last_items(1)
 }
 
 fn length_of(path: [Vector]) -> F64 {
