@@ -39,6 +39,8 @@
 17. A stray is never counted with agents of another kind.
 18. The least size changes nobody's steering, motion or touching.
 19. Widening a view never hides an agent that was in it.
+20. An undisturbed agent comes out of a path's corner as far to the left or right as it went in, lap
+    after lap.
 
 ## Other rules that a user would notice
 - All agents react to where the others were before the step. Groups are found after it.
@@ -71,8 +73,12 @@
 - Bodies that only just meet aren't touching, and nor are two points on one spot.
 - An agent that's new to a path, and more than one width from its first point, joins it at the
   nearest place, preferring a leg that runs the way it's going.
-- An agent cuts corners by up to the distance that it needs to turn at full speed, or a quarter of
-  the path's length if that's less. It stops within half of the width of the path's end.
+- An agent cuts corners by up to the distance that it needs to turn at full speed, plus its lane's
+  offset if that's on the inside, or a quarter of the path's length if that's less. It stops within
+  half of the width of the path's end.
+- An agent that's pushed aside on a straight path takes up its new lane. In a bend or just after one,
+  it comes back by as much as cutting the corner could have moved it, unless it's held up.
+- Left and right go by the way that the path runs, so an agent crosses over where a path doubles back.
 - If a loop is opened while an agent is on its closing leg, the agent goes back to the last point.
 - If a ranking has the same points twice, the agent has one place on them, and the higher behavior
   says whether they're a loop. While it's on the closing leg, an open path below pulls it to the last

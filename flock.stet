@@ -27,6 +27,7 @@ pub type View = agent_rules.View
 pub type Progress = progress.Progress
 pub type Trip = progress.Trip
 pub type Place = progress.Place
+pub type Lane = progress.Lane
 pub type Behavior<Kind> = behaviors.Behavior<Kind>
 pub type Need = behaviors.Need
 pub type Obstacle = obstacles.Obstacle

@@ -2,7 +2,7 @@
 
 import ./geometry { Vector, is_shortened, is_within, shorten, zero }
 import ./problems { Problem, is_amount, is_in_range, is_valid_point }
-import ./progress { Progress }
+import ./progress { Progress, Trip }
 import ./tree { Entry }
 
 pub data Agent<Kind> {
@@ -23,8 +23,8 @@ pub data Agent<Kind> {
   // The id of its group, which each step fills in. Pass it back, so that the next step can tell
   // what changed.
   group: Int? = none,
-  // How far it has come along its path, which each step fills in. Pass it back, or set it to none
-  // to make the agent new to the path.
+  // How far it has come along its path, and in which lane. Each step fills it in. Pass it back, or
+  // set it to none to make the agent new to the path.
   progress: Progress? = none,
 }
 
@@ -68,8 +68,13 @@ pub spec fn is_valid_agent<Kind>(agent: Agent<Kind>) -> Bool {
     and 0.0 <= agent.view.range <= 1e15
     and 0.0 <= agent.view.degrees <= 360.0
     and 0.0 <= agent.view.rest_speed <= 1e15
-    and 0.0 <= (agent.progress?.first.place.fraction else 0.0) <= 1.0
-    and 0.0 <= (agent.progress?.second?.place.fraction else 0.0) <= 1.0
+    and is_valid_trip(agent.progress?.first)
+    and is_valid_trip(agent.progress?.second)
+}
+
+spec fn is_valid_trip(trip: Trip?) -> Bool {
+  Trip { place, lane, .. } = trip else return true
+  0.0 <= place.fraction <= 1.0 and -1e15 <= lane.offset <= 1e15 and 0.0 <= lane.slack <= 1e15
 }
 
 // Anything that depends on more than one agent works from this order, so that the order of the

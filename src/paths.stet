@@ -4,9 +4,9 @@
 // agent carries its place on the path from step to step, and that place only moves forward.
 
 import xxh
-import ./geometry { Segment, Vector, shorten }
+import ./geometry { Segment, Vector, max_magnitude, shorten }
 import ./problems { Problem, check_amount, check_point, is_valid_amount, is_valid_point }
-import ./progress { Place, Progress, Trip, is_before }
+import ./progress { Lane, Place, Progress, Trip, is_before }
 import ./urges { Body, approach_speed }
 
 pub type Route {
@@ -19,6 +19,9 @@ pub type Route {
 
 // The start is the distance along the path at which the leg begins.
 data Leg { segment: Segment, direction: Vector, start: F64, length: F64 }
+
+// A body's place on a path, and the later one that it aims for.
+data Stretch { here: Place, target: Place }
 
 pub fn Route.new(points: [Vector], width: F64, is_loop: Bool) -> Route fails Problem {
   claim succeeds == (is_valid_path(points, is_loop) and is_valid_amount(width))
@@ -53,7 +56,7 @@ spec fn has_leg_from(points: [Vector], i: Int) -> Bool {
 }
 
 // Returns how far a body has come, given what it remembers.
-pub fn Route.trip(self, body: Body, progress: Progress?) -> Trip {
+pub fn Route.trip(self, body: Body, progress: Progress?, seconds: F64) -> Trip {
   // However it's jostled, a body never starts over, and one that's at the end is there for good.
   claim if progress?.place_on(@id) is some(known) and @is_open_at(known) {
     not is_before(result.place, known)
@@ -62,31 +65,81 @@ pub fn Route.trip(self, body: Body, progress: Progress?) -> Trip {
   claim result.path == @id
 
   from = progress?.place_on(@id) else @joining_place(body)
+  lane = progress?.trip_on(@id)?.lane else Lane {}
 
   // A body that was closing a loop is past the end if the path is no longer one.
-  place = if from.leg < @legs.size { @advanced(from, body) } else { @end() }
-  Trip { path: @id, place }
+  if from.leg >= @legs.size { return Trip { path: @id, place: @last_stretch().here } }
+
+  stretch = @advanced(from, body, lane)
+  Trip { path: @id, place: stretch.here, lane: @next_lane(lane, from, stretch, body, seconds) }
 }
 
 // Aims for a point further along, but keeps as much of the body's sideways offset as fits in the
 // path's width, so that a crowd isn't squeezed into single file.
 pub fn Route.follow(self, body: Body, progress: Progress?) -> Vector {
-  known = progress?.place_on(@id) else panic("the progress is up to date, and has every path")
+  Trip { place, lane, .. } =
+    progress?.trip_on(@id) else panic("the progress is up to date, and has every path")
 
   // If a higher behavior takes these points as a loop, the place may be on its closing leg.
-  here = if known.leg < @legs.size { known } else { @end() }
+  stretch = if place.leg < @legs.size { @stretch_from(place, body, lane) } else { @last_stretch() }
+  here = stretch.here
   offset = body.position - @point_at(here)
-  lane = shorten(offset, @half_width)
   speed = if @is_loop {
     body.max_speed
   } else {
     leg = @legs[here.leg]
     remaining = max(@length - leg.start - leg.length * here.fraction, 0.0)
-    approach_speed(body, remaining + (offset - lane).length())
+    approach_speed(body, remaining + (offset - shorten(offset, @half_width)).length())
   }
 
-  target = @point_at(@target(here, body))
-  (target + lane - body.position).normalize_or_zero() * speed - body.velocity
+  // The offset turns with the path, as far as the lane's slack allows.
+  left = @course(stretch).perpendicular()
+  shift = (lane.offset - offset.dot(left)).clamp(-lane.slack, lane.slack)
+  aim = @point_at(stretch.target) + shorten(offset + left * shift, @half_width)
+  (aim - body.position).normalize_or_zero() * speed - body.velocity
+}
+
+// A bend gives slack for as far as it could take the body out of its lane. That fades more slowly
+// than the body comes back, so nothing is lost from lap to lap. A body that's held up gets none, or
+// it couldn't move over to get by.
+fn Route.next_lane(
+  self,
+  lane: Lane,
+  from: Place,
+  stretch: Stretch,
+  body: Body,
+  seconds: F64,
+) -> Lane {
+  (direction, course) = (@legs[stretch.here.leg].direction, @course(stretch))
+
+  // A place can jump past a sharp corner in the very step that the corner comes into its stretch.
+  bend = (direction - @legs[from.leg].direction).length()
+    + (course - direction).length()
+    + (@legs[stretch.target.leg].direction - course).length()
+
+  swing = turning_distance(body).clamp(1e-100, max_magnitude) + lane.offset.abs()
+  pace = min(4.0 * body.velocity.length() / body.max_speed, 1.0)
+  faded = lane.slack * swing / (swing + body.max_speed * seconds / 2.0)
+  slack = min(max(faded, bend * swing * pace), max_magnitude)
+
+  meant = if lane.slack > 0.0 { lane.offset } else { @offset_from(from, body) }
+  offset = @offset_from(stretch.here, body)
+  Lane {
+    offset: meant.clamp(offset - slack, offset + slack).clamp(-@half_width, @half_width),
+    slack,
+  }
+}
+
+// How far a body is to the left of a place's leg.
+fn Route.offset_from(self, place: Place, body: Body) -> F64 {
+  @legs[place.leg].direction.cross(body.position - @point_at(place))
+}
+
+// The way that the path runs over a stretch.
+fn Route.course(self, stretch: Stretch) -> Vector {
+  direction = @legs[stretch.here.leg].direction
+  if stretch.target.leg == stretch.here.leg { return direction }
+  (@point_at(stretch.target) - @point_at(stretch.here)).normalize() else direction
 }
 
 // Returns the start if that's within one width, and otherwise the nearest place. Where a path
@@ -109,31 +162,34 @@ fn Route.joining_place(self, body: Body) -> Place {
 
 // Moves a place forward for as long as that brings it nearer to the body. It only looks as far as
 // the body was aiming, so other legs that pass nearby can't capture it.
-fn Route.advanced(self, from: Place, body: Body) -> Place {
+fn Route.advanced(self, from: Place, body: Body, lane: Lane) -> Stretch {
   require from.leg < @legs.size
 
-  claim @is_loop or not is_before(result, from)
+  claim @is_loop or not is_before(result.here, from)
 
   fraction = max(from.fraction, @nearest_on(from.leg, body).fraction)
-  var here = Place { leg: from.leg, fraction }
+  var stretch = @stretch_from(Place { leg: from.leg, fraction }, body, lane)
   for _ in @legs {
-    leg = @nearer_leg(here, body) else break
-    here = @nearest_on(leg, body)
+    leg = @nearer_leg(stretch, body) else break
+    stretch = @stretch_from(@nearest_on(leg, body), body, lane)
   }
 
-  here
+  stretch
 }
 
-// Of the later legs between a place and its target, returns the one that's nearest to the body, if
-// any is nearer than the place itself.
-fn Route.nearer_leg(self, here: Place, body: Body) -> Size? {
-  require here.leg < @legs.size
+// Of the later legs in a stretch, returns the one that's nearest to the body, if any is nearer than
+// the body's place.
+fn Route.nearer_leg(self, stretch: Stretch, body: Body) -> Size? {
+  require stretch.here.leg < @legs.size, stretch.target.leg < @legs.size
 
-  claim if result is some(leg) { leg < @legs.size and (@is_loop or leg > here.leg) }
+  claim if result is some(leg) and stretch.here.leg <= stretch.target.leg {
+    stretch.here.leg < leg <= stretch.target.leg
+  }
+
+  Stretch { here, target } = stretch
 
   // A body that's further than this along a leg that it hasn't begun has to come back for it.
   max_lead = max(2.0 * @half_width, turning_distance(body))
-  target = @target(here, body)
   var best: Size? = none, least = @gap(here, body)
   for count in 1..=(target.leg - here.leg).floor_mod(@legs.size) {
     leg = (here.leg + count) % @legs.size
@@ -147,15 +203,30 @@ fn Route.nearer_leg(self, here: Place, body: Body) -> Size? {
   best
 }
 
+fn Route.stretch_from(self, here: Place, body: Body, lane: Lane) -> Stretch {
+  require here.leg < @legs.size
+
+  claim identical(result.here, here)
+  claim result.target.leg < @legs.size and (@is_loop or result.target.leg >= here.leg)
+
+  // A lane on the inside of a corner comes to it sooner than the path does. A place that's at
+  // the end of its leg is at the corner already.
+  ahead = @leg_at(@distance_to(here) + turning_distance(body) + lane.offset.abs())
+  inside = max(lane.offset * @legs[here.leg].direction.cross(ahead.direction), 0.0)
+  sooner = if here.fraction < 1.0 { inside } else { 0.0 }
+
+  // On a short path, looking too far ahead would cut out most of it.
+  Stretch { here, target: @target(here, min(turning_distance(body) + sooner, @length / 4.0)) }
+}
+
 // Returns the place to aim for, which is the one furthest from here in the next stretch. That's
 // usually the stretch's end, but where the path turns back, aiming there would leave the turn out.
-fn Route.target(self, here: Place, body: Body) -> Place {
+fn Route.target(self, here: Place, reach: F64) -> Place {
   require here.leg < @legs.size
 
   claim result.leg < @legs.size and (@is_loop or result.leg >= here.leg)
 
-  // On a short path, looking too far ahead would cut out most of it.
-  var left = @legs[here.leg].length * here.fraction + min(turning_distance(body), @length / 4.0)
+  var left = @legs[here.leg].length * here.fraction + reach
   var target = here, furthest = 0.0
   origin = @point_at(here)
   legs_ahead = if @is_loop { @legs.size } else { @legs.size - here.leg }
@@ -173,7 +244,20 @@ fn Route.target(self, here: Place, body: Body) -> Place {
   target
 }
 
-fn Route.end(self) -> Place { Place { leg: @legs.size - 1, fraction: 1.0 } }
+fn Route.last_stretch(self) -> Stretch {
+  end = Place { leg: @legs.size - 1, fraction: 1.0 }
+  Stretch { here: end, target: end }
+}
+
+fn Route.distance_to(self, place: Place) -> F64 {
+  @legs[place.leg].start + @legs[place.leg].length * place.fraction
+}
+
+// The leg that's this far along the path. A loop's second lap counts too.
+fn Route.leg_at(self, distance: F64) -> Leg {
+  along = if @is_loop and distance >= @length { distance - @length } else { distance }
+  @legs[@legs[1..].partition_point(leg => leg.start <= along)]
+}
 
 fn Route.nearest_on(self, leg: Size, body: Body) -> Place {
   Place { leg, fraction: @legs[leg].segment.nearest_fraction(body.position) }

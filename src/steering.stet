@@ -221,7 +221,7 @@ pub fn progress_of<Kind>(agent: Agent<Kind>, ranking: [Behavior<Kind>], seconds:
 
     :follow_path(route) = behavior.aim else continue
     body = body_of(agent, behavior, seconds) else continue
-    trip = route.trip(body, agent.progress)
+    trip = route.trip(body, agent.progress, seconds)
     first = highest else trip
     if trip.path != first.path { return Progress { first, second: trip } }
     highest = first

@@ -1,6 +1,6 @@
 // Tries each argument of each behavior and obstacle, on both sides of each end of its range.
 
-import flock { Agent, Behavior, Obstacle, Scene, Vector, View, vector }
+import flock { Agent, Behavior, Lane, Obstacle, Place, Progress, Scene, Trip, Vector, View, vector }
 import ./helpers { Kind, fish, points, scene_of }
 
 const origin = vector(0.0, 0.0)
@@ -129,5 +129,18 @@ test "a step checks a view's rest speed" {
   for rest_speed in bad_amounts() {
     view = View { range: 1.0, rest_speed }
     expect flock.step([Agent { ..agent, view }], scene, 1s) fails :bad_agent(7, "view.rest_speed")
+  }
+}
+
+test "a step checks the lanes in an agent's progress" {
+  good = Trip { path: 1, place: Place { leg: 0, fraction: 0.0 } }
+  lanes =
+    bad_coordinates().map(offset => Lane { offset }) + bad_amounts().map(slack => Lane { slack })
+  for lane in lanes {
+    bad = Trip { ..good, lane }
+    for progress in [Progress { first: bad }, Progress { first: good, second: bad }] {
+      agents = [Agent { ..fish(7, 0.0, 0.0), progress }]
+      expect flock.step(agents, scene_of([]), 1s) fails :bad_agent(7, "progress")
+    }
   }
 }

@@ -1,9 +1,10 @@
 // Tries the rule that an undisturbed agent keeps its lane through a path's corners.
 
-import flock { Agent, Behavior, Scene, Vector, vector }
+import flock { Agent, Behavior, Progress, Scene, Vector, vector }
+import json
 import math { tau }
 import random
-import ./helpers { Kind, between, direction_at, divided, fish, is_near, points, scene_of }
+import ./helpers { Kind, after, between, direction_at, divided, fish, is_near, points, scene_of }
 
 const lanes = [-8.0, -4.0, 0.0, 4.0, 8.0]
 
@@ -91,3 +92,38 @@ test "an agent comes out of any corner in the lane that it went in by" (seed: u3
     }
   }
 }
+
+test "an agent that's moved aside takes up its new lane, on a straight or a curve" {
+  (path, tolerance) = each((points([(0, 0), (900, 0)]), 1e-6), (ring(200.0), 1.0))
+  scene = following(path)
+  var agent = after([fish(1, 0.0, 4.0)], scene, 3)[0]
+  agent.position -= agent.velocity.perpendicular().normalize_or_zero() * 9.0
+  offset = after([agent], scene, 20)[0].progress?.first.lane.offset
+  expect offset is some(left) and left.is_near(-5.0, tolerance)
+}
+
+test "a walker on a wide curve gets by someone who stands in its lane" {
+  radius = each(5.0, 10.0, 50.0)
+  path = Behavior<Kind>.follow_path(ring(radius)[..60], width: 4.0)
+  scene = scene_of([Behavior.give_way(0.3), path])
+  lane = each(-1.0, 0.0, 1.0)
+  walker = Agent { ..fish(1, 0.0, lane), radius: 0.25, max_speed: 1.4, max_force: 3.0 }
+  bystander = Agent { ..walker, id: 2, kind: :crab, position: vector(radius - lane, radius) }
+  expect is_near(after([walker, bystander], scene, 200)[0].position, ring(radius)[59], 2.1)
+}
+
+test "progress that was saved without a lane still opens, and the agent stays in its own" {
+  scene = following(points([(0, 0), (100, 0), (100, 100)]))
+  agent = after([fish(1, 0.0, -6.0)], scene, 5)[0]
+  trip = agent.progress?.first else panic("it's on the path")
+  saved = `{"progress":{"first":{"path":` + "{trip.path}" + `,"place":{"leg":0,"fraction":0.4}}}}`
+  progress = json.decode<Saved>(saved).progress
+  expect is_near(
+    after([Agent { ..agent, progress }], scene, 30)[0].position,
+    vector(106.0, 100.0),
+    0.1,
+  )
+}
+
+data Saved { progress: Progress }
+Saved is json.Json

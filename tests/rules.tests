@@ -1,6 +1,6 @@
 // Tries the rules in NOTES.md on whole steps, with every behavior and with extreme numbers.
 
-import flock { Agent, Behavior, Obstacle, Place, Scene, Vector, View, vector }
+import flock { Agent, Behavior, Lane, Obstacle, Place, Scene, Vector, View, vector }
 import random { Rng }
 import ./helpers { Kind, fish, scene_of }
 
@@ -95,11 +95,12 @@ fn any_world(seed: u32) -> World {
   scene.obstacles.push(Obstacle.wall(dice.point(), dice.point(), dice.amount()))
   var agents = List.filled_by(dice.rng.below(50), i => dice.agent((i - 25) * (1 << 58)))
 
-  // Some agents are partway along their paths, and some have a place that was made up.
+  // Some agents are partway along their paths, and some have a made-up place and lane.
   for i, stepped in flock.step(agents, scene, 0s).agents {
     if dice.rng.chance(0.7) { agents[i].progress = stepped.progress }
     if edit agents[i].progress is some(progress) and dice.rng.chance(0.5) {
       progress.first.place = dice.place()
+      progress.first.lane = Lane { offset: dice.point().x, slack: dice.amount() }
     }
   }
 
