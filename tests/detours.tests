@@ -1,7 +1,9 @@
 // Tries the rule that a path leads an agent around an obstacle, if its width leaves room.
 
 import flock { Agent, Behavior, Obstacle, Vector, vector }
-import ./helpers { Kind, fish, is_near, points, scene_of }
+import math { tau }
+import random
+import ./helpers { Kind, between, direction_at, divided, fish, is_near, pieces, points, scene_of }
 
 fn long_wall() -> Obstacle { Obstacle.wall(vector(-300.0, 0.0), vector(0.0, 0.0)) }
 
@@ -37,4 +39,51 @@ test "twenty fish follow a path around the end of a wall" {
 test "a fish that turns slowly follows a path around the end of a wall" {
   agents = round_the_wall([Agent { ..fish(1, -50.0, 2.0), max_force: 2.0 }], [way_around(-50)])
   expect is_near(agents[0].position, vector(-50.0, -2.0), 1.1)
+}
+
+// The path winds through a row of walls, which stand out from either side in turn. Its whole width
+// has just the room for the body and its clearance, or more.
+test "a lone agent gets around every obstacle that its path leaves room for" (seed: u32) {
+  var rng = random.new(seed)
+  (radius, width) = ([0.0, 2.0][rng.below(2)], [0.0, 2.0, 12.0][rng.below(3)])
+  thickness = [0.0, 0.0, 6.0][rng.below(3)]
+  room = (thickness + width) / 2.0 + radius + [1.0, between(edit rng, 1.0, 4.0)][rng.below(2)]
+  (length, turn) = (between(edit rng, 2.0, 60.0), direction_at(rng.float() * tau))
+
+  var corners: List<Vector> = [vector(-length, -room)]
+  var walls = List<Obstacle>(), tips = List<Vector>()
+  for i in 0..1 + rng.below(3) {
+    (y, side) = (2.0 * room * F64(i), if i % 2 == 0 { 1.0 } else { -1.0 })
+    (tip, foot) = (vector(side * length, y), vector(side * between(edit rng, -length, length), y))
+    corners.extend([-room, room].map(dy => tip + vector(side * room, dy)))
+    tips.push(tip.rotate(turn))
+    if thickness == 0.0 and rng.chance(0.3) {
+      walls.append(pieces(foot.rotate(turn), tip.rotate(turn), 20))
+    } else {
+      walls.push(Obstacle.wall(foot.rotate(turn), tip.rotate(turn), thickness))
+    }
+  }
+
+  corners.push(vector(0.0, corners[corners.size - 1].y))
+  path = divided(corners.map(corner => corner.rotate(turn)), [1, 10][rng.below(2)])
+  scene = scene_of([Behavior.avoid_obstacles(1.0), Behavior.follow_path(path, width)], walls)
+  start = path[0] + turn.perpendicular() * width * [-0.5, 0.0, 0.5][rng.below(3)]
+  max_force = F64(10).pow(between(edit rng, 0.0, 1.6))
+  var agent = Agent { ..fish(1, start.x, start.y), radius, max_force }
+
+  // It passes beyond the tip of each wall in turn, and then comes to the end.
+  var passed = 0, ticks = 0
+  while passed < tips.size or not is_near(agent.position, path[path.size - 1], width / 2.0 + 0.1) {
+    moved = flock.step([agent], scene, 50ms).agents[0]
+    if tips.get(passed) is some(tip) {
+      is_beyond =
+        (moved.position - tip).dot(turn) * (if passed % 2 == 0 { 1.0 } else { -1.0 }) > 0.0
+      if is_beyond and turn.cross(agent.position - tip) < 0.0 <= turn.cross(moved.position - tip) {
+        passed += 1
+      }
+    }
+
+    (agent, ticks) = (moved, ticks + 1)
+    expect ticks < 6000
+  }
 }
