@@ -41,6 +41,8 @@
 19. Widening a view never hides an agent that was in it.
 20. An undisturbed agent comes out of a path's corner as far to the left or right as it went in, lap
     after lap.
+21. A lone agent that ranks avoiding obstacles above a path gets around those that leave room for its
+    body and its clearance beside the path's whole width. Its trip isn't done on the wrong side of one.
 
 ## Other rules that a user would notice
 - All agents react to where the others were before the step. Groups are found after it.
@@ -72,13 +74,16 @@
 - An agent that gives way has a slight drag on it while another is within its clearance.
 - Bodies that only just meet aren't touching, and nor are two points on one spot.
 - An agent that's new to a path, and more than one width from its first point, joins it at the
-  nearest place, preferring a leg that runs the way it's going.
+  nearest place, preferring a leg that runs the way it's going, and one that no obstacle hides.
 - An agent cuts corners by up to the distance that it needs to turn at full speed, plus its lane's
   offset if that's on the inside, or a quarter of the path's length if that's less. It stops within
   half of the width of the path's end.
 - An agent that's pushed aside on a straight path takes up its new lane. In a bend or just after one,
   it comes back by as much as cutting the corner could have moved it, unless it's held up.
 - Left and right go by the way that the path runs, so an agent crosses over where a path doubles back.
+- Where a path has that room, an agent cuts no corner across an obstacle, slows for the turn, and may
+  leave its lane to make it. Its place doesn't move to where the obstacle is in its way. Within its
+  turning distance of an obstacle that leaves no room, it follows the path as if there were none.
 - If a loop is opened while an agent is on its closing leg, the agent goes back to the last point.
 - If a ranking has the same points twice, the agent has one place on them, and the higher behavior
   says whether they're a loop. While it's on the closing leg, an open path below pulls it to the last

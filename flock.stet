@@ -236,7 +236,7 @@ internal fn advance<Kind: Key + Copy>(
   // Of the scene, only its rankings and obstacles affect how an agent is steered.
   claim every slot, agent in by_id {
     (ranking, seconds) = (ranking_of(agent, scene), elapsed.float_seconds())
-    updated = Agent { ..agent, progress: progress_of(agent, ranking, seconds) }
+    updated = Agent { ..agent, progress: progress_of(agent, ranking, scene.obstacles, seconds) }
     identical(result.agents[slot].progress, updated.progress)
       and identical(
         result.steering[slot],
@@ -263,7 +263,7 @@ internal fn advance<Kind: Key + Copy>(
   // These start as copies of the agents, and get each new field as it's worked out.
   var next = parallel.map(by_id, agent => Agent {
     ..agent,
-    progress: progress_of(agent, ranking_of(agent, scene), seconds),
+    progress: progress_of(agent, ranking_of(agent, scene), scene.obstacles, seconds),
   })
 
   steered = parallel.map(
@@ -302,7 +302,7 @@ fn requests_among<Kind: Key + Copy>(
   elapsed: Duration,
 ) -> List<Vector> {
   (ranking, seconds) = (ranking_of(agent, scene), elapsed.float_seconds())
-  updated = Agent { ..agent, progress: progress_of(agent, ranking, seconds) }
+  updated = Agent { ..agent, progress: progress_of(agent, ranking, scene.obstacles, seconds) }
   requests_of(updated, ranking, Crowd.new(by_id), scene.obstacles, seconds)
 }
 

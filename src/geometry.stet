@@ -42,6 +42,31 @@ pub fn Segment.nearest_fraction(self, point: Vector) -> F64 {
   if squared > 0.0 { ((point - @start).dot(along) / squared).clamp(0.0, 1.0) } else { 0.0 }
 }
 
+pub fn Segment.distance_to(self, point: Vector) -> F64 {
+  (point - @at(@nearest_fraction(point))).length()
+}
+
+// The shortest distance between two segments.
+pub fn Segment.gap(self, other: Segment) -> F64 {
+  if @parts(other) and other.parts(self) { return 0.0 }
+  min(
+    min(@distance_to(other.start), @distance_to(other.end)),
+    min(other.distance_to(@start), other.distance_to(@end)),
+  )
+}
+
+// Whether another segment's ends are on opposite sides of this one's line.
+fn Segment.parts(self, other: Segment) -> Bool { @side_of(other.start) * @side_of(other.end) < 0.0 }
+
+// This is positive on the left.
+fn Segment.side_of(self, point: Vector) -> F64 { (@end - @start).cross(point - @start) }
+
+pub fn is_in_triangle(point: Vector, a: Vector, b: Vector, c: Vector) -> Bool {
+  sides = [(a, b), (b, c), (c, a)]
+  sides.all(((start, end)) => Segment { start, end }.side_of(point) > 0.0)
+    or sides.all(((start, end)) => Segment { start, end }.side_of(point) < 0.0)
+}
+
 pub data Rectangle { low: Vector, high: Vector }
 
 pub fn Rectangle.at(point: Vector) -> Rectangle { Rectangle { low: point, high: point } }

@@ -28,6 +28,13 @@ pub fn Obstacle.wall(start: Vector, end: Vector, thickness: F64 = 0.0) -> Obstac
   around(Segment { start, end }, thickness / 2.0)
 }
 
+// Whether the obstacle comes nearer than a distance to a line. Its bounds rule most out quickly.
+internal fn Obstacle.is_within(self, distance: F64, line: Segment) -> Bool {
+  limit = @radius + distance
+  @spine_bounds.gap_squared(Rectangle.at(line.start).including(line.end)) < limit * limit
+    and @spine.gap(line) < limit
+}
+
 fn around(spine: Segment, radius: F64) -> Obstacle {
   Obstacle { spine, radius, spine_bounds: Rectangle.at(spine.start).including(spine.end) }
 }

@@ -1,13 +1,18 @@
 // A line through some points, and the urge to follow it.
 //
 // Where a path comes back near itself, an agent's position doesn't tell which leg it's on. So each
-// agent carries its place on the path from step to step, and that place only moves forward.
+// agent carries its place on the path from step to step, and that place only moves forward. It
+// doesn't move to where an obstacle is in the way, and nor does the agent aim there.
 
 import xxh
-import ./geometry { Segment, Vector, max_magnitude, shorten }
+import ./geometry { Rectangle, Segment, Vector, max_magnitude, shorten }
 import ./problems { Problem, check_amount, check_point, is_valid_amount, is_valid_point }
 import ./progress { Lane, Place, Progress, Trip, is_before }
+import ./scenery { Hazards, Scenery }
 import ./urges { Body, approach_speed }
+
+// This many find where an obstacle cuts a stretch short, to a thousandth of its length.
+const halvings = 10
 
 pub type Route {
   pub readonly id: u64,
@@ -20,8 +25,14 @@ pub type Route {
 // The start is the distance along the path at which the leg begins.
 data Leg { segment: Segment, direction: Vector, start: F64, length: F64 }
 
-// A body's place on a path, and the later one that it aims for.
-data Stretch { here: Place, target: Place }
+// A body's place on a path, and the later one that it aims for. That's cut short if one of the
+// hazards is in the way of the rest.
+data Stretch {
+  here: Place,
+  target: Place,
+  hazards: Hazards = Hazards {},
+  is_cut_short: Bool = false,
+}
 
 pub fn Route.new(points: [Vector], width: F64, is_loop: Bool) -> Route fails Problem {
   claim succeeds == (is_valid_path(points, is_loop) and is_valid_amount(width))
@@ -56,7 +67,7 @@ spec fn has_leg_from(points: [Vector], i: Int) -> Bool {
 }
 
 // Returns how far a body has come, given what it remembers.
-pub fn Route.trip(self, body: Body, progress: Progress?, seconds: F64) -> Trip {
+pub fn Route.trip(self, body: Body, progress: Progress?, scenery: Scenery, seconds: F64) -> Trip {
   // However it's jostled, a body never starts over, and one that's at the end is there for good.
   claim if progress?.place_on(@id) is some(known) and @is_open_at(known) {
     not is_before(result.place, known)
@@ -64,27 +75,32 @@ pub fn Route.trip(self, body: Body, progress: Progress?, seconds: F64) -> Trip {
 
   claim result.path == @id
 
-  from = progress?.place_on(@id) else @joining_place(body)
+  from = progress?.place_on(@id) else @joining_place(body, scenery)
   lane = progress?.trip_on(@id)?.lane else Lane {}
 
   // A body that was closing a loop is past the end if the path is no longer one.
   if from.leg >= @legs.size { return Trip { path: @id, place: @last_stretch().here } }
 
-  stretch = @advanced(from, body, lane)
+  stretch = @advanced(from, body, lane, scenery)
   Trip { path: @id, place: stretch.here, lane: @next_lane(lane, from, stretch, body, seconds) }
 }
 
 // Aims for a point further along, but keeps as much of the body's sideways offset as fits in the
 // path's width, so that a crowd isn't squeezed into single file.
-pub fn Route.follow(self, body: Body, progress: Progress?) -> Vector {
+pub fn Route.follow(self, body: Body, progress: Progress?, scenery: Scenery) -> Vector {
   Trip { place, lane, .. } =
     progress?.trip_on(@id) else panic("the progress is up to date, and has every path")
 
   // If a higher behavior takes these points as a loop, the place may be on its closing leg.
-  stretch = if place.leg < @legs.size { @stretch_from(place, body, lane) } else { @last_stretch() }
+  stretch = if place.leg < @legs.size {
+    @stretch_from(place, body, lane, scenery)
+  } else {
+    @last_stretch()
+  }
+
   here = stretch.here
   offset = body.position - @point_at(here)
-  speed = if @is_loop {
+  var speed = if @is_loop {
     body.max_speed
   } else {
     leg = @legs[here.leg]
@@ -95,7 +111,16 @@ pub fn Route.follow(self, body: Body, progress: Progress?) -> Vector {
   // The offset turns with the path, as far as the lane's slack allows.
   left = @course(stretch).perpendicular()
   shift = (lane.offset - offset.dot(left)).clamp(-lane.slack, lane.slack)
-  aim = @point_at(stretch.target) + shorten(offset + left * shift, @half_width)
+  target = @point_at(stretch.target)
+  var aim = target + shorten(offset + left * shift, @half_width)
+
+  // Around an obstacle, it may have to leave its lane, and slow down to make the turn.
+  if not stretch.hazards.allow_shortcut(Segment { start: target, end: aim }) { aim = target }
+
+  if stretch.is_cut_short {
+    speed = min(speed, (body.max_force * (target - body.position).length()).sqrt())
+  }
+
   (aim - body.position).normalize_or_zero() * speed - body.velocity
 }
 
@@ -145,65 +170,92 @@ fn Route.course(self, stretch: Stretch) -> Vector {
 // Returns the start if that's within one width, and otherwise the nearest place. Where a path
 // crosses or doubles back on itself, the nearest leg may not be the one that the body is on. So a
 // leg counts as further away the more it differs from the body's heading.
-fn Route.joining_place(self, body: Body) -> Place {
-  var best = Place { leg: 0, fraction: 0.0 }, least = F64.infinity()
-  if @gap(best, body) <= 2.0 * @half_width { return best }
+fn Route.joining_place(self, body: Body, scenery: Scenery) -> Place {
+  start = Place { leg: 0, fraction: 0.0 }
+  if @gap(start, body) <= 2.0 * @half_width { return start }
 
-  heading = body.velocity / body.max_speed
   bias = @half_width + turning_distance(body) / 2.0
+  (nearest, cost) = @cheapest_place(body, bias, F64.infinity(), Scenery {}) else return start
+  if not @is_blocked(nearest, body, scenery) { return nearest }
+
+  // An obstacle outweighs the heading, so a body on the path never joins on the far side of a wall.
+  @cheapest_place(body, bias, cost + 2.0 * bias, scenery)?.0 else nearest
+}
+
+// Returns the best place to join that isn't blocked, and its cost, if that's under the limit.
+fn Route.cheapest_place(
+  self,
+  body: Body,
+  bias: F64,
+  limit: F64,
+  scenery: Scenery,
+) -> (Place, F64)? {
+  heading = body.velocity / body.max_speed
+  var best: Place? = none, least = limit
   for i, leg in @legs {
     place = @nearest_on(i, body)
     cost = @gap(place, body) - bias * leg.direction.dot(heading)
-    if cost < least { (best, least) = (place, cost) }
+    if cost < least and not @is_blocked(place, body, scenery) { (best, least) = (place, cost) }
   }
 
-  best
+  (try best, least)
 }
 
 // Moves a place forward for as long as that brings it nearer to the body. It only looks as far as
 // the body was aiming, so other legs that pass nearby can't capture it.
-fn Route.advanced(self, from: Place, body: Body, lane: Lane) -> Stretch {
+fn Route.advanced(self, from: Place, body: Body, lane: Lane, scenery: Scenery) -> Stretch {
   require from.leg < @legs.size
 
   claim @is_loop or not is_before(result.here, from)
 
-  fraction = max(from.fraction, @nearest_on(from.leg, body).fraction)
-  var stretch = @stretch_from(Place { leg: from.leg, fraction }, body, lane)
+  var stretch = @stretch_from(@along_leg(from, body, scenery), body, lane, scenery)
   for _ in @legs {
-    leg = @nearer_leg(stretch, body) else break
-    stretch = @stretch_from(@nearest_on(leg, body), body, lane)
+    place = @nearer_place(stretch, body) else break
+    stretch = @stretch_from(@along_leg(place, body, scenery), body, lane, scenery)
   }
 
   stretch
 }
 
-// Of the later legs in a stretch, returns the one that's nearest to the body, if any is nearer than
-// the body's place.
-fn Route.nearer_leg(self, stretch: Stretch, body: Body) -> Size? {
+// Moves a place forward on its leg, to be level with the body.
+fn Route.along_leg(self, from: Place, body: Body, scenery: Scenery) -> Place {
+  claim result.leg == from.leg and not is_before(result, from)
+
+  level = @nearest_on(from.leg, body)
+  if level.fraction > from.fraction and not @is_blocked(level, body, scenery) {
+    level
+  } else {
+    from
+  }
+}
+
+// Of the places on the later legs of a stretch, returns the one that's nearest to the body, if any
+// is nearer than its own.
+fn Route.nearer_place(self, stretch: Stretch, body: Body) -> Place? {
   require stretch.here.leg < @legs.size, stretch.target.leg < @legs.size
 
-  claim if result is some(leg) and stretch.here.leg <= stretch.target.leg {
-    stretch.here.leg < leg <= stretch.target.leg
+  claim if result is some(place) and stretch.here.leg <= stretch.target.leg {
+    stretch.here.leg < place.leg <= stretch.target.leg
   }
 
-  Stretch { here, target } = stretch
+  Stretch { here, target, .. } = stretch
 
   // A body that's further than this along a leg that it hasn't begun has to come back for it.
   max_lead = max(2.0 * @half_width, turning_distance(body))
-  var best: Size? = none, least = @gap(here, body)
+  var best: Place? = none, least = @gap(here, body)
   for count in 1..=(target.leg - here.leg).floor_mod(@legs.size) {
     leg = (here.leg + count) % @legs.size
     limit = if leg == target.leg { target.fraction } else { 1.0 }
     place = Place { leg, fraction: min(@nearest_on(leg, body).fraction, limit) }
     lead = (body.position - @point_at(place)).dot(@legs[leg].direction)
     gap = @gap(place, body)
-    if gap < least and lead <= max_lead { (best, least) = (leg, gap) }
+    if gap < least and lead <= max_lead { (best, least) = (place, gap) }
   }
 
   best
 }
 
-fn Route.stretch_from(self, here: Place, body: Body, lane: Lane) -> Stretch {
+fn Route.stretch_from(self, here: Place, body: Body, lane: Lane, scenery: Scenery) -> Stretch {
   require here.leg < @legs.size
 
   claim identical(result.here, here)
@@ -216,7 +268,80 @@ fn Route.stretch_from(self, here: Place, body: Body, lane: Lane) -> Stretch {
   sooner = if here.fraction < 1.0 { inside } else { 0.0 }
 
   // On a short path, looking too far ahead would cut out most of it.
-  Stretch { here, target: @target(here, min(turning_distance(body) + sooner, @length / 4.0)) }
+  target = @target(here, min(turning_distance(body) + sooner, @length / 4.0))
+  hazards = @hazards(here, target, body, scenery)
+  cut = if hazards.obstacles.is_empty() { none } else { @last_clear_place(here, target, hazards) }
+  Stretch { here, target: cut else target, hazards, is_cut_short: cut is not none }
+}
+
+// Returns the last place before the target that a body can head straight for, or none if it can
+// head for the target.
+fn Route.last_clear_place(self, here: Place, target: Place, hazards: Hazards) -> Place? {
+  require here.leg < @legs.size, target.leg < @legs.size
+
+  claim if result is some(place) {
+    place.leg < @legs.size and (here.leg > target.leg or place.leg >= here.leg)
+  }
+
+  // A body that's behind an obstacle goes on if it has a clear way, and otherwise back to its
+  // place.
+  if hazards.block(@point_at(here)) {
+    return if hazards.block(@point_at(target)) { here } else { none }
+  }
+
+  for count in 0..=(target.leg - here.leg).floor_mod(@legs.size) {
+    leg = (here.leg + count) % @legs.size
+    segment = @legs[leg].segment
+    var clear = if count == 0 { here.fraction } else { 0.0 }
+    var blocked = if leg == target.leg { target.fraction } else { 1.0 }
+    start = segment.at(clear)
+    if hazards.allow_shortcut(Segment { start, end: segment.at(blocked) }) { continue }
+
+    for _ in 0..halvings {
+      middle = (clear + blocked) / 2.0
+      is_clear = hazards.allow_shortcut(Segment { start, end: segment.at(middle) })
+      if is_clear { clear = middle } else { blocked = middle }
+    }
+
+    return Place { leg, fraction: clear }
+  }
+
+  none
+}
+
+fn Route.is_blocked(self, place: Place, body: Body, scenery: Scenery) -> Bool {
+  @hazards(place, place, body, scenery).block(@point_at(place))
+}
+
+// Returns the obstacles that may be between a body and a stretch. If any leaves the path no room
+// there, it returns none at all, since the body then has to go by as best it can.
+fn Route.hazards(self, here: Place, target: Place, body: Body, scenery: Scenery) -> Hazards {
+  if scenery.obstacles.is_empty() { return Hazards {} }
+
+  // There's no need to look if every way to the stretch is within the width.
+  lap = if target.leg < here.leg { @length } else { 0.0 }
+  length = @distance_to(target) + lap - @distance_to(here)
+  chord = @point_at(target) - @point_at(here)
+  bulge = max(length * length - chord.length_squared(), 0.0).sqrt() / 2.0
+  gap = @gap(here, body)
+  if gap + bulge <= @half_width + scenery.leeway() { return Hazards {} }
+
+  hazards = scenery.hazards_near(body, @point_at(here), length + @half_width)
+  if hazards.obstacles.is_empty() { return hazards }
+
+  // An obstacle that the body is going by may be on the path some way behind its place.
+  behind = gap + turning_distance(body)
+  room = @half_width + hazards.margin
+  nearby = scenery.around(Rectangle.at(@point_at(here)), max(length, behind) + room)
+  var leg = target.leg, left = behind + length - @legs[leg].length * target.fraction
+  for _ in @legs {
+    if nearby.any(obstacle => obstacle.is_within(room, @legs[leg].segment)) { return Hazards {} }
+    if left <= 0.0 or (leg == 0 and not @is_loop) { break }
+    leg = (leg - 1).floor_mod(@legs.size)
+    left -= @legs[leg].length
+  }
+
+  hazards
 }
 
 // Returns the place to aim for, which is the one furthest from here in the next stretch. That's

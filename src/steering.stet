@@ -13,6 +13,7 @@ import ./giving_way { give_way }
 import ./obstacles { Obstacle }
 import ./problems { Problem }
 import ./progress { Progress, Trip, is_before }
+import ./scenery { Scenery }
 import ./sight { Neighbor }
 import ./urges { Body }
 
@@ -133,7 +134,10 @@ fn is_barrier<Kind>(behavior: Behavior<Kind>) -> Bool {
 
 // Lists the barriers that are above a rank, if its behavior is one that allows for them.
 fn barriers_over<Kind>(ranking: [Behavior<Kind>], rank: Size) -> List<Barrier> {
-  if ranking[rank].aim is not (:avoid_obstacles(_) | :stay_within(_) | :give_way(_, _)) {
+  if ranking[rank].aim is not (:avoid_obstacles(_)
+      | :stay_within(_)
+      | :give_way(_, _)
+      | :follow_path(_)) {
     return []
   }
 
@@ -142,6 +146,11 @@ fn barriers_over<Kind>(ranking: [Behavior<Kind>], rank: Size) -> List<Barrier> {
     :stay_within(area) if behavior.weight > 0.0 => Barrier.area(area)
     else => none
   })
+}
+
+fn scenery_of(barriers: [Barrier], obstacles: [Obstacle]) -> Scenery {
+  clearance = avoidance.widest_clearance(barriers) else return Scenery {}
+  Scenery { obstacles, clearance }
 }
 
 // Lists the requests of the barriers in a ranking that ask for anything.
@@ -204,7 +213,12 @@ spec fn weighted_path<Kind>(behavior: Behavior<Kind>) -> u64? {
 
 // Returns how far an agent has come along the paths in its ranking. If it has no path for now, it
 // remembers the ones that it had.
-pub fn progress_of<Kind>(agent: Agent<Kind>, ranking: [Behavior<Kind>], seconds: F64) -> Progress? {
+pub fn progress_of<Kind>(
+  agent: Agent<Kind>,
+  ranking: [Behavior<Kind>],
+  obstacles: [Obstacle],
+  seconds: F64,
+) -> Progress? {
   claim goes_only_forward(agent.progress, result, ranking)
   claim if seconds <= 1e20 and is_valid_agent(agent) and has_at_most_two_paths(ranking) {
     keeps_places(agent, result, ranking)
@@ -221,7 +235,8 @@ pub fn progress_of<Kind>(agent: Agent<Kind>, ranking: [Behavior<Kind>], seconds:
 
     :follow_path(route) = behavior.aim else continue
     body = body_of(agent, behavior, seconds) else continue
-    trip = route.trip(body, agent.progress, seconds)
+    trip =
+      route.trip(body, agent.progress, scenery_of(barriers_over(ranking, rank), obstacles), seconds)
     first = highest else trip
     if trip.path != first.path { return Progress { first, second: trip } }
     highest = first
@@ -311,7 +326,7 @@ fn request<Kind: Key + Copy>(
       prey = crowd.seen_by(agent, kinds, agent.view.range)
       urges.chase(body, prey, neighbor => crowd.velocity_of(neighbor))
     }
-    :follow_path(route) => route.follow(body, agent.progress)
+    :follow_path(route) => route.follow(body, agent.progress, scenery_of(barriers, obstacles))
     :seek(point) => urges.arrive(body, point)
     :reach_goal => if agent.goal is some(goal) { urges.arrive(body, goal) } else { zero }
     :cruise(pace) => urges.cruise(body, pace)

@@ -1,9 +1,11 @@
 // Tries the rule that a path leads an agent around an obstacle, if its width leaves room.
 
-import flock { Agent, Behavior, Obstacle, Vector, vector }
+import flock { Agent, Behavior, Obstacle, Place, Vector, vector }
 import math { tau }
 import random
-import ./helpers { Kind, between, direction_at, divided, fish, is_near, pieces, points, scene_of }
+import ./helpers {
+  Kind, after, between, direction_at, divided, film, fish, is_near, pieces, points, scene_of,
+}
 
 fn long_wall() -> Obstacle { Obstacle.wall(vector(-300.0, 0.0), vector(0.0, 0.0)) }
 
@@ -54,7 +56,10 @@ test "a lone agent gets around every obstacle that its path leaves room for" (se
   var walls = List<Obstacle>(), tips = List<Vector>()
   for i in 0..1 + rng.below(3) {
     (y, side) = (2.0 * room * F64(i), if i % 2 == 0 { 1.0 } else { -1.0 })
-    (tip, foot) = (vector(side * length, y), vector(side * between(edit rng, -length, length), y))
+
+    // A turn can swing it wide of its path, so only the first wall is short enough to miss.
+    foot = vector(if i == 0 { between(edit rng, -length, length) } else { side * -200.0 }, y)
+    tip = vector(side * length, y)
     corners.extend([-room, room].map(dy => tip + vector(side * room, dy)))
     tips.push(tip.rotate(turn))
     if thickness == 0.0 and rng.chance(0.3) {
@@ -86,4 +91,39 @@ test "a lone agent gets around every obstacle that its path leaves room for" (se
     (agent, ticks) = (moved, ticks + 1)
     expect ticks < 6000
   }
+}
+
+test "a fish that's put behind a wall stays there, and its trip isn't done" {
+  scene = scene_of([Behavior.avoid_obstacles(1.0), way_around(-200)], [long_wall()])
+  returning = after([fish(1, -20.0, 2.0)], scene, 10)[0]
+  stuck = after([Agent { ..returning, position: vector(returning.position.x, 2.0) }], scene, 60)[0]
+  expect returning.position.y < 0.0 and stuck.position.y > 0.0
+  expect stuck.progress?.first.place == returning.progress?.first.place
+}
+
+test "a fish that's new to a path doesn't join it across a wall, whichever way it's heading" {
+  scene = scene_of([Behavior.avoid_obstacles(1.0), way_around(-200)], [long_wall()])
+  agent = fish(1, -100.0, each(1.0, 3.0), vector(each(-10.0, 0.0, 10.0), 0.0))
+  expect is_near(after([agent], scene, 60)[0].position, vector(-200.0, -2.0), 1.1)
+}
+
+test "a path takes no notice of obstacles unless they're avoided at a higher rank" {
+  (path, avoid) = (way_around(-50), Behavior<Kind>.avoid_obstacles(1.0))
+  ranking: List<Behavior<Kind>> =
+    each([path], [path, avoid], [Behavior.avoid_obstacles(1.0, weight: 0.0), path])
+
+  agents = [Agent { ..fish(1, -10.0, 2.0, vector(9.0, 0.0)), max_force: 2.0 }]
+  [walled, open] = [1, 0].map(count => {
+    flock.step(agents, scene_of(ranking, [long_wall()][..count]), 20ms)
+  }) else panic("there are two")
+
+  rank = ranking.find_where(behavior => behavior.need() == :follow_path) else panic("it has one")
+  expect walled.steering[0].shares[rank] == open.steering[0].shares[rank]
+}
+
+test "a fish gets past a short wall that slants across its path, whole or in pieces" {
+  wall = pieces(vector(20.0, -1.0), vector(23.0, 2.0), each(1, 12))
+  path = divided(points([(0, 0), (60, 0)]), each(1, 60))
+  scene = scene_of([Behavior.avoid_obstacles(1.0), Behavior.follow_path(path, 1.0)], wall)
+  expect is_near(after([fish(1, 0.0, 0.0)], scene, 30)[0].position, vector(60.0, 0.0), 0.6)
 }
