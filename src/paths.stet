@@ -234,8 +234,9 @@ fn Route.along_leg(self, from: Place, body: Body, scenery: Scenery) -> Place {
 fn Route.nearer_place(self, stretch: Stretch, body: Body) -> Place? {
   require stretch.here.leg < @legs.size, stretch.target.leg < @legs.size
 
-  claim if result is some(place) and stretch.here.leg <= stretch.target.leg {
-    stretch.here.leg < place.leg <= stretch.target.leg
+  claim if result is some(place) {
+    place.leg < @legs.size
+      and (stretch.here.leg > stretch.target.leg or place.leg > stretch.here.leg)
   }
 
   Stretch { here, target, .. } = stretch

@@ -127,3 +127,17 @@ test "progress that was saved without a lane still opens, and the agent stays in
 
 data Saved { progress: Progress }
 Saved is json.Json
+
+// The legs may be far too short for it to get back into its lane between corners.
+test "an agent is still meant for the lane that it set off in, after laps of any loop" (seed: u32) {
+  var rng = random.new(seed)
+  corners = points([(0, 0), (30, 0)])
+    + List.filled_by(rng.below(6), _ => vector(rng.normal(), rng.normal()) * 40.0)
+
+  (width, max_force) = (between(edit rng, 1.0, 20.0), between(edit rng, 4.0, 40.0))
+  lane = width * between(edit rng, -0.5, 0.5)
+  path = divided(corners + corners[..1], [1, 20][rng.below(2)])
+  scene = scene_of([Behavior.follow_path(path, width, is_loop: true)])
+  agent = after([Agent { ..fish(1, 0.0, lane), max_force }], scene, 100)[0]
+  expect agent.progress is some(progress) and progress.first.lane.offset.is_near(lane, 0.05)
+}
