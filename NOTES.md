@@ -1,11 +1,7 @@
 # Notes
 
 ## Open questions about the spec
-- **Where do strays go if their kind has no chain that's large enough,** as with a lone shark? The
-  ticket says that small groups aren't reported, but rule 4 puts every agent in a reported group, and
-  rule 17 keeps it from another kind's. So each of those chains stays a group of its own, under the
-  least size, and can form and split. The alternative is one group for all of that kind, which would
-  announce fewer splits, but has strays draw each other, and can still be too small.
+None.
 
 ## Rules that must always hold
 1. A lower-ranked behavior gets only the force that higher ones left over.
@@ -41,8 +37,8 @@
 19. Widening a view never hides an agent that was in it.
 20. An undisturbed agent comes out of a path's corner as far to the left or right as it went in, lap
     after lap.
-21. A lone agent that ranks avoiding obstacles above a path gets around those that leave room for its
-    body and its clearance beside the path's whole width. Its trip isn't done on the wrong side of one.
+21. A lone agent that ranks avoiding obstacles above a path gets around those that leave room for
+    its body and its clearance beside the path's whole width. Its trip isn't done on the wrong side.
 
 ## Other rules that a user would notice
 - All agents react to where the others were before the step. Groups are found after it.
@@ -71,10 +67,12 @@
   a slight drag on it, and a wall in many pieces holds it about as a whole one would.
 - Giving way judges a course by the two velocities, each cut to its speed limit, however far off the
   meeting is. Two that aren't exactly head-on pass on the side that they're already on.
-- An agent that gives way has a slight drag on it while another is within its clearance.
+- An agent that gives way has a slight drag on it while another is within its clearance. Below half
+  of its speed limit, and inside an obstacle's clearance, it brakes less for those that press on it.
 - Bodies that only just meet aren't touching, and nor are two points on one spot.
 - An agent that's new to a path, and more than one width from its first point, joins it at the
-  nearest place, preferring a leg that runs the way it's going, and one that no obstacle hides.
+  nearest place, preferring a leg that runs the way it's going, and one that no obstacle is in the
+  way of.
 - An agent cuts corners by up to the distance that it needs to turn at full speed, plus its lane's
   offset if that's on the inside, or a quarter of the path's length if that's less. It stops within
   half of the width of the path's end.

@@ -112,6 +112,15 @@ test "a walker on a wide curve gets by someone who stands in its lane" {
   expect is_near(after([walker, bystander], scene, 200)[0].position, ring(radius)[59], 2.1)
 }
 
+test "someone who stands on a path stops a walker, unless it's wide enough for them to pass" {
+  (width, end) = each((0.0, 9.2), (1.6, 20.0))
+  path = Behavior<Kind>.follow_path(points([(0, 0), (20, 0)]), width)
+  walker = Agent { ..fish(1, 0.0, 0.0), radius: 0.25, max_speed: 1.4, max_force: 3.0 }
+  bystander = Agent { ..walker, id: 2, kind: :crab, position: vector(10.0, 0.0) }
+  agents = after([walker, bystander], scene_of([Behavior.give_way(0.3), path]), 60)
+  expect agents[0].position.x.is_near(end, 0.1)
+}
+
 test "progress that was saved without a lane still opens, and the agent stays in its own" {
   scene = following(points([(0, 0), (100, 0), (100, 100)]))
   agent = after([fish(1, 0.0, -6.0)], scene, 5)[0]

@@ -190,6 +190,17 @@ test "an agent keeps its place on each of two paths" {
   expect passes(frames, tour[1..4]) == tour[1..4] and stays_at(frames, tour[4])
 }
 
+test "pausing one of two paths forgets it" {
+  faint = Behavior<Kind>.follow_path(block, width: 4.0, weight: 1e-6)
+  [both, paused] = [2.0, 0.0].map(weight => {
+    scene_of([Behavior.follow_path(tour, width: 4.0, weight: weight), faint])
+  }) else panic("there are two")
+
+  finished = ending(run([fish(1, 0.0, 0.0)], both, 30))
+  resumed = run(flock.step(finished, paused, 20ms).agents, both, 30)
+  expect passes(resumed, tour[1..4]) == tour[1..4]
+}
+
 // One of several parallel paths.
 fn lane(number: Int, weight: F64 = 2.0, is_loop: Bool = false) -> Behavior<Kind> {
   Behavior.follow_path(points([(0, number * 10), (50, number * 10)]), width: 4.0, is_loop, weight)
