@@ -127,3 +127,33 @@ test "a fish gets past a short wall that slants across its path, whole or in pie
   scene = scene_of([Behavior.avoid_obstacles(1.0), Behavior.follow_path(path, 1.0)], wall)
   expect is_near(after([fish(1, 0.0, 0.0)], scene, 30)[0].position, vector(60.0, 0.0), 0.6)
 }
+
+test "a lone agent goes lap after lap around any obstacle that its loop leaves room for" (
+  seed: u32,
+) {
+  var rng = random.new(seed)
+  (max_speed, clearance) = if rng.chance(0.5) { (10.0, 1.0) } else { (1.4, 0.3) }
+  max_force = max_speed * F64(10).pow(between(edit rng, -0.7, 0.3))
+  (half, size) = ([0.0, between(edit rng, 0.0, 20.0)][rng.below(2)], [0.0, 4.0][rng.below(2)])
+  obstacle =
+    Obstacle.wall(vector(-half, 0.0) * clearance, vector(half, 0.0) * clearance, size * clearance)
+
+  // The loop has two sides along the obstacle, and a few or many around each end.
+  (width, sides) = ([0.0, 2.0, 8.0][rng.below(3)], [4, 8, 40][rng.below(3)])
+  radius = (size / 2.0 + width / 2.0 + 1.0) / (tau / 2.0 / F64(sides)).cos()
+  path = List.filled_by(sides, i => {
+    outward = direction_at(tau * (F64(i) + 0.5) / F64(sides))
+    (vector(half.copysign(outward.x), 0.0) + outward * radius) * clearance
+  })
+
+  follow = Behavior<Kind>.follow_path(path, width * clearance, is_loop: true)
+  scene = scene_of([Behavior.avoid_obstacles(clearance), follow], [obstacle])
+  var agent = Agent { ..fish(1, path[0].x, path[0].y), max_speed, max_force }
+  var angle = 0.0, ticks = 0
+  while angle < 3.0 * tau {
+    moved = flock.step([agent], scene, 50ms).agents[0]
+    angle += agent.position.cross(moved.position).atan2(agent.position.dot(moved.position))
+    (agent, ticks) = (moved, ticks + 1)
+    expect ticks < 8000
+  }
+}
