@@ -79,9 +79,8 @@ None.
 - An agent that's pushed aside on a straight path takes up its new lane. In a bend or just after one,
   it comes back by as much as cutting the corner could have moved it, unless it's held up.
 - Left and right go by the way that the path runs, so an agent crosses over where a path doubles back.
-- Where a path has that room, an agent cuts no corner across an obstacle, slows for the turn, and may
-  leave its lane to make it. Its place doesn't move to where the obstacle is in its way. Within its
-  turning distance of an obstacle that leaves no room, it follows the path as if there were none.
+- An agent slows to turn around an obstacle that leaves its path room, and may leave its lane to do
+  so. Near one that leaves no room, its path takes no notice of any, and only avoiding them does.
 - If a loop is opened while an agent is on its closing leg, the agent goes back to the last point.
 - If a ranking has the same points twice, the agent has one place on them, and the higher behavior
   says whether they're a loop. While it's on the closing leg, an open path below pulls it to the last
