@@ -2,7 +2,7 @@
 
 import flock { Agent, Behavior, Obstacle, Scene, Step, Vector, View, vector }
 import math { tau }
-import ./helpers { Kind, direction_at, is_near, scene_of }
+import ./helpers { Kind, direction_at, first_steering, is_near, scene_of }
 
 fn walker(id: Int, position: Vector, goal: Vector) -> Agent<Kind> {
   view = View { range: 8.0 }
@@ -193,4 +193,19 @@ test "markers of three sizes settle near goals that are too close together" {
       expect agents.all(agent => is_home(agent, 50.0) and agent.velocity.length() < 1.0)
     }
   }
+}
+
+test "a walker brakes less for another only if it leans on a wall that it avoids at a higher rank" {
+  (give_way, avoid) = (Behavior<Kind>.give_way(0.25), Behavior<Kind>.avoid_obstacles(0.3))
+  (ranking, rank, asked): (List<Behavior<Kind>>, Size, F64) = each(
+    ([give_way], 0, 17.9015),
+    ([avoid, give_way], 1, 16.652),
+    ([give_way, avoid], 0, 17.9015),
+    ([Behavior.avoid_obstacles(0.3, weight: 0.0), give_way], 1, 17.9015),
+  )
+
+  leaning = Agent { ..first_walker(), position: vector(0.0, 0.5), velocity: vector(0.2, 0.0) }
+  standing = Agent { ..first_walker(), id: 2, position: vector(0.7, 0.5) }
+  scene = scene_of(ranking, [Obstacle.wall(vector(-50.0, 0.0), vector(50.0, 0.0))])
+  expect first_steering([leaning, standing], scene).shares[rank].asked.is_near(asked, 0.001)
 }

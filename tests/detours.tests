@@ -4,7 +4,8 @@ import flock { Agent, Behavior, Obstacle, Place, Vector, vector }
 import math { tau }
 import random
 import ./helpers {
-  Kind, after, between, direction_at, divided, film, fish, is_near, pieces, points, scene_of,
+  Kind, after, between, direction_at, divided, film, first_steering, fish, is_near, pieces, points,
+  scene_of,
 }
 
 fn long_wall() -> Obstacle { Obstacle.wall(vector(-300.0, 0.0), vector(0.0, 0.0)) }
@@ -156,4 +157,21 @@ test "a lone agent goes lap after lap around any obstacle that its loop leaves r
     (agent, ticks) = (moved, ticks + 1)
     expect ticks < 8000
   }
+}
+
+test "a path goes by the widest clearance above it, unless that leaves it no room" {
+  (clearances, asked): (List<F64>, F64) = each(
+    (List<F64>(), 1.334),
+    ([0.2], 1.6935),
+    ([1.0], 1.660),
+    ([0.2, 1.0], 1.660),
+    ([1.0, 0.2], 1.660),
+    ([1.0, 1.5], 1.334),
+    ([1.5, 1.0], 1.334),
+  )
+
+  ranking = clearances.map(clearance => Behavior<Kind>.avoid_obstacles(clearance))
+  scene = scene_of(ranking + [way_around(-50)], [long_wall()])
+  agent = Agent { ..fish(1, -10.0, 2.0, vector(9.0, 0.0)), max_force: 2.0 }
+  expect first_steering([agent], scene).shares[clearances.size].asked.is_near(asked, 0.001)
 }

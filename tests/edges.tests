@@ -103,3 +103,12 @@ test "an area with no weight makes no corner" {
   expect first_steering(agents, scene_of([area, avoid], walls)).force
     == first_steering(agents, scene_of([avoid], walls)).force
 }
+
+test "the lower of a wall and an edge brakes for their corner, where neither would alone" {
+  barriers = in_either_order(floor(), Behavior.avoid_obstacles(1.0))
+  walls = [Obstacle.wall(vector(0.0, -50.0), vector(0.0, 100.0))]
+  agents = [fish(1, 4.0, 3.0, vector(-7.0, -7.0))]
+  expect first_steering(agents, scene_of(barriers[..1], walls)).shares[0].asked == 0.0
+  shares = first_steering(agents, scene_of(barriers, walls)).shares
+  expect shares[0].asked == 0.0 and shares[1].asked.is_near(84.6485, 0.001)
+}

@@ -34,6 +34,17 @@ test "a fish midway between two sharks escapes sideways" {
   expect is_near(force.abs(), vector(0.0, 20.0))
 }
 
+test "a fish that's in line between two sharks, but not midway, never leaves the line" {
+  sharks = [shark(2, -10.0, 0.0, vector(2.0, 0.0)), shark(3, 10.0, 0.0, vector(-2.0, 0.0))]
+  scene = scene_of([Behavior.flee([Kind.shark], 15.0)])
+  var agents = [fish(1, 0.1, 0.0)] + sharks[..]
+  expect is_near(first_steering(agents, scene).force, vector(-20.0, 0.0))
+  for _ in 0..500 {
+    agents = flock.step(agents, scene, 20ms).agents
+    expect agents[0].position.y == 0.0
+  }
+}
+
 test "a point scares agents within the distance, even one that's right on it" {
   scene = scene_of([Behavior.flee_point(vector(0.0, 0.0), 8.0, weight: 1.0)])
   expect first_steering([fish(1, 0.0, 4.0)], scene).force == vector(0.0, 10.0)

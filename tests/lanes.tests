@@ -150,3 +150,10 @@ test "an agent is still meant for the lane that it set off in, after laps of any
   agent = after([Agent { ..fish(1, 0.0, lane), max_force }], scene, 100)[0]
   expect agent.progress is some(progress) and progress.first.lane.offset.is_near(lane, 0.05)
 }
+
+test "a fish keeps to the left both ways where a path doubles back" {
+  scene = following(points([(0, 0), (100, 0), (0, 0)]))
+  var agents: List<Agent<Kind>> = [fish(1, 0.0, 4.0)]
+  for _ in 0..3000 { agents = flock.step(agents, scene, 20ms).agents }
+  expect is_near(agents[0].position, vector(0.0, -4.0), 0.01)
+}

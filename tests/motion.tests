@@ -59,6 +59,12 @@ test "a bad number in an agent is refused by name" {
   expect flock.step([agent], scene_of([]), 1s) fails Problem.bad_agent(7, field)
 }
 
+test "an agent that moves out of range is returned, and the next step refuses it" {
+  agents = flock.step([fish(7, 1e15, 0.0, vector(10.0, 0.0))], scene_of([]), 1s).agents
+  expect agents[0].position == vector(1e15 + 10.0, 0.0)
+  expect flock.step(agents, scene_of([]), 1s) fails :bad_agent(7, "position")
+}
+
 test "a repeated id, a kind with no ranking and negative time are refused" {
   var scene = scene_of([])
   twins = [fish(4, 0.0, 0.0), fish(5, 0.0, 0.0), fish(4, 1.0, 0.0)]
