@@ -16,11 +16,11 @@ import ./src/lineage
 import ./src/obstacles
 import ./src/problems { check_amount }
 import ./src/progress
-import ./src/steering {
-  check_ranking, goes_only_forward, has_at_most_two_paths, is_paid_to, keeps_places, progress_of,
-  reports_on, requests_of, steer,
-}
+import ./src/steering { is_paid_to, reports_on, requests_of, steer }
 import ./src/touching { find_touching, names_deepest, order_changes_no_touch }
+import ./src/trips {
+  check_ranking, goes_only_forward, has_at_most_two_paths, keeps_places, progress_of,
+}
 
 pub type Agent<Kind> = agent_rules.Agent<Kind>
 pub type View = agent_rules.View

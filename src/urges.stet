@@ -1,6 +1,7 @@
 // The change of velocity that each behavior wants. None is more than a few times the speed limit.
 
 import math { tau }
+import ./agents { Agent }
 import ./geometry { Vector, max_magnitude, shorten, vector, zero }
 import ./sight { Neighbor }
 
@@ -19,6 +20,27 @@ pub data Body {
   // The forces of the higher-ranked barriers that are pushing. Only another barrier is told of
   // them.
   held: [Vector] = [],
+}
+
+// Returns none if a behavior of this weight can't move the agent at all.
+pub fn Body.of<Kind>(agent: Agent<Kind>, weight: F64, seconds: F64) -> Body? {
+  if agent.max_speed == 0.0 { return none }
+
+  body = Body {
+    id: agent.id,
+    position: agent.position,
+    radius: agent.radius,
+    velocity: shorten(agent.velocity, agent.max_speed),
+    max_speed: agent.max_speed,
+    max_force: agent.max_force,
+    weight,
+    // Force that a behavior gains is also lost to any lower one that opposes it, so it counts
+    // twice, and a higher gain would make the agent shiver from step to step. A step of no time
+    // counts as a microsecond here, to keep the gain finite.
+    gain: min(weight * agent.max_force / agent.max_speed, 0.5 / max(seconds, 1e-6)),
+  }
+
+  if body.gain == 0.0 { none } else { body }
 }
 
 // Each neighbor pushes harder the further it is inside the distance.
