@@ -2,9 +2,10 @@
 // fast the agent may approach it, and the agent wants to shed any speed above that.
 
 import math { tau }
+import ./barriers { Barrier, Barriers }
 import ./geometry { Rectangle, Vector, shorten, vector, zero }
-import ./obstacles { Obstacle }
-import ./urges { Body, approach_speed, braking_distance, full_push, own_direction }
+import ./surfaces { Surface, surfaces_near }
+import ./urges { Body, approach_speed, braking_distance, full_push, is_slow }
 
 // Two surfaces count as parallel within this many radians, so that rounding doesn't make a corner.
 const parallel_margin = 1e-6
@@ -15,25 +16,18 @@ const nearby = 1.5
 const compass: List<Vector> =
   List.filled_by(16, i => vector((F64(i) * tau / 16.0).cos(), (F64(i) * tau / 16.0).sin()))
 
-// What a behavior holds a body to: a clearance from the scene's obstacles, or an area.
-pub type Barrier = clearance(F64) | area(Rectangle)
-
-// The nearest part of an obstacle, or an edge. The gap is from the body's rim, and is negative if
-// they overlap.
-data Surface { outward: Vector, gap: F64 }
-
 // The urge of a barrier, given those that are ranked above it.
-pub fn hold(body: Body, barrier: Barrier, higher: [Barrier], obstacles: [Obstacle]) -> Vector {
+pub fn hold(body: Body, barrier: Barrier, barriers: Barriers) -> Vector {
   var push = match barrier {
-    :clearance(clearance) => avoid_obstacles(body, obstacles, clearance)
-    :area(area) => stay_within(body, area)
+    :clearance(clearance) => avoid_obstacles(body, clearance, barriers)
+    :area(area) => stay_within(body, area, barriers)
   }
 
   // A repeat makes no new corners. Nor do two clearances, since each knows of every obstacle.
-  if higher.has(barrier) { return push }
-  for above in higher {
-    (:area(area), other) | (other, :area(area)) = (barrier, above) else continue
-    push += brake_for_corners(body, area, other, obstacles, push)
+  if barriers.above.has(barrier) { return push }
+  for higher in barriers.above {
+    (:area(area), other) | (other, :area(area)) = (barrier, higher) else continue
+    push += brake_for_corners(body, area, other, barriers, push)
   }
 
   push
@@ -46,7 +40,7 @@ fn brake_for_corners(
   body: Body,
   area: Rectangle,
   other: Barrier,
-  obstacles: [Obstacle],
+  barriers: Barriers,
   push: Vector,
 ) -> Vector {
   // No corner needs braking for while either of its sides is further off than this.
@@ -55,7 +49,7 @@ fn brake_for_corners(
   if edges.all(edge => edge.gap > reach) { return zero }
 
   sides = match other {
-    :clearance(clearance) => surfaces_near(body, obstacles, clearance + reach)
+    :clearance(clearance) => surfaces_near(body, barriers.obstacles, clearance + reach)
       .map(surface => Surface { ..surface, gap: surface.gap - clearance })
     :area(second) => copy edges_of(body, second)[..]
   }
@@ -67,7 +61,7 @@ fn brake_for_corners(
 
       // One that opens past another edge is no way out.
       if edges.any(third => third.gap < 0.0 and third.outward.dot(outward) < 0.0) { continue }
-      done = max(push.dot(outward), 0.0) + held_along(body, outward)
+      done = max(push.dot(outward), 0.0) + held_along(body, outward, barriers)
       excess = -body.velocity.dot(outward) - allowed_speed(body, gap) - done
       if excess <= braking.length() { continue }
 
@@ -98,52 +92,19 @@ fn corner_between(body: Body, a: Surface, b: Surface) -> Surface? {
   Surface { outward: opening / length, gap }
 }
 
-fn avoid_obstacles(body: Body, obstacles: [Obstacle], clearance: F64) -> Vector {
+fn avoid_obstacles(body: Body, clearance: F64, barriers: Barriers) -> Vector {
   reach = max(clearance + braking_distance(body), nearby * clearance)
-  surfaces = surfaces_near(body, obstacles, reach)
+  surfaces = surfaces_near(body, barriers.obstacles, reach)
   if surfaces.is_empty() { return zero }
-  if is_hemmed_in(body, surfaces, clearance) { return settle(body, surfaces, clearance) }
+  if is_hemmed_in(body, surfaces, clearance) { return settle(body, surfaces, clearance, barriers) }
 
   var pushes = Pushes {}
   for surface in surfaces {
-    pushes.add(push_from_surface(body, surface.outward, surface.gap - clearance))
+    pushes.add(push_from_surface(body, surface.outward, surface.gap - clearance, barriers))
   }
 
-  with_swerve(body, pushes.combined() + push_from_corner(body, surfaces, clearance))
+  with_swerve(body, pushes.combined() + push_from_corner(body, surfaces, clearance), barriers)
     + stop_short(body, surfaces, clearance)
-}
-
-// The widest clearance that any of the barriers keeps, or none if they don't avoid obstacles.
-pub fn widest_clearance(barriers: [Barrier]) -> F64? {
-  var widest: F64? = none
-  for barrier in barriers {
-    if barrier is :clearance(clearance) { widest = max(clearance, widest else 0.0) }
-  }
-
-  widest
-}
-
-// Whether a body may be coming to rest inside the clearance that the barriers keep.
-pub fn is_leaning(body: Body, barriers: [Barrier], obstacles: [Obstacle]) -> Bool {
-  clearance = widest_clearance(barriers) else return false
-  is_slow(body)
-    and surfaces_near(body, obstacles, clearance).any(surface => surface.gap < clearance)
-}
-
-// Leaves out most of the obstacles that are out of reach of the body's rim.
-fn surfaces_near(body: Body, obstacles: [Obstacle], reach: F64) -> List<Surface> {
-  var surfaces = List<Surface>()
-  for obstacle in obstacles {
-    radius = obstacle.radius + body.radius
-    limit = reach + radius
-    if obstacle.spine_bounds.gap_squared(Rectangle.at(body.position)) > limit * limit { continue }
-
-    offset = body.position - obstacle.spine.at(obstacle.spine.nearest_fraction(body.position))
-    outward = offset.normalize() else own_direction(body.id)
-    surfaces.push(Surface { outward, gap: offset.length() - radius })
-  }
-
-  surfaces
 }
 
 // In a narrow corner the walls' pushes nearly cancel, so the body also has to be able to stop
@@ -174,11 +135,11 @@ fn is_hemmed_in(body: Body, surfaces: [Surface], clearance: F64) -> Bool {
 //   overshoots in every step.
 // - It mustn't swerve, which would turn each bump from one surface to the next into speed.
 // - The push mustn't jump as a surface starts to count, or the body shivers on that very spot.
-fn settle(body: Body, surfaces: [Surface], clearance: F64) -> Vector {
+fn settle(body: Body, surfaces: [Surface], clearance: F64, barriers: Barriers) -> Vector {
   // Only the surfaces that it's moving toward mind its speed, so opposite ones don't both brake it.
   pushes = surfaces.map(surface => {
     velocity = if body.velocity.dot(surface.outward) < 0.0 { body.velocity } else { zero }
-    push_from_surface(Body { ..body, velocity }, surface.outward, surface.gap - clearance)
+    push_from_surface(Body { ..body, velocity }, surface.outward, surface.gap - clearance, barriers)
   })
 
   // Two surfaces are combined as usual, which holds a body more firmly in their corner.
@@ -258,10 +219,13 @@ fn Pushes.combined(self) -> Vector {
   shorten(@sum, max(@squares / length, @longest))
 }
 
-fn stay_within(body: Body, area: Rectangle) -> Vector {
+fn stay_within(body: Body, area: Rectangle, barriers: Barriers) -> Vector {
   var push = zero
-  for edge in edges_of(body, area) { push += push_from_surface(body, edge.outward, edge.gap) }
-  with_swerve(body, push)
+  for edge in edges_of(body, area) {
+    push += push_from_surface(body, edge.outward, edge.gap, barriers)
+  }
+
+  with_swerve(body, push, barriers)
 }
 
 fn edges_of(body: Body, area: Rectangle) -> [Surface; 4] {
@@ -275,11 +239,11 @@ fn edges_of(body: Body, area: Rectangle) -> [Surface; 4] {
   ]
 }
 
-fn push_from_surface(body: Body, outward: Vector, gap: F64) -> Vector {
+fn push_from_surface(body: Body, outward: Vector, gap: F64, barriers: Barriers) -> Vector {
   // Barriers that each held a body in full would together throw it back, so a lower one only adds
   // what the higher ones leave undone. It doesn't make up for one that pushes the other way, or
-  // they'd outbid each other.
-  done = if is_slow(body) { held_along(body, outward) } else { 0.0 }
+  // they'd outbid each other. A fast body gets all the braking that there is.
+  done = if is_slow(body) { held_along(body, outward, barriers) } else { 0.0 }
   outward * max(-body.velocity.dot(outward) - allowed_speed(body, gap) - done, 0.0)
 }
 
@@ -290,12 +254,9 @@ fn allowed_speed(body: Body, gap: F64) -> F64 {
 }
 
 // The change of velocity in a direction that the higher barriers have already asked for.
-fn held_along(body: Body, direction: Vector) -> F64 {
-  body.held.sum(force => max(force.dot(direction), 0.0)) / body.gain
+fn held_along(body: Body, direction: Vector, barriers: Barriers) -> F64 {
+  barriers.push_along(direction) / body.gain
 }
-
-// Whether a body may be coming to rest. A faster one gets all the braking that there is.
-fn is_slow(body: Body) -> Bool { body.velocity.length() < body.max_speed / 2.0 }
 
 fn retreat_speed(body: Body, depth: F64) -> F64 { min(body.gain * depth, full_push(body)) }
 
@@ -305,12 +266,12 @@ fn full_depth(body: Body) -> F64 { full_push(body) / body.gain }
 // Adds a turn to the braking, so that a body goes around what's dead ahead instead of stopping. The
 // turn is square to the total push, since turns from each wall of a corner could cancel the
 // braking. It fades with the speed, so a body that's held against a surface comes to rest.
-fn with_swerve(body: Body, push: Vector) -> Vector {
+fn with_swerve(body: Body, push: Vector, barriers: Barriers) -> Vector {
   outward = push.normalize() else return zero
   braking = shorten(push, 2.0 * full_push(body))
 
   // Turning along this surface would only run the body into the barrier that's already holding it.
-  if is_slow(body) and not body.held.is_empty() { return braking }
+  if is_slow(body) and not barriers.pushes.is_empty() { return braking }
   turn = min(braking.length(), max(-body.velocity.dot(outward), 0.0)) / 2.0
   braking + sideways(body, outward) * turn
 }

@@ -3,9 +3,11 @@
 // A push here either works against a speed, or is a spring that both bodies feel alike. So giving
 // way takes energy out of a crowd, and a packed one settles.
 
+import ./barriers { Barriers }
 import ./geometry { Vector, max_magnitude, shorten, zero }
 import ./sight { Neighbor }
-import ./urges { Body, away_from, full_push }
+import ./surfaces { surfaces_near }
+import ./urges { Body, away_from, full_push, is_slow }
 
 // A course is head-on within this many radians, so that rounding doesn't pick the side.
 const head_on_margin = 1e-6
@@ -29,8 +31,8 @@ pub fn give_way(
   body: Body,
   companions: [Neighbor],
   clearance: F64,
+  barriers: Barriers,
   motion_of: fn(Neighbor) -> Motion,
-  is_leaning: fn() -> Bool,
 ) -> Vector {
   var threats = companions.map(companion => {
     other = motion_of(companion)
@@ -47,7 +49,8 @@ pub fn give_way(
   // Together they may answer a change of velocity only once over, or the body overshoots.
   total = max(threats.sum(threat => threat.urgency(body)), 1.0)
   pressing = threats.count(threat => threat.is_too_close())
-  most = if pressing > 0 and is_leaning() { leaning_urgency / F64(pressing) } else { full_urgency }
+  is_pinned = pressing > 0 and is_leaning(body, barriers)
+  most = if is_pinned { leaning_urgency / F64(pressing) } else { full_urgency }
   var push = zero
   for threat in threats {
     urgency = threat.urgency(body) / total
@@ -62,6 +65,13 @@ pub fn give_way(
   // The drag is kept to a small part of the squeeze, so that it hardly slows one that's walking.
   drag = shorten(body.velocity / 8.0, threats.sum(threat => threat.spring(body)) / 40.0)
   shorten(push - drag, 2.0 * full_push(body))
+}
+
+// Whether a body may be coming to rest inside the clearance that the higher barriers keep.
+fn is_leaning(body: Body, barriers: Barriers) -> Bool {
+  clearance = barriers.widest_clearance() else return false
+  is_slow(body)
+    and surfaces_near(body, barriers.obstacles, clearance).any(surface => surface.gap < clearance)
 }
 
 fn Encounter.is_too_close(self) -> Bool { @distance < @reach }

@@ -5,6 +5,7 @@
 // doesn't move to where an obstacle is in the way, and nor does the agent aim there.
 
 import xxh
+import ./barriers { Barriers }
 import ./geometry { Rectangle, Segment, Vector, max_magnitude, shorten }
 import ./problems { Problem, check_amount, check_point, is_valid_amount, is_valid_point }
 import ./progress { Lane, Place, Progress, Trip, is_before }
@@ -67,7 +68,7 @@ spec fn has_leg_from(points: [Vector], i: Int) -> Bool {
 }
 
 // Returns how far a body has come, given what it remembers.
-pub fn Route.trip(self, body: Body, progress: Progress?, scenery: Scenery, seconds: F64) -> Trip {
+pub fn Route.trip(self, body: Body, progress: Progress?, barriers: Barriers, seconds: F64) -> Trip {
   // However it's jostled, a body never starts over, and one that's at the end is there for good.
   claim if progress?.place_on(@id) is some(known) and @is_open_at(known) {
     not is_before(result.place, known)
@@ -75,6 +76,7 @@ pub fn Route.trip(self, body: Body, progress: Progress?, scenery: Scenery, secon
 
   claim result.path == @id
 
+  scenery = scenery_of(barriers)
   from = progress?.place_on(@id) else @joining_place(body, scenery)
   lane = progress?.trip_on(@id)?.lane else Lane {}
 
@@ -87,13 +89,13 @@ pub fn Route.trip(self, body: Body, progress: Progress?, scenery: Scenery, secon
 
 // Aims for a point further along, but keeps as much of the body's sideways offset as fits in the
 // path's width, so that a crowd isn't squeezed into single file.
-pub fn Route.follow(self, body: Body, progress: Progress?, scenery: Scenery) -> Vector {
+pub fn Route.follow(self, body: Body, progress: Progress?, barriers: Barriers) -> Vector {
   Trip { place, lane, .. } =
     progress?.trip_on(@id) else panic("the progress is up to date, and has every path")
 
   // If a higher behavior takes these points as a loop, the place may be on its closing leg.
   stretch = if place.leg < @legs.size {
-    @stretch_from(place, body, lane, scenery)
+    @stretch_from(place, body, lane, scenery_of(barriers))
   } else {
     @last_stretch()
   }
@@ -122,6 +124,11 @@ pub fn Route.follow(self, body: Body, progress: Progress?, scenery: Scenery) -> 
   }
 
   (aim - body.position).normalize_or_zero() * speed - body.velocity
+}
+
+fn scenery_of(barriers: Barriers) -> Scenery {
+  clearance = barriers.widest_clearance() else return Scenery {}
+  Scenery { obstacles: barriers.obstacles, clearance }
 }
 
 // A bend gives slack for as far as it could take the body out of its lane. That fades more slowly

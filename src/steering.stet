@@ -1,7 +1,8 @@
 // Works out the force on one agent, from its ranked behaviors.
 
 import ./agents { Agent }
-import ./avoidance { Barrier }
+import ./avoidance { hold }
+import ./barriers { Barriers }
 import ./behaviors { Behavior, Need }
 import ./budget {
   Share, answers, dominant_rank, follows_ranking, is_dominant, is_within_force, spend,
@@ -11,7 +12,6 @@ import ./crowd { Crowd }
 import ./geometry { Vector, zero }
 import ./giving_way { give_way }
 import ./obstacles { Obstacle }
-import ./scenery { Scenery }
 import ./sight { Neighbor }
 import ./urges { Body }
 
@@ -26,6 +26,14 @@ pub data Steering {
 
 // The rank is a position in the agent's ranking, where 0 is the most urgent.
 pub data Dominant { rank: Size, need: Need }
+
+// An agent, and what any of its behaviors may look at in a step.
+data Situation<Kind: Key> {
+  agent: read Agent<Kind>,
+  crowd: read Crowd<Kind>,
+  flockmates: [Neighbor],
+  seconds: F64,
+}
 
 pub fn steer<Kind: Key + Copy>(
   agent: Agent<Kind>,
@@ -70,93 +78,30 @@ pub fn requests_of<Kind: Key + Copy>(
   // some allow for the barriers above them.
   claim result.size == ranking.size
   claim every rank, behavior in ranking {
-    identical(
-      result[rank],
-      request(
-        agent,
-        behavior,
-        crowd,
-        flockmates_for(agent, [behavior], crowd),
-        obstacles,
-        seconds,
-        if is_barrier(behavior) { held_by(ranking[..rank], result[..rank]) } else { [] },
-        barriers_over(ranking, rank),
-      ),
-    )
+    own_flockmates = flockmates_for(agent, [behavior], crowd)
+    alone = Situation { agent, crowd, flockmates: own_flockmates, seconds }
+    barriers = Barriers.known_to(behavior, ranking[..rank], obstacles, result[..rank])
+    identical(result[rank], request(alone, behavior, barriers))
   }
 
   flockmates = flockmates_for(agent, ranking, crowd)
-  var requests = List<Vector>(), held = List<Vector>()
+  situation = Situation { agent, crowd, flockmates, seconds }
+  var requests = List<Vector>()
   requests.reserve(ranking.size)
   for rank, behavior in ranking {
-    invariant requests.size == rank and identical(held, held_by(ranking[..rank], requests))
+    invariant requests.size == rank
 
     // Each earlier request was made with just the barriers above it. This saves a long search.
     invariant every i in 0..rank {
-      above = held_by(ranking[..i], requests[..i])
-      identical(
-        requests[i],
-        request(
-          agent,
-          ranking[i],
-          crowd,
-          flockmates,
-          obstacles,
-          seconds,
-          above,
-          barriers_over(ranking, i),
-        ),
-      )
+      known = Barriers.known_to(ranking[i], ranking[..i], obstacles, requests[..i])
+      identical(requests[i], request(situation, ranking[i], known))
     }
 
-    force = request(
-      agent,
-      behavior,
-      crowd,
-      flockmates,
-      obstacles,
-      seconds,
-      held,
-      barriers_over(ranking, rank),
-    )
-    if is_barrier(behavior) and force != zero { held.push(force) }
-    requests.push(force)
+    barriers = Barriers.known_to(behavior, ranking[..rank], obstacles, requests)
+    requests.push(request(situation, behavior, barriers))
   }
 
   requests
-}
-
-fn is_barrier<Kind>(behavior: Behavior<Kind>) -> Bool {
-  behavior.aim is :avoid_obstacles(_) | :stay_within(_)
-}
-
-// Lists the barriers that are above a rank, if its behavior is one that allows for them.
-pub fn barriers_over<Kind>(ranking: [Behavior<Kind>], rank: Size) -> List<Barrier> {
-  if ranking[rank].aim is not (:avoid_obstacles(_)
-      | :stay_within(_)
-      | :give_way(_, _)
-      | :follow_path(_)) {
-    return []
-  }
-
-  ranking[..rank].filter_map(behavior => match behavior.aim {
-    :avoid_obstacles(clearance) if behavior.weight > 0.0 => Barrier.clearance(clearance)
-    :stay_within(area) if behavior.weight > 0.0 => Barrier.area(area)
-    else => none
-  })
-}
-
-pub fn scenery_of(barriers: [Barrier], obstacles: [Obstacle]) -> Scenery {
-  clearance = avoidance.widest_clearance(barriers) else return Scenery {}
-  Scenery { obstacles, clearance }
-}
-
-// Lists the requests of the barriers in a ranking that ask for anything.
-spec fn held_by<Kind>(ranking: [Behavior<Kind>], requests: [Vector]) -> List<Vector> {
-  last = ranking.last() else return []
-  request = requests.last() else return []
-  higher = held_by(ranking[..ranking.size - 1], requests[..requests.size - 1])
-  if is_barrier(last) and request != zero { higher + [request] } else { higher }
 }
 
 // Aligning and cohering watch the same agents, so they share one search.
@@ -171,29 +116,18 @@ fn flockmates_for<Kind: Key + Copy>(
 
 // Returns the force that a behavior would use if there were no limit.
 fn request<Kind: Key + Copy>(
-  agent: Agent<Kind>,
+  situation: Situation<Kind>,
   behavior: Behavior<Kind>,
-  crowd: Crowd<Kind>,
-  flockmates: [Neighbor],
-  obstacles: [Obstacle],
-  seconds: F64,
-  held: [Vector],
-  barriers: [Barrier],
+  barriers: Barriers,
 ) -> Vector {
+  Situation { agent, crowd, flockmates, seconds } = situation
   body = Body.of(agent, behavior.weight, seconds) else return zero
   urge = match behavior.aim {
-    :avoid_obstacles(clearance) =>
-      avoidance.hold(Body { ..body, held }, :clearance(clearance), barriers, obstacles)
-    :stay_within(area) => avoidance.hold(Body { ..body, held }, :area(area), barriers, obstacles)
+    :avoid_obstacles(clearance) => hold(body, :clearance(clearance), barriers)
+    :stay_within(area) => hold(body, :area(area), barriers)
     :give_way(clearance, kinds) => {
       companions = crowd.seen_by(agent, kinds, agent.view.range)
-      give_way(
-        body,
-        companions,
-        clearance,
-        neighbor => crowd.motion_of(neighbor),
-        () => avoidance.is_leaning(body, barriers, obstacles),
-      )
+      give_way(body, companions, clearance, barriers, neighbor => crowd.motion_of(neighbor))
     }
     :separate(distance, kinds) =>
       urges.separate(body, crowd.seen_by(agent, kinds, distance), distance)
@@ -205,7 +139,7 @@ fn request<Kind: Key + Copy>(
       prey = crowd.seen_by(agent, kinds, agent.view.range)
       urges.chase(body, prey, neighbor => crowd.velocity_of(neighbor))
     }
-    :follow_path(route) => route.follow(body, agent.progress, scenery_of(barriers, obstacles))
+    :follow_path(route) => route.follow(body, agent.progress, barriers)
     :seek(point) => urges.arrive(body, point)
     :reach_goal => if agent.goal is some(goal) { urges.arrive(body, goal) } else { zero }
     :cruise(pace) => urges.cruise(body, pace)

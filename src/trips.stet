@@ -1,11 +1,11 @@
 // Keeps an agent's `progress`: which of its ranking's paths it remembers, and its trip on each.
 
 import ./agents { Agent, is_valid_agent }
+import ./barriers { Barriers }
 import ./behaviors { Behavior }
 import ./obstacles { Obstacle }
 import ./problems { Problem }
 import ./progress { Progress, Trip, is_before }
-import ./steering { barriers_over, scenery_of }
 import ./urges { Body }
 
 // An agent has room for its place on two paths, and could be trapped on one that it had to join
@@ -72,8 +72,8 @@ pub fn progress_of<Kind>(
 
     :follow_path(route) = behavior.aim else continue
     body = Body.of(agent, behavior.weight, seconds) else continue
-    trip =
-      route.trip(body, agent.progress, scenery_of(barriers_over(ranking, rank), obstacles), seconds)
+    barriers = Barriers.known_to(behavior, ranking[..rank], obstacles)
+    trip = route.trip(body, agent.progress, barriers, seconds)
     first = highest else trip
     if trip.path != first.path { return Progress { first, second: trip } }
     highest = first

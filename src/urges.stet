@@ -17,9 +17,6 @@ pub data Body {
   weight: F64,
   // The behavior's force for each unit of velocity that it wants to change.
   gain: F64,
-  // The forces of the higher-ranked barriers that are pushing. Only another barrier is told of
-  // them.
-  held: [Vector] = [],
 }
 
 // Returns none if a behavior of this weight can't move the agent at all.
@@ -141,6 +138,9 @@ pub fn full_push(body: Body) -> F64 {
   push = min(body.weight, 1.0) * body.max_force / body.gain
   min(max(push, body.max_speed), max_magnitude)
 }
+
+// Whether a body may be coming to rest.
+pub fn is_slow(body: Body) -> Bool { body.velocity.length() < body.max_speed / 2.0 }
 
 pub fn cruise(body: Body, pace: F64) -> Vector {
   heading = body.velocity.normalize() else own_direction(body.id)
