@@ -1,0 +1,116 @@
+// Moves a body's place forward along a path, and finds the later place that it aims for.
+
+part of paths
+
+// A body's place on a path, and the later one that it aims for. That's cut short if one of the
+// hazards is in the way of the rest.
+data Stretch {
+  here: Place,
+  target: Place,
+  hazards: Hazards = Hazards {},
+  is_cut_short: Bool = false,
+}
+
+// Moves a place forward for as long as that brings it nearer to the body. It only looks as far as
+// the body was aiming, so other legs that pass nearby can't capture it.
+fn Route.advanced(self, from: Place, body: Body, lane: Lane, scenery: Scenery) -> Stretch {
+  require from.leg < @legs.size
+
+  claim @is_loop or not is_before(result.here, from)
+
+  var stretch = @stretch_from(@along_leg(from, body, scenery), body, lane, scenery)
+  for _ in @legs {
+    place = @nearer_place(stretch, body) else break
+    stretch = @stretch_from(@along_leg(place, body, scenery), body, lane, scenery)
+  }
+
+  stretch
+}
+
+// Moves a place forward on its leg, to be level with the body.
+fn Route.along_leg(self, from: Place, body: Body, scenery: Scenery) -> Place {
+  claim result.leg == from.leg and not is_before(result, from)
+
+  level = @nearest_on(from.leg, body)
+  if level.fraction > from.fraction and not @is_blocked(level, body, scenery) {
+    level
+  } else {
+    from
+  }
+}
+
+// Of the places on the later legs of a stretch, returns the one that's nearest to the body, if any
+// is nearer than its own.
+fn Route.nearer_place(self, stretch: Stretch, body: Body) -> Place? {
+  require stretch.here.leg < @legs.size, stretch.target.leg < @legs.size
+
+  claim if result is some(place) {
+    place.leg < @legs.size
+      and (stretch.here.leg > stretch.target.leg or place.leg > stretch.here.leg)
+  }
+
+  Stretch { here, target, .. } = stretch
+
+  // A body that's further than this along a leg that it hasn't begun has to come back for it.
+  max_lead = max(2.0 * @half_width, turning_distance(body))
+  var best: Place? = none, least = @gap(here, body)
+  for count in 1..=(target.leg - here.leg).floor_mod(@legs.size) {
+    leg = (here.leg + count) % @legs.size
+    limit = if leg == target.leg { target.fraction } else { 1.0 }
+    place = Place { leg, fraction: min(@nearest_on(leg, body).fraction, limit) }
+    lead = (body.position - @point_at(place)).dot(@legs[leg].direction)
+    gap = @gap(place, body)
+    if gap < least and lead <= max_lead { (best, least) = (place, gap) }
+  }
+
+  best
+}
+
+fn Route.stretch_from(self, here: Place, body: Body, lane: Lane, scenery: Scenery) -> Stretch {
+  require here.leg < @legs.size
+
+  claim identical(result.here, here)
+  claim result.target.leg < @legs.size and (@is_loop or result.target.leg >= here.leg)
+
+  // A lane on the inside of a corner comes to it sooner than the path does. A place that's at
+  // the end of its leg is at the corner already.
+  ahead = @leg_at(@distance_to(here) + turning_distance(body) + lane.offset.abs())
+  inside = max(lane.offset * @legs[here.leg].direction.cross(ahead.direction), 0.0)
+  sooner = if here.fraction < 1.0 { inside } else { 0.0 }
+
+  // On a short path, looking too far ahead would cut out most of it.
+  target = @target(here, min(turning_distance(body) + sooner, @length / 4.0))
+  hazards = @hazards(here, target, body, scenery)
+  cut = if hazards.obstacles.is_empty() { none } else { @last_clear_place(here, target, hazards) }
+  Stretch { here, target: cut else target, hazards, is_cut_short: cut is not none }
+}
+
+// Returns the place to aim for, which is the one furthest from here in the next stretch. That's
+// usually the stretch's end, but where the path turns back, aiming there would leave the turn out.
+fn Route.target(self, here: Place, reach: F64) -> Place {
+  require here.leg < @legs.size
+
+  claim result.leg < @legs.size and (@is_loop or result.leg >= here.leg)
+
+  var left = @legs[here.leg].length * here.fraction + reach
+  var target = here, furthest = 0.0
+  origin = @point_at(here)
+  legs_ahead = if @is_loop { @legs.size } else { @legs.size - here.leg }
+  for count in 0..legs_ahead {
+    leg = (here.leg + count) % @legs.size
+    place = Place { leg, fraction: min(left / @legs[leg].length, 1.0) }
+    distance = (@point_at(place) - origin).length()
+    if distance >= furthest { (target, furthest) = (place, distance) }
+    left -= @legs[leg].length
+
+    // A wiggle that fits in the width doesn't count as turning back.
+    if left <= 0.0 or distance < furthest - @half_width { break }
+  }
+
+  target
+}
+
+fn Route.last_stretch(self) -> Stretch {
+  end = Place { leg: @legs.size - 1, fraction: 1.0 }
+  Stretch { here: end, target: end }
+}
