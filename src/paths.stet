@@ -10,10 +10,10 @@ part paths/route, paths/joining, paths/advancing, paths/lanes, paths/detours
 
 import xxh
 import ./barriers { Barriers }
-import ./geometry { Rectangle, Segment, Vector, max_magnitude, shorten }
+import ./geometry { Rectangle, Segment, Vector, is_in_triangle, max_magnitude, shorten }
+import ./obstacles { Obstacle }
 import ./problems { Problem, check_amount, check_point, is_valid_amount, is_valid_point }
 import ./progress { Lane, Place, Progress, Trip, is_before }
-import ./scenery { Hazards, Scenery }
 import ./urges { Body, approach_speed }
 
 // Returns how far a body has come, given what it remembers.
@@ -25,14 +25,13 @@ pub fn Route.trip(self, body: Body, progress: Progress?, barriers: Barriers, sec
 
   claim result.path == @id
 
-  scenery = scenery_of(barriers)
-  from = progress?.place_on(@id) else @joining_place(body, scenery)
+  from = progress?.place_on(@id) else @joining_place(body, barriers)
   lane = progress?.trip_on(@id)?.lane else Lane {}
 
   // A body that was closing a loop is past the end if the path is no longer one.
   if from.leg >= @legs.size { return Trip { path: @id, place: @last_stretch().here } }
 
-  stretch = @advanced(from, body, lane, scenery)
+  stretch = @advanced(from, body, lane, barriers)
   Trip { path: @id, place: stretch.here, lane: @next_lane(lane, from, stretch, body, seconds) }
 }
 
@@ -44,7 +43,7 @@ pub fn Route.follow(self, body: Body, progress: Progress?, barriers: Barriers) -
 
   // If a higher behavior takes these points as a loop, the place may be on its closing leg.
   stretch = if place.leg < @legs.size {
-    @stretch_from(place, body, lane, scenery_of(barriers))
+    @stretch_from(place, body, lane, barriers)
   } else {
     @last_stretch()
   }
@@ -66,7 +65,10 @@ pub fn Route.follow(self, body: Body, progress: Progress?, barriers: Barriers) -
   var aim = target + shorten(offset + left * shift, @half_width)
 
   // Around an obstacle, it may have to leave its lane, and slow down to make the turn.
-  if not stretch.hazards.allow_shortcut(Segment { start: target, end: aim }) { aim = target }
+  if stretch.detour is :around(hazards)
+      and not hazards.allow_shortcut(Segment { start: target, end: aim }) {
+    aim = target
+  }
 
   if stretch.is_cut_short {
     speed = min(speed, (body.max_force * (target - body.position).length()).sqrt())

@@ -2,37 +2,32 @@
 
 part of paths
 
-// A body's place on a path, and the later one that it aims for. That's cut short if one of the
-// hazards is in the way of the rest.
-data Stretch {
-  here: Place,
-  target: Place,
-  hazards: Hazards = Hazards {},
-  is_cut_short: Bool = false,
-}
+// A body's place on a path, and the later one that it aims for. That's cut short if an
+// obstacle is in the way of the rest.
+data Stretch { here: Place, target: Place, detour: Detour = :needless, is_cut_short: Bool = false }
 
 // Moves a place forward for as long as that brings it nearer to the body. It only looks as far as
 // the body was aiming, so other legs that pass nearby can't capture it.
-fn Route.advanced(self, from: Place, body: Body, lane: Lane, scenery: Scenery) -> Stretch {
+fn Route.advanced(self, from: Place, body: Body, lane: Lane, barriers: Barriers) -> Stretch {
   require from.leg < @legs.size
 
   claim @is_loop or not is_before(result.here, from)
 
-  var stretch = @stretch_from(@along_leg(from, body, scenery), body, lane, scenery)
+  var stretch = @stretch_from(@along_leg(from, body, barriers), body, lane, barriers)
   for _ in @legs {
     place = @nearer_place(stretch, body) else break
-    stretch = @stretch_from(@along_leg(place, body, scenery), body, lane, scenery)
+    stretch = @stretch_from(@along_leg(place, body, barriers), body, lane, barriers)
   }
 
   stretch
 }
 
 // Moves a place forward on its leg, to be level with the body.
-fn Route.along_leg(self, from: Place, body: Body, scenery: Scenery) -> Place {
+fn Route.along_leg(self, from: Place, body: Body, barriers: Barriers) -> Place {
   claim result.leg == from.leg and not is_before(result, from)
 
   level = @nearest_on(from.leg, body)
-  if level.fraction > from.fraction and not @is_blocked(level, body, scenery) {
+  if level.fraction > from.fraction and not @is_blocked(level, body, barriers) {
     level
   } else {
     from
@@ -66,7 +61,7 @@ fn Route.nearer_place(self, stretch: Stretch, body: Body) -> Place? {
   best
 }
 
-fn Route.stretch_from(self, here: Place, body: Body, lane: Lane, scenery: Scenery) -> Stretch {
+fn Route.stretch_from(self, here: Place, body: Body, lane: Lane, barriers: Barriers) -> Stretch {
   require here.leg < @legs.size
 
   claim identical(result.here, here)
@@ -80,9 +75,9 @@ fn Route.stretch_from(self, here: Place, body: Body, lane: Lane, scenery: Scener
 
   // On a short path, looking too far ahead would cut out most of it.
   target = @target(here, min(turning_distance(body) + sooner, @length / 4.0))
-  hazards = @hazards(here, target, body, scenery)
-  cut = if hazards.obstacles.is_empty() { none } else { @last_clear_place(here, target, hazards) }
-  Stretch { here, target: cut else target, hazards, is_cut_short: cut is not none }
+  detour = @detour(here, target, body, barriers)
+  cut = if detour is :around(hazards) { @last_clear_place(here, target, hazards) } else { none }
+  Stretch { here, target: cut else target, detour, is_cut_short: cut is not none }
 }
 
 // Returns the place to aim for, which is the one furthest from here in the next stretch. That's

@@ -65,6 +65,12 @@ fn Route.distance_to(self, place: Place) -> F64 {
   @legs[place.leg].start + @legs[place.leg].length * place.fraction
 }
 
+// How far it is along the path from one place to a later one, which may be in a loop's next lap.
+fn Route.length_between(self, from: Place, to: Place) -> F64 {
+  lap = if to.leg < from.leg { @length } else { 0.0 }
+  @distance_to(to) + lap - @distance_to(from)
+}
+
 // The leg that's this far along the path. A loop's second lap counts too.
 fn Route.leg_at(self, distance: F64) -> Leg {
   along = if @is_loop and distance >= @length { distance - @length } else { distance }
