@@ -25,8 +25,9 @@ pub fn Route.trip(self, body: Body, progress: Progress?, barriers: Barriers, sec
 
   claim result.path == @id
 
-  from = progress?.place_on(@id) else @joining_place(body, barriers)
-  lane = progress?.trip_on(@id)?.lane else Lane {}
+  remembered = progress?.trip_on(@id)
+  from = remembered?.place else @joining_place(body, barriers)
+  lane = remembered?.lane else Lane {}
 
   // A body that was closing a loop is past the end if the path is no longer one.
   if from.leg >= @legs.size { return Trip { path: @id, place: @last_stretch().here } }
@@ -35,8 +36,7 @@ pub fn Route.trip(self, body: Body, progress: Progress?, barriers: Barriers, sec
   Trip { path: @id, place: stretch.here, lane: @next_lane(lane, from, stretch, body, seconds) }
 }
 
-// Aims for a point further along, but keeps as much of the body's sideways offset as fits in the
-// path's width, so that a crowd isn't squeezed into single file.
+// Heads for a point further along the path, in the body's own lane.
 pub fn Route.follow(self, body: Body, progress: Progress?, barriers: Barriers) -> Vector {
   Trip { place, lane, .. } =
     progress?.trip_on(@id) else panic("the progress is up to date, and has every path")
@@ -48,21 +48,8 @@ pub fn Route.follow(self, body: Body, progress: Progress?, barriers: Barriers) -
     @last_stretch()
   }
 
-  here = stretch.here
-  offset = body.position - @point_at(here)
-  var speed = if @is_loop {
-    body.max_speed
-  } else {
-    leg = @legs[here.leg]
-    remaining = max(@length - leg.start - leg.length * here.fraction, 0.0)
-    approach_speed(body, remaining + (offset - shorten(offset, @half_width)).length())
-  }
-
-  // The offset turns with the path, as far as the lane's slack allows.
-  left = @course(stretch).perpendicular()
-  shift = (lane.offset - offset.dot(left)).clamp(-lane.slack, lane.slack)
   target = @point_at(stretch.target)
-  var aim = target + shorten(offset + left * shift, @half_width)
+  var aim = @aim_in_lane(lane, stretch, body), speed = @speed_at(stretch.here, body)
 
   // Around an obstacle, it may have to leave its lane, and slow down to make the turn.
   if stretch.detour is :around(hazards)
@@ -75,6 +62,15 @@ pub fn Route.follow(self, body: Body, progress: Progress?, barriers: Barriers) -
   }
 
   (aim - body.position).normalize_or_zero() * speed - body.velocity
+}
+
+// A body goes at full speed, until it has to slow down to stop at the end of an open path.
+fn Route.speed_at(self, here: Place, body: Body) -> F64 {
+  if @is_loop { return body.max_speed }
+
+  (leg, offset) = (@legs[here.leg], body.position - @point_at(here))
+  remaining = max(@length - leg.start - leg.length * here.fraction, 0.0)
+  approach_speed(body, remaining + (offset - shorten(offset, @half_width)).length())
 }
 
 // How far a body goes at full speed while it makes a turn, given both its force and its gain.

@@ -2,6 +2,10 @@
 
 part of paths
 
+// A body looks ahead by at most this part of a path's length, or it would cut out most of a short
+// one.
+const longest_reach = 0.25
+
 // A body's place on a path, and the later one that it aims for. That's cut short if an
 // obstacle is in the way of the rest.
 data Stretch { here: Place, target: Place, detour: Detour = :needless, is_cut_short: Bool = false }
@@ -67,14 +71,8 @@ fn Route.stretch_from(self, here: Place, body: Body, lane: Lane, barriers: Barri
   claim identical(result.here, here)
   claim result.target.leg < @legs.size and (@is_loop or result.target.leg >= here.leg)
 
-  // A lane on the inside of a corner comes to it sooner than the path does. A place that's at
-  // the end of its leg is at the corner already.
-  ahead = @leg_at(@distance_to(here) + turning_distance(body) + lane.offset.abs())
-  inside = max(lane.offset * @legs[here.leg].direction.cross(ahead.direction), 0.0)
-  sooner = if here.fraction < 1.0 { inside } else { 0.0 }
-
-  // On a short path, looking too far ahead would cut out most of it.
-  target = @target(here, min(turning_distance(body) + sooner, @length / 4.0))
+  reach = turning_distance(body) + @lane_lead(lane, here, body)
+  target = @target(here, min(reach, @length * longest_reach))
   detour = @detour(here, target, body, barriers)
   cut = if detour is :around(hazards) { @last_clear_place(here, target, hazards) } else { none }
   Stretch { here, target: cut else target, detour, is_cut_short: cut is not none }
