@@ -78,9 +78,3 @@ pub fn Barriers.widest_clearance(self) -> F64? {
 
   widest
 }
-
-// The force that the higher barriers have asked for in a direction. One that pushes the other way
-// takes nothing off it.
-pub fn Barriers.push_along(self, direction: Vector) -> F64 {
-  @pushes.sum(force => max(force.dot(direction), 0.0))
-}

@@ -4,8 +4,7 @@ import ./geometry { Rectangle, Vector }
 import ./obstacles { Obstacle }
 import ./urges { Body, own_direction }
 
-// The nearest part of an obstacle, or an edge. The gap is from the body's rim, and is negative if
-// they overlap.
+// The nearest part of an obstacle. The gap is from the body's rim, and is negative if they overlap.
 pub data Surface { outward: Vector, gap: F64 }
 
 // Leaves out most of the obstacles that are out of reach of the body's rim.
