@@ -1,4 +1,4 @@
-import flock { Agent, Behavior, Obstacle, Vector, vector }
+import flock { Agent, Behavior, Obstacle, vector }
 import random
 import ./helpers { Kind, after, film, first_steering, fish, is_near, pieces, scene_of }
 

@@ -2,14 +2,13 @@
 
 import flock { Agent, Behavior, Obstacle, Scene, Step, Vector, View, vector }
 import math { tau }
-import ./helpers { Kind, direction_at, first_steering, is_near, scene_of }
+import ./helpers { Kind, direction_at, first_steering, is_near, scene_of, walker }
 
-fn walker(id: Int, position: Vector, goal: Vector) -> Agent<Kind> {
-  view = View { range: 8.0 }
-  Agent { id, kind: :fish, position, goal, radius: 0.25, max_speed: 1.4, max_force: 3.0, view }
+fn walking(id: Int, from: Vector, goal: Vector) -> Agent<Kind> {
+  Agent { ..walker(id, from.x, from.y), goal }
 }
 
-fn first_walker() -> Agent<Kind> { walker(1, vector(0.0, 0.0), vector(10.0, 0.0)) }
+fn first_walker() -> Agent<Kind> { walking(1, vector(0.0, 0.0), vector(10.0, 0.0)) }
 
 fn street(walls: [Obstacle] = []) -> Scene<Kind> {
   scene_of([Behavior.avoid_obstacles(0.1), Behavior.give_way(0.1), Behavior.reach_goal()], walls)
@@ -37,7 +36,7 @@ fn walk(start: [Agent<Kind>], total: Duration, elapsed: Duration = 20ms) -> List
 fn at_end(steps: [Step<Kind>]) -> List<Agent<Kind>> { steps[steps.size - 1].agents }
 
 test "two walkers who meet head-on each keep right, and get home" {
-  other = walker(2, vector(10.0, 0.0), vector(0.0, 0.0))
+  other = walking(2, vector(10.0, 0.0), vector(0.0, 0.0))
   steps = walk([first_walker(), other], 15s, each(20ms, 16_667us, 50ms))
   expect at_end(steps).all(agent => is_home(agent))
   passing = steps.first_where(step => step.agents[0].position.x >= step.agents[1].position.x)
@@ -47,14 +46,14 @@ test "two walkers who meet head-on each keep right, and get home" {
 test "two walkers whose views are just under 360 degrees swap places" {
   view = View { range: 8.0, degrees: 359.9999999999998 }
   walkers = [(1, -5.0), (2, 5.0)].map(((id, x)) => {
-    Agent { ..walker(id, vector(x, 0.0), vector(-x, 0.0)), view }
+    Agent { ..walking(id, vector(x, 0.0), vector(-x, 0.0)), view }
   })
 
   expect at_end(walk(walkers, 300s)).all(agent => is_home(agent, 0.01))
 }
 
 test "two walkers who start face to face within the clearance keep right too" {
-  other = walker(2, vector(each(0.51, 0.59, 0.6), 0.0), vector(-10.0, 0.0))
+  other = walking(2, vector(each(0.51, 0.59, 0.6), 0.0), vector(-10.0, 0.0))
   steps = walk([first_walker(), other], 15s, each(20ms, 50ms))
   expect at_end(steps).all(agent => is_home(agent))
   passing = steps.first_where(step => step.agents[0].position.x >= step.agents[1].position.x)
@@ -62,13 +61,13 @@ test "two walkers who start face to face within the clearance keep right too" {
 }
 
 test "two walkers in lanes that are apart don't give way" {
-  for step in walk([first_walker(), walker(2, vector(10.0, 2.0), vector(0.0, 2.0))], 15s) {
+  for step in walk([first_walker(), walking(2, vector(10.0, 2.0), vector(0.0, 2.0))], 15s) {
     expect step.steering.all(steering => steering.shares[1].asked == 0.0)
   }
 }
 
 test "two walkers whose ways cross get home" {
-  steps = walk([first_walker(), walker(2, vector(5.0, -5.0), vector(5.0, 5.0))], 15s)
+  steps = walk([first_walker(), walking(2, vector(5.0, -5.0), vector(5.0, 5.0))], 15s)
   expect at_end(steps).all(agent => is_home(agent))
 }
 
@@ -103,7 +102,7 @@ test "walkers who drift together side by side touch, if each is in the other's b
   degrees = each(150.0, 360.0)
   walkers = [(1, 1.0), (2, -1.0)].map(((id, y)) => {
     Agent {
-      ..walker(id, vector(0.0, y), vector(20.0, -y * 3.0)),
+      ..walking(id, vector(0.0, y), vector(20.0, -y * 3.0)),
       view: View { range: 8.0, degrees },
     }
   })
@@ -122,7 +121,7 @@ test "a walker with too few companions misses a large body behind a small one" {
 test "twelve walkers cross a circle through its middle" {
   walkers = List.filled_by(12, id => {
     start = direction_at(F64(id) * tau / 12.0) * 6.0
-    walker(id, start, -start)
+    walking(id, start, -start)
   })
 
   expect at_end(walk(walkers, 40s)).all(agent => is_home(agent))
@@ -134,8 +133,8 @@ test "forty walkers each way get along a corridor, and touch neither each other 
   for i in 0..10 {
     for y in 1..=4 {
       (west, east) = (vector(1.2 * F64(i), F64(y)), vector(28.0 + 1.2 * F64(i), F64(y)))
-      agents.push(walker(agents.size, west, east))
-      agents.push(walker(agents.size, east, west))
+      agents.push(walking(agents.size, west, east))
+      agents.push(walking(agents.size, east, west))
     }
   }
 
@@ -156,7 +155,7 @@ test "walkers who gather at a fountain come to rest, and never touch" {
 
   middle = vector(0.0, 0.0)
   var agents =
-    List.filled_by(count, i => walker(i, vector(F64(-4 - i / 5), F64(i % 5 - 2)), middle))
+    List.filled_by(count, i => walking(i, vector(F64(-4 - i / 5), F64(i % 5 - 2)), middle))
   ranking: List<Behavior<Kind>> = [
     Behavior.avoid_obstacles(0.3),
     Behavior.give_way(0.25),
@@ -204,8 +203,8 @@ test "a walker brakes less for another only if it leans on a wall that it avoids
     ([Behavior.avoid_obstacles(0.3, weight: 0.0), give_way], 1, 17.9015),
   )
 
-  leaning = Agent { ..first_walker(), position: vector(0.0, 0.5), velocity: vector(0.2, 0.0) }
-  standing = Agent { ..first_walker(), id: 2, position: vector(0.7, 0.5) }
+  leaning = Agent { ..walker(1, 0.0, 0.5), velocity: vector(0.2, 0.0) }
+  standing = walker(2, 0.7, 0.5)
   scene = scene_of(ranking, [Obstacle.wall(vector(-50.0, 0.0), vector(50.0, 0.0))])
   expect first_steering([leaning, standing], scene).shares[rank].asked.is_near(asked, 0.001)
 }

@@ -1,11 +1,11 @@
 // Tries the rule that a path leads an agent around an obstacle, if its width leaves room.
 
-import flock { Agent, Behavior, Obstacle, Place, Vector, vector }
+import flock { Agent, Behavior, Obstacle, Vector, vector }
 import math { tau }
 import random
 import ./helpers {
-  Kind, after, between, direction_at, divided, film, first_steering, fish, is_near, pieces, points,
-  scene_of,
+  Kind, after, any_power_of_ten, between, direction_at, divided, first_steering, fish, is_near,
+  pieces, points, scene_of,
 }
 
 fn long_wall() -> Obstacle { Obstacle.wall(vector(-300.0, 0.0), vector(0.0, 0.0)) }
@@ -74,7 +74,7 @@ test "a lone agent gets around every obstacle that its path leaves room for" (se
   path = divided(corners.map(corner => corner.rotate(turn)), [1, 10][rng.below(2)])
   scene = scene_of([Behavior.avoid_obstacles(1.0), Behavior.follow_path(path, width)], walls)
   start = path[0] + turn.perpendicular() * width * [-0.5, 0.0, 0.5][rng.below(3)]
-  max_force = F64(10).pow(between(edit rng, 0.0, 1.6))
+  max_force = any_power_of_ten(edit rng, 0.0, 1.6)
   var agent = Agent { ..fish(1, start.x, start.y), radius, max_force }
 
   // It passes beyond the tip of each wall in turn, and then comes to the end.
@@ -134,7 +134,7 @@ test "a lone agent goes lap after lap around any obstacle that its loop leaves r
 ) {
   var rng = random.new(seed)
   (max_speed, clearance) = if rng.chance(0.5) { (10.0, 1.0) } else { (1.4, 0.3) }
-  max_force = max_speed * F64(10).pow(between(edit rng, -0.7, 0.3))
+  max_force = max_speed * any_power_of_ten(edit rng, -0.7, 0.3)
   (half, size) = ([0.0, between(edit rng, 0.0, 20.0)][rng.below(2)], [0.0, 4.0][rng.below(2)])
   obstacle =
     Obstacle.wall(vector(-half, 0.0) * clearance, vector(half, 0.0) * clearance, size * clearance)

@@ -5,7 +5,7 @@ import math { tau }
 import random { Rng }
 import ./helpers { Kind, after, between, direction_at, first_steering, fish, is_near, scene_of }
 
-fn body(id: Int, position: Vector, velocity: Vector = vector(0.0, 0.0)) -> Agent<Kind> {
+fn round_fish(id: Int, position: Vector, velocity: Vector = vector(0.0, 0.0)) -> Agent<Kind> {
   Agent { ..fish(id, position.x, position.y, velocity), radius: 1.0 }
 }
 
@@ -16,7 +16,7 @@ fn giving_way(agents: [Agent<Kind>]) -> Steering {
 fn any_body(id: Int, edit rng: Rng) -> Agent<Kind> {
   position = direction_at(rng.float() * tau) * between(edit rng, 0.0, 12.0)
   velocity = direction_at(rng.float() * tau) * between(edit rng, 0.0, 10.0)
-  Agent { ..body(id, position, velocity), radius: between(edit rng, 0.0, 2.0) }
+  Agent { ..round_fish(id, position, velocity), radius: between(edit rng, 0.0, 2.0) }
 }
 
 // The least gap between two bodies from now on, if neither is steered.
@@ -45,27 +45,32 @@ test "it asks for force just when another is within the clearance, or on course 
 test "an agent that meets another head-on brakes and keeps right, whichever way it's heading" {
   (ahead, start) = (direction_at(F64(each(0..24)) * tau / 24.0), vector(each(0.0, 1e4), 0.3))
   (distance, other_speed) = (each(2.4, 6.0, 29.0), each(-8.0, 0.0, 3.0))
-  other = body(each(0, 2), start + ahead * distance, ahead * other_speed)
-  force = giving_way([body(1, start, ahead * 8.0), other]).force
+  other = round_fish(each(0, 2), start + ahead * distance, ahead * other_speed)
+  force = giving_way([round_fish(1, start, ahead * 8.0), other]).force
   expect force.dot(ahead) < 0.0 and ahead.cross(force) < -0.01
 }
 
 test "an agent that's already to one side of another passes on that side" {
   y = each(-1.0, -0.01, 0.01, 1.0)
-  force = giving_way([body(1, vector(0.0, y), vector(8.0, 0.0)), body(2, vector(9.0, 0.0))]).force
+  force = giving_way([
+    round_fish(1, vector(0.0, y), vector(8.0, 0.0)),
+    round_fish(2, vector(9.0, 0.0)),
+  ]).force
   expect force.y * y > 0.0
 }
 
 test "an agent at rest steps aside for one that's coming at it" {
-  force =
-    giving_way([body(1, vector(0.0, 0.0)), body(2, vector(9.0, 0.5), vector(-8.0, 0.0))]).force
+  force = giving_way([
+    round_fish(1, vector(0.0, 0.0)),
+    round_fish(2, vector(9.0, 0.5), vector(-8.0, 0.0)),
+  ]).force
   expect force.y < 0.0
 }
 
 test "a course is judged at the speed limit, for one that arrives too fast" {
   // At its limit of 10 the other is too slow to catch up.
-  agent = body(1, vector(0.0, 0.0), vector(10.0, 0.0))
-  expect giving_way([agent, body(2, vector(-5.0, 0.0), vector(500.0, 0.0))]).dominant is none
+  agent = round_fish(1, vector(0.0, 0.0), vector(10.0, 0.0))
+  expect giving_way([agent, round_fish(2, vector(-5.0, 0.0), vector(500.0, 0.0))]).dominant is none
 }
 
 test "agents on one spot move apart, until all have their clearance" {
@@ -80,17 +85,18 @@ test "agents on one spot move apart, until all have their clearance" {
 }
 
 test "it watches every kind, or just the kinds that are listed" {
-  shark = Agent { ..body(2, vector(2.0, 0.0)), kind: :shark }
+  shark = Agent { ..round_fish(2, vector(2.0, 0.0)), kind: :shark }
   (kinds, is_watched): (List<Kind>, Bool) =
     each(([Kind.shark], true), ([Kind.fish, Kind.crab], false), (List<Kind>(), false))
 
-  agents = [body(1, vector(0.0, 0.0)), shark]
+  agents = [round_fish(1, vector(0.0, 0.0)), shark]
   listed = first_steering(agents, scene_of([Behavior.give_way(0.5, to: kinds)]))
   expect (listed.dominant is not none) == is_watched
   expect giving_way(agents).dominant?.need == :give_way
 }
 
 test "it doesn't see a body whose center is out of range" {
-  agent = Agent { ..body(1, vector(0.0, 0.0)), view: View { range: 5.0 } }
-  expect giving_way([agent, Agent { ..body(2, vector(6.0, 0.0)), radius: 9.0 }]).dominant is none
+  agent = Agent { ..round_fish(1, vector(0.0, 0.0)), view: View { range: 5.0 } }
+  expect giving_way([agent, Agent { ..round_fish(2, vector(6.0, 0.0)), radius: 9.0 }]).dominant
+    is none
 }

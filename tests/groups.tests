@@ -96,7 +96,7 @@ test "the groups are those that comparing every two agents gives" (seed: u32) {
 }
 
 // Takes a step with fish at rest on a line, each given as its position and its old group.
-fn regroup(fishes: [(F64, Int?)], scene: Scene<Kind> = scene_of([])) -> Step<Kind> {
+fn step_on_line(fishes: [(F64, Int?)], scene: Scene<Kind> = scene_of([])) -> Step<Kind> {
   agents =
     List.filled_by(fishes.size, id => Agent { ..fish(id, fishes[id].0, 0.0), group: fishes[id].1 })
   flock.step(agents, scene, 1s)
@@ -105,40 +105,44 @@ fn regroup(fishes: [(F64, Int?)], scene: Scene<Kind> = scene_of([])) -> Step<Kin
 fn group_ids(step: Step<Kind>) -> List<Int?> { step.agents.map(agent => agent.group) }
 
 test "new agents form groups, and then nothing changes while they stay put" {
-  first = regroup([(0.0, none), (50.0, none), (1.0, none)])
+  first = step_on_line([(0.0, none), (50.0, none), (1.0, none)])
   expect first.formed == [Formed { group: 0, from: [] }, Formed { group: 1, from: [] }]
   second = flock.step(first.agents, scene_of([]), 1s)
   expect second.groups == first.groups and second.formed.is_empty() and second.splits.is_empty()
 }
 
 test "when groups merge, the largest one's id survives" {
-  step = regroup([(0.0, 4), (1.0, 8), (2.0, 8), (3.0, none)])
+  step = step_on_line([(0.0, 4), (1.0, 8), (2.0, 8), (3.0, none)])
   expect group_ids(step) == [8, 8, 8, 8]
   expect step.formed == [Formed { group: 8, from: [4, 8] }] and step.splits.is_empty()
 }
 
 test "when a group splits, its largest part keeps the id, or else the one with the lowest member" {
-  step = regroup([(0.0, 0), (50.0, 0), (51.0, 0), (90.0, 0), (91.0, 0)])
+  step = step_on_line([(0.0, 0), (50.0, 0), (51.0, 0), (90.0, 0), (91.0, 0)])
   expect group_ids(step) == [1, 0, 0, 2, 2]
   expect step.splits == [Split { group: 0, into: [0, 1, 2] }] and step.formed.is_empty()
 }
 
 test "an agent that changes groups splits one and forms another" {
-  step = regroup([(0.0, 1), (1.0, 1), (50.0, 1), (51.0, 2), (52.0, 2)])
+  step = step_on_line([(0.0, 1), (1.0, 1), (50.0, 1), (51.0, 2), (52.0, 2)])
   expect step.splits == [Split { group: 1, into: [1, 2] }]
   expect step.formed == [Formed { group: 2, from: [1, 2] }]
 }
 
 test "a gap between the two distances holds a group together, but doesn't make one" {
   scene = Scene { ..scene_of([]), split_distance: 8.0 }
-  expect group_ids(regroup([(0.0, 1), (8.0, 1), (16.0, 2), (25.0, 2)], scene)) == [1, 1, 2, 0]
+  expect group_ids(step_on_line([(0.0, 1), (8.0, 1), (16.0, 2), (25.0, 2)], scene)) == [1, 1, 2, 0]
 }
 
 test "a bad group distance is refused" {
   scene = scene_of([])
-  expect regroup([], Scene { ..scene, join_distance: -1.0 }) fails :bad_argument("join_distance")
+  expect step_on_line([], Scene { ..scene, join_distance: -1.0 }) fails :bad_argument(
+    "join_distance"
+  )
   bad = each(4.0, F64.nan())
-  expect regroup([], Scene { ..scene, split_distance: bad }) fails :bad_argument("split_distance")
+  expect step_on_line([], Scene { ..scene, split_distance: bad }) fails :bad_argument(
+    "split_distance"
+  )
 }
 
 test "every change of company is reported, and nothing else is" (seed: u32) {

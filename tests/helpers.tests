@@ -17,6 +17,15 @@ pub fn fish(id: Int, x: F64, y: F64, velocity: Vector = vector(0.0, 0.0)) -> Age
   }
 }
 
+pub fn shark(id: Int, x: F64, y: F64, velocity: Vector = vector(0.0, 0.0)) -> Agent<Kind> {
+  Agent { ..fish(id, x, y, velocity), kind: :shark }
+}
+
+// A person on foot, in meters. It's of the kind `fish`, so that it gets the ranking in `scene_of`.
+pub fn walker(id: Int, x: F64, y: F64, range: F64 = 8.0) -> Agent<Kind> {
+  Agent { ..fish(id, x, y), radius: 0.25, max_speed: 1.4, max_force: 3.0, view: View { range } }
+}
+
 // A scene in which the fish have the given ranking, and the other kinds coast.
 pub fn scene_of(ranking: [Behavior<Kind>], obstacles: [Obstacle] = []) -> Scene<Kind> {
   Scene {
@@ -24,6 +33,11 @@ pub fn scene_of(ranking: [Behavior<Kind>], obstacles: [Obstacle] = []) -> Scene<
     obstacles,
     join_distance: 5.0,
   }
+}
+
+// A scene in which the fish only follow a path.
+pub fn following(path: [Vector], width: F64 = 4.0, is_loop: Bool = false) -> Scene<Kind> {
+  scene_of([Behavior.follow_path(path, width, is_loop)])
 }
 
 // Has a test try both rankings of two behaviors.
@@ -60,6 +74,11 @@ pub fn points(pairs: [(Int, Int)]) -> List<Vector> { pairs.map(((x, y)) => vecto
 pub fn direction_at(radians: F64) -> Vector { vector(radians.cos(), radians.sin()) }
 
 pub fn between(edit rng: Rng, low: F64, high: F64) -> F64 { low + rng.float() * (high - low) }
+
+// Draws a number from 10 to the power of `low`, up to 10 to the power of `high`.
+pub fn any_power_of_ten(edit rng: Rng, low: F64, high: F64) -> F64 {
+  F64(10).pow(between(edit rng, low, high))
+}
 
 // The least clearance that README.md asks for giving way, with this many behaviors in the ranking.
 pub fn clearance_for(agent: Agent<Kind>, seconds: F64, behaviors: Size) -> F64 {

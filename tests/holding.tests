@@ -6,26 +6,23 @@ import flock { Agent, Behavior, Obstacle, Vector, vector }
 import math { tau }
 import random { Rng }
 import ./helpers {
-  Kind, after, direction_at, first_steering, fish, in_either_order, pieces, scene_of,
+  Kind, after, any_power_of_ten, direction_at, first_steering, fish, in_either_order, pieces,
+  scene_of,
 }
 
 // An agent, its steps, and the weights of the lower ranks that lure it.
-data Trial { agent: Agent<Kind>, elapsed: Duration, weights: List<F64> }
+data Charge { agent: Agent<Kind>, elapsed: Duration, weights: List<F64> }
 
-fn any_trial(edit rng: Rng) -> Trial {
+fn any_charge(edit rng: Rng) -> Charge {
   elapsed = [1ms, 20ms, 100ms, 1s][rng.below(4)]
   max_speed = any_power_of_ten(edit rng, -2.0, 3.0)
   max_force = max_speed / elapsed.float_seconds() * any_power_of_ten(edit rng, -3.0, 2.0)
   weights = List.filled_by(1 + rng.below(4), _ => [2.0, 50.0][rng.below(2)])
-  Trial { agent: Agent { ..fish(1, 0.0, 0.0), max_speed, max_force }, elapsed, weights }
-}
-
-fn any_power_of_ten(edit rng: Rng, low: F64, high: F64) -> F64 {
-  F64(10).pow(low + rng.float() * (high - low))
+  Charge { agent: Agent { ..fish(1, 0.0, 0.0), max_speed, max_force }, elapsed, weights }
 }
 
 // The least clearance that README.md says will hold the agent.
-fn Trial.clearance(self) -> F64 {
+fn Charge.clearance(self) -> F64 {
   (speed, force, seconds) = (@agent.max_speed, @agent.max_force, @elapsed.float_seconds())
   pull = min(force * seconds, speed * F64(@weights.size))
   (speed + 4.0 * pull) * seconds + speed * speed / force / 256.0
@@ -33,7 +30,7 @@ fn Trial.clearance(self) -> F64 {
 
 // Sends the agent at a point, as fast as it can go with room to brake, while its lower ranks seek
 // the lure. Returns it as it was after every step.
-fn Trial.charge(
+fn Charge.toward(
   self,
   barriers: [Behavior<Kind>],
   walls: [Obstacle],
@@ -52,18 +49,18 @@ fn Trial.charge(
 }
 
 // A point that's far past the origin, either dead ahead or to one side.
-fn Trial.any_lure(self, heading: Vector, edit rng: Rng) -> Vector {
+fn Charge.any_lure(self, heading: Vector, edit rng: Rng) -> Vector {
   aside = if rng.chance(0.5) { 0.0 } else { rng.normal() }
   heading.rotate(vector(1.0, aside)) * @clearance() * 1000.0
 }
 
 test "no lower ranks press an agent through a wall" (seed: u32) {
   var rng = random.new(seed)
-  trial = any_trial(edit rng)
-  (heading, clearance) = (direction_at(rng.float() * tau), trial.clearance())
+  charge = any_charge(edit rng)
+  (heading, clearance) = (direction_at(rng.float() * tau), charge.clearance())
   end = heading.perpendicular() * clearance * 1e4
-  (barrier, lure) = (Behavior<Kind>.avoid_obstacles(clearance), trial.any_lure(heading, edit rng))
-  for agent in trial.charge(
+  (barrier, lure) = (Behavior<Kind>.avoid_obstacles(clearance), charge.any_lure(heading, edit rng))
+  for agent in charge.toward(
     [barrier],
     [Obstacle.wall(-end, end)],
     -heading * clearance,
@@ -76,11 +73,11 @@ test "no lower ranks press an agent through a wall" (seed: u32) {
 
 test "no lower ranks press an agent far out of its area" (seed: u32) {
   var rng = random.new(seed)
-  trial = any_trial(edit rng)
-  (heading, margin) = (direction_at(rng.float() * tau / 4.0), trial.clearance())
+  charge = any_charge(edit rng)
+  (heading, margin) = (direction_at(rng.float() * tau / 4.0), charge.clearance())
   corner = vector(0.0, 0.0)
   barrier = Behavior<Kind>.stay_within(corner, vector(-1e4, -1e4) * margin)
-  for agent in trial.charge([barrier], [], corner, heading, trial.any_lure(heading, edit rng)) {
+  for agent in charge.toward([barrier], [], corner, heading, charge.any_lure(heading, edit rng)) {
     expect agent.position.x < margin and agent.position.y < margin
   }
 }
@@ -124,14 +121,14 @@ test "walls that face the same way brake an agent as the nearest would alone" (s
 
 test "no lower ranks press an agent through a corner, however sharp or blunt" (seed: u32) {
   var rng = random.new(seed)
-  trial = any_trial(edit rng)
-  (heading, clearance) = (direction_at(rng.float() * tau), trial.clearance())
+  charge = any_charge(edit rng)
+  (heading, clearance) = (direction_at(rng.float() * tau), charge.clearance())
 
   // The corner is at the origin, and is from a fifth of a degree to flat.
   half = any_power_of_ten(edit rng, -3.0, 0.0) * tau / 4.0
   reach = clearance / half.sin()
   ends = [half, -half].map(angle => -heading.rotate(direction_at(angle)) * reach * 1e4)
-  (barrier, lure) = (Behavior<Kind>.avoid_obstacles(clearance), trial.any_lure(heading, edit rng))
+  (barrier, lure) = (Behavior<Kind>.avoid_obstacles(clearance), charge.any_lure(heading, edit rng))
 
   // The walls are whole, or in pieces as far as the agent could be held.
   count = each(0, 1 + rng.below(60))
@@ -140,7 +137,7 @@ test "no lower ranks press an agent through a corner, however sharp or blunt" (s
     pieces(vector(0.0, 0.0), joint, count) + [Obstacle.wall(joint, end)]
   })
 
-  for agent in trial.charge([barrier], walls, -heading * reach, heading, lure) {
+  for agent in charge.toward([barrier], walls, -heading * reach, heading, lure) {
     expect ends[0].cross(agent.position) < 0.0 and ends[1].cross(agent.position) > 0.0
   }
 }
@@ -152,8 +149,8 @@ fn any_heading_into(angle: F64, edit rng: Rng) -> Vector {
 
 test "no lower ranks press an agent through the corner of a wall and an edge" (seed: u32) {
   var rng = random.new(seed)
-  trial = any_trial(edit rng)
-  (clearance, far) = (trial.clearance(), trial.clearance() * 1e6)
+  charge = any_charge(edit rng)
+  (clearance, far) = (charge.clearance(), charge.clearance() * 1e6)
 
   // The edge is along the x axis, and the corner is from a fifth of a degree to flat.
   angle = [any_power_of_ten(edit rng, -3.0, 0.0), 0.1 + 0.9 * rng.float()][rng.below(2)] * tau / 2.0
@@ -162,23 +159,23 @@ test "no lower ranks press an agent through the corner of a wall and an edge" (s
   wall = Obstacle.wall(middle - along * far, middle + along * far)
   area = Behavior<Kind>.stay_within(vector(-far, 0.0), vector(far, far))
   barriers = in_either_order(area, Behavior.avoid_obstacles(clearance))
-  lure = trial.any_lure(heading, edit rng)
-  for agent in trial.charge(barriers, [wall], vector(0.0, 0.0), heading, lure) {
+  lure = charge.any_lure(heading, edit rng)
+  for agent in charge.toward(barriers, [wall], vector(0.0, 0.0), heading, lure) {
     expect agent.position.y > -clearance and along.cross(agent.position) < clearance
   }
 }
 
 test "no lower ranks press an agent far out of a corner that two areas make" (seed: u32) {
   var rng = random.new(seed)
-  trial = any_trial(edit rng)
-  (margin, far) = (trial.clearance(), trial.clearance() * 1e6)
+  charge = any_charge(edit rng)
+  (margin, far) = (charge.clearance(), charge.clearance() * 1e6)
   barriers = [vector(0.0, -far), vector(-far, 0.0)].map(corner => {
     Behavior<Kind>.stay_within(corner, vector(far, far))
   })
 
   heading = any_heading_into(tau / 4.0, edit rng)
-  lure = trial.any_lure(heading, edit rng)
-  for agent in trial.charge(barriers, [], vector(0.0, 0.0), heading, lure) {
+  lure = charge.any_lure(heading, edit rng)
+  for agent in charge.toward(barriers, [], vector(0.0, 0.0), heading, lure) {
     expect agent.position.x > -margin and agent.position.y > -margin
   }
 }

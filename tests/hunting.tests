@@ -1,9 +1,5 @@
-import flock { Agent, Behavior, Dominant, Scene, Vector, View, vector }
-import ./helpers { Kind, film, first_steering, fish, is_near, scene_of }
-
-fn shark(id: Int, x: F64, y: F64, velocity: Vector = vector(0.0, 0.0)) -> Agent<Kind> {
-  Agent { ..fish(id, x, y, velocity), kind: :shark }
-}
+import flock { Agent, Behavior, Dominant, Scene, View, vector }
+import ./helpers { Kind, film, first_steering, fish, is_near, scene_of, shark }
 
 test "fear takes over from a goal as a shark closes in" {
   scene = scene_of([Behavior.flee([Kind.shark], 16.0), Behavior.seek(vector(0.0, 900.0))])

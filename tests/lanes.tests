@@ -1,18 +1,17 @@
 // Tries the rule that an undisturbed agent keeps its lane through a path's corners.
 
-import flock { Agent, Behavior, Progress, Scene, Vector, vector }
+import flock { Agent, Behavior, Progress, Vector, vector }
 import json
 import math { tau }
 import random
-import ./helpers { Kind, after, between, direction_at, divided, fish, is_near, points, scene_of }
+import ./helpers {
+  Kind, after, any_power_of_ten, between, direction_at, divided, fish, following, is_near, points,
+  scene_of, walker,
+}
 
 const lanes = [-8.0, -4.0, 0.0, 4.0, 8.0]
 
 fn abreast() -> List<Agent<Kind>> { List.filled_by(5, id => fish(id, 0.0, lanes[id])) }
-
-fn following(path: [Vector], is_loop: Bool = false) -> Scene<Kind> {
-  scene_of([Behavior.follow_path(path, width: 20.0, is_loop)])
-}
 
 // A circle that sets off from the origin toward +x, and turns left.
 fn ring(radius: F64) -> List<Vector> {
@@ -26,7 +25,7 @@ test "five fish come to the end of a path as far apart as they set off" {
     (vector(200.0, 0.0), vector(0.0, 1.0), 1e-6),
   )
 
-  scene = following(points([(0, 0), (100, 0)]) + [end])
+  scene = following(points([(0, 0), (100, 0)]) + [end], width: 20.0)
   var agents = abreast()
   for tick in 1..=15_000 {
     agents = flock.step(agents, scene, 20ms).agents
@@ -39,7 +38,7 @@ test "five fish come to the end of a path as far apart as they set off" {
 }
 
 test "five fish keep their lanes on a square, lap after lap" {
-  scene = following(points([(0, 0), (100, 0), (100, 100), (0, 100)]), is_loop: true)
+  scene = following(points([(0, 0), (100, 0), (100, 100), (0, 100)]), width: 20.0, is_loop: true)
   var agents = abreast(), passes = 0
   for _ in 0..15_000 {
     moved = flock.step(agents, scene, 20ms).agents
@@ -57,7 +56,7 @@ test "five fish keep their lanes on a square, lap after lap" {
 }
 
 test "five fish keep their lanes on a circle" {
-  scene = following(ring(50.0), is_loop: true)
+  scene = following(ring(50.0), width: 20.0, is_loop: true)
   var agents = abreast()
   for _ in 0..15_000 { agents = flock.step(agents, scene, 20ms).agents }
   for i, agent in agents {
@@ -68,7 +67,7 @@ test "five fish keep their lanes on a circle" {
 // The corners are up to a full about-turn, and the legs are long enough to settle on.
 test "an agent comes out of any corner in the lane that it went in by" (seed: u32) {
   var rng = random.new(seed)
-  max_force = F64(10).pow(between(edit rng, 0.3, 2.0))
+  max_force = any_power_of_ten(edit rng, 0.3, 2.0)
   width = between(edit rng, 1.0, 40.0)
   length = 8.0 * (max(100.0 / max_force, 2.0) + width / 2.0)
   var corners = points([(0, 0)]), heading = vector(1.0, 0.0)
@@ -78,7 +77,7 @@ test "an agent comes out of any corner in the lane that it went in by" (seed: u3
   }
 
   lane = width * between(edit rng, -0.5, 0.5)
-  scene = scene_of([Behavior.follow_path(divided(corners, [1, 40][rng.below(2)]), width)])
+  scene = following(divided(corners, [1, 40][rng.below(2)]), width)
   var agent = Agent { ..fish(1, 0.0, lane), max_force }, ticks = 0
 
   // It passes a point in that lane, late on each leg.
@@ -95,11 +94,15 @@ test "an agent comes out of any corner in the lane that it went in by" (seed: u3
 
 test "an agent that's moved aside takes up its new lane, on a straight or a curve" {
   (path, tolerance) = each((points([(0, 0), (900, 0)]), 1e-6), (ring(200.0), 1.0))
-  scene = following(path)
+  scene = following(path, width: 20.0)
   var agent = after([fish(1, 0.0, 4.0)], scene, 3)[0]
   agent.position -= agent.velocity.perpendicular().normalize_or_zero() * 9.0
   offset = after([agent], scene, 20)[0].progress?.first.lane.offset
   expect offset is some(left) and left.is_near(-5.0, tolerance)
+}
+
+fn bystander_at(x: F64, y: F64) -> Agent<Kind> {
+  Agent { ..walker(2, x, y, range: 30.0), kind: :crab }
 }
 
 test "a walker on a wide curve gets by someone who stands in its lane" {
@@ -107,26 +110,24 @@ test "a walker on a wide curve gets by someone who stands in its lane" {
   path = Behavior<Kind>.follow_path(ring(radius)[..60], width: 4.0)
   scene = scene_of([Behavior.give_way(0.3), path])
   lane = each(-1.0, 0.0, 1.0)
-  walker = Agent { ..fish(1, 0.0, lane), radius: 0.25, max_speed: 1.4, max_force: 3.0 }
-  bystander = Agent { ..walker, id: 2, kind: :crab, position: vector(radius - lane, radius) }
-  expect is_near(after([walker, bystander], scene, 200)[0].position, ring(radius)[59], 2.1)
+  pair = [walker(1, 0.0, lane, range: 30.0), bystander_at(radius - lane, radius)]
+  expect is_near(after(pair, scene, 200)[0].position, ring(radius)[59], 2.1)
 }
 
 test "someone who stands on a path stops a walker, unless it's wide enough for them to pass" {
   (width, end) = each((0.0, 9.2), (1.6, 20.0))
   path = Behavior<Kind>.follow_path(points([(0, 0), (20, 0)]), width)
-  walker = Agent { ..fish(1, 0.0, 0.0), radius: 0.25, max_speed: 1.4, max_force: 3.0 }
-  bystander = Agent { ..walker, id: 2, kind: :crab, position: vector(10.0, 0.0) }
-  agents = after([walker, bystander], scene_of([Behavior.give_way(0.3), path]), 60)
+  pair = [walker(1, 0.0, 0.0, range: 30.0), bystander_at(10.0, 0.0)]
+  agents = after(pair, scene_of([Behavior.give_way(0.3), path]), 60)
   expect agents[0].position.x.is_near(end, 0.1)
 }
 
 test "progress that was saved without a lane still opens, and the agent stays in its own" {
-  scene = following(points([(0, 0), (100, 0), (100, 100)]))
+  scene = following(points([(0, 0), (100, 0), (100, 100)]), width: 20.0)
   agent = after([fish(1, 0.0, -6.0)], scene, 5)[0]
   trip = agent.progress?.first else panic("it's on the path")
   saved = `{"progress":{"first":{"path":` + "{trip.path}" + `,"place":{"leg":0,"fraction":0.4}}}}`
-  progress = json.decode<Saved>(saved).progress
+  progress = json.decode<SavedProgress>(saved).progress
   expect is_near(
     after([Agent { ..agent, progress }], scene, 30)[0].position,
     vector(106.0, 100.0),
@@ -134,8 +135,8 @@ test "progress that was saved without a lane still opens, and the agent stays in
   )
 }
 
-data Saved { progress: Progress }
-Saved is json.Json
+data SavedProgress { progress: Progress }
+SavedProgress is json.Json
 
 // The legs may be far too short for it to get back into its lane between corners.
 test "an agent is still meant for the lane that it set off in, after laps of any loop" (seed: u32) {
@@ -146,13 +147,13 @@ test "an agent is still meant for the lane that it set off in, after laps of any
   (width, max_force) = (between(edit rng, 1.0, 20.0), between(edit rng, 4.0, 40.0))
   lane = width * between(edit rng, -0.5, 0.5)
   path = divided(corners + corners[..1], [1, 20][rng.below(2)])
-  scene = scene_of([Behavior.follow_path(path, width, is_loop: true)])
+  scene = following(path, width, is_loop: true)
   agent = after([Agent { ..fish(1, 0.0, lane), max_force }], scene, 100)[0]
   expect agent.progress is some(progress) and progress.first.lane.offset.is_near(lane, 0.05)
 }
 
 test "a fish keeps to the left both ways where a path doubles back" {
-  scene = following(points([(0, 0), (100, 0), (0, 0)]))
+  scene = following(points([(0, 0), (100, 0), (0, 0)]), width: 20.0)
   var agents: List<Agent<Kind>> = [fish(1, 0.0, 4.0)]
   for _ in 0..3000 { agents = flock.step(agents, scene, 20ms).agents }
   expect is_near(agents[0].position, vector(0.0, -4.0), 0.01)

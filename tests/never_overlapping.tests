@@ -1,17 +1,13 @@
 // Tries the rule that two agents who give way never overlap, with just the clearance and the room
 // that README.md asks for. The two may be nothing alike, and their lower ranks do their worst.
 
-import flock { Agent, Behavior, Vector, View, vector }
+import flock { Agent, Behavior, Vector, View }
 import math { tau }
 import random { Rng }
-import ./helpers { Kind, between, clearance_for, direction_at, fish, scene_of }
-
-fn any_power_of_ten(edit rng: Rng, low: F64, high: F64) -> F64 {
-  F64(10).pow(between(edit rng, low, high))
-}
+import ./helpers { Kind, any_power_of_ten, between, clearance_for, direction_at, fish, scene_of }
 
 // It takes from 200 steps to reach full speed, down to far less than one.
-fn any_agent(id: Int, seconds: F64, edit rng: Rng) -> Agent<Kind> {
+fn any_mover(id: Int, seconds: F64, edit rng: Rng) -> Agent<Kind> {
   max_speed = any_power_of_ten(edit rng, -0.5, 1.5)
   max_force = max_speed / seconds * any_power_of_ten(edit rng, -2.3, 1.5)
   Agent { ..fish(id, 0.0, 0.0), max_speed, max_force }
@@ -91,8 +87,8 @@ fn expect_apart(
 test "two agents that rank giving way first never overlap" (seed: u32) {
   var rng = random.new(seed)
   elapsed = [1ms, 20ms, 100ms, 1s][rng.below(4)]
-  first = any_agent(1, elapsed.float_seconds(), edit rng)
-  other = any_agent(2, elapsed.float_seconds(), edit rng)
+  first = any_mover(1, elapsed.float_seconds(), edit rng)
+  other = any_mover(2, elapsed.float_seconds(), edit rng)
   second = if rng.chance(0.3) { Agent { ..first, id: 2 } } else { other }
   expect_apart(first, second, elapsed, 1200, edit rng)
 }

@@ -1,10 +1,12 @@
 import flock { Behavior, vector }
 import random
-import ./helpers { Kind, after, film, first_steering, fish, is_near, points, scene_of, visits }
+import ./helpers {
+  Kind, after, film, first_steering, fish, following, is_near, points, scene_of, visits,
+}
 
 test "an agent joins a path, takes its corners in order and stops at its end" {
   route = points([(0, 0), (40, 0), (40, 0), (40, 40), (0, 30)])
-  scene = scene_of([Behavior.follow_path(route, width: each(0.0, 2.0))])
+  scene = following(route, width: each(0.0, 2.0))
   frames = film([fish(1, -10.0, -10.0)], scene, 30)
   last = frames[frames.size - 1][0]
   expect visits(frames, route[1..], 5.0)
@@ -12,7 +14,7 @@ test "an agent joins a path, takes its corners in order and stops at its end" {
 }
 
 test "agents keep their lanes within the path's width" {
-  scene = scene_of([Behavior.follow_path(points([(0, 0), (500, 0)]), width: 8.0)])
+  scene = following(points([(0, 0), (500, 0)]), width: 8.0)
   agents = after([fish(1, 1.0, 3.0), fish(2, 1.0, -2.0), fish(3, 1.0, 15.0)], scene, 10)
   expect agents.all(agent => agent.position.x > 80.0)
   expect agents[0].position.y.is_near(3.0, 1e-9) and agents[1].position.y.is_near(-2.0, 1e-9)
@@ -21,13 +23,13 @@ test "agents keep their lanes within the path's width" {
 
 test "an agent goes straight on where a loop crosses itself, lap after lap" {
   eight = points([(-30, -30), (30, 30), (30, -30), (-30, 30)])
-  scene = scene_of([Behavior.follow_path(eight, width: 4.0, is_loop: true)])
+  scene = following(eight, width: 4.0, is_loop: true)
   expect visits(film([fish(1, -30.0, -28.0)], scene, 65), eight + eight + eight[..1], 7.0)
 }
 
 test "a loop of two points is a patrol, there and back" {
   ends = points([(0, 0), (50, 0)])
-  scene = scene_of([Behavior.follow_path(ends, width: each(0.0, 4.0), is_loop: true)])
+  scene = following(ends, width: each(0.0, 4.0), is_loop: true)
   expect visits(film([fish(1, 0.0, 0.0)], scene, 30), ends + ends + ends[..1], 5.0)
 }
 
@@ -45,7 +47,7 @@ test "an agent reaches the end of any path that keeps heading east" (seed: u32) 
 
   width = each(0.0, 3.0, 20.0)
   start = fish(1, rng.normal() * 20.0, rng.normal() * 20.0)
-  last = after([start], scene_of([Behavior.follow_path(route, width)]), 60)[0]
+  last = after([start], following(route, width), 60)[0]
   expect is_near(last.position, route[route.size - 1], width / 2.0 + 0.1)
   expect last.velocity.length() < 0.01
 }
@@ -53,7 +55,7 @@ test "an agent reaches the end of any path that keeps heading east" (seed: u32) 
 test "an agent keeps going around any loop" (seed: u32) {
   var rng = random.new(seed)
   route = List.filled_by(2 + rng.below(5), _ => vector(rng.normal(), rng.normal()) * 40.0)
-  scene = scene_of([Behavior.follow_path(route, each(0.0, 3.0, 20.0), is_loop: true)])
+  scene = following(route, each(0.0, 3.0, 20.0), is_loop: true)
   frames = film([fish(1, 0.0, 0.0)], scene, 40)
   span = (route[0] - route[1]).length()
   last = frames[frames.size - 1][0].position
@@ -62,7 +64,7 @@ test "an agent keeps going around any loop" (seed: u32) {
 
 test "an agent that's new to a path joins the nearby leg that runs its way" {
   there_and_back = points([(0, 0), (100, 0), (100, 2), (0, 2)])
-  scene = scene_of([Behavior.follow_path(there_and_back, width: 4.0)])
+  scene = following(there_and_back, width: 4.0)
   (speed, leg) = each((8.0, 0), (-8.0, 2))
   agent = fish(1, 50.0, each(0.5, 1.5), vector(speed, 0.0))
   expect flock.step([agent], scene, 20ms).agents[0].progress?.first.place.leg == leg
@@ -71,7 +73,7 @@ test "an agent that's new to a path joins the nearby leg that runs its way" {
 test "an agent looks past a wiggle that fits in the width, and takes one that doesn't" {
   wiggly = points([(0, 0), (0, 1), (0, 0), (50, 0)])
   (width, force) = each((4.0, vector(20.0, 0.0)), (1.0, vector(0.0, 20.0)))
-  scene = scene_of([Behavior.follow_path(wiggly, width)])
+  scene = following(wiggly, width)
   expect is_near(first_steering([fish(1, 0.0, 0.0)], scene).force, force)
 }
 

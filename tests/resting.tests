@@ -3,7 +3,10 @@
 import flock { Agent, Behavior, Obstacle, Vector, vector }
 import math { tau }
 import random { Rng }
-import ./helpers { Kind, between, direction_at, fish, in_either_order, is_near, pieces, scene_of }
+import ./helpers {
+  Kind, any_power_of_ten, between, direction_at, fish, in_either_order, is_near, pieces, scene_of,
+  walker,
+}
 
 // Sends an agent to its goal, which is ranked below the barriers. Expects it to be at rest in every
 // step from 60 seconds on, and returns where.
@@ -33,7 +36,9 @@ fn tank_wall() -> Obstacle { Obstacle.wall(vector(10.0, -50.0), vector(10.0, 50.
 
 fn swimmer() -> Agent<Kind> { Agent { ..fish(1, 0.0, 0.0), goal: vector(20.0, 3.0) } }
 
-fn walker() -> Agent<Kind> { Agent { ..swimmer(), max_speed: 1.4, max_force: 3.0 } }
+fn bodiless_walker() -> Agent<Kind> {
+  Agent { ..walker(1, 0.0, 0.0, range: 30.0), radius: 0.0, goal: swimmer().goal }
+}
 
 test "an agent rests where a wall and an edge hold it together" {
   barriers = [Behavior<Kind>.avoid_obstacles(1.0), area_ending_at(9.0)]
@@ -50,7 +55,7 @@ test "an agent rests at an edge that two areas share" {
 test "a walker rests where a wall and an edge hold it together" {
   barriers = [Behavior<Kind>.avoid_obstacles(0.3), area_ending_at(9.7)]
   ranked = if each(true, false) { copy barriers[..] } else { barriers.reversed() }
-  place = resting_place(walker(), ranked, [tank_wall()], each(20ms, 16_667us, 50ms))
+  place = resting_place(bodiless_walker(), ranked, [tank_wall()], each(20ms, 16_667us, 50ms))
   expect is_near(place, vector(9.7, 3.0), 0.2)
 }
 
@@ -76,7 +81,12 @@ test "a walker rests where two areas and two clearances meet in one corner" {
   ]
 
   wall = Obstacle.wall(vector(-38.740495, -81.235854), vector(39.281201, 80.975782))
-  agent = Agent { ..walker(), position: vector(-2.4, -0.3), goal: vector(8.090223, 2.067907) }
+  agent = Agent {
+    ..bodiless_walker(),
+    position: vector(-2.4, -0.3),
+    goal: vector(8.090223, 2.067907),
+  }
+
   expect is_near(resting_place(agent, barriers, [wall], 50ms), vector(0.0, 0.0), 0.05)
 }
 
@@ -141,16 +151,20 @@ test "a body rests at the middle of an area that's too narrow for it" {
 }
 
 // An agent with the limits and steps that the rule covers. Its goal is ahead of the origin.
-data Trial { agent: Agent<Kind>, clearance: F64, elapsed: Duration }
+data Errand { agent: Agent<Kind>, clearance: F64, elapsed: Duration }
 
-fn any_trial(edit rng: Rng) -> Trial {
-  (agent, clearance) = if rng.chance(0.5) { (swimmer(), 1.0) } else { (walker(), 0.3) }
+fn any_errand(edit rng: Rng) -> Errand {
+  (agent, clearance) = if rng.chance(0.5) { (swimmer(), 1.0) } else { (bodiless_walker(), 0.3) }
   goal = direction_at(between(edit rng, -0.6, 0.6)) * between(edit rng, 3.0, 30.0) * clearance
-  Trial { agent: Agent { ..agent, goal }, clearance, elapsed: [16_667us, 20ms, 50ms][rng.below(3)] }
+  Errand {
+    agent: Agent { ..agent, goal },
+    clearance,
+    elapsed: [16_667us, 20ms, 50ms][rng.below(3)],
+  }
 }
 
 // The start is in clearances.
-fn Trial.expect_rest(self, start: Vector, barriers: [Behavior<Kind>], walls: [Obstacle]) {
+fn Errand.expect_rest(self, start: Vector, barriers: [Behavior<Kind>], walls: [Obstacle]) {
   agent = Agent { ..@agent, position: start * @clearance }
   place = resting_place(agent, barriers, walls, @elapsed, until: 63s)
 
@@ -160,28 +174,28 @@ fn Trial.expect_rest(self, start: Vector, barriers: [Behavior<Kind>], walls: [Ob
 
 test "an agent rests however many barriers hold it, in any order" (seed: u32) {
   var rng = random.new(seed)
-  trial = any_trial(edit rng)
+  errand = any_errand(edit rng)
 
   // The barriers hold it at the origin or very near, and the wall may be aslant.
   ahead = direction_at(if rng.chance(0.5) { 0.0 } else { between(edit rng, -0.5, 0.5) })
-  (middle, half) = (ahead * trial.clearance, ahead.perpendicular() * 90.0)
+  (middle, half) = (ahead * errand.clearance, ahead.perpendicular() * 90.0)
   barriers = List.filled_by(2 + rng.below(4), _ => {
-    shift = if rng.chance(0.5) { 0.0 } else { between(edit rng, -0.05, 0.05) * trial.clearance }
+    shift = if rng.chance(0.5) { 0.0 } else { between(edit rng, -0.05, 0.05) * errand.clearance }
     if rng.chance(0.3) {
-      return Behavior<Kind>.avoid_obstacles(trial.clearance + shift)
+      return Behavior<Kind>.avoid_obstacles(errand.clearance + shift)
     }
 
     Behavior<Kind>.stay_within(vector(-90.0, -90.0), vector(shift, [90.0, shift][rng.below(2)]))
   })
 
-  trial.expect_rest(vector(-8.0, -1.0), barriers + [area_ending_at(trial.clearance)], [
+  errand.expect_rest(vector(-8.0, -1.0), barriers + [area_ending_at(errand.clearance)], [
     Obstacle.wall(middle - half, middle + half),
   ])
 }
 
 // The same outline, with each side either whole or cut into pieces as short as a sixth of a
 // clearance. The corners are in clearances.
-fn Trial.walls_through(self, corners: [Vector], edit rng: Rng) -> List<Obstacle> {
+fn Errand.walls_through(self, corners: [Vector], edit rng: Rng) -> List<Obstacle> {
   density = if rng.chance(0.3) { 0.0 } else { between(edit rng, 0.3, 6.0) }
   var walls = List<Obstacle>()
   for i in 1..corners.size {
@@ -194,7 +208,7 @@ fn Trial.walls_through(self, corners: [Vector], edit rng: Rng) -> List<Obstacle>
 
 test "an agent rests in any corner, however its walls are cut" (seed: u32) {
   var rng = random.new(seed)
-  trial = any_trial(edit rng)
+  errand = any_errand(edit rng)
 
   // The corner is at the origin, and is from 6 degrees to flat.
   half = (90.0 * F64(30).pow(-rng.float())).to_radians()
@@ -202,31 +216,35 @@ test "an agent rests in any corner, however its walls are cut" (seed: u32) {
   [left, right] =
     [half, -half].map(angle => -direction_at(angle) * (depth + 25.0)) else panic("there are two")
 
-  walls = trial.walls_through([left, vector(0.0, 0.0), right], edit rng)
-  trial.expect_rest(vector(-depth - 5.0, 0.1), [Behavior.avoid_obstacles(trial.clearance)], walls)
+  walls = errand.walls_through([left, vector(0.0, 0.0), right], edit rng)
+  errand.expect_rest(vector(-depth - 5.0, 0.1), [Behavior.avoid_obstacles(errand.clearance)], walls)
 }
 
 test "a body rests in any corner of a wall and an edge, whichever is ranked first" (seed: u32) {
   var rng = random.new(seed)
-  var trial = any_trial(edit rng)
+  var errand = any_errand(edit rng)
   radius = [0.0, between(edit rng, 0.0, 3.0)][rng.below(2)]
-  trial.agent.radius = radius * trial.clearance
+  errand.agent.radius = radius * errand.clearance
 
   // The edge is along the x axis, and the corner is from 6 to 120 degrees. There's just room for
   // the body and its clearance at the origin.
   angle = (120.0 * F64(20).pow(-rng.float())).to_radians()
   along = -direction_at(-angle)
   middle = -along.perpendicular() * (1.0 + radius)
-  walls = trial.walls_through([middle + along * 60.0, middle - along * 25.0], edit rng)
-  area = Behavior<Kind>.stay_within(vector(-90.0, -trial.agent.radius), vector(90.0, 90.0))
-  trial.agent.goal = direction_at(between(edit rng, -0.5, 0.5) - angle / 2.0) * 30.0
+  walls = errand.walls_through([middle + along * 60.0, middle - along * 25.0], edit rng)
+  area = Behavior<Kind>.stay_within(vector(-90.0, -errand.agent.radius), vector(90.0, 90.0))
+  errand.agent.goal = direction_at(between(edit rng, -0.5, 0.5) - angle / 2.0) * 30.0
   start = -direction_at(-angle * rng.float()) * between(edit rng, 5.0, 40.0)
-  trial.expect_rest(start, in_either_order(area, Behavior.avoid_obstacles(trial.clearance)), walls)
+  errand.expect_rest(
+    start,
+    in_either_order(area, Behavior.avoid_obstacles(errand.clearance)),
+    walls,
+  )
 }
 
 test "an agent rests in any pen, from a triangle to a traced circle" (seed: u32) {
   var rng = random.new(seed)
-  trial = any_trial(edit rng)
+  errand = any_errand(edit rng)
 
   // The smallest pens have no room for the clearance. None reaches past the origin.
   (sides, turn) = (3 + rng.below([6, 60][rng.below(2)]), rng.float() * tau)
@@ -236,39 +254,39 @@ test "an agent rests in any pen, from a triangle to a traced circle" (seed: u32)
     center + direction_at(turn + tau * F64(i % sides) / F64(sides)) * radius
   })
 
-  walls = trial.walls_through(corners, edit rng)
-  trial.expect_rest(center, [Behavior.avoid_obstacles(trial.clearance)], walls)
+  walls = errand.walls_through(corners, edit rng)
+  errand.expect_rest(center, [Behavior.avoid_obstacles(errand.clearance)], walls)
 }
 
 test "an agent rests against the side of any corridor" (seed: u32) {
   var rng = random.new(seed)
-  trial = any_trial(edit rng)
+  errand = any_errand(edit rng)
   half = between(edit rng, 0.65, 1.5)
   walls = [half, -half].flat_map(x => {
-    trial.walls_through([vector(x, -25.0), vector(x, 25.0)], edit rng)
+    errand.walls_through([vector(x, -25.0), vector(x, 25.0)], edit rng)
   })
 
-  trial.expect_rest(vector(0.0, 0.0), [Behavior.avoid_obstacles(trial.clearance)], walls)
+  errand.expect_rest(vector(0.0, 0.0), [Behavior.avoid_obstacles(errand.clearance)], walls)
 }
 
 test "a body rests in any corridor that's two clearances wider than it" (seed: u32) {
   var rng = random.new(seed)
-  var trial = any_trial(edit rng)
+  var errand = any_errand(edit rng)
   radius = between(edit rng, 0.0, 8.0)
-  trial.agent.radius = radius * trial.clearance
+  errand.agent.radius = radius * errand.clearance
   half = radius + between(edit rng, 1.0, 1.5)
   walls = [half, -half].flat_map(x => {
-    trial.walls_through([vector(x, -25.0), vector(x, 25.0)], edit rng)
+    errand.walls_through([vector(x, -25.0), vector(x, 25.0)], edit rng)
   })
 
-  trial.expect_rest(vector(0.0, 0.0), [Behavior.avoid_obstacles(trial.clearance)], walls)
+  errand.expect_rest(vector(0.0, 0.0), [Behavior.avoid_obstacles(errand.clearance)], walls)
 }
 
 test "a body rests in any corner, however its walls are cut" (seed: u32) {
   var rng = random.new(seed)
-  var trial = any_trial(edit rng)
+  var errand = any_errand(edit rng)
   radius = between(edit rng, 0.0, 8.0)
-  trial.agent.radius = radius * trial.clearance
+  errand.agent.radius = radius * errand.clearance
 
   // The body would touch both walls at the origin.
   half = (90.0 * F64(30).pow(-rng.float())).to_radians()
@@ -276,17 +294,17 @@ test "a body rests in any corner, however its walls are cut" (seed: u32) {
   [left, right] = [half, -half].map(angle => { tip - direction_at(angle) * (tip.x + depth + 25.0) })
     else panic("there are two")
 
-  walls = trial.walls_through([left, tip, right], edit rng)
-  trial.expect_rest(vector(-depth - 5.0, 0.1), [Behavior.avoid_obstacles(trial.clearance)], walls)
+  walls = errand.walls_through([left, tip, right], edit rng)
+  errand.expect_rest(vector(-depth - 5.0, 0.1), [Behavior.avoid_obstacles(errand.clearance)], walls)
 }
 
 test "a body rests in any area that's about its own size, or smaller" (seed: u32) {
   var rng = random.new(seed)
-  var trial = any_trial(edit rng)
-  trial.agent.radius = 4.0 * trial.clearance
-  half = vector(between(edit rng, 2.0, 5.0), between(edit rng, 2.0, 6.0)) * trial.clearance
+  var errand = any_errand(edit rng)
+  errand.agent.radius = 4.0 * errand.clearance
+  half = vector(between(edit rng, 2.0, 5.0), between(edit rng, 2.0, 6.0)) * errand.clearance
   start = vector(rng.normal(), rng.normal()) * 3.0
-  trial.expect_rest(start, [Behavior.stay_within(-half, half)], [])
+  errand.expect_rest(start, [Behavior.stay_within(-half, half)], [])
 }
 
 // An agent slides very slowly along one of these, so it starts nearly level with its goal. In a
@@ -294,21 +312,21 @@ test "a body rests in any area that's about its own size, or smaller" (seed: u32
 // it needn't rest here, and now and then it circles by a joint.
 test "an agent rests between any whole walls that are about one clearance apart" (seed: u32) {
   var rng = random.new(seed)
-  trial = any_trial(edit rng)
-  level = (trial.agent.goal else panic("a trial has a goal")).y / trial.clearance
+  errand = any_errand(edit rng)
+  level = (errand.agent.goal else panic("an errand has a goal")).y / errand.clearance
   half = between(edit rng, 0.45, 0.65)
   walls = [half, -half].map(x => {
-    Obstacle.wall(vector(x, -25.0) * trial.clearance, vector(x, 25.0) * trial.clearance)
+    Obstacle.wall(vector(x, -25.0) * errand.clearance, vector(x, 25.0) * errand.clearance)
   })
 
   start = vector(0.0, level + between(edit rng, -0.3, 0.3))
-  trial.expect_rest(start, [Behavior.avoid_obstacles(trial.clearance)], walls)
+  errand.expect_rest(start, [Behavior.avoid_obstacles(errand.clearance)], walls)
 }
 
 test "several behaviors don't make an agent shiver at the step that README.md gives" (seed: u32) {
   var rng = random.new(seed)
   weights = List.filled_by(1 + rng.below(8), _ => between(edit rng, 1.0, 4.0))
-  max_force = F64(10).pow(between(edit rng, 0.0, 3.0))
+  max_force = any_power_of_ten(edit rng, 0.0, 3.0)
   seconds = 10.0 / (2.0 * max_force * weights.sum())
   elapsed = 1us * (seconds * 1e6).to_int_clamped(1, 10_000_000)
 

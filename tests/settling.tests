@@ -3,7 +3,15 @@
 import flock { Agent, Behavior, Obstacle, Scene, View, vector }
 import math { tau }
 import random { Rng }
-import ./helpers { Kind, between, clearance_for, direction_at, fish, scene_of }
+import ./helpers {
+  Kind, any_power_of_ten, between, clearance_for, direction_at, fish, scene_of, walker,
+}
+
+// Returns a large fish or a walker, and its clearance.
+fn any_model(walkers_clearance: F64, edit rng: Rng) -> (Agent<Kind>, F64) {
+  if rng.chance(0.5) { return (Agent { ..fish(0, 0.0, 0.0), radius: 2.0 }, 1.0) }
+  (walker(0, 0.0, 0.0, range: 30.0), walkers_clearance)
+}
 
 // Up to two dozen agents in loose rows to the left of the origin, which is their goal.
 fn any_crowd(model: Agent<Kind>, edit rng: Rng) -> List<Agent<Kind>> {
@@ -30,9 +38,7 @@ fn overlaps_at_rest(start: [Agent<Kind>], scene: Scene<Kind>, elapsed: Duration)
 
 fn expect_to_settle(seed: u32) {
   var rng = random.new(seed)
-  swimmer = Agent { ..fish(0, 0.0, 0.0), radius: 2.0 }
-  walker = Agent { ..swimmer, radius: 0.25, max_speed: 1.4, max_force: 3.0 }
-  (model, clearance) = if rng.chance(0.5) { (swimmer, 1.0) } else { (walker, 0.1) }
+  (model, clearance) = any_model(walkers_clearance: 0.1, rng: edit rng)
   var agents = any_crowd(model, edit rng)
 
   // Larger bodies have room for more around them, so they need more companions.
@@ -71,12 +77,10 @@ test "a crowd with one goal settles, in the open or against a barrier" (seed: u3
 test "a crowd settles around a rock of any size, round or with sides" (seed: u32) {
   set_time_limit(120s)
   var rng = random.new(seed)
-  swimmer = Agent { ..fish(0, 0.0, 0.0), radius: 2.0 }
-  walker = Agent { ..swimmer, radius: 0.25, max_speed: 1.4, max_force: 3.0 }
-  (model, clearance) = if rng.chance(0.5) { (swimmer, 1.0) } else { (walker, 0.25) }
+  (model, clearance) = any_model(walkers_clearance: 0.25, rng: edit rng)
 
   // The rock is from a tenth of a body's width to ten times it. The crowd starts clear of it.
-  size = model.radius * F64(10).pow(between(edit rng, -1.0, 1.0))
+  size = model.radius * any_power_of_ten(edit rng, -1.0, 1.0)
   var agents = any_crowd(model, edit rng)
   for edit agent in agents { agent.position.x -= size }
 
@@ -107,7 +111,7 @@ test "giving way doesn't make a crowd shiver at the step that README.md gives" (
   set_time_limit(120s)
   var rng = random.new(seed)
   weights = List.filled_by(1 + rng.below(4), _ => between(edit rng, 1.0, 4.0))
-  max_force = F64(10).pow(between(edit rng, 0.0, 3.0))
+  max_force = any_power_of_ten(edit rng, 0.0, 3.0)
   seconds = 10.0 / (2.0 * max_force * weights.sum())
   elapsed = 1us * (seconds * 1e6).to_int_clamped(1, 10_000_000)
 

@@ -4,16 +4,12 @@ import flock { Agent, Behavior, Obstacle, Scene, Vector, vector }
 import json { Json }
 import parallel
 import random
-import ./helpers { Kind, divided, film, fish, is_near, points, scene_of, visits }
+import ./helpers { Kind, divided, film, fish, following, is_near, points, scene_of, visits }
 
 type Frames = List<List<Agent<Kind>>>
 
 const tour = points([(0, 0), (50, 0), (50, 50), (0, 50), (0, 0)])
 const block = points([(0, 0), (60, 0), (60, 40), (20, 40), (20, 0), (100, 0)])
-
-fn following(path: [Vector], is_loop: Bool = false) -> Scene<Kind> {
-  scene_of([Behavior.follow_path(path, width: 4.0, is_loop)])
-}
 
 // Takes steps of 20 ms, and returns the agents as they were at the start and after every step.
 fn run_by(
@@ -201,25 +197,28 @@ test "pausing one of two paths forgets it" {
   expect passes(resumed, tour[1..4]) == tour[1..4]
 }
 
-// One of several parallel paths.
-fn lane(number: Int, weight: F64 = 2.0, is_loop: Bool = false) -> Behavior<Kind> {
+fn parallel_path(number: Int, weight: F64 = 2.0, is_loop: Bool = false) -> Behavior<Kind> {
   Behavior.follow_path(points([(0, number * 10), (50, number * 10)]), width: 4.0, is_loop, weight)
 }
 
 test "a ranking with three paths is refused, even if no agent has its kind" {
   var scene = scene_of([])
-  scene.rankings[each(Kind.fish, Kind.crab)] = [lane(0), lane(1), lane(2)]
+  scene.rankings[each(Kind.fish, Kind.crab)] = [
+    parallel_path(0),
+    parallel_path(1),
+    parallel_path(2),
+  ]
   agents: List<Agent<Kind>> = each([fish(1, 0.0, 0.0)], [])
   expect flock.step(agents, scene, 20ms) fails :bad_argument("rankings")
 }
 
 test "a path doesn't count if it has no weight, repeats another, or is in another ranking" {
   (own, other): (List<Behavior<Kind>>, List<Behavior<Kind>>) = each(
-    ([lane(0, weight: 0.0), lane(1), lane(2)], []),
-    ([lane(0), lane(1, weight: 0.0), lane(2)], []),
-    ([lane(0), lane(1), lane(2, weight: 0.0)], []),
-    ([lane(0), lane(1), lane(0, is_loop: true)], []),
-    ([lane(0), lane(1)], [lane(1), lane(2)]),
+    ([parallel_path(0, weight: 0.0), parallel_path(1), parallel_path(2)], []),
+    ([parallel_path(0), parallel_path(1, weight: 0.0), parallel_path(2)], []),
+    ([parallel_path(0), parallel_path(1), parallel_path(2, weight: 0.0)], []),
+    ([parallel_path(0), parallel_path(1), parallel_path(0, is_loop: true)], []),
+    ([parallel_path(0), parallel_path(1)], [parallel_path(1), parallel_path(2)]),
   )
 
   var scene = scene_of(own)
@@ -242,7 +241,7 @@ test "an agent gets past a small obstacle on a corner" {
 }
 
 test "a caller that keeps only positions and velocities can still follow a simple path" {
-  scene = scene_of([Behavior.follow_path(divided(tour[..3], each(1, 40)), each(4.0, 40.0))])
+  scene = following(divided(tour[..3], each(1, 40)), each(4.0, 40.0))
   frames = run_by([fish(1, 0.0, 0.0)], 120, now => {
     moved = flock.step(now, scene, 20ms).agents[0]
     [fish(1, moved.position.x, moved.position.y, moved.velocity)]
@@ -251,12 +250,12 @@ test "a caller that keeps only positions and velocities can still follow a simpl
   expect passes(frames, tour[1..3]) == tour[1..3] and stays_at(frames, tour[2])
 }
 
-data Saved { agents: List<Agent<Kind>> }
-Saved is Json
+data SavedAgents { agents: List<Agent<Kind>> }
+SavedAgents is Json
 
 test "a caller can save agents partway, and sort them as plain values" {
   agents = ending(run([fish(2, 0.0, 0.0), fish(1, 9.0, 0.0)], following(tour), 9))
-  var loaded = json.decode<Saved>(json.encode(Saved { agents })).agents
+  var loaded = json.decode<SavedAgents>(json.encode(SavedAgents { agents })).agents
   parallel.sort_by_int(edit loaded, agent => agent.id)
   expect loaded == agents.reversed()
 }
@@ -305,7 +304,7 @@ test "an agent takes every leg of any path in order, and stays at the end" (seed
   var rng = random.new(seed)
   corners = any_corners(edit rng)
   width = [0.0, 4.0, 12.0][rng.below(3)]
-  scene = scene_of([Behavior.follow_path(divided(corners, [1, 1, 40][rng.below(3)]), width)])
+  scene = following(divided(corners, [1, 1, 40][rng.below(3)]), width)
   start = corners[0] + vector(rng.float() - 0.5, rng.float() - 0.5) * width
   tolerance = width / 2.0 + 5.0
   limit = length_of(corners) + F64(corners.size) * tolerance
@@ -322,7 +321,7 @@ test "an agent takes every leg of any loop in order, lap after lap" (seed: u32) 
   corners = any_corners(edit rng)
   width = [0.0, 4.0, 12.0][rng.below(3)]
   path = divided(corners, [1, 1, 40][rng.below(3)])
-  scene = scene_of([Behavior.follow_path(path, width, is_loop: true)])
+  scene = following(path, width, is_loop: true)
   laps = corners + corners + corners[..2]
   tolerance = width / 2.0 + 5.0
   limit = length_of(laps) + F64(laps.size) * tolerance

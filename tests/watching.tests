@@ -25,7 +25,7 @@ fn plainly_watched(
 }
 
 // Whole numbers make for ties, piles, agents on the edge of the view and at just their rest speed.
-fn any_agent(id: Int, edit rng: random.Rng) -> Agent<Kind> {
+fn any_watcher(id: Int, edit rng: random.Rng) -> Agent<Kind> {
   velocity = vector(F64(rng.below(5) - 2), F64(rng.below(5) - 2))
   Agent {
     ..fish(id, F64(rng.below(16)), F64(rng.below(16)), velocity),
@@ -41,8 +41,8 @@ fn any_agent(id: Int, edit rng: random.Rng) -> Agent<Kind> {
 
 test "an agent is steered as if it saw just the nearest that are in its view" (seed: u32) {
   var rng = random.new(seed)
-  watcher = Agent { ..any_agent(1, edit rng), kind: :fish }
-  others = List.filled_by(rng.below(120), i => any_agent(i * 2 - 60, edit rng))
+  watcher = Agent { ..any_watcher(1, edit rng), kind: :fish }
+  others = List.filled_by(rng.below(120), i => any_watcher(i * 2 - 60, edit rng))
 
   // No whole gap is exactly this distance. The weight is low, so that no request is cut short.
   (distance, weight) = (F64(rng.below(15)) + 0.5, 0.1)
