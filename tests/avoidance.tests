@@ -1,14 +1,14 @@
 import flock { Agent, Behavior, Obstacle, vector }
 import random
-import ./helpers { Kind, after, film, first_steering, fish, is_near, pieces, scene_of }
+import ./helpers { Kind, first_steering, fish, is_near, pieces, run, scene_of }
 
 test "an agent goes around a rock that's dead ahead, and reaches its goal" {
   goal = vector(60.0, 0.0)
   rock = Obstacle.circle(vector(30.0, 0.0), 8.0)
   scene = scene_of([Behavior.avoid_obstacles(1.0), Behavior.seek(goal)], [rock])
-  frames = film([fish(1, 0.0, each(0.0, 0.1, -3.0))], scene, 25)
-  expect frames.all(now => not is_near(now[0].position, vector(30.0, 0.0), 8.5))
-  expect is_near(frames[frames.size - 1][0].position, goal, 0.1)
+  frames = run([fish(1, 0.0, each(0.0, 0.1, -3.0))], scene, 25s, 50ms).list()
+  expect frames.all(frame => not is_near(frame.agents[0].position, vector(30.0, 0.0), 8.5))
+  expect is_near(frames[frames.size - 1].agents[0].position, goal, 0.1)
 }
 
 test "moving along a wall or away from it costs no force" {
@@ -21,13 +21,13 @@ test "moving along a wall or away from it costs no force" {
 test "an agent whose goal is behind a wall comes to rest at the clearance" {
   wall = Obstacle.wall(vector(-90.0, 0.0), vector(90.0, 0.0), thickness: 2.0)
   scene = scene_of([Behavior.avoid_obstacles(1.0), Behavior.seek(vector(0.0, -9.0))], [wall])
-  agent = after([fish(1, 0.0, 20.0)], scene, 30)[0]
+  agent = run([fish(1, 0.0, 20.0)], scene, 30s, 50ms).ending()[0]
   expect is_near(agent.position, vector(0.0, 2.0), 0.2) and agent.velocity.length() < 0.01
 }
 
 test "an agent that starts in the very middle of a rock gets out" {
   scene = scene_of([Behavior.avoid_obstacles(1.0)], [Obstacle.circle(vector(0.0, 0.0), 8.0)])
-  expect after([fish(1, 0.0, 0.0)], scene, 4)[0].position.length() > 8.0
+  expect run([fish(1, 0.0, 0.0)], scene, 4s, 50ms).ending()[0].position.length() > 8.0
 }
 
 test "a lower-ranked goal can't drag an agent out of a pen, even at a sharp corner" (seed: u32) {
@@ -36,9 +36,9 @@ test "a lower-ranked goal can't drag an agent out of a pen, even at a sharp corn
   walls = List.filled_by(3, i => Obstacle.wall(corners[i], corners[(i + 1) % 3]))
   lure = vector(rng.normal(), rng.normal()) * 200.0
   scene = scene_of([Behavior.avoid_obstacles(1.0), Behavior.seek(lure, weight: 50.0)], walls)
-  for now in film([fish(1, 0.0, 0.0, vector(rng.normal(), rng.normal()) * 9.0)], scene, 8) {
+  for frame in run([fish(1, 0.0, 0.0, vector(rng.normal(), rng.normal()) * 9.0)], scene, 8s, 50ms) {
     for i, corner in corners {
-      expect (corners[(i + 1) % 3] - corner).cross(now[0].position - corner) > 0.0
+      expect (corners[(i + 1) % 3] - corner).cross(frame.agents[0].position - corner) > 0.0
     }
   }
 }
@@ -46,14 +46,18 @@ test "a lower-ranked goal can't drag an agent out of a pen, even at a sharp corn
 test "cruising agents stay in their area, and don't stall at its edges or corners" {
   area = Behavior<Kind>.stay_within(vector(20.0, -20.0), vector(-20.0, 20.0))
   velocity = each(vector(10.0, 0.0), vector(7.0, 7.0), vector(-3.0, 9.0), vector(1.0, -9.0))
-  frames = film([fish(1, 0.0, 0.0, velocity)], scene_of([area, Behavior.cruise(1.0)]), 30)
-  expect frames.all(now => now[0].position.max_abs_component() < 20.5)
-  expect frames.count(now => now[0].velocity.length() < 3.0) < frames.size / 5
+  frames =
+    run([fish(1, 0.0, 0.0, velocity)], scene_of([area, Behavior.cruise(1.0)]), 30s, 50ms).list()
+  expect frames.all(frame => frame.agents[0].position.max_abs_component() < 20.5)
+  expect frames.count(frame => frame.agents[0].velocity.length() < 3.0) < frames.size / 5
 }
 
 test "an agent outside its area comes back" {
   area = Behavior<Kind>.stay_within(vector(-20.0, -20.0), vector(20.0, 20.0))
-  expect after([fish(1, 70.0, -50.0)], scene_of([area]), 10)[0].position.max_abs_component() < 20.5
+  expect run([fish(1, 70.0, -50.0)], scene_of([area]), 10s, 50ms)
+      .ending()[0].position
+      .max_abs_component()
+    < 20.5
 }
 
 test "an obstacle's bad argument is refused" {
@@ -81,12 +85,12 @@ test "an agent that's lured at full speed into a wedge comes to rest inside it" 
   walls = [opening, -opening].map(y => Obstacle.wall(vector(0.0, y), tip))
   lure = Behavior<Kind>.seek(vector(900.0, 0.0), weight: each(2.0, 50.0))
   scene = scene_of([Behavior.avoid_obstacles(1.0), lure], walls)
-  frames = film([fish(1, 0.0, 0.0, vector(10.0, 0.0))], scene, 120)
-  for now in frames {
-    expect now[0].position.y.abs() < opening * (1.0 - now[0].position.x / 100.0)
+  frames = run([fish(1, 0.0, 0.0, vector(10.0, 0.0))], scene, 120s, 50ms).list()
+  for frame in frames {
+    expect frame.agents[0].position.y.abs() < opening * (1.0 - frame.agents[0].position.x / 100.0)
   }
 
-  expect frames[frames.size - 1][0].velocity.length() < 0.01
+  expect frames[frames.size - 1].agents[0].velocity.length() < 0.01
 }
 
 test "a wall across the tip of a very thin wedge holds an agent" {
@@ -95,9 +99,9 @@ test "a wall across the tip of a very thin wedge holds an agent" {
   cap = Obstacle.wall(vector(90.0, -1.0), vector(90.0, 1.0))
   lure = Behavior<Kind>.seek(vector(900.0, 0.0), weight: each(2.0, 50.0))
   scene = scene_of([Behavior.avoid_obstacles(1.0), lure], sides + [cap])
-  for now in film([fish(1, 0.0, 0.0, vector(10.0, 0.0))], scene, 120) {
-    expect now[0].position.x < 90.0
-    expect now[0].position.y.abs() < opening * (1.0 - now[0].position.x / 100.0)
+  for frame in run([fish(1, 0.0, 0.0, vector(10.0, 0.0))], scene, 120s, 50ms) {
+    expect frame.agents[0].position.x < 90.0
+    expect frame.agents[0].position.y.abs() < opening * (1.0 - frame.agents[0].position.x / 100.0)
   }
 }
 
@@ -111,14 +115,14 @@ test "two lower ranks can't drag a nimble agent through a wall, or out of its ar
 
   scene = scene_of([barrier, Behavior.seek(lure), Behavior.reach_goal()], [wall])
   agent = Agent { ..fish(1, 0.0, 0.0), max_force: 400.0, goal: lure }
-  for now in film([agent], scene, 20) { expect now[0].position.x < 25.0 }
+  for frame in run([agent], scene, 20s, 50ms) { expect frame.agents[0].position.x < 25.0 }
 }
 
 test "an agent comes to rest at the joint of two walls, as it does at one wall" {
   halves = [-90.0, 90.0].map(x => Obstacle.wall(vector(0.0, 0.0), vector(x, 0.0)))
   scene = scene_of([Behavior.avoid_obstacles(1.0), Behavior.seek(vector(0.0, -9.0))], halves)
-  for now in film([fish(1, 0.0, 20.0)], scene, 30).last_items(20) {
-    expect now[0].velocity.length() < 0.01
+  for frame in run([fish(1, 0.0, 20.0)], scene, 30s, 50ms).list().last_items(20) {
+    expect frame.agents[0].velocity.length() < 0.01
   }
 }
 
@@ -131,13 +135,17 @@ test "an agent gets along a corridor or through a doorway that's too narrow for 
   )
 
   scene = scene_of([Behavior.avoid_obstacles(1.0), Behavior.seek(goal)], walls)
-  expect is_near(after([fish(1, 0.0, each(0.0, 0.1))], scene, 90)[0].position, goal, 0.1)
+  expect is_near(
+    run([fish(1, 0.0, each(0.0, 0.1))], scene, 90s, 50ms).ending()[0].position,
+    goal,
+    0.1,
+  )
 }
 
 test "an agent that starts where two rocks overlap gets out" {
   rocks = [-3.0, 3.0].map(x => Obstacle.circle(vector(x, 0.0), 5.0))
   scene = scene_of([Behavior.avoid_obstacles(1.0)], rocks)
-  expect after([fish(1, each(0.0, 1.0), 0.0)], scene, 4)[0].position.length() > 8.0
+  expect run([fish(1, each(0.0, 1.0), 0.0)], scene, 4s, 50ms).ending()[0].position.length() > 8.0
 }
 
 // Its id sends it along the walls, so only swerving takes it off their middle line.
@@ -145,7 +153,7 @@ test "an agent that starts on the middle line of two thick walls gets out" {
   walls =
     [-7.0, -6.0].map(x => Obstacle.wall(vector(x, 0.0), vector(x + 12.0, 0.0), thickness: 8.0))
   scene = scene_of([Behavior.avoid_obstacles(1.0)], walls)
-  expect after([fish(0, 0.0, 0.0)], scene, 15)[0].position.length() > 15.0
+  expect run([fish(0, 0.0, 0.0)], scene, 15s, 50ms).ending()[0].position.length() > 15.0
 }
 
 test "farther walls don't weaken the braking for the nearest" {

@@ -4,8 +4,8 @@ import flock { Agent, Behavior, Obstacle, Vector, vector }
 import math { tau }
 import random
 import ./helpers {
-  Kind, after, any_power_of_ten, between, direction_at, divided, first_steering, fish, is_near,
-  pieces, points, scene_of,
+  Kind, any_power_of_ten, between, direction_at, divided, first_steering, fish, is_near, pieces,
+  points, run, scene_of,
 }
 
 fn long_wall() -> Obstacle { Obstacle.wall(vector(-300.0, 0.0), vector(0.0, 0.0)) }
@@ -96,8 +96,13 @@ test "a lone agent gets around every obstacle that its path leaves room for" (se
 
 test "a fish that's put behind a wall stays there, and its trip isn't done" {
   scene = scene_of([Behavior.avoid_obstacles(1.0), way_around(-200)], [long_wall()])
-  returning = after([fish(1, -20.0, 2.0)], scene, 10)[0]
-  stuck = after([Agent { ..returning, position: vector(returning.position.x, 2.0) }], scene, 60)[0]
+  returning = run([fish(1, -20.0, 2.0)], scene, 10s, 50ms).ending()[0]
+  stuck = run(
+    [Agent { ..returning, position: vector(returning.position.x, 2.0) }],
+    scene,
+    60s,
+    50ms,
+  ).ending()[0]
   expect returning.position.y < 0.0 and stuck.position.y > 0.0
   expect stuck.progress?.first.place == returning.progress?.first.place
 }
@@ -105,7 +110,7 @@ test "a fish that's put behind a wall stays there, and its trip isn't done" {
 test "a fish that's new to a path doesn't join it across a wall, whichever way it's heading" {
   scene = scene_of([Behavior.avoid_obstacles(1.0), way_around(-200)], [long_wall()])
   agent = fish(1, -100.0, each(1.0, 3.0), vector(each(-10.0, 0.0, 10.0), 0.0))
-  expect is_near(after([agent], scene, 60)[0].position, vector(-200.0, -2.0), 1.1)
+  expect is_near(run([agent], scene, 60s, 50ms).ending()[0].position, vector(-200.0, -2.0), 1.1)
 }
 
 test "a path takes no notice of obstacles unless they're avoided at a higher rank" {
@@ -126,7 +131,11 @@ test "a fish gets past a short wall that slants across its path, whole or in pie
   wall = pieces(vector(20.0, -1.0), vector(23.0, 2.0), each(1, 12))
   path = divided(points([(0, 0), (60, 0)]), each(1, 60))
   scene = scene_of([Behavior.avoid_obstacles(1.0), Behavior.follow_path(path, 1.0)], wall)
-  expect is_near(after([fish(1, 0.0, 0.0)], scene, 30)[0].position, vector(60.0, 0.0), 0.6)
+  expect is_near(
+    run([fish(1, 0.0, 0.0)], scene, 30s, 50ms).ending()[0].position,
+    vector(60.0, 0.0),
+    0.6,
+  )
 }
 
 test "a lone agent goes lap after lap around any obstacle that its loop leaves room for" (

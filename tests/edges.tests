@@ -1,7 +1,7 @@
 // Sends fish into the corners where a wall meets the edge of their area, with either ranked first.
 
 import flock { Agent, Behavior, Obstacle, Vector, vector }
-import ./helpers { Kind, after, film, first_steering, fish, in_either_order, is_near, scene_of }
+import ./helpers { Kind, first_steering, fish, in_either_order, is_near, run, scene_of }
 
 // An area, and a wall that the fish start to the right of.
 data Tank { low: Vector, high: Vector, start: Vector, end: Vector }
@@ -87,13 +87,18 @@ test "a fish gets between an edge and an obstacle that leaves it its clearance" 
 
   barriers = in_either_order(floor(), Behavior.avoid_obstacles(1.0))
   scene = scene_of(barriers + [Behavior<Kind>.seek(vector(40.0, 0.0))], [obstacle])
-  expect is_near(after([fish(1, -40.0, 0.0)], scene, 20)[0].position, vector(40.0, 0.0), 0.1)
+  expect is_near(
+    run([fish(1, -40.0, 0.0)], scene, 20s, 50ms).ending()[0].position,
+    vector(40.0, 0.0),
+    0.1,
+  )
 }
 
 test "a lower-ranked area doesn't pull a fish through a wall that's in the way" {
   wall = Obstacle.wall(vector(-900.0, -9.0), vector(900.0, -9.0))
   scene = scene_of([Behavior.avoid_obstacles(1.0), floor()], [wall])
-  expect film([fish(1, 0.0, -30.0)], scene, 20).all(now => now[0].position.y < -9.5)
+  expect run([fish(1, 0.0, -30.0)], scene, 20s, 50ms)
+    .all(frame => frame.agents[0].position.y < -9.5)
 }
 
 test "an area with no weight makes no corner" {

@@ -1,5 +1,5 @@
 import flock { Agent, Behavior, View, vector }
-import ./helpers { Kind, after, first_steering, fish, is_near, scene_of }
+import ./helpers { Kind, first_steering, fish, is_near, run, scene_of }
 
 test "separation grows as a neighbor comes closer, and ends at the distance" {
   scene = scene_of([Behavior.separate(4.0, weight: 1.0)])
@@ -18,7 +18,7 @@ test "separation heeds every kind, or those that are listed, once each" {
 
 test "a pile of agents on one spot spreads out" {
   pile = List.filled_by(30, id => fish(id, 5.0, 5.0))
-  agents = after(pile, scene_of([Behavior.separate(2.0), Behavior.cruise(0.0)]), 10)
+  agents = run(pile, scene_of([Behavior.separate(2.0), Behavior.cruise(0.0)]), 10s, 50ms).ending()
   expect agents.all(a => agents.all(b => a.id == b.id or (a.position - b.position).length() > 1.5))
 }
 
@@ -59,7 +59,7 @@ test "a jumble becomes a flock that's headed one way, with room between its memb
     Behavior.cohere(),
     Behavior.cruise(0.7),
   ]
-  agents = after(jumble, scene_of(ranking), 20)
+  agents = run(jumble, scene_of(ranking), 20s, 50ms).ending()
   for a in agents {
     expect a.velocity.dot(agents[0].velocity) > 0.9 * 7.0 * 7.0
     expect agents.all(b => a.id == b.id or 2.0 < (a.position - b.position).length() < 40.0)

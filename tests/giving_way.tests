@@ -3,7 +3,7 @@
 import flock { Agent, Behavior, Steering, Vector, View, vector }
 import math { tau }
 import random { Rng }
-import ./helpers { Kind, after, between, direction_at, first_steering, fish, is_near, scene_of }
+import ./helpers { Kind, between, direction_at, first_steering, fish, is_near, run, scene_of }
 
 fn round_fish(id: Int, position: Vector, velocity: Vector = vector(0.0, 0.0)) -> Agent<Kind> {
   Agent { ..fish(id, position.x, position.y, velocity), radius: 1.0 }
@@ -76,7 +76,7 @@ test "a course is judged at the speed limit, for one that arrives too fast" {
 test "agents on one spot move apart, until all have their clearance" {
   radius = each(0.0, 1.0)
   pile = List.filled_by(each(2, 3, 30), id => Agent { ..fish(id, 4.0, 4.0), radius })
-  agents = after(pile, scene_of([Behavior.give_way(0.5), Behavior.cruise(0.0)]), 10)
+  agents = run(pile, scene_of([Behavior.give_way(0.5), Behavior.cruise(0.0)]), 10s, 50ms).ending()
   for i, agent in agents {
     for other in agents[..i] {
       expect (agent.position - other.position).length() > 2.0 * radius + 0.499

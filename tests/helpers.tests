@@ -1,4 +1,4 @@
-import flock { Agent, Behavior, Obstacle, Scene, Steering, Vector, View, vector }
+import flock { Agent, Behavior, Obstacle, Scene, Steering, Step, Vector, View, vector }
 import random { Rng }
 
 pub type Kind = fish | shark | crab
@@ -50,19 +50,48 @@ pub fn first_steering(agents: [Agent<Kind>], scene: Scene<Kind>) -> Steering {
   flock.step(agents, scene, 20ms).steering[0]
 }
 
-// Runs for some seconds, at 20 steps in each, and returns the agents as they were after every step.
-pub fn film(agents: [Agent<Kind>], scene: Scene<Kind>, seconds: Int) -> List<List<Agent<Kind>>> {
-  var frames = List<List<Agent<Kind>>>(), now = copy agents
-  for _ in 0..seconds * 20 {
-    now = flock.step(now, scene, 50ms).agents
-    frames.push(now)
-  }
-
-  frames
+// A scene that's being run. Loop over it to see each step, or call `ending` to skip to the last.
+pub data Run {
+  agents: List<Agent<Kind>>,
+  scene: Scene<Kind>,
+  total: Duration,
+  elapsed: Duration,
+  time: Duration = 0s,
 }
 
-pub fn after(agents: [Agent<Kind>], scene: Scene<Kind>, seconds: Int) -> List<Agent<Kind>> {
-  film(agents, scene, seconds).last() else panic("no time passed")
+// One step of a run. The time is at its end, and `before` has the agents that went into it.
+pub data Frame {
+  time: Duration,
+  before: List<Agent<Kind>>,
+  agents: List<Agent<Kind>>,
+  steering: List<Steering>,
+  touching: List<Int?>,
+}
+
+// Runs a scene in steps of the elapsed time, until they add up to the total.
+pub fn run(
+  agents: [Agent<Kind>],
+  scene: Scene<Kind>,
+  total: Duration,
+  elapsed: Duration = 20ms,
+) -> Run {
+  Run { agents, scene, total, elapsed }
+}
+
+pub Run is Iterator {
+  fn next(edit self) -> Frame? fails flock.Problem {
+    if @time >= @total { return none }
+
+    Step { agents, steering, touching, .. } = flock.step(@agents, @scene, @elapsed)
+    @time += @elapsed
+    Frame { time: @time, before: replace(edit @agents, agents), agents, steering, touching }
+  }
+}
+
+// Takes any steps that are left, and returns the agents.
+pub fn Run.ending(take self) -> List<Agent<Kind>> {
+  while @next() is not none {}
+  @agents
 }
 
 pub fn is_near(a: Vector, b: Vector, tolerance: F64 = 1e-9) -> Bool {
@@ -100,10 +129,12 @@ pub fn divided(path: [Vector], parts: Int) -> List<Vector> {
 }
 
 // Whether the first agent comes near each of the points, in their order.
-pub fn visits(frames: [List<Agent<Kind>>], stops: [Vector], tolerance: F64) -> Bool {
+pub fn visits(frames: [Frame], stops: [Vector], tolerance: F64) -> Bool {
   var reached = 0
-  for now in frames {
-    if reached < stops.size and is_near(now[0].position, stops[reached], tolerance) { reached += 1 }
+  for frame in frames {
+    if reached < stops.size and is_near(frame.agents[0].position, stops[reached], tolerance) {
+      reached += 1
+    }
   }
 
   reached == stops.size

@@ -6,7 +6,7 @@ import flock { Agent, Behavior, Obstacle, Vector, vector }
 import math { tau }
 import random { Rng }
 import ./helpers {
-  Kind, after, any_power_of_ten, direction_at, first_steering, fish, in_either_order, pieces,
+  Kind, any_power_of_ten, direction_at, first_steering, fish, in_either_order, pieces, run,
   scene_of,
 }
 
@@ -194,7 +194,7 @@ test "an agent gets out of any two obstacles" (seed: u32) {
   scene = scene_of([Behavior.avoid_obstacles(1.0)], walls)
 
   // Nothing brakes it once it's out, and no obstacle reaches this far.
-  expect after([fish(rng.below(9), 0.0, 0.0)], scene, 15)[0].position.length() > 15.0
+  expect run([fish(rng.below(9), 0.0, 0.0)], scene, 15s, 50ms).ending()[0].position.length() > 15.0
 }
 
 // Barriers that outbid each other would never let an agent rest.

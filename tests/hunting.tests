@@ -1,5 +1,5 @@
 import flock { Agent, Behavior, Dominant, Scene, View, vector }
-import ./helpers { Kind, film, first_steering, fish, is_near, scene_of, shark }
+import ./helpers { Kind, first_steering, fish, is_near, run, scene_of, shark }
 
 test "fear takes over from a goal as a shark closes in" {
   scene = scene_of([Behavior.flee([Kind.shark], 16.0), Behavior.seek(vector(0.0, 900.0))])
@@ -52,7 +52,8 @@ test "a chaser aims ahead of the nearest prey, and catches it" {
   agents = [fish(1, 0.0, 0.0), shark(2, -25.0, 0.0), shark(3, 20.0, 0.0, vector(0.0, 6.0))]
   scene = scene_of([Behavior.chase([Kind.shark], weight: 1.0)])
   expect is_near(first_steering(agents, scene).force, vector(16.0, 12.0))
-  expect film(agents, scene, 4).any(now => is_near(now[0].position, now[2].position, 0.5))
+  expect run(agents, scene, 4s, 50ms)
+    .any(frame => is_near(frame.agents[0].position, frame.agents[2].position, 0.5))
 }
 
 test "a fish runs mostly from the nearer shark, however often their kind is listed" {

@@ -5,7 +5,7 @@ import json
 import math { tau }
 import random
 import ./helpers {
-  Kind, after, any_power_of_ten, between, direction_at, divided, fish, following, is_near, points,
+  Kind, any_power_of_ten, between, direction_at, divided, fish, following, is_near, points, run,
   scene_of, walker,
 }
 
@@ -95,9 +95,9 @@ test "an agent comes out of any corner in the lane that it went in by" (seed: u3
 test "an agent that's moved aside takes up its new lane, on a straight or a curve" {
   (path, tolerance) = each((points([(0, 0), (900, 0)]), 1e-6), (ring(200.0), 1.0))
   scene = following(path, width: 20.0)
-  var agent = after([fish(1, 0.0, 4.0)], scene, 3)[0]
+  var agent = run([fish(1, 0.0, 4.0)], scene, 3s, 50ms).ending()[0]
   agent.position -= agent.velocity.perpendicular().normalize_or_zero() * 9.0
-  offset = after([agent], scene, 20)[0].progress?.first.lane.offset
+  offset = run([agent], scene, 20s, 50ms).ending()[0].progress?.first.lane.offset
   expect offset is some(left) and left.is_near(-5.0, tolerance)
 }
 
@@ -111,25 +111,25 @@ test "a walker on a wide curve gets by someone who stands in its lane" {
   scene = scene_of([Behavior.give_way(0.3), path])
   lane = each(-1.0, 0.0, 1.0)
   pair = [walker(1, 0.0, lane, range: 30.0), bystander_at(radius - lane, radius)]
-  expect is_near(after(pair, scene, 200)[0].position, ring(radius)[59], 2.1)
+  expect is_near(run(pair, scene, 200s, 50ms).ending()[0].position, ring(radius)[59], 2.1)
 }
 
 test "someone who stands on a path stops a walker, unless it's wide enough for them to pass" {
   (width, end) = each((0.0, 9.2), (1.6, 20.0))
   path = Behavior<Kind>.follow_path(points([(0, 0), (20, 0)]), width)
   pair = [walker(1, 0.0, 0.0, range: 30.0), bystander_at(10.0, 0.0)]
-  agents = after(pair, scene_of([Behavior.give_way(0.3), path]), 60)
+  agents = run(pair, scene_of([Behavior.give_way(0.3), path]), 60s, 50ms).ending()
   expect agents[0].position.x.is_near(end, 0.1)
 }
 
 test "progress that was saved without a lane still opens, and the agent stays in its own" {
   scene = following(points([(0, 0), (100, 0), (100, 100)]), width: 20.0)
-  agent = after([fish(1, 0.0, -6.0)], scene, 5)[0]
+  agent = run([fish(1, 0.0, -6.0)], scene, 5s, 50ms).ending()[0]
   trip = agent.progress?.first else panic("it's on the path")
   saved = `{"progress":{"first":{"path":` + "{trip.path}" + `,"place":{"leg":0,"fraction":0.4}}}}`
   progress = json.decode<SavedProgress>(saved).progress
   expect is_near(
-    after([Agent { ..agent, progress }], scene, 30)[0].position,
+    run([Agent { ..agent, progress }], scene, 30s, 50ms).ending()[0].position,
     vector(106.0, 100.0),
     0.1,
   )
@@ -148,7 +148,7 @@ test "an agent is still meant for the lane that it set off in, after laps of any
   lane = width * between(edit rng, -0.5, 0.5)
   path = divided(corners + corners[..1], [1, 20][rng.below(2)])
   scene = following(path, width, is_loop: true)
-  agent = after([Agent { ..fish(1, 0.0, lane), max_force }], scene, 100)[0]
+  agent = run([Agent { ..fish(1, 0.0, lane), max_force }], scene, 100s, 50ms).ending()[0]
   expect agent.progress is some(progress) and progress.first.lane.offset.is_near(lane, 0.05)
 }
 

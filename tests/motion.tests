@@ -1,5 +1,5 @@
 import flock { Agent, Behavior, Dominant, Place, Problem, Progress, Trip, View, vector }
-import ./helpers { Kind, after, film, first_steering, fish, is_near, scene_of }
+import ./helpers { Kind, first_steering, fish, is_near, run, scene_of }
 
 test "an agent with no behaviors coasts, and nothing dominates it" {
   step = flock.step([fish(1, 1.0, 2.0, vector(4.0, -2.0))], scene_of([]), 500ms)
@@ -23,13 +23,14 @@ test "the ranking decides which of two needs gets the force" {
 
 test "an agent stops at its goal without overshooting" {
   start = Agent { ..fish(1, 0.0, 0.0), goal: vector(40.0, 0.0) }
-  frames = film([start], scene_of([Behavior.reach_goal(each(2.0, 10.0, 1e6))]), 12)
-  expect frames.all(agents => agents[0].position.x <= 40.0 + 1e-9)
-  expect is_near(frames[frames.size - 1][0].position, vector(40.0, 0.0), 0.01)
+  frames = run([start], scene_of([Behavior.reach_goal(each(2.0, 10.0, 1e6))]), 12s, 50ms).list()
+  expect frames.all(frame => frame.agents[0].position.x <= 40.0 + 1e-9)
+  expect is_near(frames[frames.size - 1].agents[0].position, vector(40.0, 0.0), 0.01)
 }
 
 test "cruising agents reach their pace, and those at rest set off in different directions" {
-  agents = after([fish(1, 0.0, 0.0), fish(2, 0.0, 0.0)], scene_of([Behavior.cruise(0.5)]), 5)
+  agents =
+    run([fish(1, 0.0, 0.0), fish(2, 0.0, 0.0)], scene_of([Behavior.cruise(0.5)]), 5s, 50ms).ending()
   expect agents.all(agent => agent.velocity.length().is_near(5.0, 0.01))
   expect agents[0].velocity.dot(agents[1].velocity) < 0.0
 }

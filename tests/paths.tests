@@ -1,21 +1,20 @@
 import flock { Behavior, vector }
 import random
-import ./helpers {
-  Kind, after, film, first_steering, fish, following, is_near, points, scene_of, visits,
-}
+import ./helpers { Kind, first_steering, fish, following, is_near, points, run, scene_of, visits }
 
 test "an agent joins a path, takes its corners in order and stops at its end" {
   route = points([(0, 0), (40, 0), (40, 0), (40, 40), (0, 30)])
   scene = following(route, width: each(0.0, 2.0))
-  frames = film([fish(1, -10.0, -10.0)], scene, 30)
-  last = frames[frames.size - 1][0]
+  frames = run([fish(1, -10.0, -10.0)], scene, 30s, 50ms).list()
+  last = frames[frames.size - 1].agents[0]
   expect visits(frames, route[1..], 5.0)
   expect is_near(last.position, vector(0.0, 30.0), 1.1) and last.velocity.length() < 0.01
 }
 
 test "agents keep their lanes within the path's width" {
   scene = following(points([(0, 0), (500, 0)]), width: 8.0)
-  agents = after([fish(1, 1.0, 3.0), fish(2, 1.0, -2.0), fish(3, 1.0, 15.0)], scene, 10)
+  agents =
+    run([fish(1, 1.0, 3.0), fish(2, 1.0, -2.0), fish(3, 1.0, 15.0)], scene, 10s, 50ms).ending()
   expect agents.all(agent => agent.position.x > 80.0)
   expect agents[0].position.y.is_near(3.0, 1e-9) and agents[1].position.y.is_near(-2.0, 1e-9)
   expect agents[2].position.y.is_near(4.0, 0.5)
@@ -24,13 +23,17 @@ test "agents keep their lanes within the path's width" {
 test "an agent goes straight on where a loop crosses itself, lap after lap" {
   eight = points([(-30, -30), (30, 30), (30, -30), (-30, 30)])
   scene = following(eight, width: 4.0, is_loop: true)
-  expect visits(film([fish(1, -30.0, -28.0)], scene, 65), eight + eight + eight[..1], 7.0)
+  expect visits(
+    run([fish(1, -30.0, -28.0)], scene, 65s, 50ms).list(),
+    eight + eight + eight[..1],
+    7.0,
+  )
 }
 
 test "a loop of two points is a patrol, there and back" {
   ends = points([(0, 0), (50, 0)])
   scene = following(ends, width: each(0.0, 4.0), is_loop: true)
-  expect visits(film([fish(1, 0.0, 0.0)], scene, 30), ends + ends + ends[..1], 5.0)
+  expect visits(run([fish(1, 0.0, 0.0)], scene, 30s, 50ms).list(), ends + ends + ends[..1], 5.0)
 }
 
 test "a path needs two different points" {
@@ -47,7 +50,7 @@ test "an agent reaches the end of any path that keeps heading east" (seed: u32) 
 
   width = each(0.0, 3.0, 20.0)
   start = fish(1, rng.normal() * 20.0, rng.normal() * 20.0)
-  last = after([start], following(route, width), 60)[0]
+  last = run([start], following(route, width), 60s, 50ms).ending()[0]
   expect is_near(last.position, route[route.size - 1], width / 2.0 + 0.1)
   expect last.velocity.length() < 0.01
 }
@@ -56,10 +59,11 @@ test "an agent keeps going around any loop" (seed: u32) {
   var rng = random.new(seed)
   route = List.filled_by(2 + rng.below(5), _ => vector(rng.normal(), rng.normal()) * 40.0)
   scene = following(route, each(0.0, 3.0, 20.0), is_loop: true)
-  frames = film([fish(1, 0.0, 0.0)], scene, 40)
+  frames = run([fish(1, 0.0, 0.0)], scene, 40s, 50ms).list()
   span = (route[0] - route[1]).length()
-  last = frames[frames.size - 1][0].position
-  expect frames.last_items(200).any(now => not is_near(now[0].position, last, min(span / 8.0, 5.0)))
+  last = frames[frames.size - 1].agents[0].position
+  expect frames.last_items(200)
+    .any(frame => not is_near(frame.agents[0].position, last, min(span / 8.0, 5.0)))
 }
 
 test "an agent that's new to a path joins the nearby leg that runs its way" {
