@@ -173,7 +173,8 @@ test "every agent gets through a doorway that's two clearances wide" {
   walls = [1.0, -1.0].flat_map(y => pieces(vector(0.0, y), vector(0.0, y * 30.0), count))
   scene = scene_of([Behavior.avoid_obstacles(1.0), Behavior.reach_goal()], walls)
   goal = vector(10.0, 0.0)
-  var agents = List.filled_by(20, id => Agent { ..fish(id, -10.0, F64(id) - 9.5), goal })
-  for _ in 0..1500 { agents = flock.step(agents, scene, elapsed).agents }
-  expect agents.all(agent => is_near(agent.position, goal, 0.1))
+  agents = List.filled_by(20, id => Agent { ..fish(id, -10.0, F64(id) - 9.5), goal })
+  expect run(agents, scene, elapsed * 1500, elapsed)
+    .ending()
+    .all(agent => is_near(agent.position, goal, 0.1))
 }

@@ -3,7 +3,7 @@
 
 import flock { Agent, Behavior, Obstacle, Vector, vector }
 import random { Rng }
-import ./helpers { Kind, between, first_steering, fish, is_near, pieces, scene_of }
+import ./helpers { Kind, between, first_steering, fish, is_near, pieces, run, scene_of }
 
 fn any_point(edit rng: Rng) -> Vector { vector(rng.normal(), rng.normal()) * 6.0 }
 
@@ -67,7 +67,8 @@ test "every body gets through a doorway that's two clearances wider than it" {
 
   scene = scene_of([Behavior.avoid_obstacles(1.0), Behavior.reach_goal()], walls)
   goal = vector(20.0, 0.0)
-  var agents = List.filled_by(10, id => Agent { ..fish(id, -20.0, F64(id * 2 - 9)), radius, goal })
-  for _ in 0..1500 { agents = flock.step(agents, scene, elapsed).agents }
-  expect agents.all(agent => is_near(agent.position, goal, 0.1))
+  agents = List.filled_by(10, id => Agent { ..fish(id, -20.0, F64(id * 2 - 9)), radius, goal })
+  expect run(agents, scene, elapsed * 1500, elapsed)
+    .ending()
+    .all(agent => is_near(agent.position, goal, 0.1))
 }

@@ -1,8 +1,8 @@
 // Sends walkers and chart markers through each other to their goals, and expects them not to touch.
 
-import flock { Agent, Behavior, Obstacle, Scene, Step, Vector, View, vector }
+import flock { Agent, Behavior, Obstacle, Scene, Vector, View, vector }
 import math { tau }
-import ./helpers { Kind, direction_at, first_steering, is_near, scene_of, walker }
+import ./helpers { Frame, Kind, direction_at, first_steering, is_near, run, scene_of, walker }
 
 fn walking(id: Int, from: Vector, goal: Vector) -> Agent<Kind> {
   Agent { ..walker(id, from.x, from.y), goal }
@@ -18,29 +18,14 @@ fn is_home(agent: Agent<Kind>, tolerance: F64 = 0.5) -> Bool {
   agent.goal is some(goal) and is_near(agent.position, goal, tolerance)
 }
 
-fn are_apart(step: Step<Kind>) -> Bool { step.touching.all(id => id is none) }
-
-// Returns every step, and expects that no two bodies overlap after any of them.
-fn walk(start: [Agent<Kind>], total: Duration, elapsed: Duration = 20ms) -> List<Step<Kind>> {
-  var steps = List<Step<Kind>>(), agents = copy start
-  for _ in 0..total.micros() / elapsed.micros() {
-    step = flock.step(agents, street(), elapsed)
-    expect are_apart(step)
-    agents = step.agents
-    steps.push(step)
-  }
-
-  steps
-}
-
-fn at_end(steps: [Step<Kind>]) -> List<Agent<Kind>> { steps[steps.size - 1].agents }
+fn expect_no_touch(frame: Frame) { expect frame.touching.all(id => id is none) }
 
 test "two walkers who meet head-on each keep right, and get home" {
   other = walking(2, vector(10.0, 0.0), vector(0.0, 0.0))
-  steps = walk([first_walker(), other], 15s, each(20ms, 16_667us, 50ms))
-  expect at_end(steps).all(agent => is_home(agent))
-  passing = steps.first_where(step => step.agents[0].position.x >= step.agents[1].position.x)
-  expect passing is some(step) and step.agents[0].position.y < 0.0 < step.agents[1].position.y
+  walk = run([first_walker(), other], street(), 15s, each(20ms, 16_667us, 50ms))
+  expect walk.ending_with(expect_no_touch).all(agent => is_home(agent))
+  passing = walk.first_where(frame => frame.agents[0].position.x >= frame.agents[1].position.x)
+  expect passing is some(frame) and frame.agents[0].position.y < 0.0 < frame.agents[1].position.y
 }
 
 test "two walkers whose views are just under 360 degrees swap places" {
@@ -49,26 +34,30 @@ test "two walkers whose views are just under 360 degrees swap places" {
     Agent { ..walking(id, vector(x, 0.0), vector(-x, 0.0)), view }
   })
 
-  expect at_end(walk(walkers, 300s)).all(agent => is_home(agent, 0.01))
+  expect run(walkers, street(), 300s)
+    .ending_with(expect_no_touch)
+    .all(agent => is_home(agent, 0.01))
 }
 
 test "two walkers who start face to face within the clearance keep right too" {
   other = walking(2, vector(each(0.51, 0.59, 0.6), 0.0), vector(-10.0, 0.0))
-  steps = walk([first_walker(), other], 15s, each(20ms, 50ms))
-  expect at_end(steps).all(agent => is_home(agent))
-  passing = steps.first_where(step => step.agents[0].position.x >= step.agents[1].position.x)
-  expect passing is some(step) and step.agents[0].position.y < 0.0 < step.agents[1].position.y
+  walk = run([first_walker(), other], street(), 15s, each(20ms, 50ms))
+  expect walk.ending_with(expect_no_touch).all(agent => is_home(agent))
+  passing = walk.first_where(frame => frame.agents[0].position.x >= frame.agents[1].position.x)
+  expect passing is some(frame) and frame.agents[0].position.y < 0.0 < frame.agents[1].position.y
 }
 
 test "two walkers in lanes that are apart don't give way" {
-  for step in walk([first_walker(), walking(2, vector(10.0, 2.0), vector(0.0, 2.0))], 15s) {
-    expect step.steering.all(steering => steering.shares[1].asked == 0.0)
+  other = walking(2, vector(10.0, 2.0), vector(0.0, 2.0))
+  for frame in run([first_walker(), other], street(), 15s) {
+    expect_no_touch(frame)
+    expect frame.steering.all(steering => steering.shares[1].asked == 0.0)
   }
 }
 
 test "two walkers whose ways cross get home" {
-  steps = walk([first_walker(), walking(2, vector(5.0, -5.0), vector(5.0, 5.0))], 15s)
-  expect at_end(steps).all(agent => is_home(agent))
+  walk = run([first_walker(), walking(2, vector(5.0, -5.0), vector(5.0, 5.0))], street(), 15s)
+  expect walk.ending_with(expect_no_touch).all(agent => is_home(agent))
 }
 
 fn cart_at(x: F64) -> Agent<Kind> {
@@ -76,26 +65,20 @@ fn cart_at(x: F64) -> Agent<Kind> {
 }
 
 test "a walker goes around a cart that stands in the way" {
-  steps = walk([first_walker(), cart_at(5.0)], 15s)
-  expect is_home(at_end(steps)[0]) and at_end(steps)[1].position == vector(5.0, 0.0)
-  expect steps.any(step => step.steering[0].dominant?.need == :give_way)
+  walk = run([first_walker(), cart_at(5.0)], street(), 15s)
+  agents = walk.ending_with(expect_no_touch)
+  expect is_home(agents[0]) and agents[1].position == vector(5.0, 0.0)
+  expect walk.any(frame => frame.steering[0].dominant?.need == :give_way)
 }
 
 test "a walker goes around a cart that comes at it and doesn't give way" {
   cart = Agent { ..cart_at(12.0), velocity: vector(-1.0, 0.0) }
-  expect is_home(at_end(walk([first_walker(), cart], 15s))[0])
+  expect is_home(run([first_walker(), cart], street(), 15s).ending_with(expect_no_touch)[0])
 }
 
 // Whether any bodies overlap in the next ten seconds.
-fn ever_touch(start: [Agent<Kind>], scene: Scene<Kind>) -> Bool {
-  var agents = copy start
-  for _ in 0..500 {
-    step = flock.step(agents, scene, 20ms)
-    if not are_apart(step) { return true }
-    agents = step.agents
-  }
-
-  false
+fn ever_touch(agents: [Agent<Kind>]) -> Bool {
+  run(agents, street(), 10s).any(frame => frame.touching.any(id => id is not none))
 }
 
 test "walkers who drift together side by side touch, if each is in the other's blind spot" {
@@ -107,7 +90,7 @@ test "walkers who drift together side by side touch, if each is in the other's b
     }
   })
 
-  expect ever_touch(walkers, street()) == (degrees < 360.0)
+  expect ever_touch(walkers) == (degrees < 360.0)
 }
 
 test "a walker with too few companions misses a large body behind a small one" {
@@ -115,7 +98,7 @@ test "a walker with too few companions misses a large body behind a small one" {
   watcher = Agent { ..first_walker(), view: View { range: 8.0, companions } }
   bystander = Agent { ..cart_at(1.0), id: 3, position: vector(1.0, 0.7), radius: 0.1 }
   cart = Agent { ..cart_at(5.0), radius: 3.5 }
-  expect ever_touch([watcher, bystander, cart], street()) == (companions == 1)
+  expect ever_touch([watcher, bystander, cart]) == (companions == 1)
 }
 
 test "twelve walkers cross a circle through its middle" {
@@ -124,7 +107,7 @@ test "twelve walkers cross a circle through its middle" {
     walking(id, start, -start)
   })
 
-  expect at_end(walk(walkers, 40s)).all(agent => is_home(agent))
+  expect run(walkers, street(), 40s).ending_with(expect_no_touch).all(agent => is_home(agent))
 }
 
 test "forty walkers each way get along a corridor, and touch neither each other nor a wall" {
@@ -139,13 +122,12 @@ test "forty walkers each way get along a corridor, and touch neither each other 
   }
 
   scene = street([0.0, 5.0].map(y => Obstacle.wall(vector(-10.0, y), vector(50.0, y))))
-  for _ in 0..6000 {
-    step = flock.step(agents, scene, 20ms)
-    expect are_apart(step) and step.agents.all(agent => 0.25 < agent.position.y < 4.75)
-    agents = step.agents
-  }
+  ending = run(agents, scene, 120s).ending_with(frame => {
+    expect_no_touch(frame)
+    expect frame.agents.all(agent => 0.25 < agent.position.y < 4.75)
+  })
 
-  expect agents.all(agent => is_home(agent))
+  expect ending.all(agent => is_home(agent))
 }
 
 test "walkers who gather at a fountain come to rest, and never touch" {
@@ -154,8 +136,7 @@ test "walkers who gather at a fountain come to rest, and never touch" {
     each((24, 0.5, 50ms), (24, 0.5, 20ms), (24, 0.5, 16_667us), (40, 1.0, 50ms))
 
   middle = vector(0.0, 0.0)
-  var agents =
-    List.filled_by(count, i => walking(i, vector(F64(-4 - i / 5), F64(i % 5 - 2)), middle))
+  agents = List.filled_by(count, i => walking(i, vector(F64(-4 - i / 5), F64(i % 5 - 2)), middle))
   ranking: List<Behavior<Kind>> = [
     Behavior.avoid_obstacles(0.3),
     Behavior.give_way(0.25),
@@ -163,16 +144,16 @@ test "walkers who gather at a fountain come to rest, and never touch" {
   ]
 
   scene = scene_of(ranking, [Obstacle.circle(middle, radius)])
-  for tick in 1..=300_000_000 / elapsed.micros() {
-    step = flock.step(agents, scene, elapsed)
-    agents = step.agents
-    expect are_apart(step)
-    if elapsed * tick >= 180s { expect agents.all(agent => agent.velocity.length() < 0.01) }
+  for frame in run(agents, scene, 300s, elapsed) {
+    expect_no_touch(frame)
+    if frame.time >= 180s {
+      expect frame.agents.all(agent => agent.velocity.length() < 0.01)
+    }
   }
 }
 
 test "markers of three sizes settle near goals that are too close together" {
-  var agents = List.filled_by(40, id => Agent {
+  agents = List.filled_by(40, id => Agent {
     id,
     kind: Kind.fish,
     position: vector(20.0 * F64(id), if id % 2 == 0 { -100.0 } else { 100.0 }),
@@ -184,12 +165,11 @@ test "markers of three sizes settle near goals that are too close together" {
   })
 
   scene = scene_of([Behavior.give_way(4.0), Behavior.reach_goal()])
-  for tick in 1..=2400 {
-    step = flock.step(agents, scene, 16_667us)
-    agents = step.agents
-    if tick >= 1799 {
-      expect are_apart(step)
-      expect agents.all(agent => is_home(agent, 50.0) and agent.velocity.length() < 1.0)
+  elapsed = 16_667us
+  for frame in run(agents, scene, elapsed * 2400, elapsed) {
+    if frame.time >= elapsed * 1799 {
+      expect_no_touch(frame)
+      expect frame.agents.all(agent => is_home(agent, 50.0) and agent.velocity.length() < 1.0)
     }
   }
 }

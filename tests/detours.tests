@@ -18,17 +18,11 @@ fn way_around(x: Int) -> Behavior<Kind> {
 // Runs for five minutes, and expects that nobody crosses the long wall.
 fn round_the_wall(start: [Agent<Kind>], lower: [Behavior<Kind>]) -> List<Agent<Kind>> {
   scene = scene_of([Behavior<Kind>.avoid_obstacles(1.0)] + lower, [long_wall()])
-  var agents = copy start
-  for _ in 0..15_000 {
-    moved = flock.step(agents, scene, 20ms).agents
-    for i, agent in moved {
-      expect agent.position.x > 0.0 or agent.position.y * agents[i].position.y > 0.0
+  run(start, scene, 300s).ending_with(frame => {
+    for i, agent in frame.agents {
+      expect agent.position.x > 0.0 or agent.position.y * frame.before[i].position.y > 0.0
     }
-
-    agents = moved
-  }
-
-  agents
+  })
 }
 
 test "twenty fish follow a path around the end of a wall" {
@@ -75,23 +69,21 @@ test "a lone agent gets around every obstacle that its path leaves room for" (se
   scene = scene_of([Behavior.avoid_obstacles(1.0), Behavior.follow_path(path, width)], walls)
   start = path[0] + turn.perpendicular() * width * [-0.5, 0.0, 0.5][rng.below(3)]
   max_force = any_power_of_ten(edit rng, 0.0, 1.6)
-  var agent = Agent { ..fish(1, start.x, start.y), radius, max_force }
+  agent = Agent { ..fish(1, start.x, start.y), radius, max_force }
 
   // It passes beyond the tip of each wall in turn, and then comes to the end.
-  var passed = 0, ticks = 0
-  while passed < tips.size or not is_near(agent.position, path[path.size - 1], width / 2.0 + 0.1) {
-    moved = flock.step([agent], scene, 50ms).agents[0]
-    if tips.get(passed) is some(tip) {
-      is_beyond =
-        (moved.position - tip).dot(turn) * (if passed % 2 == 0 { 1.0 } else { -1.0 }) > 0.0
-      if is_beyond and turn.cross(agent.position - tip) < 0.0 <= turn.cross(moved.position - tip) {
-        passed += 1
-      }
+  var trip = run([agent], scene, 300s, 50ms)
+  for i, tip in tips {
+    outward = if i % 2 == 0 { turn } else { -turn }
+    loop {
+      frame = trip.wait()
+      (from, to) = (frame.before[0].position - tip, frame.agents[0].position - tip)
+      if to.dot(outward) > 0.0 and turn.cross(from) < 0.0 <= turn.cross(to) { break }
     }
-
-    (agent, ticks) = (moved, ticks + 1)
-    expect ticks < 6000
   }
+
+  end = path[path.size - 1]
+  while not is_near(trip.agents[0].position, end, width / 2.0 + 0.1) { _ = trip.wait() }
 }
 
 test "a fish that's put behind a wall stays there, and its trip isn't done" {
@@ -158,13 +150,12 @@ test "a lone agent goes lap after lap around any obstacle that its loop leaves r
 
   follow = Behavior<Kind>.follow_path(path, width * clearance, is_loop: true)
   scene = scene_of([Behavior.avoid_obstacles(clearance), follow], [obstacle])
-  var agent = Agent { ..fish(1, path[0].x, path[0].y), max_speed, max_force }
-  var angle = 0.0, ticks = 0
+  agent = Agent { ..fish(1, path[0].x, path[0].y), max_speed, max_force }
+  var trip = run([agent], scene, 400s, 50ms), angle = 0.0
   while angle < 3.0 * tau {
-    moved = flock.step([agent], scene, 50ms).agents[0]
-    angle += agent.position.cross(moved.position).atan2(agent.position.dot(moved.position))
-    (agent, ticks) = (moved, ticks + 1)
-    expect ticks < 8000
+    frame = trip.wait()
+    (from, to) = (frame.before[0].position, frame.agents[0].position)
+    angle += from.cross(to).atan2(from.dot(to))
   }
 }
 

@@ -11,15 +11,14 @@ data Tank { low: Vector, high: Vector, start: Vector, end: Vector }
 fn Tank.hold(self, school: [Agent<Kind>], lower: [Behavior<Kind>], margin: F64) -> Vector? {
   barriers = in_either_order(Behavior.stay_within(@low, @high), Behavior.avoid_obstacles(1.0))
   scene = scene_of(barriers + lower, [Obstacle.wall(@start, @end)])
-  var agents = copy school, has_rested = true
-  for tick in 1..=15_000 {
-    agents = flock.step(agents, scene, 20ms).agents
-    for agent in agents {
+  var has_rested = true
+  agents = run(school, scene, 300s).ending_with(frame => {
+    for agent in frame.agents {
       expect (@end - @start).cross(agent.position - @start) < 0.0
       expect is_near(agent.position, agent.position.max(@low).min(@high), margin)
-      if tick >= 9000 and agent.velocity.length() >= 0.01 { has_rested = false }
+      if frame.time >= 180s and agent.velocity.length() >= 0.01 { has_rested = false }
     }
-  }
+  })
 
   if has_rested { agents[0].position } else { none }
 }

@@ -88,10 +88,22 @@ pub Run is Iterator {
   }
 }
 
-// Takes any steps that are left, and returns the agents.
+// Takes all of the steps, and returns the agents as they end.
 pub fn Run.ending(take self) -> List<Agent<Kind>> {
-  while @next() is not none {}
+  @ending_with(_ => {})
+}
+
+// The same, with a check of each step on the way.
+pub fn Run.ending_with(take self, check: fn(Frame)) -> List<Agent<Kind>> {
+  while @next() is some(frame) { check(frame) }
   @agents
+}
+
+// Takes one step, for a test that's waiting for something to happen before the time is up.
+pub fn Run.wait(edit self) -> Frame {
+  frame = @next() else panic("the run is over")
+  expect frame.time < @total
+  frame
 }
 
 pub fn is_near(a: Vector, b: Vector, tolerance: F64 = 1e-9) -> Bool {

@@ -41,11 +41,8 @@ fn Charge.toward(
   scene = scene_of(barriers + @weights.map(weight => Behavior<Kind>.seek(lure, weight)), walls)
   run_up = @agent.max_speed * @elapsed.float_seconds() * 30.0
   speed = min(@agent.max_speed, (@agent.max_force * run_up).sqrt())
-  var agent = Agent { ..@agent, position: point - heading * run_up, velocity: heading * speed }
-  List.filled_by(600, _ => {
-    agent = flock.step([agent], scene, @elapsed).agents[0]
-    agent
-  })
+  agent = Agent { ..@agent, position: point - heading * run_up, velocity: heading * speed }
+  run([agent], scene, @elapsed * 600, @elapsed).map(frame => frame.agents[0])
 }
 
 // A point that's far past the origin, either dead ahead or to one side.

@@ -33,12 +33,9 @@ test "a fish midway between two sharks escapes sideways" {
 test "a fish that's in line between two sharks, but not midway, never leaves the line" {
   sharks = [shark(2, -10.0, 0.0, vector(2.0, 0.0)), shark(3, 10.0, 0.0, vector(-2.0, 0.0))]
   scene = scene_of([Behavior.flee([Kind.shark], 15.0)])
-  var agents = [fish(1, 0.1, 0.0)] + sharks[..]
+  agents = [fish(1, 0.1, 0.0)] + sharks[..]
   expect is_near(first_steering(agents, scene).force, vector(-20.0, 0.0))
-  for _ in 0..500 {
-    agents = flock.step(agents, scene, 20ms).agents
-    expect agents[0].position.y == 0.0
-  }
+  expect run(agents, scene, 10s).all(frame => frame.agents[0].position.y == 0.0)
 }
 
 test "a point scares agents within the distance, even one that's right on it" {
@@ -86,8 +83,8 @@ fn wary_scene() -> Scene<Kind> {
 test "a fish that has stopped at its goal sees a shark behind it, if it has a rest speed" {
   view = each(View { ..fish_view, rest_speed: 0.01 }, fish_view)
   scene = wary_scene()
-  var agent = Agent { ..fish(1, 0.0, 0.0), view, goal: vector(20.0, 0.0) }
-  for _ in 0..1500 { agent = flock.step([agent], scene, 20ms).agents[0] }
+  start = Agent { ..fish(1, 0.0, 0.0), view, goal: vector(20.0, 0.0) }
+  agent = run([start], scene, 30s).ending()[0]
 
   steering = first_steering([agent, shark(2, 10.0, 0.0)], scene)
   if view == fish_view {

@@ -26,11 +26,11 @@ test "five fish come to the end of a path as far apart as they set off" {
   )
 
   scene = following(points([(0, 0), (100, 0)]) + [end], width: 20.0)
-  var agents = abreast()
-  for tick in 1..=15_000 {
-    agents = flock.step(agents, scene, 20ms).agents
-    if tick >= 9000 { expect agents.all(agent => agent.velocity.length() < 0.01) }
-  }
+  agents = run(abreast(), scene, 300s).ending_with(frame => {
+    if frame.time >= 180s {
+      expect frame.agents.all(agent => agent.velocity.length() < 0.01)
+    }
+  })
 
   for i, agent in agents {
     expect is_near(agent.position, end + left * lanes[i], tolerance)
@@ -39,27 +39,22 @@ test "five fish come to the end of a path as far apart as they set off" {
 
 test "five fish keep their lanes on a square, lap after lap" {
   scene = following(points([(0, 0), (100, 0), (100, 100), (0, 100)]), width: 20.0, is_loop: true)
-  var agents = abreast(), passes = 0
-  for _ in 0..15_000 {
-    moved = flock.step(agents, scene, 20ms).agents
-    for i, agent in moved {
-      if agents[i].position.x < 50.0 <= agent.position.x {
+  var crossings = 0
+  for frame in run(abreast(), scene, 300s) {
+    for i, agent in frame.agents {
+      if frame.before[i].position.x < 50.0 <= agent.position.x {
         expect agent.position.y.is_near(lanes[i], 2.0)
-        passes += 1
+        crossings += 1
       }
     }
-
-    agents = moved
   }
 
-  expect passes >= 5 * 6
+  expect crossings >= 5 * 6
 }
 
 test "five fish keep their lanes on a circle" {
   scene = following(ring(50.0), width: 20.0, is_loop: true)
-  var agents = abreast()
-  for _ in 0..15_000 { agents = flock.step(agents, scene, 20ms).agents }
-  for i, agent in agents {
+  for i, agent in run(abreast(), scene, 300s).ending() {
     expect (agent.position - vector(0.0, 50.0)).length().is_near(50.0 - lanes[i], 0.5)
   }
 }
@@ -78,17 +73,14 @@ test "an agent comes out of any corner in the lane that it went in by" (seed: u3
 
   lane = width * between(edit rng, -0.5, 0.5)
   scene = following(divided(corners, [1, 40][rng.below(2)]), width)
-  var agent = Agent { ..fish(1, 0.0, lane), max_force }, ticks = 0
+  steps = (4.0 * length * F64(corners.size)).ceil().to_int() else panic("it's a few thousand")
+  var trip = run([Agent { ..fish(1, 0.0, lane), max_force }], scene, 50ms * steps, 50ms)
 
   // It passes a point in that lane, late on each leg.
   for i in 1..corners.size {
     left = (corners[i] - corners[i - 1]).perpendicular() / length
     mark = corners[i - 1].mix(corners[i], 0.75) + left * lane
-    while not is_near(agent.position, mark, 0.3 + length / 400.0) {
-      agent = flock.step([agent], scene, 50ms).agents[0]
-      ticks += 1
-      expect F64(ticks) < 4.0 * length * F64(corners.size)
-    }
+    while not is_near(trip.agents[0].position, mark, 0.3 + length / 400.0) { _ = trip.wait() }
   }
 }
 
@@ -154,7 +146,6 @@ test "an agent is still meant for the lane that it set off in, after laps of any
 
 test "a fish keeps to the left both ways where a path doubles back" {
   scene = following(points([(0, 0), (100, 0), (0, 0)]), width: 20.0)
-  var agents: List<Agent<Kind>> = [fish(1, 0.0, 4.0)]
-  for _ in 0..3000 { agents = flock.step(agents, scene, 20ms).agents }
+  agents = run([fish(1, 0.0, 4.0)], scene, 60s).ending()
   expect is_near(agents[0].position, vector(0.0, -4.0), 0.01)
 }

@@ -4,7 +4,9 @@
 import flock { Agent, Behavior, Vector, View }
 import math { tau }
 import random { Rng }
-import ./helpers { Kind, any_power_of_ten, between, clearance_for, direction_at, fish, scene_of }
+import ./helpers {
+  Kind, any_power_of_ten, between, clearance_for, direction_at, fish, run, scene_of,
+}
 
 // It takes from 200 steps to reach full speed, down to far less than one.
 fn any_mover(id: Int, seconds: F64, edit rng: Rng) -> Agent<Kind> {
@@ -78,9 +80,8 @@ fn expect_apart(
     scene.rankings[agent.kind] = [Behavior<Kind>.give_way(clearances[i])] + lures
   }
 
-  for _ in 0..steps {
-    agents = flock.step(agents, scene, elapsed).agents
-    expect (agents[0].position - agents[1].position).length() >= contact
+  for frame in run(agents, scene, elapsed * steps, elapsed) {
+    expect (frame.agents[0].position - frame.agents[1].position).length() >= contact
   }
 }
 

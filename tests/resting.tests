@@ -4,8 +4,8 @@ import flock { Agent, Behavior, Obstacle, Vector, vector }
 import math { tau }
 import random { Rng }
 import ./helpers {
-  Kind, any_power_of_ten, between, direction_at, fish, in_either_order, is_near, pieces, scene_of,
-  walker,
+  Kind, any_power_of_ten, between, direction_at, fish, in_either_order, is_near, pieces, run,
+  scene_of, walker,
 }
 
 // Sends an agent to its goal, which is ranked below the barriers. Expects it to be at rest in every
@@ -18,14 +18,11 @@ fn resting_place(
   until: Duration = 120s,
 ) -> Vector {
   scene = scene_of(barriers + [Behavior<Kind>.reach_goal()], walls)
-  var agent = copy start, time = 0s
-  while time < until {
-    agent = flock.step([agent], scene, elapsed).agents[0]
-    time += elapsed
-    if time >= 60s { expect agent.velocity.length() < 0.01 }
-  }
+  agents = run([start], scene, until, elapsed).ending_with(frame => {
+    if frame.time >= 60s { expect frame.agents[0].velocity.length() < 0.01 }
+  })
 
-  agent.position
+  agents[0].position
 }
 
 fn area_ending_at(x: F64) -> Behavior<Kind> {
@@ -343,9 +340,7 @@ test "several behaviors don't make an agent shiver at the step that README.md gi
   })
 
   scene = scene_of([barrier] + lures, [Obstacle.wall(vector(x, -1e4), vector(x, 1e4))])
-  var agent = Agent { ..fish(1, 0.0, 0.0), max_force }
-  for tick in 0..3000 {
-    agent = flock.step([agent], scene, elapsed).agents[0]
-    if tick >= 2900 { expect agent.velocity.length() < 0.01 }
+  for frame in run([Agent { ..fish(1, 0.0, 0.0), max_force }], scene, elapsed * 3000, elapsed) {
+    if frame.time > elapsed * 2900 { expect frame.agents[0].velocity.length() < 0.01 }
   }
 }

@@ -4,7 +4,7 @@ import flock { Agent, Behavior, Obstacle, Scene, View, vector }
 import math { tau }
 import random { Rng }
 import ./helpers {
-  Kind, any_power_of_ten, between, clearance_for, direction_at, fish, scene_of, walker,
+  Kind, any_power_of_ten, between, clearance_for, direction_at, fish, run, scene_of, walker,
 }
 
 // Returns a large fish or a walker, and its clearance.
@@ -24,13 +24,11 @@ fn any_crowd(model: Agent<Kind>, edit rng: Rng) -> List<Agent<Kind>> {
 // Waits until the crowd has been still for a while, and returns whether any bodies then overlap. A
 // slow slide can take minutes to end.
 fn overlaps_at_rest(start: [Agent<Kind>], scene: Scene<Kind>, elapsed: Duration) -> Bool? {
-  var agents = copy start, rested = 0s
-  for _ in 0..30_000 {
-    step = flock.step(agents, scene, elapsed)
-    agents = step.agents
-    is_still = agents.all(agent => agent.velocity.length() < agent.max_speed / 1000.0)
+  var rested = 0s
+  for frame in run(start, scene, elapsed * 30_000, elapsed) {
+    is_still = frame.agents.all(agent => agent.velocity.length() < agent.max_speed / 1000.0)
     rested = if is_still { rested + elapsed } else { 0s }
-    if rested >= 1s and rested >= elapsed * 20 { return step.touching.any(id => id is not none) }
+    if rested >= 1s and rested >= elapsed * 20 { return frame.touching.any(id => id is not none) }
   }
 
   none

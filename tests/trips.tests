@@ -276,17 +276,15 @@ fn visiting(
   tolerance: F64,
   limit: F64,
 ) -> Agent<Kind> {
-  var agent = copy start, traveled = 0.0, ticks = 0
+  var trip = run([start], scene, 1000s, 50ms), traveled = 0.0
   for stop in stops {
-    while not is_near(agent.position, stop, tolerance) {
-      agent = flock.step([agent], scene, 50ms).agents[0]
-      traveled += agent.velocity.length() * 0.05
-      ticks += 1
-      expect traveled <= limit and ticks < 20_000
+    while not is_near(trip.agents[0].position, stop, tolerance) {
+      traveled += trip.wait().agents[0].velocity.length() * 0.05
+      expect traveled <= limit
     }
   }
 
-  agent
+  trip.agents[0]
 }
 
 test "an agent takes every leg of any path in order, and stays at the end" (seed: u32) {
