@@ -144,3 +144,8 @@ test "a step checks the lanes in an agent's progress" {
     }
   }
 }
+
+test "an obstacle's bad argument is refused" {
+  expect Obstacle.circle(vector(0.0, 0.0), -1.0) fails :bad_argument("radius")
+  expect Obstacle.wall(vector(0.0, 0.0), vector(F64.infinity(), 0.0)) fails :bad_argument("end")
+}

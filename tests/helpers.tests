@@ -116,6 +116,8 @@ pub fn direction_at(radians: F64) -> Vector { vector(radians.cos(), radians.sin(
 
 pub fn between(edit rng: Rng, low: F64, high: F64) -> F64 { low + rng.float() * (high - low) }
 
+pub fn any_point(edit rng: Rng) -> Vector { vector(rng.normal(), rng.normal()) * 6.0 }
+
 // Draws a number from 10 to the power of `low`, up to 10 to the power of `high`.
 pub fn any_power_of_ten(edit rng: Rng, low: F64, high: F64) -> F64 {
   F64(10).pow(between(edit rng, low, high))

@@ -2,7 +2,7 @@
 
 import flock { Agent, Behavior, Obstacle, View, vector }
 import random
-import ./helpers { Kind, first_steering, fish, is_near, scene_of }
+import ./helpers { Kind, any_point, between, first_steering, fish, is_near, points, scene_of }
 
 // Measures the distance and the angle to every other agent of some kinds, and keeps the nearest
 // few.
@@ -91,4 +91,26 @@ test "an agent that sees nothing still knows of obstacles, edges, paths and poin
   blind = Agent { ..sighted, view: View { range: 0.0, degrees: 0.0, companions: 0 } }
   steering = first_steering([blind], scene)
   expect steering == first_steering([sighted], scene) and steering.dominant is not none
+}
+
+test "sight, groups and the other behaviors go by centers" (seed: u32) {
+  var rng = random.new(seed)
+  points = List.filled_by(30, id => {
+    Agent { ..fish(id, 0.0, 0.0, any_point(edit rng)), position: any_point(edit rng) * 3.0 }
+  })
+
+  bodies = points.map(agent => Agent { ..agent, radius: between(edit rng, 0.0, 20.0) })
+  scene = scene_of([
+    Behavior.separate(6.0),
+    Behavior.align(),
+    Behavior.cohere(),
+    Behavior.flee([Kind.fish], 9.0),
+    Behavior.flee_point(vector(1.0, 2.0), 20.0),
+    Behavior.chase([Kind.fish]),
+    Behavior.follow_path([vector(0.0, 0.0), vector(50.0, 9.0)], 4.0),
+    Behavior.seek(vector(9.0, 9.0)),
+  ])
+
+  (a, b) = (flock.step(points, scene, 20ms), flock.step(bodies, scene, 20ms))
+  expect a.steering == b.steering and a.groups == b.groups
 }

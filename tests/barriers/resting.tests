@@ -3,10 +3,11 @@
 import flock { Agent, Behavior, Obstacle, Vector, vector }
 import math { tau }
 import random { Rng }
-import ./helpers {
+import ../helpers {
   Kind, any_power_of_ten, between, direction_at, fish, in_either_order, is_near, pieces, run,
   scene_of, walker,
 }
+import ./tanks { Tank, tank_with_wall }
 
 // Sends an agent to its goal, which is ranked below the barriers. Expects it to be at rest in every
 // step from 60 seconds on, and returns where.
@@ -35,6 +36,28 @@ fn swimmer() -> Agent<Kind> { Agent { ..fish(1, 0.0, 0.0), goal: vector(20.0, 3.
 
 fn bodiless_walker() -> Agent<Kind> {
   Agent { ..walker(1, 0.0, 0.0, range: 30.0), radius: 0.0, goal: swimmer().goal }
+}
+
+test "an agent whose goal is behind a wall comes to rest at the clearance" {
+  wall = Obstacle.wall(vector(-90.0, 0.0), vector(90.0, 0.0), thickness: 2.0)
+  scene = scene_of([Behavior.avoid_obstacles(1.0), Behavior.seek(vector(0.0, -9.0))], [wall])
+  agent = run([fish(1, 0.0, 20.0)], scene, 30s, 50ms).ending()[0]
+  expect is_near(agent.position, vector(0.0, 2.0), 0.2) and agent.velocity.length() < 0.01
+}
+
+test "an agent comes to rest at the joint of two walls, as it does at one wall" {
+  halves = [-90.0, 90.0].map(x => Obstacle.wall(vector(0.0, 0.0), vector(x, 0.0)))
+  scene = scene_of([Behavior.avoid_obstacles(1.0), Behavior.seek(vector(0.0, -9.0))], halves)
+  for frame in run([fish(1, 0.0, 20.0)], scene, 30s, 50ms).list().last_items(20) {
+    expect frame.agents[0].velocity.length() < 0.01
+  }
+}
+
+test "an agent rests against a straight wall that's in pieces" {
+  agent = Agent { ..swimmer(), goal: vector(40.0, 8.0) }
+  wall = pieces(vector(10.0, -40.0), vector(10.0, 40.0), each(40, 160, 320))
+  place = resting_place(agent, [Behavior.avoid_obstacles(1.0)], wall, 16_667us)
+  expect is_near(place, vector(9.0, 8.0), 0.5)
 }
 
 test "an agent rests where a wall and an edge hold it together" {
@@ -87,6 +110,43 @@ test "a walker rests where two areas and two clearances meet in one corner" {
   expect is_near(resting_place(agent, barriers, [wall], 50ms), vector(0.0, 0.0), 0.05)
 }
 
+test "a fish rests in the square corner of a wall and an edge" {
+  tank = tank_with_wall(vector(0.0, -50.0), vector(0.0, 100.0))
+  place = tank.resting_place(vector(30.0, 30.0), vector(-30.0, -30.0), margin: 0.25)
+  expect place is some(point) and is_near(point, vector(1.0, 0.0), 0.2)
+}
+
+test "a fish rests in the sharp corner of a wall and an edge" {
+  h = each(100.0, 50.0, 20.0)
+  tank = tank_with_wall(vector(-100.0, -h), vector(100.0, h))
+  expect tank.resting_place(vector(60.0, 0.3 * h), vector(-50.0, 5.0), margin: 0.5) is not none
+}
+
+test "a fish rests in the thin corner of a wall and an edge" {
+  tank = Tank {
+    low: vector(-300.0, 0.0),
+    high: vector(300.0, 300.0),
+    start: vector(-200.0, -10.0),
+    end: vector(200.0, 10.0),
+  }
+
+  expect tank.resting_place(vector(60.0, 2.0), vector(-50.0, -2.0), margin: 1.0) is not none
+}
+
+// The wedges are from 1 to 33 degrees.
+test "an agent that's lured at full speed into a wedge comes to rest inside it" {
+  (tip, opening) = (vector(100.0, 0.0), each(1.0, 4.0, 8.0, 30.0))
+  walls = [opening, -opening].map(y => Obstacle.wall(vector(0.0, y), tip))
+  lure = Behavior<Kind>.seek(vector(900.0, 0.0), weight: each(2.0, 50.0))
+  scene = scene_of([Behavior.avoid_obstacles(1.0), lure], walls)
+  frames = run([fish(1, 0.0, 0.0, vector(10.0, 0.0))], scene, 120s, 50ms).list()
+  for frame in frames {
+    expect frame.agents[0].position.y.abs() < opening * (1.0 - frame.agents[0].position.x / 100.0)
+  }
+
+  expect frames[frames.size - 1].agents[0].velocity.length() < 0.01
+}
+
 fn wedge(opening: F64, count: Size) -> List<Obstacle> {
   [opening, -opening].flat_map(y => pieces(vector(0.0, y), vector(40.0, 0.0), count))
 }
@@ -102,13 +162,6 @@ test "an agent rests in a sharp corner when its goal is off to one side" {
   agent = Agent { ..fish(1, 15.0, 0.5), goal: vector(60.0, 15.0) }
   place = resting_place(agent, [Behavior.avoid_obstacles(1.0)], wedge(3.0, 1))
   expect is_near(place, vector(28.0, 0.0), 1.0)
-}
-
-test "an agent rests against a straight wall that's in pieces" {
-  agent = Agent { ..swimmer(), goal: vector(40.0, 8.0) }
-  wall = pieces(vector(10.0, -40.0), vector(10.0, 40.0), each(40, 160, 320))
-  place = resting_place(agent, [Behavior.avoid_obstacles(1.0)], wall, 16_667us)
-  expect is_near(place, vector(9.0, 8.0), 0.5)
 }
 
 test "an agent rests against the side of a corridor that's too narrow for its clearance" {

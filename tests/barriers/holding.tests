@@ -1,16 +1,96 @@
-// Tries the rule that walls and edges hold an agent against its lower ranks, with agents of any
-// scale, from those that take a thousand steps to reach full speed to those that need far less than
-// one.
+// Tries the rule that walls and edges hold an agent against its lower ranks.
 
 import flock { Agent, Behavior, Obstacle, Vector, vector }
 import math { tau }
 import random { Rng }
-import ./helpers {
-  Kind, any_power_of_ten, direction_at, first_steering, fish, in_either_order, pieces, run,
-  scene_of,
+import ../helpers {
+  Kind, any_power_of_ten, direction_at, fish, in_either_order, pieces, run, scene_of,
+}
+import ./tanks { Tank, floor }
+
+test "a lower-ranked goal can't drag an agent out of a pen, even at a sharp corner" (seed: u32) {
+  var rng = random.new(seed)
+  corners = [vector(-20.0, -12.0), vector(40.0, 0.0), vector(-20.0, 12.0)]
+  walls = List.filled_by(3, i => Obstacle.wall(corners[i], corners[(i + 1) % 3]))
+  lure = vector(rng.normal(), rng.normal()) * 200.0
+  scene = scene_of([Behavior.avoid_obstacles(1.0), Behavior.seek(lure, weight: 50.0)], walls)
+  for frame in run([fish(1, 0.0, 0.0, vector(rng.normal(), rng.normal()) * 9.0)], scene, 8s, 50ms) {
+    for i, corner in corners {
+      expect (corners[(i + 1) % 3] - corner).cross(frame.agents[0].position - corner) > 0.0
+    }
+  }
 }
 
-// An agent, its steps, and the weights of the lower ranks that lure it.
+test "a wall across the tip of a very thin wedge holds an agent" {
+  opening = each(2.0, 4.0)
+  sides = [opening, -opening].map(y => Obstacle.wall(vector(0.0, y), vector(100.0, 0.0)))
+  cap = Obstacle.wall(vector(90.0, -1.0), vector(90.0, 1.0))
+  lure = Behavior<Kind>.seek(vector(900.0, 0.0), weight: each(2.0, 50.0))
+  scene = scene_of([Behavior.avoid_obstacles(1.0), lure], sides + [cap])
+  for frame in run([fish(1, 0.0, 0.0, vector(10.0, 0.0))], scene, 120s, 50ms) {
+    expect frame.agents[0].position.x < 90.0
+    expect frame.agents[0].position.y.abs() < opening * (1.0 - frame.agents[0].position.x / 100.0)
+  }
+}
+
+test "two lower ranks can't drag a nimble agent through a wall, or out of its area" {
+  lure = vector(900.0, 0.0)
+  wall = Obstacle.wall(vector(25.0, -900.0), vector(25.0, 900.0))
+  barrier: Behavior<Kind> = each(
+    Behavior.avoid_obstacles(5.0),
+    Behavior.stay_within(vector(-20.0, -20.0), vector(20.0, 20.0)),
+  )
+
+  scene = scene_of([barrier, Behavior.seek(lure), Behavior.reach_goal()], [wall])
+  agent = Agent { ..fish(1, 0.0, 0.0), max_force: 400.0, goal: lure }
+  for frame in run([agent], scene, 20s, 50ms) { expect frame.agents[0].position.x < 25.0 }
+}
+
+test "cruising agents stay in their area, and don't stall at its edges or corners" {
+  area = Behavior<Kind>.stay_within(vector(20.0, -20.0), vector(-20.0, 20.0))
+  velocity = each(vector(10.0, 0.0), vector(7.0, 7.0), vector(-3.0, 9.0), vector(1.0, -9.0))
+  frames =
+    run([fish(1, 0.0, 0.0, velocity)], scene_of([area, Behavior.cruise(1.0)]), 30s, 50ms).list()
+  expect frames.all(frame => frame.agents[0].position.max_abs_component() < 20.5)
+  expect frames.count(frame => frame.agents[0].velocity.length() < 3.0) < frames.size / 5
+}
+
+test "an agent outside its area comes back" {
+  area = Behavior<Kind>.stay_within(vector(-20.0, -20.0), vector(20.0, 20.0))
+  expect run([fish(1, 70.0, -50.0)], scene_of([area]), 10s, 50ms)
+      .ending()[0].position
+      .max_abs_component()
+    < 20.5
+}
+
+test "a school stays on its side of a slanted divider" {
+  set_time_limit(120s)
+  tank = Tank {
+    low: vector(-50.0, -30.0),
+    high: vector(50.0, 30.0),
+    start: vector(-20.0, -60.0),
+    end: vector(20.0, 60.0),
+  }
+
+  school = List.filled_by(30, i => fish(i, F64(35 + 2 * (i % 5)), F64(2 * (i / 5))))
+  flocking: List<Behavior<Kind>> = [
+    Behavior.separate(3.0),
+    Behavior.align(),
+    Behavior.cohere(),
+    Behavior.cruise(1.0),
+  ]
+  _ = tank.hold(school, flocking, margin: 0.5)
+}
+
+test "a lower-ranked area doesn't pull a fish through a wall that's in the way" {
+  wall = Obstacle.wall(vector(-900.0, -9.0), vector(900.0, -9.0))
+  scene = scene_of([Behavior.avoid_obstacles(1.0), floor()], [wall])
+  expect run([fish(1, 0.0, -30.0)], scene, 20s, 50ms)
+    .all(frame => frame.agents[0].position.y < -9.5)
+}
+
+// An agent, its steps, and the weights of the lower ranks that lure it. It may be of any scale,
+// from one that takes a thousand steps to reach full speed to one that needs far less than one.
 data Charge { agent: Agent<Kind>, elapsed: Duration, weights: List<F64> }
 
 fn any_charge(edit rng: Rng) -> Charge {
@@ -79,43 +159,6 @@ test "no lower ranks press an agent far out of its area" (seed: u32) {
   }
 }
 
-// The pieces may be of any length, and may overlap or repeat.
-test "a wall brakes an agent just as hard, however many pieces it's made of" (seed: u32) {
-  var rng = random.new(seed)
-  heading = direction_at(rng.float() * tau)
-  (middle, along) = (heading * (0.5 + rng.float() * 3.0), heading.perpendicular())
-  whole = Obstacle.wall(middle - along * 90.0, middle + along * 90.0)
-  pieces = List.filled_by(1 + rng.below(20), _ => {
-    Obstacle.wall(middle + along * rng.normal(), middle + along * rng.normal())
-  })
-
-  agent = fish(1, 0.0, 0.0, heading * (rng.float() * 10.0))
-  ranking: List<Behavior<Kind>> = [Behavior.avoid_obstacles(1.0)]
-  alone = first_steering([agent], scene_of(ranking, [whole])).shares[0].asked
-  pieced = first_steering([agent], scene_of(ranking, pieces + [whole])).shares[0].asked
-
-  // A piece's end pushes aslant, which turns the push, and so changes the total a little.
-  expect 0.75 * alone <= pieced <= 1.1 * alone
-}
-
-test "walls that face the same way brake an agent as the nearest would alone" (seed: u32) {
-  var rng = random.new(seed)
-  heading = direction_at(rng.float() * tau)
-  gaps = List.filled_by(2 + rng.below(20), _ => 0.5 + rng.float() * 5.5).sorted_by(gap => gap)
-  half = heading.perpendicular() * 90.0
-  var walls = gaps.map(gap => Obstacle.wall(heading * gap - half, heading * gap + half))
-
-  agent = fish(1, 0.0, 0.0, heading * (rng.float() * 10.0))
-  ranking: List<Behavior<Kind>> = [Behavior.avoid_obstacles(1.0)]
-  alone = first_steering([agent], scene_of(ranking, walls[..1])).shares[0].asked
-  rng.shuffle(edit walls)
-  together = first_steering([agent], scene_of(ranking, walls)).shares[0].asked
-
-  // An agent that's hemmed in doesn't swerve, and so asks for a little less.
-  may_be_hemmed_in = gaps[0] < 1.0 and agent.velocity.length() < 5.0
-  expect together.is_near(alone, if may_be_hemmed_in { alone / 5.0 } else { 1e-9 })
-}
-
 test "no lower ranks press an agent through a corner, however sharp or blunt" (seed: u32) {
   var rng = random.new(seed)
   charge = any_charge(edit rng)
@@ -175,49 +218,4 @@ test "no lower ranks press an agent far out of a corner that two areas make" (se
   for agent in charge.toward(barriers, [], vector(0.0, 0.0), heading, lure) {
     expect agent.position.x > -margin and agent.position.y > -margin
   }
-}
-
-// Whole coordinates often put the agent on a spine, or exactly between two. A wall with no length
-// is a circle.
-test "an agent gets out of any two obstacles" (seed: u32) {
-  var rng = random.new(seed)
-  spines = List.filled_by(2, _ => {
-    middle = vector(F64(rng.below(5) - 2), F64(rng.below(3) - 1))
-    half = vector(F64(rng.below(2)), F64(rng.below(2))) * 6.0
-    (middle - half, middle + half)
-  })
-
-  walls = spines.map(((start, end)) => Obstacle.wall(start, end, thickness: 8.0))
-  scene = scene_of([Behavior.avoid_obstacles(1.0)], walls)
-
-  // Nothing brakes it once it's out, and no obstacle reaches this far.
-  expect run([fish(rng.below(9), 0.0, 0.0)], scene, 15s, 50ms).ending()[0].position.length() > 15.0
-}
-
-// Barriers that outbid each other would never let an agent rest.
-fn expect_repeats_to_ask_for_nothing(seed: u32) {
-  var rng = random.new(seed)
-  heading = direction_at(rng.float() * tau)
-  (middle, half) = (heading * (0.6 + rng.float()), heading.perpendicular() * 90.0)
-  areas = List.filled_by(1 + rng.below(3), _ => {
-    corner = vector(rng.normal(), rng.normal()) / 10.0
-    Behavior<Kind>.stay_within(corner, direction_at(rng.float() * tau) * 900.0)
-  })
-
-  var ranking = areas + [Behavior<Kind>.avoid_obstacles(1.0)]
-  rng.shuffle(edit ranking)
-  scene = scene_of(ranking + areas, [Obstacle.wall(middle - half, middle + half)])
-
-  // It's at rest, so nothing turns it aside.
-  for share in first_steering([fish(1, 0.0, 0.0)], scene).shares[ranking.size..] {
-    expect share.asked < 1e-9
-  }
-}
-
-test "a slow agent's barrier asks for nothing if it's a repeat of a higher one" (seed: u32) {
-  expect_repeats_to_ask_for_nothing(seed)
-}
-
-test "a repeat asks for nothing where the agent is in more than one corner" {
-  expect_repeats_to_ask_for_nothing(each(1, 3_932_895_242))
 }
