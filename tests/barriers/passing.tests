@@ -31,30 +31,28 @@ test "an agent gets along a corridor or through a doorway that's too narrow for 
   )
 }
 
-test "every agent gets through a doorway that's two clearances wide" {
-  (count, elapsed) = (each(1, 100), each(16_667us, 20ms, 50ms))
-  walls = [1.0, -1.0].flat_map(y => pieces(vector(0.0, y), vector(0.0, y * 30.0), count))
-  scene = scene_of([Behavior.avoid_obstacles(1.0), Behavior.reach_goal()], walls)
-  goal = vector(10.0, 0.0)
-  agents = List.filled_by(20, id => Agent { ..fish(id, -10.0, F64(id) - 9.5), goal })
-  expect run(agents, scene, elapsed * 1500, elapsed)
-    .ending()
-    .all(agent => is_near(agent.position, goal, 0.1))
-}
-
-test "every body gets through a doorway that's two clearances wider than it" {
+test "every agent gets through a doorway that's two clearances wider than its body" {
   set_time_limit(120s)
-  (radius, count, elapsed) = (each(0.5, 2.0, 8.0), each(1, 30), each(16_667us, 50ms))
+  radius = each(0.0, 0.5, 2.0, 8.0)
+  (spacing, count, elapsed) = if radius == 0.0 {
+    (1, each(1, 100), each(16_667us, 20ms, 50ms))
+  } else {
+    (2, each(1, 30), each(16_667us, 50ms))
+  }
+
   walls = [1.0, -1.0].flat_map(y => {
     pieces(vector(0.0, y * (radius + 1.0)), vector(0.0, y * 30.0), count)
   })
 
+  // They start in a row that's 20 wide, as far in front of the doorway as their goal is behind it.
+  goal = vector(10.0 * F64(spacing), 0.0)
+  agents = List.filled_by(20 / spacing, id => {
+    Agent { ..fish(id, -goal.x, (F64(id) + 0.5) * F64(spacing) - 10.0), radius, goal }
+  })
+
   scene = scene_of([Behavior.avoid_obstacles(1.0), Behavior.reach_goal()], walls)
-  goal = vector(20.0, 0.0)
-  agents = List.filled_by(10, id => Agent { ..fish(id, -20.0, F64(id * 2 - 9)), radius, goal })
-  expect run(agents, scene, elapsed * 1500, elapsed)
-    .ending()
-    .all(agent => is_near(agent.position, goal, 0.1))
+  ending = run(agents, scene, elapsed * 1500, elapsed).ending()
+  expect ending.all(agent => is_near(agent.position, goal, 0.1))
 }
 
 test "a fish gets between an edge and an obstacle that leaves it its clearance" {

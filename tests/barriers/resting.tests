@@ -256,17 +256,25 @@ fn Errand.walls_through(self, corners: [Vector], edit rng: Rng) -> List<Obstacle
   walls
 }
 
-test "an agent rests in any corner, however its walls are cut" (seed: u32) {
+// Has a test try both a point and a body, and returns the radius in clearances.
+fn Errand.with_or_without_body(edit self, edit rng: Rng) -> F64 {
+  radius = if each(true, false) { between(edit rng, 0.0, 8.0) } else { 0.0 }
+  @agent.radius = radius * @clearance
+  radius
+}
+
+test "a point or a body rests in any corner, however its walls are cut" (seed: u32) {
   var rng = random.new(seed)
-  errand = any_errand(edit rng)
+  var errand = any_errand(edit rng)
+  radius = errand.with_or_without_body(edit rng)
 
-  // The corner is at the origin, and is from 6 degrees to flat.
+  // The corner is from 6 degrees to flat, and the agent would touch both walls at the origin.
   half = (90.0 * F64(30).pow(-rng.float())).to_radians()
-  depth = 1.0 / half.sin()
-  [left, right] =
-    [half, -half].map(angle => -direction_at(angle) * (depth + 25.0)) else panic("there are two")
+  (tip, depth) = (vector(radius / half.sin(), 0.0), 1.0 / half.sin())
+  [left, right] = [half, -half].map(angle => { tip - direction_at(angle) * (tip.x + depth + 25.0) })
+    else panic("there are two")
 
-  walls = errand.walls_through([left, vector(0.0, 0.0), right], edit rng)
+  walls = errand.walls_through([left, tip, right], edit rng)
   errand.expect_rest(vector(-depth - 5.0, 0.1), [Behavior.avoid_obstacles(errand.clearance)], walls)
 }
 
@@ -308,44 +316,18 @@ test "an agent rests in any pen, from a triangle to a traced circle" (seed: u32)
   errand.expect_rest(center, [Behavior.avoid_obstacles(errand.clearance)], walls)
 }
 
-test "an agent rests against the side of any corridor" (seed: u32) {
+test "a point or a body rests against the side of any corridor" (seed: u32) {
   var rng = random.new(seed)
-  errand = any_errand(edit rng)
-  half = between(edit rng, 0.65, 1.5)
+  var errand = any_errand(edit rng)
+  radius = errand.with_or_without_body(edit rng)
+
+  // A body has two clearances to spare, or more. A point also tries corridors with less.
+  half = radius + between(edit rng, if radius > 0.0 { 1.0 } else { 0.65 }, 1.5)
   walls = [half, -half].flat_map(x => {
     errand.walls_through([vector(x, -25.0), vector(x, 25.0)], edit rng)
   })
 
   errand.expect_rest(vector(0.0, 0.0), [Behavior.avoid_obstacles(errand.clearance)], walls)
-}
-
-test "a body rests in any corridor that's two clearances wider than it" (seed: u32) {
-  var rng = random.new(seed)
-  var errand = any_errand(edit rng)
-  radius = between(edit rng, 0.0, 8.0)
-  errand.agent.radius = radius * errand.clearance
-  half = radius + between(edit rng, 1.0, 1.5)
-  walls = [half, -half].flat_map(x => {
-    errand.walls_through([vector(x, -25.0), vector(x, 25.0)], edit rng)
-  })
-
-  errand.expect_rest(vector(0.0, 0.0), [Behavior.avoid_obstacles(errand.clearance)], walls)
-}
-
-test "a body rests in any corner, however its walls are cut" (seed: u32) {
-  var rng = random.new(seed)
-  var errand = any_errand(edit rng)
-  radius = between(edit rng, 0.0, 8.0)
-  errand.agent.radius = radius * errand.clearance
-
-  // The body would touch both walls at the origin.
-  half = (90.0 * F64(30).pow(-rng.float())).to_radians()
-  (tip, depth) = (vector(radius / half.sin(), 0.0), 1.0 / half.sin())
-  [left, right] = [half, -half].map(angle => { tip - direction_at(angle) * (tip.x + depth + 25.0) })
-    else panic("there are two")
-
-  walls = errand.walls_through([left, tip, right], edit rng)
-  errand.expect_rest(vector(-depth - 5.0, 0.1), [Behavior.avoid_obstacles(errand.clearance)], walls)
 }
 
 test "a body rests in any area that's about its own size, or smaller" (seed: u32) {
