@@ -4,8 +4,7 @@ import flock { Agent, Behavior, Obstacle, Vector, vector }
 import math { tau }
 import random { Rng }
 import ../helpers {
-  Kind, any_power_of_ten, between, direction_at, fish, in_either_order, is_near, pieces, run,
-  scene_of, walker,
+  Kind, between, direction_at, fish, in_either_order, is_near, pieces, run, scene_of, walker,
 }
 import ./tanks { Tank, tank_with_wall }
 
@@ -353,29 +352,4 @@ test "an agent rests between any whole walls that are about one clearance apart"
 
   start = vector(0.0, level + between(edit rng, -0.3, 0.3))
   errand.expect_rest(start, [Behavior.avoid_obstacles(errand.clearance)], walls)
-}
-
-test "several behaviors don't make an agent shiver at the step that README.md gives" (seed: u32) {
-  var rng = random.new(seed)
-  weights = List.filled_by(1 + rng.below(8), _ => between(edit rng, 1.0, 4.0))
-  max_force = any_power_of_ten(edit rng, 0.0, 3.0)
-  seconds = 10.0 / (2.0 * max_force * weights.sum())
-  elapsed = 1us * (seconds * 1e6).to_int_clamped(1, 10_000_000)
-
-  // The lures are within 20 steps of the start, and may be behind the barrier, which is halfway.
-  (stride, clearance) = (10.0 * seconds, 40.0 * seconds + 0.4 / max_force)
-  barrier: Behavior<Kind> = each(
-    Behavior.avoid_obstacles(clearance),
-    Behavior.stay_within(vector(-1e4, -1e4), vector(stride * 10.0, 1e4)),
-  )
-
-  x = stride * 10.0 + clearance
-  lures = weights.map(weight => {
-    Behavior<Kind>.seek(vector(rng.float() * 20.0, rng.float() * 5.0) * stride, weight)
-  })
-
-  scene = scene_of([barrier] + lures, [Obstacle.wall(vector(x, -1e4), vector(x, 1e4))])
-  for frame in run([Agent { ..fish(1, 0.0, 0.0), max_force }], scene, elapsed * 3000, elapsed) {
-    if frame.time > elapsed * 2900 { expect frame.agents[0].velocity.length() < 0.01 }
-  }
 }

@@ -1,24 +1,15 @@
-// Sends walkers and chart markers through each other to their goals, and expects them not to touch.
+// Sends walkers through each other to their goals, and expects them not to touch.
 
-import flock { Agent, Behavior, Obstacle, Scene, Vector, View, vector }
+import flock { Agent, Behavior, Obstacle, Scene, View, vector }
 import math { tau }
-import ./helpers { Frame, Kind, direction_at, first_steering, is_near, run, scene_of, walker }
-
-fn walking(id: Int, from: Vector, goal: Vector) -> Agent<Kind> {
-  Agent { ..walker(id, from.x, from.y), goal }
-}
+import ../helpers { Kind, direction_at, run, scene_of }
+import ./crowds { expect_no_touch, is_home, walking }
 
 fn first_walker() -> Agent<Kind> { walking(1, vector(0.0, 0.0), vector(10.0, 0.0)) }
 
 fn street(walls: [Obstacle] = []) -> Scene<Kind> {
   scene_of([Behavior.avoid_obstacles(0.1), Behavior.give_way(0.1), Behavior.reach_goal()], walls)
 }
-
-fn is_home(agent: Agent<Kind>, tolerance: F64 = 0.5) -> Bool {
-  agent.goal is some(goal) and is_near(agent.position, goal, tolerance)
-}
-
-fn expect_no_touch(frame: Frame) { expect frame.touching.all(id => id is none) }
 
 test "two walkers who meet head-on each keep right, and get home" {
   other = walking(2, vector(10.0, 0.0), vector(0.0, 0.0))
@@ -128,63 +119,4 @@ test "forty walkers each way get along a corridor, and touch neither each other 
   })
 
   expect ending.all(agent => is_home(agent))
-}
-
-test "walkers who gather at a fountain come to rest, and never touch" {
-  set_time_limit(120s)
-  (count, radius, elapsed) =
-    each((24, 0.5, 50ms), (24, 0.5, 20ms), (24, 0.5, 16_667us), (40, 1.0, 50ms))
-
-  middle = vector(0.0, 0.0)
-  agents = List.filled_by(count, i => walking(i, vector(F64(-4 - i / 5), F64(i % 5 - 2)), middle))
-  ranking: List<Behavior<Kind>> = [
-    Behavior.avoid_obstacles(0.3),
-    Behavior.give_way(0.25),
-    Behavior.reach_goal(),
-  ]
-
-  scene = scene_of(ranking, [Obstacle.circle(middle, radius)])
-  for frame in run(agents, scene, 300s, elapsed) {
-    expect_no_touch(frame)
-    if frame.time >= 180s {
-      expect frame.agents.all(agent => agent.velocity.length() < 0.01)
-    }
-  }
-}
-
-test "markers of three sizes settle near goals that are too close together" {
-  agents = List.filled_by(40, id => Agent {
-    id,
-    kind: Kind.fish,
-    position: vector(20.0 * F64(id), if id % 2 == 0 { -100.0 } else { 100.0 }),
-    radius: F64(4 + 2 * (id % 3)),
-    max_speed: 200.0,
-    max_force: 800.0,
-    view: View { range: 100.0 },
-    goal: vector(300.0 + 3.0 * F64(id), 0.0),
-  })
-
-  scene = scene_of([Behavior.give_way(4.0), Behavior.reach_goal()])
-  elapsed = 16_667us
-  for frame in run(agents, scene, elapsed * 2400, elapsed) {
-    if frame.time >= elapsed * 1799 {
-      expect_no_touch(frame)
-      expect frame.agents.all(agent => is_home(agent, 50.0) and agent.velocity.length() < 1.0)
-    }
-  }
-}
-
-test "a walker brakes less for another only if it leans on a wall that it avoids at a higher rank" {
-  (give_way, avoid) = (Behavior<Kind>.give_way(0.25), Behavior<Kind>.avoid_obstacles(0.3))
-  (ranking, rank, asked): (List<Behavior<Kind>>, Size, F64) = each(
-    ([give_way], 0, 17.9015),
-    ([avoid, give_way], 1, 16.652),
-    ([give_way, avoid], 0, 17.9015),
-    ([Behavior.avoid_obstacles(0.3, weight: 0.0), give_way], 1, 17.9015),
-  )
-
-  leaning = Agent { ..walker(1, 0.0, 0.5), velocity: vector(0.2, 0.0) }
-  standing = walker(2, 0.7, 0.5)
-  scene = scene_of(ranking, [Obstacle.wall(vector(-50.0, 0.0), vector(50.0, 0.0))])
-  expect first_steering([leaning, standing], scene).shares[rank].asked.is_near(asked, 0.001)
 }

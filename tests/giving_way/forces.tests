@@ -1,9 +1,11 @@
 // Tries what giving way asks for, in one step.
 
-import flock { Agent, Behavior, Steering, Vector, View, vector }
+import flock { Agent, Behavior, Obstacle, Steering, Vector, View, vector }
 import math { tau }
 import random { Rng }
-import ./helpers { Kind, between, direction_at, first_steering, fish, is_near, run, scene_of }
+import ../helpers {
+  Kind, between, direction_at, first_steering, fish, is_near, run, scene_of, shark, walker,
+}
 
 fn round_fish(id: Int, position: Vector, velocity: Vector = vector(0.0, 0.0)) -> Agent<Kind> {
   Agent { ..fish(id, position.x, position.y, velocity), radius: 1.0 }
@@ -99,4 +101,19 @@ test "it doesn't see a body whose center is out of range" {
   agent = Agent { ..round_fish(1, vector(0.0, 0.0)), view: View { range: 5.0 } }
   expect giving_way([agent, Agent { ..round_fish(2, vector(6.0, 0.0)), radius: 9.0 }]).dominant
     is none
+}
+
+test "a walker brakes less for another only if it leans on a wall that it avoids at a higher rank" {
+  (give_way, avoid) = (Behavior<Kind>.give_way(0.25), Behavior<Kind>.avoid_obstacles(0.3))
+  (ranking, rank, asked): (List<Behavior<Kind>>, Size, F64) = each(
+    ([give_way], 0, 17.9015),
+    ([avoid, give_way], 1, 16.652),
+    ([give_way, avoid], 0, 17.9015),
+    ([Behavior.avoid_obstacles(0.3, weight: 0.0), give_way], 1, 17.9015),
+  )
+
+  leaning = Agent { ..walker(1, 0.0, 0.5), velocity: vector(0.2, 0.0) }
+  standing = walker(2, 0.7, 0.5)
+  scene = scene_of(ranking, [Obstacle.wall(vector(-50.0, 0.0), vector(50.0, 0.0))])
+  expect first_steering([leaning, standing], scene).shares[rank].asked.is_near(asked, 0.001)
 }

@@ -4,7 +4,7 @@
 import flock { Agent, Behavior, Vector, View }
 import math { tau }
 import random { Rng }
-import ./helpers {
+import ../helpers {
   Kind, any_power_of_ten, between, clearance_for, direction_at, fish, run, scene_of,
 }
 

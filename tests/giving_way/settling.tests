@@ -1,37 +1,61 @@
 // Tries the rule that a packed crowd settles, if it only gives way and heads for its goals.
 
-import flock { Agent, Behavior, Obstacle, Scene, View, vector }
+import flock { Agent, Behavior, Obstacle, View, vector }
 import math { tau }
 import random { Rng }
-import ./helpers {
+import ../helpers {
   Kind, any_power_of_ten, between, clearance_for, direction_at, fish, run, scene_of, walker,
+}
+import ./crowds { any_crowd, expect_no_touch, is_home, overlaps_at_rest, walking }
+
+test "walkers who gather at a fountain come to rest, and never touch" {
+  set_time_limit(120s)
+  (count, radius, elapsed) =
+    each((24, 0.5, 50ms), (24, 0.5, 20ms), (24, 0.5, 16_667us), (40, 1.0, 50ms))
+
+  middle = vector(0.0, 0.0)
+  agents = List.filled_by(count, i => walking(i, vector(F64(-4 - i / 5), F64(i % 5 - 2)), middle))
+  ranking: List<Behavior<Kind>> = [
+    Behavior.avoid_obstacles(0.3),
+    Behavior.give_way(0.25),
+    Behavior.reach_goal(),
+  ]
+
+  scene = scene_of(ranking, [Obstacle.circle(middle, radius)])
+  for frame in run(agents, scene, 300s, elapsed) {
+    expect_no_touch(frame)
+    if frame.time >= 180s {
+      expect frame.agents.all(agent => agent.velocity.length() < 0.01)
+    }
+  }
+}
+
+test "markers of three sizes settle near goals that are too close together" {
+  agents = List.filled_by(40, id => Agent {
+    id,
+    kind: Kind.fish,
+    position: vector(20.0 * F64(id), if id % 2 == 0 { -100.0 } else { 100.0 }),
+    radius: F64(4 + 2 * (id % 3)),
+    max_speed: 200.0,
+    max_force: 800.0,
+    view: View { range: 100.0 },
+    goal: vector(300.0 + 3.0 * F64(id), 0.0),
+  })
+
+  scene = scene_of([Behavior.give_way(4.0), Behavior.reach_goal()])
+  elapsed = 16_667us
+  for frame in run(agents, scene, elapsed * 2400, elapsed) {
+    if frame.time >= elapsed * 1799 {
+      expect_no_touch(frame)
+      expect frame.agents.all(agent => is_home(agent, 50.0) and agent.velocity.length() < 1.0)
+    }
+  }
 }
 
 // Returns a large fish or a walker, and its clearance.
 fn any_model(walkers_clearance: F64, edit rng: Rng) -> (Agent<Kind>, F64) {
   if rng.chance(0.5) { return (Agent { ..fish(0, 0.0, 0.0), radius: 2.0 }, 1.0) }
   (walker(0, 0.0, 0.0, range: 30.0), walkers_clearance)
-}
-
-// Up to two dozen agents in loose rows to the left of the origin, which is their goal.
-fn any_crowd(model: Agent<Kind>, edit rng: Rng) -> List<Agent<Kind>> {
-  List.filled_by(3 + rng.below(22), id => {
-    place = vector(F64(id % 5 - 6), F64(id / 5 - 2)) + vector(rng.float(), rng.float()) * 0.3
-    Agent { ..model, id, position: place * model.radius * 5.0, goal: vector(0.0, 0.0) }
-  })
-}
-
-// Waits until the crowd has been still for a while, and returns whether any bodies then overlap. A
-// slow slide can take minutes to end.
-fn overlaps_at_rest(start: [Agent<Kind>], scene: Scene<Kind>, elapsed: Duration) -> Bool? {
-  var rested = 0s
-  for frame in run(start, scene, elapsed * 30_000, elapsed) {
-    is_still = frame.agents.all(agent => agent.velocity.length() < agent.max_speed / 1000.0)
-    rested = if is_still { rested + elapsed } else { 0s }
-    if rested >= 1s and rested >= elapsed * 20 { return frame.touching.any(id => id is not none) }
-  }
-
-  none
 }
 
 fn expect_to_settle(seed: u32) {
@@ -103,20 +127,4 @@ test "a crowd settles around a rock of any size, round or with sides" (seed: u32
 // With no drag, these swayed along the barrier for good.
 test "a crowd of mixed sizes that's pinned to a barrier settles" {
   expect_to_settle(each(15, 17, 42, 408))
-}
-
-test "giving way doesn't make a crowd shiver at the step that README.md gives" (seed: u32) {
-  set_time_limit(120s)
-  var rng = random.new(seed)
-  weights = List.filled_by(1 + rng.below(4), _ => between(edit rng, 1.0, 4.0))
-  max_force = any_power_of_ten(edit rng, 0.0, 3.0)
-  seconds = 10.0 / (2.0 * max_force * weights.sum())
-  elapsed = 1us * (seconds * 1e6).to_int_clamped(1, 10_000_000)
-
-  point = Agent { ..fish(0, 0.0, 0.0), max_force, view: View { range: 1e9 } }
-  clearance = 3.0 * clearance_for(point, seconds, 1 + weights.size)
-  lures = weights.map(weight => Behavior<Kind>.reach_goal(weight))
-  scene = scene_of([Behavior<Kind>.give_way(clearance)] + lures)
-  crowd = any_crowd(Agent { ..point, radius: clearance }, edit rng)
-  expect overlaps_at_rest(crowd, scene, elapsed) == false
 }
