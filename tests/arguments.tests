@@ -149,3 +149,38 @@ test "an obstacle's bad argument is refused" {
   expect Obstacle.circle(vector(0.0, 0.0), -1.0) fails :bad_argument("radius")
   expect Obstacle.wall(vector(0.0, 0.0), vector(F64.infinity(), 0.0)) fails :bad_argument("end")
 }
+
+test "a path needs two different points" {
+  route = points([(1, 1), (1, 1)])
+  count = each(0, 1, 2)
+  expect Behavior<Kind>.follow_path(route[..count], 1.0, each(true, false)) fails :path_too_short
+}
+
+fn parallel_path(number: Int, weight: F64 = 2.0, is_loop: Bool = false) -> Behavior<Kind> {
+  Behavior.follow_path(points([(0, number * 10), (50, number * 10)]), width: 4.0, is_loop, weight)
+}
+
+test "a ranking with three paths is refused, even if no agent has its kind" {
+  var scene = scene_of([])
+  scene.rankings[each(Kind.fish, Kind.crab)] = [
+    parallel_path(0),
+    parallel_path(1),
+    parallel_path(2),
+  ]
+  agents: List<Agent<Kind>> = each([fish(1, 0.0, 0.0)], [])
+  expect flock.step(agents, scene, 20ms) fails :bad_argument("rankings")
+}
+
+test "a path doesn't count if it has no weight, repeats another, or is in another ranking" {
+  (own, other): (List<Behavior<Kind>>, List<Behavior<Kind>>) = each(
+    ([parallel_path(0, weight: 0.0), parallel_path(1), parallel_path(2)], []),
+    ([parallel_path(0), parallel_path(1, weight: 0.0), parallel_path(2)], []),
+    ([parallel_path(0), parallel_path(1), parallel_path(2, weight: 0.0)], []),
+    ([parallel_path(0), parallel_path(1), parallel_path(0, is_loop: true)], []),
+    ([parallel_path(0), parallel_path(1)], [parallel_path(1), parallel_path(2)]),
+  )
+
+  var scene = scene_of(own)
+  scene.rankings[:shark] = other
+  expect flock.step([fish(1, 0.0, 0.0)], scene, 20ms) succeeds
+}

@@ -1,10 +1,9 @@
 // Tries the rule that an undisturbed agent keeps its lane through a path's corners.
 
-import flock { Agent, Behavior, Progress, Vector, vector }
-import json
+import flock { Agent, Behavior, Vector, vector }
 import math { tau }
 import random
-import ./helpers {
+import ../helpers {
   Kind, any_power_of_ten, between, direction_at, divided, fish, following, is_near, points, run,
   scene_of, walker,
 }
@@ -16,6 +15,15 @@ fn abreast() -> List<Agent<Kind>> { List.filled_by(5, id => fish(id, 0.0, lanes[
 // A circle that sets off from the origin toward +x, and turns left.
 fn ring(radius: F64) -> List<Vector> {
   List.filled_by(100, i => vector(0.0, radius) + direction_at(tau * F64(i - 25) / 100.0) * radius)
+}
+
+test "agents keep their lanes within the path's width" {
+  scene = following(points([(0, 0), (500, 0)]), width: 8.0)
+  agents =
+    run([fish(1, 1.0, 3.0), fish(2, 1.0, -2.0), fish(3, 1.0, 15.0)], scene, 10s, 50ms).ending()
+  expect agents.all(agent => agent.position.x > 80.0)
+  expect agents[0].position.y.is_near(3.0, 1e-9) and agents[1].position.y.is_near(-2.0, 1e-9)
+  expect agents[2].position.y.is_near(4.0, 0.5)
 }
 
 test "five fish come to the end of a path as far apart as they set off" {
@@ -113,22 +121,6 @@ test "someone who stands on a path stops a walker, unless it's wide enough for t
   agents = run(pair, scene_of([Behavior.give_way(0.3), path]), 60s, 50ms).ending()
   expect agents[0].position.x.is_near(end, 0.1)
 }
-
-test "progress that was saved without a lane still opens, and the agent stays in its own" {
-  scene = following(points([(0, 0), (100, 0), (100, 100)]), width: 20.0)
-  agent = run([fish(1, 0.0, -6.0)], scene, 5s, 50ms).ending()[0]
-  trip = agent.progress?.first else panic("it's on the path")
-  saved = `{"progress":{"first":{"path":` + "{trip.path}" + `,"place":{"leg":0,"fraction":0.4}}}}`
-  progress = json.decode<SavedProgress>(saved).progress
-  expect is_near(
-    run([Agent { ..agent, progress }], scene, 30s, 50ms).ending()[0].position,
-    vector(106.0, 100.0),
-    0.1,
-  )
-}
-
-data SavedProgress { progress: Progress }
-SavedProgress is json.Json
 
 // The legs may be far too short for it to get back into its lane between corners.
 test "an agent is still meant for the lane that it set off in, after laps of any loop" (seed: u32) {

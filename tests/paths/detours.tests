@@ -3,10 +3,11 @@
 import flock { Agent, Behavior, Obstacle, Vector, vector }
 import math { tau }
 import random
-import ./helpers {
+import ../helpers {
   Kind, any_power_of_ten, between, direction_at, divided, first_steering, fish, is_near, pieces,
   points, run, scene_of,
 }
+import ./tours { passes, stays_at, tour }
 
 fn long_wall() -> Obstacle { Obstacle.wall(vector(-300.0, 0.0), vector(0.0, 0.0)) }
 
@@ -174,4 +175,12 @@ test "a path goes by the widest clearance above it, unless that leaves it no roo
   scene = scene_of(ranking + [way_around(-50)], [long_wall()])
   agent = Agent { ..fish(1, -10.0, 2.0, vector(9.0, 0.0)), max_force: 2.0 }
   expect first_steering([agent], scene).shares[clearances.size].asked.is_near(asked, 0.001)
+}
+
+test "an agent gets past a small obstacle on a corner" {
+  rock = Obstacle.circle(vector(49.0, 2.0), radius: 6.0)
+  path = Behavior<Kind>.follow_path(divided(tour, each(1, 40)), width: 4.0)
+  frames =
+    run([fish(1, 0.0, 0.0)], scene_of([Behavior.avoid_obstacles(1.0), path], [rock]), 120s).list()
+  expect passes(frames, tour[2..4]) == tour[2..4] and stays_at(frames, tour[4])
 }
