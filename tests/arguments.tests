@@ -2,6 +2,7 @@
 
 import flock { Agent, Behavior, Lane, Obstacle, Place, Progress, Scene, Trip, Vector, View, vector }
 import ./helpers { Kind, fish, points, scene_of }
+import ./worlds { World, any_world }
 
 const origin = vector(0.0, 0.0)
 const line = points([(0, 0), (9, 0)])
@@ -183,4 +184,15 @@ test "a path doesn't count if it has no weight, repeats another, or is in anothe
   var scene = scene_of(own)
   scene.rankings[:shark] = other
   expect flock.step([fish(1, 0.0, 0.0)], scene, 20ms) succeeds
+}
+
+// A step refuses a NaN, so this also shows that none comes out.
+test "a step accepts the agents that the last one returned, until one strays too far" (seed: u32) {
+  World { agents, scene, elapsed } = any_world(seed)
+  var now = copy agents
+  for _ in 0..10 {
+    now = flock.step(now, scene, elapsed).agents
+    expect now.all(agent => agent.position.is_finite())
+    now.retain(agent => agent.position.max_abs_component() <= 1e15)
+  }
 }

@@ -1,5 +1,7 @@
-import flock { Agent, Behavior, View, vector }
-import ./helpers { Kind, first_steering, fish, is_near, run, scene_of }
+// Tries separating, aligning and cohering.
+
+import flock { Agent, Behavior, vector }
+import ./helpers { Kind, first_steering, fish, run, scene_of }
 
 test "separation grows as a neighbor comes closer, and ends at the distance" {
   scene = scene_of([Behavior.separate(4.0, weight: 1.0)])
@@ -38,17 +40,6 @@ test "cohesion pulls an agent on the edge, and not one in the middle" {
   agents = [fish(1, 0.0, 0.0), fish(2, 5.0, 0.0), fish(3, 10.0, 0.0)]
   forces = flock.step(agents, scene, 20ms).steering.map(steering => steering.force.x)
   expect forces == [10.0, 0.0, -10.0]
-}
-
-test "an agent ignores those behind it, out of range or beyond its nearest few" {
-  view = View { range: 10.0, degrees: 180.0, companions: 1 }
-  watcher = Agent { ..fish(1, 0.0, 0.0, vector(1.0, 0.0)), view }
-  scene = scene_of([Behavior.cohere(0.5)])
-  unseen = [watcher, fish(2, -1.0, 0.0), fish(3, 11.0, 0.0)]
-  expect first_steering(unseen, scene).dominant is none
-  expect first_steering(unseen, scene_of([Behavior.separate(20.0)])).dominant is none
-  crowded = unseen[..] + [fish(4, 5.0, 0.0), fish(5, 3.0, 3.0), fish(6, 0.0, 4.0)]
-  expect is_near(first_steering(crowded, scene).force, vector(0.0, 10.0))
 }
 
 test "a jumble becomes a flock that's headed one way, with room between its members" {

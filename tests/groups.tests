@@ -1,6 +1,9 @@
-import flock { Agent, Formed, Scene, Split, Step, View, vector }
+// Tries who is grouped with whom, the groups' ids, and what's reported to have formed or split.
+
+import flock { Agent, Behavior, Formed, Scene, Split, Step, View, vector }
 import random
 import ./helpers { Kind, fish, scene_of }
+import ./worlds { World, any_world }
 
 fn members(agents: [Agent<Kind>], scene: Scene<Kind>) -> List<List<Int>> {
   flock.step(agents, scene, 1s).groups.map(group => group.members)
@@ -205,4 +208,19 @@ test "agents are linked whatever they can see" {
   view = each(View { range: 30.0, degrees: 10.0 }, View { range: 0.0, companions: 0 })
   back_to_back = [fish(1, 0.0, 0.0, vector(-1.0, 0.0)), fish(2, 1.0, 0.0, vector(1.0, 0.0))]
   expect members(back_to_back.map(agent => Agent { ..agent, view }), scene_of([])) == [[1, 2]]
+}
+
+test "every agent is in exactly one group" (seed: u32) {
+  World { agents, scene, elapsed } = any_world(seed)
+  groups = flock.step(agents, scene, elapsed).groups
+  expect groups.flat_map(group => group.members).sorted() == agents.map(agent => agent.id).sorted()
+  expect Set.of(groups.map(group => group.id)).size == groups.size
+  expect groups.all(group => not group.members.is_empty())
+}
+
+test "thousands of agents on one spot are one group" {
+  pile = List.filled_by(3000, id => fish(id, 1.0, 1.0))
+  step = flock.step(pile, scene_of([Behavior.separate(2.0), Behavior.cohere()]), 16ms)
+  expect step.groups.size == 1
+    and step.steering.all(steering => steering.dominant?.need == :separate)
 }

@@ -1,4 +1,6 @@
-import flock { Agent, Behavior, Dominant, Scene, View, vector }
+// Tries fleeing and chasing.
+
+import flock { Agent, Behavior, Dominant, View, vector }
 import ./helpers { Kind, first_steering, fish, is_near, run, scene_of, shark }
 
 test "fear takes over from a goal as a shark closes in" {
@@ -11,17 +13,6 @@ test "fear takes over from a goal as a shark closes in" {
 
   steering = first_steering([fish(1, 0.0, 0.0), shark(2, x, 0.0)], scene)
   expect is_near(steering.force, force) and steering.dominant == dominant
-}
-
-test "a shark isn't hidden by nearer fish, but is in a blind spot" {
-  watcher = Agent {
-    ..fish(1, 0.0, 0.0, vector(1.0, 0.0)),
-    view: View { range: 30.0, degrees: 270.0, companions: 1 },
-  }
-
-  scene = scene_of([Behavior.flee([Kind.shark], 16.0)])
-  expect first_steering([watcher, fish(2, 1.0, 0.0), shark(3, 8.0, 0.0)], scene).force.x < 0.0
-  expect first_steering([watcher, shark(3, -8.0, 0.0)], scene).dominant is none
 }
 
 test "a fish midway between two sharks escapes sideways" {
@@ -72,52 +63,4 @@ test "a chaser still closes in on prey that's crossing too fast to match" {
   agents = [fish(1, 0.0, 0.0), shark(2, 20.0, 0.0, vector(0.0, 900.0))]
   force = first_steering(agents, scene_of([Behavior.chase([Kind.shark], weight: 1.0)])).force
   expect is_near(force, vector(12.0, 16.0))
-}
-
-const fish_view = View { range: 30.0, degrees: 300.0 }
-
-fn wary_scene() -> Scene<Kind> {
-  scene_of([Behavior.flee([Kind.shark], 15.0), Behavior.reach_goal()])
-}
-
-test "a fish that has stopped at its goal sees a shark behind it, if it has a rest speed" {
-  view = each(View { ..fish_view, rest_speed: 0.01 }, fish_view)
-  scene = wary_scene()
-  start = Agent { ..fish(1, 0.0, 0.0), view, goal: vector(20.0, 0.0) }
-  agent = run([start], scene, 30s).ending()[0]
-
-  steering = first_steering([agent, shark(2, 10.0, 0.0)], scene)
-  if view == fish_view {
-    expect steering.shares[0].asked == 0.0
-  } else {
-    expect steering.shares[0].asked.is_near(26.67, 0.005) and steering.dominant?.need == :flee
-  }
-}
-
-test "a fish looks behind it up to its rest speed, and only within its range" {
-  (speed, range, does_flee) = each((0.5, 30.0, true), (0.51, 30.0, false), (0.5, 9.0, false))
-  agent = Agent {
-    ..fish(1, 20.0, 0.0, vector(speed, 0.0)),
-    view: View { ..fish_view, range, rest_speed: 0.5 },
-    goal: vector(20.0, 0.0),
-  }
-
-  steering = first_steering([agent, shark(2, 10.0, 0.0)], wary_scene())
-  expect (steering.shares[0].asked > 0.0) == does_flee
-}
-
-test "a fish that comes in over its rest speed doesn't look behind, even if its limit is lower" {
-  agent = Agent {
-    ..fish(1, 20.0, 0.0, vector(12.0, 0.0)),
-    view: View { ..fish_view, rest_speed: 11.0 },
-  }
-
-  expect first_steering([agent, shark(2, 10.0, 0.0)], wary_scene()).dominant is none
-}
-
-test "a fish flees a shark that's dead ahead, however wide its view" {
-  view = View { range: 30.0, degrees: each(90.0, 359.0, 359.9999999, 359.9999999999998, 360.0) }
-  agents = [Agent { ..fish(1, 0.0, 0.0, vector(5.0, 0.0)), view }, shark(2, 5.0, 0.0)]
-  steering = first_steering(agents, scene_of([Behavior.flee([Kind.shark], 15.0)]))
-  expect is_near(steering.force, vector(-20.0, 0.0))
 }

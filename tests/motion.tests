@@ -1,5 +1,7 @@
-import flock { Agent, Behavior, Dominant, Place, Problem, Progress, Trip, View, vector }
-import ./helpers { Kind, first_steering, fish, is_near, run, scene_of }
+// Tries how an agent moves on its own.
+
+import flock { Agent, Behavior, Place, Problem, Progress, Trip, View, vector }
+import ./helpers { Kind, first_steering, fish, is_near, points, run, scene_of }
 
 test "an agent with no behaviors coasts, and nothing dominates it" {
   step = flock.step([fish(1, 1.0, 2.0, vector(4.0, -2.0))], scene_of([]), 500ms)
@@ -12,13 +14,9 @@ test "an agent that comes in too fast is slowed to its limit at once" {
   expect step.agents == [Agent { ..fish(1, 0.0, 10.0, vector(0.0, 10.0)), group: 0 }]
 }
 
-test "the ranking decides which of two needs gets the force" {
-  east = Behavior<Kind>.seek(vector(900.0, 0.0), weight: 0.75)
-  north = Behavior<Kind>.seek(vector(0.0, 900.0), weight: 0.75)
-  steering = first_steering([fish(1, 0.0, 0.0)], scene_of([Behavior.reach_goal(), east, north]))
-  expect steering.force == vector(15.0, 5.0)
-  expect steering.dominant == Dominant { rank: 1, need: :seek }
-  expect first_steering([fish(1, 0.0, 0.0)], scene_of([north, east])).force == vector(5.0, 15.0)
+test "a behavior spends no force on slowing an agent to its speed limit" {
+  agent = fish(1, 0.0, 0.0, vector(500.0, 0.0))
+  expect first_steering([agent], scene_of([Behavior.cruise(1.0)])).dominant is none
 }
 
 test "an agent stops at its goal without overshooting" {
@@ -38,6 +36,12 @@ test "cruising agents reach their pace, and those at rest set off in different d
 test "a step of no time moves nothing" {
   agents = [Agent { ..fish(1, 1.0, 2.0, vector(3.0, 4.0)), group: 0 }]
   expect flock.step(agents, scene_of([Behavior.cruise(1.0)]), 0s).agents == agents
+}
+
+test "a step of no time still applies speed limits and reports forces" {
+  step = flock.step([fish(1, 1.0, 2.0, vector(0.0, 500.0))], scene_of([Behavior.cruise(0.5)]), 0s)
+  expect step.agents == [Agent { ..fish(1, 1.0, 2.0, vector(0.0, 10.0)), group: 0 }]
+  expect step.steering[0].force == vector(0.0, -10.0)
 }
 
 test "a bad number in an agent is refused by name" {

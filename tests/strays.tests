@@ -1,5 +1,8 @@
+// Tries the rule that a chain under the least size is counted with the nearest that's large enough.
+
 import flock { Agent, Formed, Scene, Split, Step, View, vector }
 import ./helpers { Kind, fish, scene_of }
+import ./worlds { World, any_world }
 
 // Fish at rest on a line, with ids from 1 up.
 fn at(xs: [F64]) -> List<Agent<Kind>> { List.filled_by(xs.size, i => fish(i + 1, xs[i], 0.0)) }
@@ -99,4 +102,36 @@ test "if a kind has no chain that's large enough, its chains stay groups of thei
   expect listed(count_strays(agents)) == [(0, [1, 2, 3, 8]), (1, [4]), (2, [5, 6]), (3, [7])]
   expect count_strays(agents, each(4, 1 << 56)) == count_strays(agents, 1)
   expect count_strays([]).groups.is_empty()
+}
+
+test "no group mixes kinds, or is too small if its kind has a large enough chain" (seed: u32) {
+  World { agents, scene, elapsed } = any_world(seed)
+  kinds = Map.of(agents, agent => (agent.id, agent.kind))
+  chains = flock.step(agents, Scene { ..scene, least_size: 1 }, elapsed).groups
+  large = chains.filter(chain => chain.members.size >= scene.least_size)
+  for group in flock.step(agents, scene, elapsed).groups {
+    kind = kinds.get(group.members[0])
+    expect group.members.all(id => kinds.get(id) == kind)
+    if large.any(chain => kinds.get(chain.members[0]) == kind) {
+      expect large.count(chain => chain.members.all(id => group.members.has(id))) == 1
+    } else {
+      expect chains.any(chain => chain.members == group.members)
+    }
+  }
+}
+
+test "the least size changes nobody's steering, motion or touching, step after step" (seed: u32) {
+  World { agents, scene, elapsed } = any_world(seed)
+  var plain = copy agents, counted = copy agents
+  for _ in 0..3 {
+    a = flock.step(plain, Scene { ..scene, least_size: 1 }, elapsed)
+    b = flock.step(counted, Scene { ..scene, least_size: scene.least_size + 2 }, elapsed)
+    expect a.steering == b.steering and a.touching == b.touching
+    for i, agent in a.agents {
+      expect b.agents[i] == Agent { ..agent, group: b.agents[i].group }
+    }
+
+    plain = a.agents.filter(agent => agent.position.max_abs_component() <= 1e15)
+    counted = b.agents.filter(agent => agent.position.max_abs_component() <= 1e15)
+  }
 }

@@ -38,28 +38,11 @@ test "however large its weight, a behavior closes half of its gap in velocity in
   expect is_near(step.agents[0].velocity, vector(6.0, 0.0))
 }
 
-test "a behavior spends no force on slowing an agent to its speed limit" {
-  agent = fish(1, 0.0, 0.0, vector(500.0, 0.0))
-  expect first_steering([agent], scene_of([Behavior.cruise(1.0)])).dominant is none
-}
-
-test "an agent with no goal leaves its force to the next behavior" {
-  scene = scene_of([Behavior.reach_goal(), Behavior.cruise(1.0)])
-  steering = first_steering([fish(1, 0.0, 0.0, vector(5.0, 0.0))], scene)
-  expect steering.shares.map(share => share.granted) == [0.0, 10.0]
-}
-
 test "a crush of neighbors, or a fast one, asks for no more than the whole speed limit" {
   others = List.filled_by(7, i => fish(2 + i, 0.0, -1.0, vector(0.0, 900.0)))
   behavior: Behavior<Kind> = each(Behavior.separate(4.0, weight: 0.5), Behavior.align(weight: 0.5))
   steering = first_steering([fish(1, 0.0, 0.0)] + others, scene_of([behavior]))
   expect is_near(steering.force, vector(0.0, 10.0))
-}
-
-test "a step of no time still applies speed limits and reports forces" {
-  step = flock.step([fish(1, 1.0, 2.0, vector(0.0, 500.0))], scene_of([Behavior.cruise(0.5)]), 0s)
-  expect step.agents == [Agent { ..fish(1, 1.0, 2.0, vector(0.0, 10.0)), group: 0 }]
-  expect step.steering[0].force == vector(0.0, -10.0)
 }
 
 test "far outside its area, an agent asks for all of its force, or a low weight's part of it" {

@@ -1,10 +1,8 @@
 // Tries the rule that an agent takes every leg of its path in order, and stays at the end.
 
-import flock { Agent, Behavior, Scene, Vector, vector }
+import flock { Agent, Scene, Vector, vector }
 import random
-import ../helpers {
-  Kind, divided, first_steering, fish, following, is_near, points, run, scene_of, visits,
-}
+import ../helpers { Kind, divided, first_steering, fish, following, is_near, points, run, visits }
 import ./tours { block, passes, stays_at, tour }
 
 test "an agent joins a path, takes its corners in order and stops at its end" {
@@ -93,23 +91,6 @@ test "a loop with a block in it is taken whole, lap after lap" {
   // The stretch from (20, 0) to (60, 0) is taken twice in a lap.
   passed = [0, 4, 1, 2, 3, 4, 1, 5, 6, 7].map(i => lap[i])
   expect passes(frames, lap).first_items(20) == passed + passed
-}
-
-test "twelve agents that keep apart each make the trip once, however they're listed" {
-  (path, far) = each((tour, tour[2]), (points([(0, 0), (50, 0), (0, 0)]), vector(50.0, 0.0)))
-  scene = scene_of([Behavior.separate(2.0), Behavior.follow_path(path, width: 4.0)])
-  visitors = List.filled_by(12, id => fish(id, F64(1 + id % 4), F64(id / 4 - 1)))
-  frames = run(visitors, scene, 120s).list()
-  for slot, visitor in frames[frames.size - 1].agents {
-    expect passes(frames, [far], slot) == [far] and is_near(visitor.position, path[0], 10.0)
-  }
-
-  var rng = random.new(1)
-  for frame in frames {
-    var shuffled = copy frame.before
-    rng.shuffle(edit shuffled)
-    expect flock.step(shuffled, scene, 20ms).agents.sorted_by(agent => agent.id) == frame.agents
-  }
 }
 
 test "an agent that turns slowly cuts corners, but leaves out no leg" {

@@ -1,8 +1,40 @@
 // Tries, on whole steps, the rule that an agent reacts only to the nearest agents that it can see.
 
-import flock { Agent, Behavior, Obstacle, View, vector }
+import flock { Agent, Behavior, Obstacle, Scene, View, vector }
 import random
-import ./helpers { Kind, any_point, between, first_steering, fish, is_near, points, scene_of }
+import ./helpers {
+  Kind, any_point, between, first_steering, fish, is_near, points, run, scene_of, shark,
+}
+import ./worlds { World, any_world }
+
+test "an agent ignores those behind it, out of range or beyond its nearest few" {
+  view = View { range: 10.0, degrees: 180.0, companions: 1 }
+  watcher = Agent { ..fish(1, 0.0, 0.0, vector(1.0, 0.0)), view }
+  scene = scene_of([Behavior.cohere(0.5)])
+  unseen = [watcher, fish(2, -1.0, 0.0), fish(3, 11.0, 0.0)]
+  expect first_steering(unseen, scene).dominant is none
+  expect first_steering(unseen, scene_of([Behavior.separate(20.0)])).dominant is none
+  crowded = unseen[..] + [fish(4, 5.0, 0.0), fish(5, 3.0, 3.0), fish(6, 0.0, 4.0)]
+  expect is_near(first_steering(crowded, scene).force, vector(0.0, 10.0))
+}
+
+test "a shark isn't hidden by nearer fish, but is in a blind spot" {
+  watcher = Agent {
+    ..fish(1, 0.0, 0.0, vector(1.0, 0.0)),
+    view: View { range: 30.0, degrees: 270.0, companions: 1 },
+  }
+
+  scene = scene_of([Behavior.flee([Kind.shark], 16.0)])
+  expect first_steering([watcher, fish(2, 1.0, 0.0), shark(3, 8.0, 0.0)], scene).force.x < 0.0
+  expect first_steering([watcher, shark(3, -8.0, 0.0)], scene).dominant is none
+}
+
+test "a fish flees a shark that's dead ahead, however wide its view" {
+  view = View { range: 30.0, degrees: each(90.0, 359.0, 359.9999999, 359.9999999999998, 360.0) }
+  agents = [Agent { ..fish(1, 0.0, 0.0, vector(5.0, 0.0)), view }, shark(2, 5.0, 0.0)]
+  steering = first_steering(agents, scene_of([Behavior.flee([Kind.shark], 15.0)]))
+  expect is_near(steering.force, vector(-20.0, 0.0))
+}
 
 // Measures the distance and the angle to every other agent of some kinds, and keeps the nearest
 // few.
@@ -113,4 +145,58 @@ test "sight, groups and the other behaviors go by centers" (seed: u32) {
 
   (a, b) = (flock.step(points, scene, 20ms), flock.step(bodies, scene, 20ms))
   expect a.steering == b.steering and a.groups == b.groups
+}
+
+const fish_view = View { range: 30.0, degrees: 300.0 }
+
+fn wary_scene() -> Scene<Kind> {
+  scene_of([Behavior.flee([Kind.shark], 15.0), Behavior.reach_goal()])
+}
+
+test "a fish that has stopped at its goal sees a shark behind it, if it has a rest speed" {
+  view = each(View { ..fish_view, rest_speed: 0.01 }, fish_view)
+  scene = wary_scene()
+  start = Agent { ..fish(1, 0.0, 0.0), view, goal: vector(20.0, 0.0) }
+  agent = run([start], scene, 30s).ending()[0]
+
+  steering = first_steering([agent, shark(2, 10.0, 0.0)], scene)
+  if view == fish_view {
+    expect steering.shares[0].asked == 0.0
+  } else {
+    expect steering.shares[0].asked.is_near(26.67, 0.005) and steering.dominant?.need == :flee
+  }
+}
+
+test "a fish looks behind it up to its rest speed, and only within its range" {
+  (speed, range, does_flee) = each((0.5, 30.0, true), (0.51, 30.0, false), (0.5, 9.0, false))
+  agent = Agent {
+    ..fish(1, 20.0, 0.0, vector(speed, 0.0)),
+    view: View { ..fish_view, range, rest_speed: 0.5 },
+    goal: vector(20.0, 0.0),
+  }
+
+  steering = first_steering([agent, shark(2, 10.0, 0.0)], wary_scene())
+  expect (steering.shares[0].asked > 0.0) == does_flee
+}
+
+test "a fish that comes in over its rest speed doesn't look behind, even if its limit is lower" {
+  agent = Agent {
+    ..fish(1, 20.0, 0.0, vector(12.0, 0.0)),
+    view: View { ..fish_view, rest_speed: 11.0 },
+  }
+
+  expect first_steering([agent, shark(2, 10.0, 0.0)], wary_scene()).dominant is none
+}
+
+test "a rest speed opens a slow agent's view, and changes nothing else" (seed: u32) {
+  World { agents, scene, elapsed } = any_world(seed)
+  plain = agents.map(agent => {
+    is_resting = agent.velocity.length() <= agent.view.rest_speed
+    degrees = if is_resting { 360.0 } else { agent.view.degrees }
+    Agent { ..agent, view: View { ..agent.view, degrees, rest_speed: 0.0 } }
+  })
+
+  var expected = flock.step(plain, scene, elapsed)
+  for i, agent in agents { expected.agents[i].view = agent.view }
+  expect flock.step(agents, scene, elapsed) == expected
 }
