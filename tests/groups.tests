@@ -137,17 +137,6 @@ test "a gap between the two distances holds a group together, but doesn't make o
   expect group_ids(step_on_line([(0.0, 1), (8.0, 1), (16.0, 2), (25.0, 2)], scene)) == [1, 1, 2, 0]
 }
 
-test "a bad group distance is refused" {
-  scene = scene_of([])
-  expect step_on_line([], Scene { ..scene, join_distance: -1.0 }) fails :bad_argument(
-    "join_distance"
-  )
-  bad = each(4.0, F64.nan())
-  expect step_on_line([], Scene { ..scene, split_distance: bad }) fails :bad_argument(
-    "split_distance"
-  )
-}
-
 test "every change of company is reported, and nothing else is" (seed: u32) {
   var rng = random.new(seed)
   before = scattered(edit rng)

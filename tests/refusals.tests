@@ -1,6 +1,9 @@
-// Tries each argument of each behavior and obstacle, on both sides of each end of its range.
+// Tries the rule that bad input is refused by name, and that good input isn't. Each argument is
+// tried on both sides of each end of its range.
 
-import flock { Agent, Behavior, Lane, Obstacle, Place, Progress, Scene, Trip, Vector, View, vector }
+import flock {
+  Agent, Behavior, Lane, Obstacle, Place, Problem, Progress, Scene, Trip, Vector, View, vector,
+}
 import ./helpers { Kind, fish, points, scene_of }
 import ./worlds { World, any_world }
 
@@ -72,9 +75,15 @@ test "every behavior checks its points" {
 
 test "a pace is from 0 to 1" {
   for good in [0.0, 1.0] { expect Behavior<Kind>.cruise(good) succeeds }
-  for bad in bad_amounts() + [1.0 + F64.epsilon()] {
+  for bad in bad_amounts() + [1.0 + F64.epsilon(), 1.5] {
     expect Behavior<Kind>.cruise(bad) fails :bad_argument("pace")
   }
+}
+
+test "a path needs two different points" {
+  route = points([(1, 1), (1, 1)])
+  count = each(0, 1, 2)
+  expect Behavior<Kind>.follow_path(route[..count], 1.0, each(true, false)) fails :path_too_short
 }
 
 test "every obstacle checks its points and its size" {
@@ -86,7 +95,8 @@ test "every obstacle checks its points and its size" {
 }
 
 test "a step checks the scene's distances" {
-  (agents, scene) = ([fish(1, 0.0, 0.0)], Scene { ..scene_of([]), join_distance: 0.0 })
+  agents: List<Agent<Kind>> = each([fish(1, 0.0, 0.0)], [])
+  scene = Scene { ..scene_of([]), join_distance: 0.0 }
   takes_amount("join_distance", join_distance => {
     flock.step(agents, Scene { ..scene, join_distance }, 1s)
   })
@@ -94,6 +104,69 @@ test "a step checks the scene's distances" {
   takes_amount("split_distance", split_distance => {
     flock.step(agents, Scene { ..scene, split_distance }, 1s)
   })
+}
+
+test "a split distance under the join distance is refused" {
+  scene = Scene { ..scene_of([]), join_distance: 5.0, split_distance: each(4.0, F64.nan()) }
+  expect flock.step([], scene, 1s) fails :bad_argument("split_distance")
+}
+
+fn parallel_path(number: Int, weight: F64 = 2.0, is_loop: Bool = false) -> Behavior<Kind> {
+  Behavior.follow_path(points([(0, number * 10), (50, number * 10)]), width: 4.0, is_loop, weight)
+}
+
+test "a ranking with three paths is refused, even if no agent has its kind" {
+  var scene = scene_of([])
+  scene.rankings[each(Kind.fish, Kind.crab)] = [
+    parallel_path(0),
+    parallel_path(1),
+    parallel_path(2),
+  ]
+  agents: List<Agent<Kind>> = each([fish(1, 0.0, 0.0)], [])
+  expect flock.step(agents, scene, 20ms) fails :bad_argument("rankings")
+}
+
+test "a path doesn't count if it has no weight, repeats another, or is in another ranking" {
+  (own, other): (List<Behavior<Kind>>, List<Behavior<Kind>>) = each(
+    ([parallel_path(0, weight: 0.0), parallel_path(1), parallel_path(2)], []),
+    ([parallel_path(0), parallel_path(1, weight: 0.0), parallel_path(2)], []),
+    ([parallel_path(0), parallel_path(1), parallel_path(2, weight: 0.0)], []),
+    ([parallel_path(0), parallel_path(1), parallel_path(0, is_loop: true)], []),
+    ([parallel_path(0), parallel_path(1)], [parallel_path(1), parallel_path(2)]),
+  )
+
+  var scene = scene_of(own)
+  scene.rankings[:shark] = other
+  expect flock.step([fish(1, 0.0, 0.0)], scene, 20ms) succeeds
+}
+
+test "a repeated id, a kind with no ranking and negative time are refused" {
+  var scene = scene_of([])
+  twins = [fish(4, 0.0, 0.0), fish(5, 0.0, 0.0), fish(4, 1.0, 0.0)]
+  expect flock.step(twins, scene, 1s) fails :duplicate_id(4)
+  expect flock.step(twins[..1], scene, -1ms) fails :bad_argument("elapsed")
+  _ = scene.rankings.swap_remove(:fish)
+  expect flock.step(twins[..1], scene, 1s) fails :no_ranking(4)
+}
+
+test "a bad number in an agent is refused by name" {
+  bad = each(F64.nan(), F64.infinity(), -2e15, 2e15)
+  good = fish(7, 0.0, 0.0)
+  trip = Trip { path: 1, place: Place { leg: 0, fraction: 0.5 } }
+  bad_trip = Trip { path: 2, place: Place { leg: 0, fraction: bad } }
+  (agent, field) = each(
+    (Agent { ..good, position: vector(bad, 0.0) }, "position"),
+    (Agent { ..good, velocity: vector(0.0, bad) }, "velocity"),
+    (Agent { ..good, max_speed: bad }, "max_speed"),
+    (Agent { ..good, max_force: bad }, "max_force"),
+    (Agent { ..good, view: View { range: bad } }, "view.range"),
+    (Agent { ..good, view: View { range: 1.0, degrees: bad } }, "view.degrees"),
+    (Agent { ..good, goal: vector(bad, 0.0) }, "goal"),
+    (Agent { ..good, progress: Progress { first: bad_trip } }, "progress"),
+    (Agent { ..good, progress: Progress { first: trip, second: bad_trip } }, "progress"),
+  )
+
+  expect flock.step([agent], scene_of([]), 1s) fails Problem.bad_agent(7, field)
 }
 
 test "a step refuses an agent's limit that's only just out of range" {
@@ -146,46 +219,6 @@ test "a step checks the lanes in an agent's progress" {
   }
 }
 
-test "an obstacle's bad argument is refused" {
-  expect Obstacle.circle(vector(0.0, 0.0), -1.0) fails :bad_argument("radius")
-  expect Obstacle.wall(vector(0.0, 0.0), vector(F64.infinity(), 0.0)) fails :bad_argument("end")
-}
-
-test "a path needs two different points" {
-  route = points([(1, 1), (1, 1)])
-  count = each(0, 1, 2)
-  expect Behavior<Kind>.follow_path(route[..count], 1.0, each(true, false)) fails :path_too_short
-}
-
-fn parallel_path(number: Int, weight: F64 = 2.0, is_loop: Bool = false) -> Behavior<Kind> {
-  Behavior.follow_path(points([(0, number * 10), (50, number * 10)]), width: 4.0, is_loop, weight)
-}
-
-test "a ranking with three paths is refused, even if no agent has its kind" {
-  var scene = scene_of([])
-  scene.rankings[each(Kind.fish, Kind.crab)] = [
-    parallel_path(0),
-    parallel_path(1),
-    parallel_path(2),
-  ]
-  agents: List<Agent<Kind>> = each([fish(1, 0.0, 0.0)], [])
-  expect flock.step(agents, scene, 20ms) fails :bad_argument("rankings")
-}
-
-test "a path doesn't count if it has no weight, repeats another, or is in another ranking" {
-  (own, other): (List<Behavior<Kind>>, List<Behavior<Kind>>) = each(
-    ([parallel_path(0, weight: 0.0), parallel_path(1), parallel_path(2)], []),
-    ([parallel_path(0), parallel_path(1, weight: 0.0), parallel_path(2)], []),
-    ([parallel_path(0), parallel_path(1), parallel_path(2, weight: 0.0)], []),
-    ([parallel_path(0), parallel_path(1), parallel_path(0, is_loop: true)], []),
-    ([parallel_path(0), parallel_path(1)], [parallel_path(1), parallel_path(2)]),
-  )
-
-  var scene = scene_of(own)
-  scene.rankings[:shark] = other
-  expect flock.step([fish(1, 0.0, 0.0)], scene, 20ms) succeeds
-}
-
 // A step refuses a NaN, so this also shows that none comes out.
 test "a step accepts the agents that the last one returned, until one strays too far" (seed: u32) {
   World { agents, scene, elapsed } = any_world(seed)
@@ -195,4 +228,19 @@ test "a step accepts the agents that the last one returned, until one strays too
     expect now.all(agent => agent.position.is_finite())
     now.retain(agent => agent.position.max_abs_component() <= 1e15)
   }
+}
+
+test "an agent that moves out of range is returned, and the next step refuses it" {
+  agents = flock.step([fish(7, 1e15, 0.0, vector(10.0, 0.0))], scene_of([]), 1s).agents
+  expect agents[0].position == vector(1e15 + 10.0, 0.0)
+  expect flock.step(agents, scene_of([]), 1s) fails :bad_agent(7, "position")
+}
+
+test "a problem says what's wrong" {
+  expect "{Problem.bad_argument("pace")}" == "pace is out of range"
+  expect "{Problem.bad_argument("rankings")}" == "a ranking may have at most two paths"
+  expect "{Problem.path_too_short}" == "a path needs two different points"
+  expect "{Problem.bad_agent(7, "goal")}" == "agent 7's goal is out of range"
+  expect "{Problem.duplicate_id(7)}" == "two agents have the id 7"
+  expect "{Problem.no_ranking(7)}" == "the scene has no ranking for agent 7's kind"
 }
