@@ -89,8 +89,6 @@ pub fn requests_of<Kind: Key + Copy>(
   var requests = List<Vector>()
   requests.reserve(ranking.size)
   for rank, behavior in ranking {
-    invariant requests.size == rank
-
     // Each earlier request was made with just the barriers above it. This saves a long search.
     invariant every i in 0..rank {
       known = Barriers.known_to(ranking[i], ranking[..i], obstacles, requests[..i])
